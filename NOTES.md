@@ -1,0 +1,22 @@
+# Notes
+
+## Open questions about the spec
+- **Is the rest of a candidate's window dead time?** No second event can begin there, so it's counted
+  as dead. It's listed apart, as `holdoff`, for anyone who wants to add it back.
+- **What does a busy board cost?** One busy detector board makes the whole detector dead. A busy
+  shield board might have missed a pulse at any moment, so it costs as much as one that fired
+  throughout. So does the time before the run, which makes the run's first `after` nanoseconds dead.
+- **When does a board stop being active?** Only when it leaves or the operator drops it, and never
+  by a timeout or a lost connection. It can't come back in that run.
+- **Is the run live without a board?** Without a detector board it is, while enough channels remain
+  for an event. Without a shield board it isn't.
+
+## Rules that must always hold
+1. No event is final until every active board has reported past its window.
+2. Live time plus dead time is exactly the run's length, and overlapping vetoes count once.
+3. Repeated pulses on one channel never make an event by themselves.
+4. No event that I read was close to a shield pulse, or began in time that's counted as dead.
+5. The events and the live time don't depend on which board was slow, or on how it split its reports.
+6. A report that was confirmed counts exactly once, through crashes and resends, and an event that
+   I've read never changes.
+7. Only a board can report its own pulses, and only the operator can start or stop a run.
