@@ -1,0 +1,80 @@
+// These tests run the real main on a simulated network, disk and clock.
+import tasks
+import server/scenarios { checkpoint, power_loss, send_sigterm, start, write_bytes }
+
+with scenarios
+
+const start_run =
+  "START window=10 threshold=2 before=20 after=50 top:detector:4 bottom:detector:4 muon:shield:2"
+
+fn with_server(scenario: fn()) {
+  scenarios.run(main, settings: ["--listen", "127.0.0.1:8090"], scenario)
+}
+
+// Sends lines on the named connection, which stays open. Returns the replies, with just the name of
+// each error.
+fn send(connection: Str, lines: Str) -> Text {
+  replies = write_bytes(connection, "{lines}\n", 10s).bytes().utf8_lossy()
+  replies.lines().map(line => without_reason(line)).join("\n")
+}
+
+fn without_reason(line: Str) -> Text {
+  if line.words().list() is ["ERR", name, ..] { "ERR {name}" } else { line }
+}
+
+test "one run is open at a time, even after a power failure" {
+  with_server(() => {
+    expect send("operator", start_run) == "OK 1"
+    expect send("operator", start_run) == "ERR running"
+
+    power_loss()
+    start([])
+    expect send("later", start_run) == "ERR running"
+  })
+}
+
+test "when two clients start a run at once, only one succeeds" {
+  with_server(() => {
+    replies = simulate(only: [], () => tasks.map_index(2, i => send("operator-{i}", start_run)))
+    expect replies.sorted() == ["ERR running", "OK 1"]
+  })
+}
+
+test "a run that makes no sense is refused" {
+  with_server(() => {
+    for (arguments, rejection) in [
+      ("window=0 threshold=2 before=0 after=0 top:detector:4", "bad"),
+      ("window=9 threshold=1 before=0 after=0 top:detector:4", "bad"),
+      ("window=9 threshold=2 before=-1 after=0 top:detector:4", "bad"),
+      ("window=9 threshold=2 after=0 before=0 top:detector:4", "bad"),
+      ("window=9 threshold=2 before=0 after=0 top:detector:257", "bad"),
+      ("window=9 threshold=2 before=0 after=0 top:camera:4", "bad"),
+      ("window=9 threshold=2 before=0 after=0 Top:detector:4", "bad"),
+      ("window=9 threshold=2 before=0 after=0", "boards"),
+      ("window=9 threshold=2 before=0 after=0 top:detector:4 top:shield:4", "boards"),
+      ("window=9 threshold=5 before=0 after=0 top:detector:4 muon:shield:4", "boards"),
+    ] {
+      expect send("operator", "START {arguments}") == "ERR {rejection}"
+    }
+  })
+}
+
+test "a line that isn't a command closes the connection, and the lines after it aren't run" {
+  with_server(() => {
+    reply = write_bytes("stranger", "HELLO\n{start_run}\n", 1s)
+    expect reply.bytes() == "ERR unknown that isn't a command here\n"
+    expect reply.is_closed()
+    expect send("operator", start_run) == "OK 1"
+  })
+}
+
+test "a shutdown doesn't wait for an idle client" {
+  with_server(() => {
+    expect send("operator", start_run) == "OK 1"
+    since = checkpoint()
+    send_sigterm()
+    expect since.exit_codes() == [0]
+    elapsed_ms = checkpoint().at - since.at
+    expect elapsed_ms < 1000
+  })
+}

@@ -1,0 +1,7 @@
+// Why a request is refused. The client is sent the name and the reason.
+pub table Rejection | reason: Str {
+  unknown           | "that isn't a command here"
+  bad               | "an argument is missing, malformed or out of range"
+  boards            | "a run takes up to 128 boards, with different names and enough detector channels"
+  running           | "the last run hasn't ended"
+}

@@ -1,0 +1,20 @@
+// What counts as an event in a run, and the units that it's measured in.
+
+pub const end_of_time = 1_000_000_000_000_000_000  // about 31 years
+
+// Nanoseconds since the run began, on the clock that the boards share.
+pub type Time = Int where 0 <= it <= end_of_time
+
+// These limits are this server's choices. A window or a margin can last up to a second.
+pub type Window = Int where 1 <= it <= 1_000_000_000
+pub type Margin = Int where 0 <= it <= 1_000_000_000
+
+// A coincidence takes at least two channels.
+pub type Threshold = Int where it >= 2
+
+pub data Trigger {
+  window: Window,        // how long an event lasts, from its first pulse
+  threshold: Threshold,  // how many different channels have to fire in that time
+  before: Margin,        // how long before a shield pulse its veto begins
+  after: Margin,         // how long after a shield pulse its veto lasts
+}
