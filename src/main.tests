@@ -7,8 +7,19 @@ with scenarios
 const start_run =
   "START window=10 threshold=2 before=20 after=50 top:detector:4 bottom:detector:4 muon:shield:2"
 
+fn token_of(name: Str) -> Text { "the-secret-token-of-{name}" }
+
 fn with_server(scenario: fn()) {
-  scenarios.run(main, settings: ["--listen", "127.0.0.1:8090"], scenario)
+  owners = ["operator", "top", "bottom", "muon", "spare"]
+  tokens = owners.map(name => "{name}:{token_of(name)}").join(",")
+  scenarios.run(main, settings: ["--listen", "127.0.0.1:8090", "TOKENS={tokens}"], () => {
+    sign_in("operator", "operator")
+    scenario()
+  })
+}
+
+fn sign_in(connection: Str, name: Str) {
+  expect send(connection, "AUTH {token_of(name)}") == "OK {name}"
 }
 
 // Sends lines on the named connection, which stays open. Returns the replies, with just the name of
@@ -29,12 +40,14 @@ test "one run is open at a time, even after a power failure" {
 
     power_loss()
     start([])
+    sign_in("later", "operator")
     expect send("later", start_run) == "ERR running"
   })
 }
 
 test "when two clients start a run at once, only one succeeds" {
   with_server(() => {
+    for i in 0..2 { sign_in("operator-{i}", "operator") }
     replies = simulate(only: [], () => tasks.map_index(2, i => send("operator-{i}", start_run)))
     expect replies.sorted() == ["ERR running", "OK 1"]
   })
@@ -53,15 +66,33 @@ test "a run that makes no sense is refused" {
       ("window=9 threshold=2 before=0 after=0", "boards"),
       ("window=9 threshold=2 before=0 after=0 top:detector:4 top:shield:4", "boards"),
       ("window=9 threshold=5 before=0 after=0 top:detector:4 muon:shield:4", "boards"),
+      ("window=9 threshold=2 before=0 after=0 tpo:detector:4", "tokenless"),
+      ("window=9 threshold=2 before=0 after=0 operator:detector:4", "tokenless"),
     ] {
       expect send("operator", "START {arguments}") == "ERR {rejection}"
     }
   })
 }
 
+test "only the operator can start a run" {
+  with_server(() => {
+    expect send("stranger", start_run) == "ERR denied"
+    sign_in("board", "top")
+    expect send("board", start_run) == "ERR denied"
+  })
+}
+
+test "a wrong token closes the connection" {
+  with_server(() => {
+    reply = write_bytes("stranger", "AUTH guess\nAUTH {token_of("operator")}\n", 10s)
+    expect reply.bytes() == "ERR token that token isn't known\n"
+    expect reply.is_closed()
+  })
+}
+
 test "a line that isn't a command closes the connection, and the lines after it aren't run" {
   with_server(() => {
-    reply = write_bytes("stranger", "HELLO\n{start_run}\n", 1s)
+    reply = write_bytes("stranger", "HELLO\nAUTH {token_of("operator")}\n{start_run}\n", 1s)
     expect reply.bytes() == "ERR unknown that isn't a command here\n"
     expect reply.is_closed()
     expect send("operator", start_run) == "OK 1"

@@ -3,18 +3,24 @@ import ./boards { Board, ChannelCount, Name, Role }
 import ./rejection { Rejection }
 import ./trigger { Margin, Threshold, Trigger, Window }
 
-pub type Request = start(Trigger, List<Board>)
+pub type Request = auth(token: Text) | start(Trigger, List<Board>)
 
 pub fn parse_request(line: [u8]) -> Request {
   words = (line.utf8() else fail Rejection.unknown).words().list()
   command = words.first() else fail Rejection.unknown
   arguments = words[1..]
   request = match command {
+    "AUTH" => parse_auth(arguments)
     "START" => parse_start(arguments)
     else => fail Rejection.unknown
   }
 
   request else fail Rejection.bad
+}
+
+fn parse_auth(arguments: [Str]) -> Request? {
+  [token] = arguments else return none
+  :auth(token)
 }
 
 fn parse_start(arguments: [Str]) -> Request? {

@@ -4,4 +4,8 @@ pub table Rejection | reason: Str {
   bad               | "an argument is missing, malformed or out of range"
   boards            | "a run takes up to 128 boards, with different names and enough detector channels"
   running           | "the last run hasn't ended"
+  token             | "that token isn't known"
+  later             | "there have been too many wrong tokens, so try again later"
+  denied            | "this connection's token doesn't allow that"
+  tokenless         | "each board needs a token of its own"
 }

@@ -2,9 +2,12 @@
 // what's on disk.
 import error
 import net
+import server/auth_throttle
+import server/config
 import server/listener
 import server/rules
-import ./protocol
+import ./access
+import ./protocol { Request }
 import ./rejection { Rejection }
 import ./runs { Run }
 import ./state { database }
@@ -16,14 +19,17 @@ pub const options: listener.Options = listener.Options {
   files_per_connection: 0,
 }
 
-pub fn handle_connection(edit connection: listener.Connection) {
+pub fn handle_connection(edit connection: listener.Connection, tokens: config.Tokens) {
+  var caller: Text? = none
   loop {
     connection.mark_idle()  // A shutdown doesn't wait for a connection that is between requests.
     line = connection.read_line(max_line_size)
-    reply = respond(protocol.parse_request(line)) catch e {
+    reply = respond(connection.socket, tokens, edit caller, protocol.parse_request(line)) catch e {
       match e {
-        // The client may be speaking another protocol, so its later lines mustn't run as commands.
-        Rejection(:unknown) => return connection.send(refusal(:unknown))
+        // The client may be speaking another protocol, or guessing, so its later lines mustn't run.
+        Rejection(rejection) if rejection is :unknown | :token | :later => {
+          return connection.send(refusal(rejection))
+        }
         Rejection(rejection) => refusal(rejection)
         error.Error(failure) => return connection.send(outage(failure))
       }
@@ -33,12 +39,27 @@ pub fn handle_connection(edit connection: listener.Connection) {
   }
 }
 
-fn respond(request: protocol.Request) -> Text {
+fn respond(socket: net.Conn, tokens: config.Tokens, edit caller: Text?, request: Request) -> Text {
   match request {
+    :auth(token) => {
+      name = owner_of(token, socket, tokens)
+      caller = name
+      "OK {name}\n"
+    }
     :start(trigger, boards) => {
+      access.check_operator(caller)
+      access.check_boards(boards.map(board => board.name), tokens.names())
       run = Run(trigger, boards)
       "OK {database.change(rules.no_caller(), (state, _) => state.start(run))}\n"
     }
+  }
+}
+
+fn owner_of(token: Str, socket: net.Conn, tokens: config.Tokens) -> Text {
+  match auth_throttle.verify_token_text(socket, token, tokens) {
+    :valid(name) => name
+    :invalid => fail Rejection.token
+    :try_later => fail Rejection.later
   }
 }
 
