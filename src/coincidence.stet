@@ -1,0 +1,120 @@
+// Finds the moments when enough different channels fired together.
+import ./trigger { Time, Trigger }
+
+// `board` is a position in the run's list of boards.
+pub data Channel { board: u8, number: u8 }
+pub data Pulse { time: Time, channel: Channel, charge: u32 }
+
+// An event has all the pulses in its window, which begins at the first of them.
+pub data Event { time: Time, pulses: List<Pulse> }
+
+pub spec fn is_in_order(pulses: [Pulse]) -> Bool {
+  every later in 0..pulses.size {
+    every earlier in 0..later { pulses[earlier].time <= pulses[later].time }
+  }
+}
+
+// The number of different channels, which counts each one at its first pulse.
+pub spec fn channel_count(pulses: [Pulse]) -> Int {
+  claim result >= 0
+  claim if result >= 2 {
+    any pulse in pulses { pulse.channel != pulses[0].channel }
+  }
+
+  last = pulses.last() else return 0
+  earlier = pulses[..pulses.size - 1]
+  channel_count(earlier) + Int(not earlier.any(pulse => pulse.channel == last.channel))
+}
+
+// Enough different channels fired within the event's window.
+pub spec fn is_coincidence(event: Event, trigger: Trigger) -> Bool {
+  channel_count(event.pulses) >= trigger.threshold
+    and every pulse in event.pulses { event.time <= pulse.time < event.time + trigger.window }
+}
+
+// Returns the candidate events that begin in `from..to`. Each pulse in turn opens a window. If that
+// has enough channels it's a candidate, and the search goes on from its end. `pulses` has to be
+// complete up to the end of the last window that could open.
+pub fn find_candidates(pulses: [Pulse], trigger: Trigger, from: Int, to: Int) -> List<Event> {
+  proved require is_in_order(pulses)
+  claim every event in result { is_coincidence(event, trigger) and from <= event.time < to }
+
+  // No two windows overlap, so no pulse is in two events.
+  claim every i in 1..result.size { result[i - 1].time + trigger.window <= result[i].time }
+
+  var candidates = List<Event>(), window = Window {}, free_from = from
+  for first, pulse in pulses {
+    invariant window.first == first and window.slides_over(pulses)
+    invariant every i in first..window.end { pulses[i].time < pulses[first].time + trigger.window }
+    invariant free_from >= from
+    invariant every event in candidates {
+      is_coincidence(event, trigger)
+        and from <= event.time < to
+        and event.time + trigger.window <= free_from
+    }
+
+    invariant every i in 1..candidates.size {
+      candidates[i - 1].time + trigger.window <= candidates[i].time
+    }
+
+    if pulse.time >= to { break }
+    closes = pulse.time + trigger.window
+    while window.end < pulses.size and pulses[window.end].time < closes {
+      invariant window.first == first and window.slides_over(pulses)
+      invariant every i in first..window.end { pulses[i].time < closes }
+
+      window.take_next(pulses)
+    }
+
+    if pulse.time >= free_from and window.latest.size >= trigger.threshold {
+      candidates.push(Event { time: pulse.time, pulses: copy pulses[first..window.end] })
+      free_from = closes
+    }
+
+    window.drop_first(pulses)
+  }
+
+  candidates
+}
+
+// The pulses at the positions `first..end`. Sliding it takes constant time for each pulse, however
+// noisy one channel is.
+type Window {
+  first: Size = 0,
+  end: Size = 0,
+  latest: Map<Channel, Size> = Map(),  // the position of each channel's last pulse in the window
+}
+
+spec fn Window.slides_over(self, pulses: [Pulse]) -> Bool {
+  @first <= @end <= pulses.size
+    and @latest.size == channel_count(pulses[@first..@end])
+    and (every channel, at in @latest { @first <= at < @end and pulses[at].channel == channel })
+    and every i in @first..@end { @latest.get(pulses[i].channel) is some(at) and i <= at }
+}
+
+fn Window.take_next(edit self, pulses: [Pulse]) {
+  proved require @slides_over(pulses) and @end < pulses.size
+  claim @slides_over(pulses) and @first == old @first and @end == old @end + 1
+
+  @latest[pulses[@end].channel] = @end
+  @end += 1
+}
+
+fn Window.drop_first(edit self, pulses: [Pulse]) {
+  proved require @slides_over(pulses) and @first < @end
+  claim @slides_over(pulses) and @first == old @first + 1 and @end == old @end
+
+  proof count_without_first(pulses[@first..@end])
+  channel = pulses[@first].channel
+  if @latest.get(channel) == some(@first) { @latest.swap_remove(channel) }
+  @first += 1
+}
+
+proof fn count_without_first(pulses: [Pulse]) {
+  require pulses.size > 0
+  claim channel_count(pulses)
+    == channel_count(pulses[1..])
+      + Int(not pulses[1..].any(pulse => pulse.channel == pulses[0].channel))
+
+  if pulses.size > 1 { count_without_first(pulses[..pulses.size - 1]) }
+}
