@@ -14,3 +14,12 @@ pub fn check_operator(caller: Text?) {
 pub fn check_boards(names: [Text], token_owners: [Text]) {
   if names.any(name => name == operator or not token_owners.has(name)) { fail Rejection.tokenless }
 }
+
+// Returns the name of the only board that the caller may report for.
+pub fn board_of(caller: Text?) -> Text {
+  claim if succeeds { caller == some(result) }
+
+  name = caller else fail Rejection.denied
+  if name == operator { fail Rejection.denied }
+  name
+}

@@ -1,6 +1,6 @@
 // These tests run the real main on a simulated network, disk and clock.
 import tasks
-import server/scenarios { checkpoint, power_loss, send_sigterm, start, write_bytes }
+import server/scenarios { checkpoint, close, power_loss, send_sigterm, start, write_bytes }
 
 with scenarios
 
@@ -32,6 +32,27 @@ fn send(connection: Str, lines: Str) -> Text {
 fn without_reason(line: Str) -> Text {
   if line.words().list() is ["ERR", name, ..] { "ERR {name}" } else { line }
 }
+
+// Connects a board to the first run, on a new connection. Returns the reply to its STREAM.
+fn connect_board(name: Str) -> Text {
+  sign_in(name, name)
+  send(name, "STREAM 1")
+}
+
+fn reconnect_board(name: Str) -> Text {
+  close(name)
+  connect_board(name)
+}
+
+fn with_run(scenario: fn()) {
+  with_server(() => {
+    expect send("operator", start_run) == "OK 1"
+    for name in ["top", "bottom", "muon"] { expect connect_board(name) == "OK 0" }
+    scenario()
+  })
+}
+
+// ## Starting
 
 test "one run is open at a time, even after a power failure" {
   with_server(() => {
@@ -81,6 +102,65 @@ test "only the operator can start a run" {
     expect send("board", start_run) == "ERR denied"
   })
 }
+
+// ## Reporting
+
+test "a board resumes from its last confirmed report, even after a power failure" {
+  with_run(() => {
+    expect send("top", "PULSE 70 1 5\nBUSY 10 20\nUPTO 100\nUPTO 100\nPULSE 100 0 5")
+      == "OK 100\nOK 100"
+    expect reconnect_board("top") == "OK 100"
+
+    power_loss()
+    start([])
+    expect reconnect_board("top") == "OK 100"
+    expect reconnect_board("bottom") == "OK 0"
+  })
+}
+
+test "a bad line discards its whole report, and closes the connection" {
+  with_run(() => {
+    expect send("top", "UPTO 100") == "OK 100"
+    for (lines, rejection) in [
+      ("PULSE 99 0 1", "outside"),
+      ("PULSE 200 0 1", "outside"),
+      ("PULSE 150 4 1", "channel"),
+      ("PULSE 150 0", "bad"),
+      ("PULSE 150 0 4294967296", "bad"),
+      ("BUSY 99 150", "outside"),
+      ("BUSY 150 201", "outside"),
+      ("BUSY 150 150", "backward"),
+      ("UPTO 99", "backward"),
+      ("UPTO 1000000000000000001", "bad"),
+      ("STREAM 1", "unknown"),
+    ] {
+      expect send("top", "{lines}\nUPTO 200\nUPTO 300") == "ERR {rejection}"
+      expect reconnect_board("top") == "OK 100"
+    }
+  })
+}
+
+test "when two connections report the same time for a board, only one counts" {
+  with_run(() => {
+    sign_in("twin", "top")
+    expect send("twin", "STREAM 1") == "OK 0"
+    replies = simulate(only: [], () => tasks.map(["top", "twin"], name => send(name, "UPTO 50")))
+    expect replies.sorted() == ["ERR stale", "OK 50"]
+  })
+}
+
+test "only a run's own boards can report to it" {
+  with_run(() => {
+    expect send("stranger", "STREAM 1") == "ERR denied"
+    expect send("stranger", "UPTO 5") == "ERR unknown"
+    expect send("operator", "STREAM 1") == "ERR denied"
+    expect connect_board("spare") == "ERR missing"
+    sign_in("early", "top")
+    expect send("early", "STREAM 2") == "ERR missing"
+  })
+}
+
+// ## Connections
 
 test "a wrong token closes the connection" {
   with_server(() => {

@@ -1,22 +1,49 @@
 // Parses the lines that clients send. README.md describes them.
 import ./boards { Board, ChannelCount, Name, Role }
 import ./rejection { Rejection }
-import ./trigger { Margin, Threshold, Trigger, Window }
+import ./reports { Record }
+import ./trigger { Margin, Threshold, Time, Trigger, Window }
 
-pub type Request = auth(token: Text) | start(Trigger, List<Board>)
+pub type Request = auth(token: Text) | start(Trigger, List<Board>) | stream(run: Int)
+
+// What a board sends once its STREAM has been accepted.
+pub type StreamLine = record(Record) | up_to(Time)
 
 pub fn parse_request(line: [u8]) -> Request {
-  words = (line.utf8() else fail Rejection.unknown).words().list()
-  command = words.first() else fail Rejection.unknown
+  words = words_of(line)
   arguments = words[1..]
-  request = match command {
+  request = match words[0] {
     "AUTH" => parse_auth(arguments)
     "START" => parse_start(arguments)
+    "STREAM" => parse_only_number(arguments).map(run => Request.stream(run))
     else => fail Rejection.unknown
   }
 
   request else fail Rejection.bad
 }
+
+pub fn parse_stream_line(line: [u8]) -> StreamLine {
+  words = words_of(line)
+  arguments = words[1..]
+  parsed = match words[0] {
+    "PULSE" => parse_pulse(arguments)
+    "BUSY" => parse_busy(arguments)
+    "UPTO" => parse_up_to(arguments)
+    else => fail Rejection.unknown
+  }
+
+  parsed else fail Rejection.bad
+}
+
+fn words_of(line: [u8]) -> List<Str> {
+  claim if succeeds { result.size > 0 }
+
+  words = (line.utf8() else fail Rejection.unknown).words().list()
+  if words.is_empty() { fail Rejection.unknown }
+  words
+}
+
+// ## Requests
 
 fn parse_auth(arguments: [Str]) -> Request? {
   [token] = arguments else return none
@@ -49,5 +76,36 @@ fn parse_board(word: Str) -> Board? {
     channels: try ChannelCount.of(try parse_number(channels)),
   }
 }
+
+// ## A board's stream
+
+fn parse_pulse(arguments: [Str]) -> StreamLine? {
+  [time, channel, charge] = arguments else return none
+  :record(
+    :pulse(
+      try parse_time(time),
+      try u8.of(try parse_number(channel)),
+      try u32.of(try parse_number(charge)),
+    )
+  )
+}
+
+fn parse_busy(arguments: [Str]) -> StreamLine? {
+  [from, to] = arguments else return none
+  :record(:busy(try parse_time(from), try parse_time(to)))
+}
+
+fn parse_up_to(arguments: [Str]) -> StreamLine? {
+  :up_to(try Time.of(try parse_only_number(arguments)))
+}
+
+// ## Numbers
+
+fn parse_only_number(arguments: [Str]) -> Int? {
+  [word] = arguments else return none
+  parse_number(word)
+}
+
+fn parse_time(word: Str) -> Time? { Time.of(try parse_number(word)) }
 
 fn parse_number(word: Str) -> Int? { Int.of(try word.to_u64()) }

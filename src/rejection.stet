@@ -8,4 +8,10 @@ pub table Rejection | reason: Str {
   later             | "there have been too many wrong tokens, so try again later"
   denied            | "this connection's token doesn't allow that"
   tokenless         | "each board needs a token of its own"
+  missing           | "there's no such run, or no such board in it"
+  stale             | "another connection has reported for this board since"
+  backward          | "a report or a busy period ends before it begins"
+  outside           | "a record is outside the time that its report covers"
+  channel           | "the board has no such channel"
+  large             | "a report has too many records"
 }

@@ -2,6 +2,7 @@
 import server/store
 import ./boards { Board, detector_channels, max_boards }
 import ./rejection { Rejection }
+import ./reports { Entry, Report }
 import ./trigger { Trigger }
 
 pub type Run { pub readonly trigger: Trigger, pub readonly boards: List<Board> }
@@ -19,3 +20,19 @@ pub fn Run.new(trigger: Trigger, take boards: List<Board>) -> Run {
 }
 
 pub fn Run.has_ended(self) -> Bool { not @boards.any(board => board.is_active) }
+
+// Returns a board's position in `boards`.
+pub fn Run.find_board(self, name: Str) -> Size {
+  @boards.find_where(board => board.name == name) else fail Rejection.missing
+}
+
+// Moves a board on to the end of its report, and returns the entries to keep until they're settled.
+pub fn Run.accept(edit self, name: Str, report: Report) -> List<Entry> {
+  position = @find_board(name)
+
+  // Each report has to begin where the last one ended, so no time is reported twice or skipped.
+  if report.from != @boards[position].reported { fail Rejection.stale }
+  entries = report.entries(@trigger, @boards[position], u8(position))
+  @boards[position].reported = report.to
+  entries
+}

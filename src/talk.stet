@@ -7,10 +7,12 @@ import server/config
 import server/listener
 import server/rules
 import ./access
-import ./protocol { Request }
+import ./protocol
 import ./rejection { Rejection }
+import ./reports { Record, Report }
 import ./runs { Run }
 import ./state { database }
+import ./trigger { Time }
 
 const max_line_size = 8_192  // There's room for a START with the most boards and the longest names.
 
@@ -19,38 +21,78 @@ pub const options: listener.Options = listener.Options {
   files_per_connection: 0,
 }
 
+type Session {
+  caller: Text? = none,    // the owner of the token that the client has sent
+  stream: Stream? = none,  // After STREAM, the connection carries only that board's reports.
+}
+
+// The records are those since `reported`. They're lost if the connection ends before their UPTO.
+type Stream { run: Int, board: Text, reported: Time, records: List<Record> = [] }
+
 pub fn handle_connection(edit connection: listener.Connection, tokens: config.Tokens) {
-  var caller: Text? = none
+  var session = Session {}
   loop {
     connection.mark_idle()  // A shutdown doesn't wait for a connection that is between requests.
     line = connection.read_line(max_line_size)
-    reply = respond(connection.socket, tokens, edit caller, protocol.parse_request(line)) catch e {
+    reply = session.respond(line, connection.socket, tokens) catch e {
       match e {
-        // The client may be speaking another protocol, or guessing, so its later lines mustn't run.
-        Rejection(rejection) if rejection is :unknown | :token | :later => {
-          return connection.send(refusal(rejection))
-        }
-        Rejection(rejection) => refusal(rejection)
+        Rejection(rejection) if session.survives(rejection) => refusal(rejection)
+        Rejection(rejection) => return connection.send(refusal(rejection))
         error.Error(failure) => return connection.send(outage(failure))
       }
     }
 
-    connection.send(reply)
+    if not reply.is_empty() {
+      connection.send(reply)
+      connection.flush()  // The next request may wait for the disk.
+    }
   }
 }
 
-fn respond(socket: net.Conn, tokens: config.Tokens, edit caller: Text?, request: Request) -> Text {
-  match request {
+// A board's next UPTO would confirm a report that lacks the refused record. Any other client is
+// only cut off if it may be speaking another protocol, or guessing tokens.
+fn Session.survives(self, rejection: Rejection) -> Bool {
+  @stream is none and rejection is not :unknown | :token | :later
+}
+
+fn Session.respond(edit self, line: [u8], socket: net.Conn, tokens: config.Tokens) -> Text {
+  if edit @stream is some(stream) { return stream.respond(protocol.parse_stream_line(line)) }
+
+  match protocol.parse_request(line) {
     :auth(token) => {
       name = owner_of(token, socket, tokens)
-      caller = name
+      @caller = name
       "OK {name}\n"
     }
     :start(trigger, boards) => {
-      access.check_operator(caller)
+      access.check_operator(@caller)
       access.check_boards(boards.map(board => board.name), tokens.names())
       run = Run(trigger, boards)
       "OK {database.change(rules.no_caller(), (state, _) => state.start(run))}\n"
+    }
+    :stream(number) => {
+      board = access.board_of(@caller)
+      run = database.state().run(number)
+      reported = run.boards[run.find_board(board)].reported
+      @stream = Stream { run: number, board, reported }
+      "OK {reported}\n"
+    }
+  }
+}
+
+// A record gets no reply.
+fn Stream.respond(edit self, line: protocol.StreamLine) -> Text {
+  match line {
+    :record(record) => {
+      if @records.size >= reports.max_records { fail Rejection.large }
+      @records.push(record)
+      ""
+    }
+    :up_to(time) => {
+      report = Report { from: @reported, to: time, records: replace(edit @records, []) }
+      database.change(rules.no_caller(), (state, _) => state.report(@run, @board, report))
+      @reported = time
+      "OK {time}\n"
     }
   }
 }

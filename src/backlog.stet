@@ -1,0 +1,26 @@
+// The entries that boards have reported, and that wait for a slower board. They're on disk, so a
+// board can be away for as long as the disk has room.
+import server/store
+import ./reports { Entry }
+
+const chunk_size = 256
+
+data Chunk { entries: List<Entry> }
+
+pub type Backlog {
+  // A chunk's key is the time of its earliest entry, and then a serial number.
+  chunks: store.Table<(Int, Int), Chunk, store.OnDisk> = store.Table(),
+  next_serial: Int = 0,
+}
+
+pub Backlog is store.Tables
+
+pub fn Backlog.new() -> Backlog { Backlog {} }
+
+pub fn Backlog.add(edit self, take entries: List<Entry>) {
+  entries.sort_by_int(entry => entry.time())
+  for chunk in entries.chunks(chunk_size) {
+    @chunks.insert((chunk[0].time(), @next_serial), Chunk { entries: copy chunk })
+    @next_serial += 1
+  }
+}
