@@ -1,0 +1,115 @@
+// The settled part of a run: which candidates survived, and what became of each nanosecond.
+import server/store
+import ./coincidence { Event, find_candidates, is_coincidence, Pulse }
+import ./spans { count_covered, covered_length, covers, Span, which_covered }
+import ./trigger { Time, Trigger }
+
+// A nanosecond is live if an event that began then would be accepted. A dead one counts under the
+// first cause here that applies.
+pub type Ledger {
+  pub readonly length: Time = 0,  // Everything before this time is final.
+  pub readonly live: Time = 0,
+  pub readonly veto: Time = 0,     // near a shield pulse
+  pub readonly blind: Time = 0,    // A board wasn't listening.
+  pub readonly holdoff: Time = 0,  // in the window of an earlier candidate
+  pub readonly accepted: Size = 0,
+  pub readonly rejected: Size = 0,
+
+  // For each cause, how far the dead time that has already begun goes on past `length`.
+  pub readonly veto_until: Int = 0,
+  pub readonly blind_until: Int = 0,
+  pub readonly holdoff_until: Int = 0,
+}
+  claim @live + @veto + @blind + @holdoff == @length
+
+pub Ledger is store.Row
+
+pub fn Ledger.new() -> Ledger { Ledger {} }
+
+pub fn Ledger.dead(self) -> Int {
+  claim @live + result == @length
+
+  @veto + @blind + @holdoff
+}
+
+// What the boards saw, in any order.
+pub data Readout { pulses: List<Pulse>, vetoes: List<Span>, blinds: List<Span> }
+
+// Settles the time from `length` up to `to`, and returns the events that were accepted in it. The
+// readout has to have every span that begins in that time, and every pulse up to a window after it.
+pub fn Ledger.settle(edit self, trigger: Trigger, readout: Readout, to: Time) -> List<Event> {
+  require @length < to
+  claim @length == to and @accepted == old @accepted + result.size
+  claim every event in result {
+    is_coincidence(event, trigger) and old @length <= event.time < to
+  }
+
+  spec all_vetoes = readout.vetoes + [Span { from: old @length, to: old @veto_until }]
+  spec all_blinds = readout.blinds + [Span { from: old @length, to: old @blind_until }]
+
+  // No event is accepted in dead time.
+  claim every event in result {
+    not covers(all_vetoes, event.time)
+      and not covers(all_blinds, event.time)
+      and event.time >= old @holdoff_until
+  }
+
+  // A nanosecond counts once, however many vetoes and blind spans cover it.
+  claim @veto == old @veto + count_covered(all_vetoes, old @length, to)
+  claim @veto + @blind
+    == old @veto + old @blind + count_covered(all_vetoes + all_blinds, old @length, to)
+
+  // A span that has begun is remembered, so the next call doesn't need it.
+  claim every span in all_vetoes { span.from >= to or span.to <= @veto_until }
+  claim every span in all_blinds { span.from >= to or span.to <= @blind_until }
+
+  from = @length
+  var pulses = copy readout.pulses
+  pulses.sort_by_int(pulse => pulse.time)
+  candidates = find_candidates(pulses, trigger, max(from, @holdoff_until), to)
+
+  vetoes = readout.vetoes + [Span { from, to: @veto_until }]
+  blinds = readout.blinds + [Span { from, to: @blind_until }]
+  holdoffs = candidates.map(event => Span { from: event.time + 1, to: event.time + trigger.window })
+    + [Span { from, to: @holdoff_until }]
+  blocks = vetoes + blinds
+  events = outside(blocks, candidates)
+
+  vetoed = covered_length(vetoes, from, to)
+  blocked = covered_length(blocks, from, to)
+  dead = covered_length(blocks + holdoffs, from, to)
+  @length = to
+  @live += to - from - dead
+  @veto += vetoed
+  @blind += blocked - vetoed
+  @holdoff += dead - blocked
+  @accepted += events.size
+  @rejected += candidates.size - events.size
+  @veto_until = last_end(vetoes, to)
+  @blind_until = last_end(blinds, to)
+  @holdoff_until = last_end(holdoffs, to + 1)  // A holdoff begins just after its candidate.
+  events
+}
+
+// Returns the events that begin outside all of the spans.
+fn outside(blocks: [Span], events: [Event]) -> List<Event> {
+  require every i in 1..events.size { events[i - 1].time <= events[i].time }
+  claim every event in result { events.has(event) and not covers(blocks, event.time) }
+  claim every event in events { covers(blocks, event.time) or result.has(event) }
+
+  is_blocked = which_covered(blocks, events.map(event => Int(event.time)))
+  var kept = List<Event>()
+  for at, event in events {
+    if not is_blocked[at] { kept.push(event) }
+  }
+
+  kept
+}
+
+// Returns the latest end of a span that begins before `time`, or 0.
+fn last_end(all: [Span], time: Int) -> Int {
+  claim every span in all { span.from >= time or span.to <= result }
+  claim result == 0 or any span in all { span.from < time and span.to == result }
+
+  all.filter(span => span.from < time).map(span => span.to).max() else 0
+}
