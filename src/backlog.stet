@@ -24,3 +24,26 @@ pub fn Backlog.add(edit self, take entries: List<Entry>) {
     @next_serial += 1
   }
 }
+
+// Returns a time up to which `from..to` has about `size` entries, or `to` if it has fewer.
+pub fn Backlog.end_of_batch(self, from: Int, to: Int, size: Int) -> Int {
+  var count = 0
+  for row in @chunks.all().from(from).before(to) {
+    if count >= size { return row.key().0 }
+    count += row.value().entries.size
+  }
+
+  to
+}
+
+// Removes and returns the entries in `from..to`, along with some later ones. The backlog mustn't
+// have any before `from`, which lets the walk skip the rows that earlier calls removed.
+pub fn Backlog.take_entries(edit self, from: Int, to: Int) -> List<Entry> {
+  var entries = List<Entry>()
+  for (key, chunk) in @chunks.all().from(from).before(to).to_list() {
+    entries.extend(chunk.entries)
+    @chunks.remove(key)
+  }
+
+  entries
+}

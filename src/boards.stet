@@ -1,5 +1,5 @@
 // The readout boards of a run.
-import ./trigger { Time }
+import ./trigger { Time, Trigger }
 
 // These limits are this server's choices.
 pub const max_boards = 128
@@ -21,4 +21,32 @@ pub data Board {
 
 pub fn detector_channels(boards: [Board]) -> Int {
   boards.sum(board => if board.role is :detector { board.channels } else { 0 })
+}
+
+// The board has reported everything that could change an event that begins at `time`.
+pub spec fn has_cleared(board: Board, trigger: Trigger, time: Int) -> Bool {
+  match board.role {
+    :detector => board.reported >= time + trigger.window
+    :shield => board.reported >= time + trigger.window + trigger.before
+  }
+}
+
+// Returns the time before which everything can be settled. With no active board, that's the
+// furthest that any has reported.
+pub fn horizon(boards: [Board], trigger: Trigger) -> Time {
+  claim every board in boards {
+    if board.is_active and result > 0 { has_cleared(board, trigger, result - 1) }
+  }
+
+  // It waits no longer than it has to.
+  claim (any board in boards { board.is_active and not has_cleared(board, trigger, result) })
+    or every board in boards { not board.is_active and board.reported <= result }
+
+  var earliest = boards.map(board => board.reported).max() else 0
+  for board in boards {
+    reach = if board.role is :shield { trigger.window + trigger.before } else { trigger.window }
+    if board.is_active { earliest = min(earliest, max(board.reported - reach + 1, 0)) }
+  }
+
+  earliest
 }

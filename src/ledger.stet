@@ -35,6 +35,15 @@ pub fn Ledger.dead(self) -> Int {
 // What the boards saw, in any order.
 pub data Readout { pulses: List<Pulse>, vetoes: List<Span>, blinds: List<Span> }
 
+// Records spans that begin before `length`, as those from the run's first moments may.
+pub fn Ledger.add_begun(edit self, readout: Readout) {
+  claim every span in readout.vetoes { span.from >= @length or span.to <= @veto_until }
+  claim every span in readout.blinds { span.from >= @length or span.to <= @blind_until }
+
+  @veto_until = max(@veto_until, last_end(readout.vetoes, @length))
+  @blind_until = max(@blind_until, last_end(readout.blinds, @length))
+}
+
 // Settles the time from `length` up to `to`, and returns the events that were accepted in it. The
 // readout has to have every span that begins in that time, and every pulse up to a window after it.
 pub fn Ledger.settle(edit self, trigger: Trigger, readout: Readout, to: Time) -> List<Event> {
@@ -65,7 +74,9 @@ pub fn Ledger.settle(edit self, trigger: Trigger, readout: Readout, to: Time) ->
 
   from = @length
   var pulses = copy readout.pulses
-  pulses.sort_by_int(pulse => pulse.time)
+
+  // Ties are broken too, so that an event doesn't depend on which board reported first.
+  pulses.sort_by(pulse => (pulse.time, pulse.channel.board, pulse.channel.number, pulse.charge))
   candidates = find_candidates(pulses, trigger, max(from, @holdoff_until), to)
 
   vetoes = readout.vetoes + [Span { from, to: @veto_until }]

@@ -10,6 +10,7 @@ import server/config
 import server/listener
 import server/saved_state
 import server/saved_state_disk
+import ./settling
 import ./state { database }
 import ./talk
 
@@ -26,6 +27,7 @@ fn run_listener(address: net.Address, tokens: config.Tokens) {
     port => Console.line("listening on {address.line_with_port(port)}"),
     connection => talk.handle_connection(edit connection, tokens),
     talk.send_goodbye,
+    background: settling.catch_up,
   )
   if not has_listened { tasks.quit(1) }
 }

@@ -4,7 +4,12 @@ import ./rejection { Rejection }
 import ./reports { Record }
 import ./trigger { Margin, Threshold, Time, Trigger, Window }
 
-pub type Request = auth(token: Text) | start(Trigger, List<Board>) | stream(run: Int)
+pub type Request =
+  | auth(token: Text)
+  | start(Trigger, List<Board>)
+  | stream(run: Int)
+  | status(run: Int?)
+  | events(run: Int, after: Int)
 
 // What a board sends once its STREAM has been accepted.
 pub type StreamLine = record(Record) | up_to(Time)
@@ -15,6 +20,8 @@ pub fn parse_request(line: [u8]) -> Request {
   request = match words[0] {
     "AUTH" => parse_auth(arguments)
     "START" => parse_start(arguments)
+    "STATUS" => parse_status(arguments)
+    "EVENTS" => parse_events(arguments)
     "STREAM" => parse_only_number(arguments).map(run => Request.stream(run))
     else => fail Rejection.unknown
   }
@@ -74,6 +81,18 @@ fn parse_board(word: Str) -> Board? {
     name: try Name.of(name),
     role: try Role.from_name(role),
     channels: try ChannelCount.of(try parse_number(channels)),
+  }
+}
+
+fn parse_status(arguments: [Str]) -> Request? {
+  if arguments.is_empty() { :status(none) } else { :status(try parse_only_number(arguments)) }
+}
+
+fn parse_events(arguments: [Str]) -> Request? {
+  match arguments {
+    [run] => :events(try parse_number(run), 0)
+    [run, after] => :events(try parse_number(run), try parse_number(after))
+    else => none
   }
 }
 

@@ -2,14 +2,25 @@
 import server/saved_state
 import server/store
 import ./backlog { Backlog }
+import ./coincidence { Event }
 import ./rejection { Rejection }
 import ./reports { Report }
 import ./runs { Run }
+
+// About how many entries one change settles, so that a board's catching up doesn't stall the
+// others.
+pub const usual_batch_size = 20_000
+
+// A page of events ends once it has this many pulses.
+const pulses_per_page = 10_000
 
 pub type State {
   // Runs are numbered from 1. All but the latest have ended.
   runs: store.Table<Int, Run> = store.Table(),
   backlog: Backlog = Backlog(),  // the latest run's
+
+  // The accepted events, by run and then by their number in it, which starts at 1.
+  events: store.Table<(Int, Int), Event, store.OnDisk> = store.Table(),
 }
 
 pub State is store.Tables
@@ -17,16 +28,37 @@ pub State is store.Tables
 pub const database = saved_state.Database<State>.new()
 
 pub State is saved_state.Stored {
-  fn rules(_before: State, _after: State, edit _tx: saved_state.Tx) {}
+  // This runs after every change, and nothing is saved if a rule is broken.
+  fn rules(before: State, after: State, edit tx: saved_state.Tx) {
+    events_are_final = after.events.all_old_rows(before.events, _ => false)
+    tx.guard_rule("an event is never changed or removed", events_are_final)
+  }
 }
 
 pub fn State.latest_run(self) -> Int { @runs.size() }
 
 pub fn State.run(self, number: Int) -> Run { @runs.get(number) else fail Rejection.missing }
 
+// Returns the next page of a run's events, with their numbers. It's empty only if there are no
+// more.
+pub fn State.events_after(self, number: Int, after: Int) -> List<(Int, Event)> {
+  var page = List<(Int, Event)>(), pulses = 0
+  for row in @events.all().under(number).after((number, after)) {
+    event = row.value()
+    pulses += event.pulses.size
+    page.push((row.key().1, event))
+    if pulses >= pulses_per_page { break }
+  }
+
+  page
+}
+
 // Returns the new run's number.
 pub fn State.start(edit self, take run: Run) -> Int {
-  if @runs.get(@latest_run()) is some(last) and not last.has_ended() { fail Rejection.running }
+  if @runs.get(@latest_run()) is some(last) and last.phase() is not :ended {
+    fail Rejection.running
+  }
+
   number = @latest_run() + 1
   @runs.insert(number, run)
   number
@@ -35,5 +67,25 @@ pub fn State.start(edit self, take run: Run) -> Int {
 pub fn State.report(edit self, number: Int, board: Str, report: Report) {
   var run = @run(number)
   @backlog.add(run.accept(board, report))
+  @runs.put(number, run)
+}
+
+pub fn State.can_settle(self) -> Bool { @runs.get(@latest_run())?.can_settle() else false }
+
+// Settles the next batch of the latest run's backlog, if its boards have reported far enough.
+pub fn State.settle_batch(edit self, batch_size: Int = usual_batch_size) {
+  if not @can_settle() { return }
+  number = @latest_run()
+  var run = @runs.get(number) else panic("only a run can be settled")
+  (from, horizon, window) = (run.ledger.length, run.horizon(), run.trigger.window)
+
+  // A batch has to read a window ahead anyway, so it covers at least that much.
+  to = min(max(@backlog.end_of_batch(from, horizon, batch_size), from + window), horizon)
+  var entries = @backlog.take_entries(from, to + window)
+  first_id = run.ledger.accepted + 1
+  for at, event in take run.settle(entries, to) { @events.insert((number, first_id + at), event) }
+
+  entries.retain(entry => entry.time() >= to)
+  @backlog.add(entries)
   @runs.put(number, run)
 }

@@ -6,9 +6,11 @@ import server/auth_throttle
 import server/config
 import server/listener
 import server/rules
+import server/store
 import ./access
 import ./protocol
 import ./rejection { Rejection }
+import ./replies
 import ./reports { Record, Report }
 import ./runs { Run }
 import ./state { database }
@@ -77,6 +79,14 @@ fn Session.respond(edit self, line: [u8], socket: net.Conn, tokens: config.Token
       @stream = Stream { run: number, board, reported }
       "OK {reported}\n"
     }
+    :status(asked_for) => {
+      state = database.state()
+      number = asked_for else state.latest_run()
+      replies.status(number, state.run(number))
+    }
+    :events(number, after) => store.read_state(database.state(), state => {
+      replies.events(state.run(number), state.events_after(number, after))
+    })
   }
 }
 
@@ -90,7 +100,11 @@ fn Stream.respond(edit self, line: protocol.StreamLine) -> Text {
     }
     :up_to(time) => {
       report = Report { from: @reported, to: time, records: replace(edit @records, []) }
-      database.change(rules.no_caller(), (state, _) => state.report(@run, @board, report))
+      database.change(rules.no_caller(), (state, _) => {
+        state.report(@run, @board, report)
+        state.settle_batch()
+      })
+
       @reported = time
       "OK {time}\n"
     }

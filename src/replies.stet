@@ -1,0 +1,40 @@
+// Writes what physicists read. A listing is `OK n` followed by n lines.
+import ./coincidence { Event }
+import ./runs { Run }
+
+pub fn status(number: Int, run: Run) -> Text {
+  (trigger, ledger) = (run.trigger, run.ledger)
+  summary: List<Text> = [
+    "RUN {number} {run.phase().name} window={trigger.window} threshold={trigger.threshold}"
+      + " before={trigger.before} after={trigger.after}",
+    "TIME length={ledger.length} live={ledger.live} dead={ledger.dead()}"
+      + " veto={ledger.veto} blind={ledger.blind} holdoff={ledger.holdoff}",
+    "CANDIDATES accepted={ledger.accepted} rejected={ledger.rejected}",
+  ]
+
+  listing(
+    summary + run.boards.map(board => {
+      state = if board.is_active { "active" } else { "left" }
+      "BOARD {board.name}:{board.role.name}:{board.channels} {state} reported={board.reported}"
+    })
+  )
+}
+
+pub fn events(run: Run, page: [(Int, Event)]) -> Text {
+  listing(page.map(((id, event)) => {
+    var line = "EVENT {id} {event.time}"
+    for pulse in event.pulses {
+      board = run.boards[pulse.channel.board].name
+      line.add(" {board}:{pulse.channel.number}:{pulse.time}:{pulse.charge}")
+    }
+
+    line
+  }))
+}
+
+fn listing(lines: [Text]) -> Text {
+  var text = "OK {lines.size}\n"
+  for line in lines { text.add("{line}\n") }
+
+  text
+}

@@ -1,0 +1,17 @@
+// Settles the backlog that builds up while one board lags behind the others.
+import tasks
+import server/rules
+import ./state { database }
+
+// Each report settles one batch itself. This does the rest, and carries on after a restart.
+pub fn catch_up() {
+  while tasks.sleep(100ms) is :woke {
+    while database.state().can_settle() {
+      database.change(rules.no_caller(), (state, _) => state.settle_batch()) catch e {
+        if tasks.is_canceled() { return }
+        Log.line("can't settle the backlog yet: {e}")
+        if tasks.sleep(5s) is not :woke { return }
+      }
+    }
+  }
+}
