@@ -19,8 +19,12 @@ pub data Board {
   is_active: Bool = true,
 }
 
-pub fn detector_channels(boards: [Board]) -> Int {
-  boards.sum(board => if board.role is :detector { board.channels } else { 0 })
+// Counts the detector channels at a time, without the boards that had left by then.
+pub fn detector_channels(boards: [Board], time: Time) -> Int {
+  boards.sum(board => {
+    is_present = board.is_active or time < board.reported
+    if board.role is :detector and is_present { board.channels } else { 0 }
+  })
 }
 
 // The board has reported everything that could change an event that begins at `time`.

@@ -287,6 +287,104 @@ test "boards that report at once all get into the event" {
   })
 }
 
+// ## Ending
+
+test "a lost connection holds events back until the operator drops its board" {
+  with_run(() => {
+    report("top", "PULSE 100 0 5\nPULSE 101 1 5", 1_009)
+    report("muon", "", 1_029)
+    close("bottom")
+    wait(10s)
+    expect send("physicist", "EVENTS 1") == "OK 0"
+
+    expect send("operator", "DROP 1 bottom") == "OK"
+    expect send("physicist", "EVENTS 1") == "OK 1\nEVENT 1 100 top:0:100:5 top:1:101:5"
+    expect status("TIME") == "TIME length=1000 live=941 dead=59 veto=0 blind=50 holdoff=9"
+    expect status("BOARD bottom") == "BOARD bottom:detector:4 left reported=0"
+    expect connect_board("bottom") == "ERR left"
+  })
+}
+
+test "nothing is accepted, and no time is live, once the shield is gone" {
+  with_run(() => {
+    report("muon", "", 500)
+    expect send("muon", "LEAVE") == "OK"
+    report("top", "PULSE 471 0 5\nPULSE 471 1 5", 1_009)
+    report("bottom", "", 1_009)
+    expect status("CANDIDATES") == "CANDIDATES accepted=0 rejected=1"
+    expect status("TIME") == "TIME length=1000 live=421 dead=579 veto=0 blind=579 holdoff=0"
+  })
+}
+
+test "a run ends at the furthest report once every board has left, and the next one starts afresh" {
+  with_run(() => {
+    report("top", "PULSE 100 0 5\nPULSE 101 1 5\nPULSE 599 0 5", 600)
+    report("bottom", "", 400)
+    report("muon", "", 1_000)
+    for board in ["top", "bottom", "muon"] { expect send(board, "LEAVE") == "OK" }
+
+    // With no detector board after 600, it's blind from 591.
+    expect status("RUN").starts_with("RUN 1 ended")
+    expect status("TIME") == "TIME length=1000 live=532 dead=468 veto=0 blind=459 holdoff=9"
+
+    expect send("operator", start_run) == "OK 2"
+    expect send("physicist", "EVENTS 2") == "OK 0"
+    expect send("physicist", "EVENTS 1") == "OK 1\nEVENT 1 100 top:0:100:5 top:1:101:5"
+    expect send("operator", "STOP 1") == "OK"
+    expect status("RUN").starts_with("RUN 2 running")
+  })
+}
+
+test "STOP keeps every confirmed report, and refuses later ones" {
+  with_run(() => {
+    report("top", "PULSE 100 0 5\nPULSE 101 1 5", 200)
+    report("muon", "", 200)
+    expect send("operator", "STOP 1") == "OK"
+    expect send("bottom", "PULSE 102 0 5\nUPTO 200") == "ERR left"
+    expect send("physicist", "EVENTS 1") == "OK 1\nEVENT 1 100 top:0:100:5 top:1:101:5"
+  })
+}
+
+test "a report that races with STOP is either confirmed and counted, or refused" {
+  with_run(() => {
+    report("top", "PULSE 100 0 5", 200)
+    report("muon", "", 200)
+    (reply, _) = simulate(
+      only: [],
+      () => tasks.all(
+        () => send("bottom", "PULSE 102 0 5\nUPTO 200"),
+        () => send("operator", "STOP 1"),
+      ),
+    )
+
+    outcome = (reply, send("physicist", "EVENTS 1"))
+    expect outcome == ("OK 200", "OK 1\nEVENT 1 100 top:0:100:5 bottom:0:102:5")
+      or outcome == ("ERR left", "OK 0")
+  })
+}
+
+test "a board can't leave with unconfirmed records, or from a stale connection" {
+  with_run(() => {
+    expect send("top", "PULSE 1 0 5\nLEAVE") == "ERR unfinished"
+    sign_in("twin", "bottom")
+    expect send("twin", "STREAM 1\nUPTO 9") == "OK 0\nOK 9"
+    expect send("bottom", "LEAVE") == "ERR stale"
+    expect not status("BOARD").contains("left")
+  })
+}
+
+test "only the operator can drop a board or stop a run" {
+  with_run(() => {
+    sign_in("board", "top")
+    for client in ["board", "stranger"] {
+      expect send(client, "DROP 1 muon\nSTOP 1") == "ERR denied\nERR denied"
+    }
+
+    expect send("operator", "DROP 1 spare\nSTOP 2") == "ERR missing\nERR missing"
+    expect not status("BOARD").contains("left")
+  })
+}
+
 // ## Connections
 
 test "a wrong token closes the connection" {

@@ -7,12 +7,14 @@ import ./trigger { Margin, Threshold, Time, Trigger, Window }
 pub type Request =
   | auth(token: Text)
   | start(Trigger, List<Board>)
+  | drop(run: Int, board: Text)
+  | stop(run: Int)
   | stream(run: Int)
   | status(run: Int?)
   | events(run: Int, after: Int)
 
 // What a board sends once its STREAM has been accepted.
-pub type StreamLine = record(Record) | up_to(Time)
+pub type StreamLine = record(Record) | up_to(Time) | leave
 
 pub fn parse_request(line: [u8]) -> Request {
   words = words_of(line)
@@ -20,6 +22,8 @@ pub fn parse_request(line: [u8]) -> Request {
   request = match words[0] {
     "AUTH" => parse_auth(arguments)
     "START" => parse_start(arguments)
+    "DROP" => parse_drop(arguments)
+    "STOP" => parse_only_number(arguments).map(run => Request.stop(run))
     "STATUS" => parse_status(arguments)
     "EVENTS" => parse_events(arguments)
     "STREAM" => parse_only_number(arguments).map(run => Request.stream(run))
@@ -36,6 +40,7 @@ pub fn parse_stream_line(line: [u8]) -> StreamLine {
     "PULSE" => parse_pulse(arguments)
     "BUSY" => parse_busy(arguments)
     "UPTO" => parse_up_to(arguments)
+    "LEAVE" => if arguments.is_empty() { some(StreamLine.leave) } else { none }
     else => fail Rejection.unknown
   }
 
@@ -82,6 +87,11 @@ fn parse_board(word: Str) -> Board? {
     role: try Role.from_name(role),
     channels: try ChannelCount.of(try parse_number(channels)),
   }
+}
+
+fn parse_drop(arguments: [Str]) -> Request? {
+  [run, board] = arguments else return none
+  :drop(try parse_number(run), board)
 }
 
 fn parse_status(arguments: [Str]) -> Request? {

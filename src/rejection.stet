@@ -14,4 +14,6 @@ pub table Rejection | reason: Str {
   outside           | "a record is outside the time that its report covers"
   channel           | "the board has no such channel"
   large             | "a report has too many records"
+  left              | "the board has left this run"
+  unfinished        | "a board has to send UPTO for its records before it leaves"
 }

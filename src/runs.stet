@@ -4,9 +4,9 @@ import ./boards { Board, detector_channels, has_cleared, horizon, max_boards }
 import ./coincidence { Event, is_coincidence }
 import ./ledger { Ledger, Readout }
 import ./rejection { Rejection }
-import ./reports { Entry, Report }
+import ./reports { blinded_by, Entry, Report }
 import ./spans { Span }
-import ./trigger { Time, Trigger }
+import ./trigger { end_of_time, Time, Trigger }
 
 pub type Run {
   pub readonly trigger: Trigger,
@@ -23,7 +23,7 @@ pub Run is store.Row
 pub fn Run.new(trigger: Trigger, take boards: List<Board>) -> Run {
   if boards.size > max_boards
       or Set.of(boards.map(board => board.name)).size < boards.size
-      or detector_channels(boards) < trigger.threshold {
+      or detector_channels(boards, 0) < trigger.threshold {
     fail Rejection.boards
   }
 
@@ -41,21 +41,53 @@ pub fn Run.phase(self) -> Phase {
 // ## Reports
 
 // Returns a board's position in `boards`.
-pub fn Run.find_board(self, name: Str) -> Size {
+fn Run.find_board(self, name: Str) -> Size {
   @boards.find_where(board => board.name == name) else fail Rejection.missing
+}
+
+// Returns the time at which a board's next report has to begin.
+pub fn Run.resume_time(self, name: Str) -> Time {
+  board = @boards[@find_board(name)]
+  if not board.is_active { fail Rejection.left }
+  board.reported
 }
 
 // Moves a board on to the end of its report, and returns the entries to keep until they're settled.
 pub fn Run.accept(edit self, name: Str, report: Report) -> List<Entry> {
-  position = @find_board(name)
+  // No time is reported twice or skipped.
+  claim if succeeds {
+    any at in 0..@boards.size {
+      @boards[at].name == name
+        and (old @boards)[at].reported == report.from
+        and @boards[at].reported == report.to
+    }
+  }
 
-  // Each report has to begin where the last one ended, so no time is reported twice or skipped.
-  if report.from != @boards[position].reported { fail Rejection.stale }
+  if report.from != @resume_time(name) { fail Rejection.stale }
+  position = @find_board(name)
   var entries = report.entries(@trigger, @boards[position], u8(position))
   @boards[position].reported = report.to
   @ledger.add_begun(readout_of(entries.filter(entry => entry.time() < @ledger.length)))
   entries.retain(entry => entry.time() >= @ledger.length)
   entries
+}
+
+// ## Ending
+
+// A board leaves of its own accord. It says where it thinks that its reports ended.
+pub fn Run.leave(edit self, name: Str, reported: Time) {
+  if reported != @resume_time(name) { fail Rejection.stale }
+  @drop_board(name)
+}
+
+// Stops waiting for a board. What it has already reported still counts.
+pub fn Run.drop_board(edit self, name: Str) {
+  position = @find_board(name)
+  @boards[position].is_active = false
+}
+
+pub fn Run.stop(edit self) {
+  for edit board in @boards { board.is_active = false }
 }
 
 // ## Settling
@@ -85,12 +117,18 @@ pub fn Run.settle(edit self, entries: [Entry], to: Time) -> List<Event> {
 
 // Returns the spans that are blind because no board was there to report.
 fn Run.gaps(self) -> List<Span> {
-  // A shield pulse from before the run would have gone unseen.
-  if @boards.any(board => board.role is :shield) {
-    [Span { from: 0, to: @trigger.after }]
-  } else {
-    []
+  var gaps = List<Span>()
+  for board in @boards {
+    // A shield pulse from before the run would have gone unseen.
+    if board.role is :shield { gaps.push(Span { from: 0, to: @trigger.after }) }
+
+    if board.is_active { continue }
+    if board.role is :shield or detector_channels(@boards, board.reported) < @trigger.threshold {
+      gaps.push(blinded_by(@trigger, board.role, board.reported, end_of_time))
+    }
   }
+
+  gaps
 }
 
 fn readout_of(entries: [Entry]) -> Readout {

@@ -3,7 +3,8 @@ import tasks
 import server/rules
 import ./state { database }
 
-// Each report settles one batch itself. This does the rest, and carries on after a restart.
+// Each report or departure settles one batch itself. This does the rest, and carries on after a
+// restart.
 pub fn catch_up() {
   while tasks.sleep(100ms) is :woke {
     while database.state().can_settle() {

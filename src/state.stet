@@ -64,6 +64,10 @@ pub fn State.start(edit self, take run: Run) -> Int {
   number
 }
 
+pub fn State.edit_run(edit self, number: Int, make_edit: fn(edit Run) fails Rejection) {
+  if not @runs.update(number, run => make_edit(edit run)) { fail Rejection.missing }
+}
+
 pub fn State.report(edit self, number: Int, board: Str, report: Report) {
   var run = @run(number)
   @backlog.add(run.accept(board, report))

@@ -13,7 +13,7 @@ import ./rejection { Rejection }
 import ./replies
 import ./reports { Record, Report }
 import ./runs { Run }
-import ./state { database }
+import ./state { database, State }
 import ./trigger { Time }
 
 const max_line_size = 8_192  // There's room for a START with the most boards and the longest names.
@@ -72,10 +72,19 @@ fn Session.respond(edit self, line: [u8], socket: net.Conn, tokens: config.Token
       run = Run(trigger, boards)
       "OK {database.change(rules.no_caller(), (state, _) => state.start(run))}\n"
     }
+    :drop(number, board) => {
+      access.check_operator(@caller)
+      change_and_settle(state => state.edit_run(number, run => run.drop_board(board)))
+      "OK\n"
+    }
+    :stop(number) => {
+      access.check_operator(@caller)
+      change_and_settle(state => state.edit_run(number, run => run.stop()))
+      "OK\n"
+    }
     :stream(number) => {
       board = access.board_of(@caller)
-      run = database.state().run(number)
-      reported = run.boards[run.find_board(board)].reported
+      reported = database.state().run(number).resume_time(board)
       @stream = Stream { run: number, board, reported }
       "OK {reported}\n"
     }
@@ -100,15 +109,24 @@ fn Stream.respond(edit self, line: protocol.StreamLine) -> Text {
     }
     :up_to(time) => {
       report = Report { from: @reported, to: time, records: replace(edit @records, []) }
-      database.change(rules.no_caller(), (state, _) => {
-        state.report(@run, @board, report)
-        state.settle_batch()
-      })
-
+      change_and_settle(state => state.report(@run, @board, report))
       @reported = time
       "OK {time}\n"
     }
+    :leave => {
+      if not @records.is_empty() { fail Rejection.unfinished }
+      change_and_settle(state => state.edit_run(@run, run => run.leave(@board, @reported)))
+      "OK\n"
+    }
   }
+}
+
+// Whatever moves a board on also settles a batch, so that the backlog keeps pace with the boards.
+fn change_and_settle(apply: fn(edit State) fails Rejection) {
+  database.change(rules.no_caller(), (state, _) => {
+    apply(edit state)
+    state.settle_batch()
+  })
 }
 
 fn owner_of(token: Str, socket: net.Conn, tokens: config.Tokens) -> Text {
