@@ -1,0 +1,89 @@
+// A slow, plain version of a run, written from README.md. It sees all of the data at once, goes
+// through it a nanosecond at a time, and calls nothing of the server's.
+
+pub data Hit { time: Int, channel: Int, charge: Int }
+
+// All that a board will ever report. It leaves at `end`.
+pub data Tape { is_shield: Bool, channels: Int, hits: List<Hit>, busy: List<(Int, Int)>, end: Int }
+
+pub data World { window: Int, threshold: Int, before: Int, after: Int, tapes: List<Tape> }
+
+// A pulse is its time, board, channel and charge.
+pub data Outcome {
+  events: List<List<(Int, Int, Int, Int)>> = [],
+  rejected: Int = 0,
+  live: Int = 0,
+  veto: Int = 0,
+  blind: Int = 0,
+  holdoff: Int = 0,
+}
+
+// Returns what the first `length` nanoseconds come to.
+pub fn World.outcome(self, length: Int) -> Outcome {
+  var outcome = Outcome {}, free_from = 0
+  for time in 0..length {
+    (is_vetoed, is_blind, is_free) = (@is_vetoed(time), @is_blind(time), time >= free_from)
+    if is_vetoed {
+      outcome.veto += 1
+    } else if is_blind {
+      outcome.blind += 1
+    } else if not is_free {
+      outcome.holdoff += 1
+    } else {
+      outcome.live += 1
+    }
+
+    pulses = @window_at(time)
+    channels = Set.of(pulses.map(pulse => (pulse.1, pulse.2)))
+    if is_free and channels.size >= @threshold and pulses[0].0 == time {
+      free_from = time + @window
+      if is_vetoed or is_blind { outcome.rejected += 1 } else { outcome.events.push(pulses) }
+    }
+  }
+
+  outcome
+}
+
+fn World.window_at(self, time: Int) -> List<(Int, Int, Int, Int)> {
+  var pulses = List<(Int, Int, Int, Int)>()
+  for board, tape in @tapes {
+    for hit in tape.hits {
+      if not tape.is_shield and time <= hit.time < time + @window {
+        pulses.push((hit.time, board, hit.channel, hit.charge))
+      }
+    }
+  }
+
+  pulses.sorted()
+}
+
+fn World.is_vetoed(self, time: Int) -> Bool {
+  for moment in time..time + @window {
+    for tape in @tapes {
+      if tape.is_shield
+          and tape.hits.any(hit => hit.time - @before <= moment <= hit.time + @after) {
+        return true
+      }
+    }
+  }
+
+  false
+}
+
+fn World.is_blind(self, time: Int) -> Bool {
+  detectors = @tapes.filter(tape => not tape.is_shield)
+  for moment in time..time + @window {
+    channels = detectors.sum(tape => if moment < tape.end { tape.channels } else { 0 })
+    if channels < @threshold or detectors.any(tape => tape.is_busy(moment)) { return true }
+  }
+
+  for moment in time - @after..time + @window + @before {
+    if @tapes.any(tape => tape.is_shield and (tape.is_busy(moment) or not 0 <= moment < tape.end)) {
+      return true
+    }
+  }
+
+  false
+}
+
+fn Tape.is_busy(self, moment: Int) -> Bool { @busy.any(((from, to)) => from <= moment < to) }

@@ -1,0 +1,140 @@
+// Compares the stored state with the model, as random boards report at random paces.
+import random
+import ./boards { Board }
+import ./model { Hit, Outcome, Tape, World }
+import ./reports { Record }
+import ./trigger { Trigger }
+
+fn random_tape(edit rng: random.Rng, is_shield: Bool) -> Tape {
+  (channels, end) = (1 + rng.below(3), 200 - rng.below(if rng.below(4) == 0 { 200 } else { 10 }))
+  var hits = List<Hit>(), busy = List<(Int, Int)>()
+  for _ in 0..rng.below(if is_shield { 6 } else { 60 }) {
+    hits.push(Hit { time: rng.below(end), channel: rng.below(channels), charge: rng.below(3) })
+  }
+
+  for _ in 0..rng.below(3) {
+    from = rng.below(end)
+    busy.push((from, min(from + 1 + rng.below(15), end)))
+  }
+
+  Tape { is_shield, channels, hits, busy, end }
+}
+
+fn random_world(edit rng: random.Rng) -> World {
+  var tapes = List<Tape>()
+  for _ in 0..2 + rng.below(2) { tapes.push(random_tape(edit rng, is_shield: false)) }
+  channels = tapes.sum(tape => tape.channels)
+  for _ in 0..rng.below(3) { tapes.push(random_tape(edit rng, is_shield: true)) }
+
+  rng.shuffle(edit tapes)
+  World {
+    window: 1 + rng.below(10),
+    threshold: min(2 + rng.below(3), channels),
+    before: rng.below(12),
+    after: rng.below(12),
+    tapes,
+  }
+}
+
+fn state_for(world: World) -> State {
+  World { window, threshold, before, after, tapes } = world
+  run_boards = List.filled_by(tapes.size, at => Board {
+    name: "{at}",
+    role: if tapes[at].is_shield { :shield } else { :detector },
+    channels: tapes[at].channels,
+  })
+
+  var state = State {}
+  expect state.start(Run(Trigger { window, threshold, before, after }, run_boards)) == 1
+  state
+}
+
+fn report_of(tape: Tape, from: Int, to: Int) -> Report {
+  var records = List<Record>()
+  for hit in tape.hits {
+    if from <= hit.time < to {
+      records.push(:pulse(hit.time, u8(hit.channel), u32(hit.charge)))
+    }
+  }
+
+  for (start, end) in tape.busy {
+    if max(start, from) < min(end, to) { records.push(:busy(max(start, from), min(end, to))) }
+  }
+
+  Report { from, to, records }
+}
+
+fn State.outcome(self) -> Outcome {
+  ledger = @run(1).ledger
+  page = @events_after(1, 0)
+  expect page.map(((id, _)) => id) == List.filled_by(ledger.accepted, i => i + 1)
+  expect page.all(((_, event)) => event.time == event.pulses[0].time)
+  Outcome {
+    events: page.map(((_, event)) => event.pulses.map(pulse => {
+      (Int(pulse.time), Int(pulse.channel.board), Int(pulse.channel.number), Int(pulse.charge))
+    })),
+    rejected: ledger.rejected,
+    live: ledger.live,
+    veto: ledger.veto,
+    blind: ledger.blind,
+    holdoff: ledger.holdoff,
+  }
+}
+
+// A random board reports a little more, or leaves if it has nothing more.
+fn step(edit state: State, world: World, edit rng: random.Rng) {
+  at = rng.below(world.tapes.size)
+  (tape, board) = (world.tapes[at], state.run(1).boards[at])
+  if not board.is_active { return }
+  if board.reported == tape.end {
+    return state.edit_run(1, run => run.leave(board.name, tape.end))
+  }
+
+  to = min(board.reported + rng.below(if rng.below(5) == 0 { 150 } else { 15 }), tape.end)
+  state.report(1, board.name, report_of(tape, board.reported, to))
+}
+
+// Plays a whole run, and returns what it came to.
+fn play(seed: u64) -> Outcome {
+  var rng = random.new(seed)
+  world = random_world(edit rng)
+  var state = state_for(world)
+  while state.run(1).phase() is not :ended {
+    step(edit state, world, edit rng)
+    if rng.below(3) > 0 { state.settle_batch(batch_size: 1 + rng.below(40)) }
+
+    // What's settled already agrees with the model, which knows what's still to come.
+    if rng.below(20) == 0 {
+      expect state.outcome() == world.outcome(state.run(1).ledger.length)
+    }
+  }
+
+  length = world.tapes.map(tape => tape.end).max() else panic("a run has boards")
+  expect state.run(1).ledger.length == length
+  expect state.outcome() == world.outcome(length)
+  expect state.backlog.take_entries(Int.min_value(), Int.max_value()) == []
+  state.outcome()
+}
+
+test "a run agrees with the model, whichever boards lag" (seed: u64) { _ = play(seed) }
+
+test "the random runs have every kind of outcome" {
+  outcomes = List.filled_by(500, seed => play(u64(seed)))
+  expect outcomes.count(outcome => outcome.events.size > 1 and outcome.rejected > 0) > 100
+  expect outcomes.count(outcome => outcome.veto > 0 and outcome.blind > 0 and outcome.holdoff > 0)
+    > 100
+}
+
+test "the store refuses to change or remove an event" {
+  var before = State {}
+  before.events.insert((1, 1), Event { time: 5, pulses: [] })
+  var after = copy before, tx = saved_state.fake_tx("", Moment.epoch())
+  if each(true, false) {
+    after.events.remove((1, 1))
+  } else {
+    after.events.put((1, 1), Event { time: 6, pulses: [] })
+  }
+
+  saved_state.run_rules(before, after, edit tx)
+  expect tx.broken_rule is not none
+}
