@@ -1,4 +1,5 @@
 // The readout boards of a run.
+import ./density { Tally }
 import ./trigger { Time, Trigger }
 
 // These limits are this server's choices.
@@ -17,6 +18,8 @@ pub data Board {
   channels: ChannelCount,
   reported: Time = 0,  // It has reported everything before this time.
   is_active: Bool = true,
+  recent_pulses: Tally = Tally {},
+  recent_busy: Tally = Tally {},
 }
 
 // Counts the detector channels at a time, without the boards that had left by then.

@@ -3,6 +3,7 @@ import tasks
 import server/scenarios {
   checkpoint, close, power_loss, send_sigterm, set_disk_fault, start, wait, write_bytes,
 }
+import ./density
 
 with scenarios
 
@@ -149,6 +150,16 @@ test "a bad line discards its whole report, and closes the connection" {
       expect send("top", "{lines}\nUPTO 200\nUPTO 300") == "ERR {rejection}"
       expect reconnect_board("top") == "OK 100"
     }
+  })
+}
+
+test "a board that's over its share of a window can report that it was busy instead" {
+  with_run(() => {
+    share = density.max_per_window / 3
+    report("top", List.filled_by(share, _ => "PULSE 100 0 5").join("\n"), 101)
+    expect send("top", "PULSE 109 0 5\nUPTO 110") == "ERR dense"
+    expect reconnect_board("top") == "OK 101"
+    report("top", "BUSY 109 110\nPULSE 110 0 5", 111)
   })
 }
 

@@ -16,4 +16,5 @@ pub table Rejection | reason: Str {
   large             | "a report has too many records"
   left              | "the board has left this run"
   unfinished        | "a board has to send UPTO for its records before it leaves"
+  dense             | "there are too many records within one window"
 }

@@ -50,6 +50,14 @@ pub fn vetoed_by(trigger: Trigger, pulse: Time) -> Span {
   Span { from: pulse - trigger.before - trigger.window + 1, to: pulse + trigger.after + 1 }
 }
 
+pub fn Report.pulse_times(self) -> List<Time> {
+  @records.filter_map(record => if record is :pulse(time, _, _) { some(time) } else { none })
+}
+
+pub fn Report.busy_times(self) -> List<Time> {
+  @records.filter_map(record => if record is :busy(from, _) { some(from) } else { none })
+}
+
 // Checks a report from the board at `position`, and returns an entry for each record.
 pub fn Report.entries(self, trigger: Trigger, board: Board, position: u8) -> List<Entry> {
   if @to < @from { fail Rejection.backward }

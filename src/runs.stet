@@ -2,6 +2,7 @@
 import server/store
 import ./boards { Board, detector_channels, has_cleared, horizon, max_boards }
 import ./coincidence { Event, is_coincidence }
+import ./density
 import ./ledger { Ledger, Readout }
 import ./rejection { Rejection }
 import ./reports { blinded_by, Entry, Report }
@@ -66,7 +67,14 @@ pub fn Run.accept(edit self, name: Str, report: Report) -> List<Entry> {
   if report.from != @resume_time(name) { fail Rejection.stale }
   position = @find_board(name)
   var entries = report.entries(@trigger, @boards[position], u8(position))
-  @boards[position].reported = report.to
+
+  var board = @boards[position]
+  share = density.max_per_window / @boards.size
+  board.recent_pulses.add(report.pulse_times(), @trigger.window, share)
+  board.recent_busy.add(report.busy_times(), @trigger.window, share)
+  board.reported = report.to
+  @boards[position] = board
+
   @ledger.add_begun(readout_of(entries.filter(entry => entry.time() < @ledger.length)))
   entries.retain(entry => entry.time() >= @ledger.length)
   entries

@@ -1,0 +1,20 @@
+// A quota on how densely a board may report. Settling has to hold a whole window at once, so a
+// window that didn't fit in one change would stall its run for good.
+import ./rejection { Rejection }
+import ./trigger { Time, Window }
+
+// A run's boards have equal shares of this, for pulses and again for busy periods.
+pub const max_per_window = 250_000
+
+// Time is cut into slots, each a window long. This counts a board's records in its latest one.
+pub data Tally { slot: Int = 0, count: Int = 0 }
+
+// `times` mustn't be before any that were added earlier.
+pub fn Tally.add(edit self, take times: List<Time>, window: Window, share: Int) {
+  times.sort_by_int(time => time)
+  for time in times {
+    if time / window != @slot { self = Tally { slot: time / window } }
+    if @count >= share { fail Rejection.dense }
+    @count += 1
+  }
+}
