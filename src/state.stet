@@ -9,7 +9,7 @@ import ./runs { Run }
 
 // About how many entries one change settles, so that a board's catching up doesn't stall the
 // others.
-pub const usual_batch_size = 20_000
+pub const usual_batch_size = 10_000
 
 // A page of events ends once it has this many pulses.
 const pulses_per_page = 10_000

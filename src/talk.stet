@@ -18,6 +18,8 @@ import ./trigger { Time }
 
 const max_line_size = 8_192  // There's room for a START with the most boards and the longest names.
 
+const memory_per_listed_pulse = 200  // for the pulse, and the copies of its text
+
 pub const options: listener.Options = listener.Options {
   shutdown_timeout: 4s,
   files_per_connection: 0,
@@ -36,8 +38,9 @@ pub fn handle_connection(edit connection: listener.Connection, tokens: config.To
   loop {
     connection.mark_idle()  // A shutdown doesn't wait for a connection that is between requests.
     line = connection.read_line(max_line_size)
-    reply = session.respond(line, connection.socket, tokens) catch e {
+    reply = session.respond(edit connection, line, tokens) catch e {
       match e {
+        listener.EndReason(reason) => fail reason
         Rejection(rejection) if session.survives(rejection) => refusal(rejection)
         Rejection(rejection) => return connection.send(refusal(rejection))
         error.Error(failure) => return connection.send(outage(failure))
@@ -57,12 +60,17 @@ fn Session.survives(self, rejection: Rejection) -> Bool {
   @stream is none and rejection is not :unknown | :token | :later
 }
 
-fn Session.respond(edit self, line: [u8], socket: net.Conn, tokens: config.Tokens) -> Text {
+fn Session.respond(
+  edit self,
+  edit connection: listener.Connection,
+  line: [u8],
+  tokens: config.Tokens,
+) -> Text {
   if edit @stream is some(stream) { return stream.respond(protocol.parse_stream_line(line)) }
 
   match protocol.parse_request(line) {
     :auth(token) => {
-      name = owner_of(token, socket, tokens)
+      name = owner_of(token, connection.socket, tokens)
       @caller = name
       "OK {name}\n"
     }
@@ -93,10 +101,21 @@ fn Session.respond(edit self, line: [u8], socket: net.Conn, tokens: config.Token
       number = asked_for else state.latest_run()
       replies.status(number, state.run(number))
     }
-    :events(number, after) => store.read_state(database.state(), state => {
-      replies.events(state.run(number), state.events_after(number, after))
-    })
+    :events(number, after) => list_events(edit connection, number, after)
   }
+}
+
+// One event can be tens of megabytes, so readers take turns when memory is short. The page is read
+// twice so that a reader doesn't hold it while it waits.
+fn list_events(edit connection: listener.Connection, number: Int, after: Int) -> Text {
+  state = database.state()
+  run = state.run(number)
+  pulses = store.read_state(copy state, saved => {
+    saved.events_after(number, after).sum(((_, event)) => event.pulses.size)
+  })
+
+  connection.reserve_memory(pulses * memory_per_listed_pulse)
+  store.read_state(state, saved => replies.events(run, saved.events_after(number, after)))
 }
 
 // A record gets no reply.
