@@ -1,0 +1,158 @@
+// Runs the built server on real sockets, at the largest sizes that it allows. Tests of behavior,
+// races and failures go in src/main.tests.
+//
+// This runs in an empty folder, with the program's path in PROGRAM and a free port in PORT.
+import exec
+import net
+import settings
+import tasks
+import unix
+import server/listener { Connection }
+
+const max_boards = 128
+const max_records = 100_000
+const max_per_window = 250_000
+
+fn name_of(board: Int) -> Text { "board-{board.zero_pad(26)}" }
+
+fn token_of(name: Str) -> Text { "the-secret-token-of-{name}" }
+
+fn free_port() -> net.Port { settings.port("PORT") else panic("PORT isn't set") }
+
+fn start_server() -> exec.Child {
+  program = Env.get("PROGRAM") else panic("PROGRAM isn't set")
+  owners = List.filled_by(max_boards, board => name_of(board)) + ["operator"]
+  tokens = owners.map(name => "{name}:{token_of(name)}").join(",")
+  command = exec.any_program(program, ["--listen", "127.0.0.1:{free_port()}"])
+  start = exec.Start {
+    output: :pipe,
+    error: :inherit,
+    env: [exec.Variable { name: "TOKENS", value: tokens }],
+  }
+
+  :started(server) = exec.start(command, start) else panic("the server didn't start")
+  if Exec.stream(server, :output)?.next() is none { panic("the server didn't start") }
+  server
+}
+
+fn with_client(name: Str, talk: fn(edit Connection) fails listener.EndReason) {
+  socket = net.connect("127.0.0.1", free_port())
+  var client = listener.wrap_outgoing(socket.id(), 60s)
+  ask(edit client, "AUTH {token_of(name)}", "OK {name}")
+  talk(edit client)
+}
+
+fn receive(edit client: Connection) -> Text { client.read_line(64 << 20).utf8_lossy() }
+
+fn check(actual: Str, expected: Str) {
+  if actual != expected {
+    panic("expected {expected.first_bytes(200)}, got {actual.first_bytes(200)}")
+  }
+}
+
+fn ask(edit client: Connection, lines: Str, expected: Str) {
+  client.send("{lines}\n")
+  check(receive(edit client), expected)
+}
+
+fn list(edit client: Connection, request: Str) -> List<Text> {
+  client.send("{request}\n")
+  count = receive(edit client).trim_prefix("OK ").to_int() else panic("{request} was refused")
+  List.filled_by(count, _ => receive(edit client))
+}
+
+fn start_run(run: Int, window: Int, board_count: Int) {
+  boards = List.filled_by(board_count, board => "{name_of(board)}:detector:256").join(" ")
+  with_client("operator", client => {
+    ask(edit client, "START window={window} threshold=2 before=0 after=0 {boards}", "OK {run}")
+  })
+}
+
+// Sends a board's only report, and leaves.
+fn report(run: Int, board: Int, records: Str, to: Int) {
+  with_client(name_of(board), client => {
+    ask(edit client, "STREAM {run}", "OK 0")
+    ask(edit client, "{records}UPTO {to}", "OK {to}")
+    ask(edit client, "LEAVE", "OK")
+  })
+}
+
+// Returns the run's TIME line, once it has ended.
+fn final_times(edit client: Connection, run: Int) -> Text {
+  for _ in 0..600 {
+    status = list(edit client, "STATUS {run}")
+    if status[0].contains(" ended ") { return status[1] }
+    _ = tasks.sleep(100ms)
+  }
+
+  panic("the run didn't end")
+}
+
+// Two boards send the largest report. The server is killed with a backlog, and settles it
+// afterward.
+fn report_many_events() {
+  start_run(1, window: 5, board_count: 2)
+  for board in 0..2 {
+    pulses = List.filled_by(max_records, i => "PULSE {10 * i + board} 7 {i}\n").join("")
+    report(1, board, pulses, 10 * max_records)
+  }
+}
+
+fn read_many_events(edit client: Connection) {
+  // Each event holds off 4 ns, and the last 4 ns are too short for a window.
+  times = "TIME length=1000000 live=599996 dead=400004 veto=0 blind=4 holdoff=400000"
+  check(final_times(edit client, 1), times)
+
+  var count = 0
+  loop {
+    page = list(edit client, "EVENTS 1 {count}")
+    if page.is_empty() { break }
+    for line in page {
+      time = 10 * count
+      pulses = "{name_of(0)}:7:{time}:{count} {name_of(1)}:7:{time + 1}:{count}"
+      check(line, "EVENT {count + 1} {time} {pulses}")
+      count += 1
+    }
+  }
+
+  check("{count}", "{max_records}")
+}
+
+// The most boards report at once, and each fills its quota on both sides of a slot's edge.
+fn try_largest_event() {
+  (window, share, edge) = (1_000_000_000, max_per_window / max_boards, 900_000_000_000_000_000)
+  start_run(2, window, max_boards)
+  pulses = "PULSE {edge - 1} 255 4294967295\nPULSE {edge} 255 4294967295\n".repeat(share)
+  _ = tasks.map_index(max_boards, board => report(2, board, pulses, edge + 2 * window))
+  with_client("operator", client => {
+    _ = final_times(edit client, 2)
+    [event] = list(edit client, "EVENTS 2") else panic("there should be one event")
+    check("{event.count(":4294967295")}", "{2 * share * max_boards}")
+  })
+}
+
+fn try_too_many_records() {
+  start_run(3, window: 5, board_count: 1)
+  with_client(name_of(0), client => {
+    ask(edit client, "STREAM 3", "OK 0")
+    pulses = List.filled_by(max_records + 1, i => "PULSE {i} 0 1").join("\n")
+    ask(edit client, pulses, "ERR large a report has too many records")
+  })
+}
+
+fn main() {
+  first_server = start_server()
+  report_many_events()
+  _ = exec.stop(first_server, :kill, 10s)
+
+  server = start_server()
+  with_client("operator", client => read_many_events(edit client))
+  try_largest_event()
+  try_too_many_records()
+
+  // On Windows, :term is a kill.
+  stopped = exec.stop(server, :term, 10s)
+  if stopped is not :exited(0) and Process.system() is not :windows {
+    panic("the server didn't stop cleanly")
+  }
+}
