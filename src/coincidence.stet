@@ -39,6 +39,11 @@ pub fn find_candidates(pulses: [Pulse], trigger: Trigger, from: Int, to: Int) ->
   proved require is_in_order(pulses)
   claim every event in result { is_coincidence(event, trigger) and from <= event.time < to }
 
+  // An event's pulses are all real.
+  claim every event in result {
+    every pulse in event.pulses { pulses.has(pulse) }
+  }
+
   // No two windows overlap, so no pulse is in two events.
   claim every i in 1..result.size { result[i - 1].time + trigger.window <= result[i].time }
 
@@ -47,6 +52,10 @@ pub fn find_candidates(pulses: [Pulse], trigger: Trigger, from: Int, to: Int) ->
     invariant window.first == first and window.slides_over(pulses)
     invariant every i in first..window.end { pulses[i].time < pulses[first].time + trigger.window }
     invariant free_from >= from
+    invariant every event in candidates {
+      every held in event.pulses { pulses.has(held) }
+    }
+
     invariant every event in candidates {
       is_coincidence(event, trigger)
         and from <= event.time < to

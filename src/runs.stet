@@ -107,9 +107,28 @@ pub fn Run.can_settle(self) -> Bool { @ledger.length < @horizon() }
 // Settles the time up to `to`, and returns the events that were accepted in it. `entries` has to
 // have all that's unsettled, up to a window after `to`.
 pub fn Run.settle(edit self, entries: [Entry], to: Time) -> List<Event> {
-  require @ledger.length < to <= @horizon()
+  proved require @ledger.length < to <= @horizon()
   claim @ledger.length == to
   claim every event in result { is_coincidence(event, @trigger) }
+
+  // An event is only final once every active board has reported past it.
+  claim every event in result {
+    every board in @boards {
+      if board.is_active { has_cleared(board, @trigger, event.time) }
+    }
+  }
+
+  // One channel never makes an event alone, however often it fires.
+  claim every event in result {
+    any pulse in event.pulses { pulse.channel != event.pulses[0].channel }
+  }
+
+  // No event begins in a span that's vetoed or blind.
+  claim every event in result {
+    every entry in entries {
+      if entry is :veto(span) | :blind(span) { not span.from <= event.time < span.to }
+    }
+  }
 
   // No board that's still active can send a pulse that belongs in a final event.
   claim every event in result {
