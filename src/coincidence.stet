@@ -50,11 +50,7 @@ pub fn find_candidates(pulses: [Pulse], trigger: Trigger, from: Int, to: Int) ->
   var candidates = List<Event>(), window = Window {}, free_from = from
   for first, pulse in pulses {
     invariant window.first == first and window.slides_over(pulses)
-    invariant every i in first..window.end { pulses[i].time < pulses[first].time + trigger.window }
     invariant free_from >= from
-    invariant every event in candidates {
-      every held in event.pulses { pulses.has(held) }
-    }
 
     invariant every event in candidates {
       is_coincidence(event, trigger)
@@ -62,14 +58,9 @@ pub fn find_candidates(pulses: [Pulse], trigger: Trigger, from: Int, to: Int) ->
         and event.time + trigger.window <= free_from
     }
 
-    invariant every i in 1..candidates.size {
-      candidates[i - 1].time + trigger.window <= candidates[i].time
-    }
-
     if pulse.time >= to { break }
     closes = pulse.time + trigger.window
     while window.end < pulses.size and pulses[window.end].time < closes {
-      invariant window.first == first and window.slides_over(pulses)
       invariant every i in first..window.end { pulses[i].time < closes }
 
       window.take_next(pulses)

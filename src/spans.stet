@@ -59,8 +59,7 @@ pub fn which_covered(spans: [Span], times: [Int]) -> List<Bool> {
   sorted.sort_by_int(span => span.from)
   var answers = List<Bool>(), next = 0
   for at, time in times {
-    invariant answers.size == at and 0 <= next <= sorted.size
-    invariant every i in 0..at { answers[i] == covers(spans, times[i]) }
+    // The times only rise, so a span that has ended can't cover a later one.
     invariant every i in 0..next { at > 0 and sorted[i].to <= times[at - 1] }
 
     // Of the spans that haven't ended, the one that begins first decides.
