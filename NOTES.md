@@ -20,3 +20,16 @@
 6. A report that was confirmed counts exactly once, through crashes and resends, and an event that
    I've read never changes.
 7. Only a board can report its own pulses, and only the operator can start or stop a run.
+
+## Other rules
+- A board's name is 1 to 32 lower-case letters, digits, `-` or `_`. It has to have a token when the
+  run starts, and can't be `operator`.
+- `threshold` is at least 2, and no more than the run's detector channels.
+- An event's pulses are listed by time, and then by the board's place in START, channel and charge.
+- A page of events ends with the event that brings it to 10,000 pulses.
+- Rejected candidates are only counted. Pulses that aren't in an accepted event aren't kept.
+- A busy period has to lie within its report, so a board splits a long one at each UPTO.
+- A run shows as `ending` while its last backlog is settled, and the next can't start until then.
+- DROP and STOP may be repeated. A line that isn't a command, or a wrong token, ends the connection.
+- After `ERR down`, the connection ends, and STATUS or STREAM tells whether the write was saved.
+- Runs and events are never deleted.

@@ -1,4 +1,109 @@
 # Detector Coincidence Builder
 
 A TCP server that merges pulses from a detector's readout boards into events, rejects those near a
-veto, and accounts for its live time. SPEC.md has the brief.
+pulse in the shield, and accounts for every nanosecond of a run as live or dead.
+
+    stet build
+    TOKENS=operator:change-me-operator,tpc:change-me-board-tpc,muon:change-me-board-muon \
+      tmp/main --listen 127.0.0.1:9000 --data data
+
+`TOKENS` names the operator and each board. Anyone who can connect can read, and nothing is
+encrypted, so keep it on the experiment's own network. Try it from another terminal, in bash:
+
+    say() { exec 3<>/dev/tcp/127.0.0.1/9000; printf '%s\n' "$@" >&3; timeout 1 cat <&3; }
+
+    say 'AUTH change-me-operator' \
+      'START window=10 threshold=2 before=20 after=50 tpc:detector:8 muon:shield:2'
+    say 'AUTH change-me-board-tpc' 'STREAM 1' \
+      'PULSE 100 0 35' 'PULSE 104 3 12' 'PULSE 200 5 9' 'PULSE 201 5 9' \
+      'PULSE 320 1 80' 'PULSE 321 2 75' 'BUSY 700 720' 'UPTO 1009'
+    say 'AUTH change-me-board-muon' 'STREAM 1' 'PULSE 300 0 900' 'PULSE 310 1 850' 'UPTO 1029'
+    say 'STATUS' 'EVENTS 1'
+
+The pulses at 200 are all on one channel, and those at 320 are vetoed, so that ends with:
+
+    OK 5
+    RUN 1 running window=10 threshold=2 before=20 after=50
+    TIME length=1000 live=822 dead=178 veto=90 blind=79 holdoff=9
+    CANDIDATES accepted=1 rejected=1
+    BOARD tpc:detector:8 active reported=1009
+    BOARD muon:shield:2 active reported=1029
+    OK 1
+    EVENT 1 100 tpc:0:100:35 tpc:3:104:12
+
+## Events and live time
+Times are whole nanoseconds since the run began, on a clock that the boards share. A stretch of time
+includes its start and not its end.
+
+Each detector pulse in turn opens a `window`. If at least `threshold` different channels fired in
+it, it's a *candidate*, and the search goes on from the window's end. A candidate is accepted as an
+event if it begins in live time. A nanosecond is dead if a window that began then would be one of
+these, and it counts under the first that applies:
+
+| Cause | The window |
+|-|-|
+| `veto` | overlaps the time from `before` ahead of a shield pulse through `after` past it |
+| `blind` | overlaps a detector board's busy period, or a time when too few detector channels remain. Or it comes within those margins of a time when a shield board was busy, had left or hadn't started |
+| `holdoff` | begins inside an earlier candidate's window |
+
+A time is *settled*, and final, once every active detector board has reported `window` past it, and
+every active shield board `window + before`. A run's `length` is what's settled so far. It ends when
+no board is active, at the furthest time that any reported. One run is open at a time.
+
+## The protocol
+A request is a line of words. The reply is `OK …`, or `ERR name reason` (src/rejection.stet lists
+them). A listing is `OK n` followed by n lines. A write is confirmed only once it's on disk.
+
+| Who | Request | Reply |
+|-|-|-|
+| anyone | `AUTH token` | `OK name` |
+| anyone | `STATUS [run]` | a listing as above, for the latest run by default |
+| anyone | `EVENTS run [after]` | a page of the events numbered above `after`, each as `EVENT number time board:channel:time:charge…`. Ask again from its last number, until it's empty |
+| operator | `START window=N threshold=N before=N after=N name:role:channels…` | `OK run`. A role is `detector` or `shield` |
+| operator | `DROP run board` | `OK`. The run stops waiting for that board |
+| operator | `STOP run` | `OK`. It drops every board at once. To keep what a slow board has yet to send, let it `LEAVE` instead |
+| board | `STREAM run` | `OK time`, which is where the board has to resume |
+
+After `STREAM`, the connection takes only these:
+
+| Line | Meaning |
+|-|-|
+| `PULSE time channel charge` | No reply. Channels count from 0, and a charge is a whole number under 2^32 |
+| `BUSY from to` | No reply. A board that has lost data reports that time as busy too |
+| `UPTO time` | `OK time`. It ends a *report*: the lines since the last `UPTO`, in any order, are all that the board saw from that one's time to this one's |
+| `LEAVE` | `OK`. The board has finished with this run |
+
+A report is saved whole or not at all. Any error ends a board's connection. After that or a crash,
+it connects again and resends from the time that `STREAM` gives. A connection that's silent for a
+minute is closed, and events wait for the slowest board, so a quiet one should keep sending `UPTO`.
+
+**Limits.** A run has up to 128 boards of up to 256 channels, and lasts up to 10^18 ns. A window or
+a margin is at most a second, and a report has at most 100,000 records. In each window-long slot of
+time, the boards have equal shares of 250,000 pulses, and of as many busy periods.
+
+## What's proved
+These hold for each step that settles time, given the pulses and the dead spans that it's handed.
+- No time is settled, and no event is final, until every active board has reported past its window,
+  and a shield board past its margin too.
+- Live time plus dead time equals the length. The `veto` time is exactly the number of nanoseconds
+  that any veto covers, however they overlap, and so is `veto` plus `blind` for those two causes.
+- Every event has pulses from at least `threshold` different channels within its window, so one
+  channel never makes an event alone.
+- No event begins in a vetoed or blind span. The span that's worked out for a shield pulse or a busy
+  period is exactly the one in the table above.
+
+It's also proved that a report is only accepted if it begins where the board's last one ended.
+That a stored event is never changed or removed is checked on every write.
+
+The rest is only tested. Random runs are compared with a plain model, to check that each step is
+handed the right data, that no coincidence is missed, that `holdoff` and the blind time of missing
+boards are right, and that the boards' delays make no difference. Simulations cover crashes, disk
+faults, races, tokens and the protocol, and test/run.stet tries the largest sizes.
+
+## How it's built
+- **main**, **talk**, **protocol**, **replies** and **access** serve connections.
+- **reports** turns a board's records into pulses and dead spans, within the quota in **density**.
+  They wait in the **backlog** on disk.
+- **runs** and **boards** decide how far time can be settled. **ledger** settles it, with
+  **coincidence** and **spans**. None of those waits or touches the disk.
+- **state** has the stored tables, and **settling** works through a long backlog in the background.
