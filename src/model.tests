@@ -8,6 +8,13 @@ pub data Tape { is_shield: Bool, channels: Int, hits: List<Hit>, busy: List<(Int
 
 pub data World { window: Int, threshold: Int, before: Int, after: Int, tapes: List<Tape> }
 
+// The operator drops a board that has reported up to `end`, so the rest of its tape never arrives.
+pub fn Tape.cut(edit self, end: Int) {
+  @hits.retain(hit => hit.time < end)
+  @busy = @busy.filter(((from, _)) => from < end).map(((from, to)) => (from, min(to, end)))
+  @end = end
+}
+
 // A pulse is its time, board, channel and charge.
 pub data Outcome {
   events: List<List<(Int, Int, Int, Int)>> = [],

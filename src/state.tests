@@ -94,35 +94,72 @@ fn step(edit state: State, world: World, edit rng: random.Rng) {
   state.report(1, board.name, report_of(tape, board.reported, to))
 }
 
-// Plays a whole run, and returns what it came to.
-fn play(seed: u64) -> Outcome {
+// The operator drops a random board, which may have left already, or else stops the run.
+fn interrupt(edit state: State, edit world: World, edit rng: random.Rng) {
+  (is_stop, chosen) = (rng.below(4) == 0, rng.below(world.tapes.size))
+  state.edit_run(1, run => if is_stop { run.stop() } else { run.drop_board("{chosen}") })
+  for at, board in state.run(1).boards {
+    if not is_stop and at != chosen { continue }
+    late = report_of(world.tapes[at], board.reported, world.tapes[at].end)
+    expect state.report(1, board.name, late) fails :left
+    world.tapes[at].cut(board.reported)
+  }
+}
+
+// What a run came to, and which of the rarer things happened in it.
+data Played { outcome: Outcome, cut_tapes: Int }
+
+// Plays a whole run.
+fn play(seed: u64, has_operator: Bool = false) -> Played {
   var rng = random.new(seed)
-  world = random_world(edit rng)
-  var state = state_for(world)
+  planned = random_world(edit rng)
+  var world = copy planned, state = state_for(world), seen = List<(Int, Outcome)>()
   while state.run(1).phase() is not :ended {
     step(edit state, world, edit rng)
+    if has_operator and rng.below(25) == 0 { interrupt(edit state, edit world, edit rng) }
     if rng.below(3) > 0 { state.settle_batch(batch_size: 1 + rng.below(40)) }
 
     // What's settled already agrees with the model, which knows what's still to come.
     if rng.below(20) == 0 {
       expect state.outcome() == world.outcome(state.run(1).ledger.length)
+      seen.push((state.run(1).ledger.length, state.outcome()))
     }
+  }
+
+  // It was final, whichever boards were dropped later.
+  if has_operator {
+    for (settled, outcome) in seen { expect outcome == world.outcome(settled) }
   }
 
   length = world.tapes.map(tape => tape.end).max() else panic("a run has boards")
   expect state.run(1).ledger.length == length
   expect state.outcome() == world.outcome(length)
   expect state.backlog.take_entries(Int.min_value(), Int.max_value()) == []
-  state.outcome()
+  Played {
+    outcome: state.outcome(),
+    cut_tapes: world.tapes.count(tape => not planned.tapes.has(tape)),
+  }
 }
 
 test "a run agrees with the model, whichever boards lag" (seed: u64) { _ = play(seed) }
 
+test "a run agrees with the model, whenever the operator drops a board or stops it" (seed: u64) {
+  _ = play(seed, has_operator: true)
+}
+
 test "the random runs have every kind of outcome" {
-  outcomes = List.filled_by(500, seed => play(u64(seed)))
+  outcomes = List.filled_by(500, seed => play(u64(seed)).outcome)
   expect outcomes.count(outcome => outcome.events.size > 1 and outcome.rejected > 0) > 100
   expect outcomes.count(outcome => outcome.veto > 0 and outcome.blind > 0 and outcome.holdoff > 0)
     > 100
+}
+
+test "the operator cuts boards short in runs that have events" {
+  runs = List
+    .filled_by(300, seed => play(u64(seed), has_operator: true))
+    .filter(run => run.outcome.events.size > 0)
+  expect runs.count(run => run.cut_tapes == 1) > 30
+  expect runs.count(run => run.cut_tapes > 1) > 30
 }
 
 test "the store refuses to change or remove an event" {
