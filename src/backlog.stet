@@ -17,6 +17,8 @@ pub Backlog is store.Tables
 
 pub fn Backlog.new() -> Backlog { Backlog {} }
 
+pub fn Backlog.chunk_count(self) -> Size { @chunks.size() }
+
 pub fn Backlog.add(edit self, take entries: List<Entry>) {
   entries.sort_by_int(entry => entry.time())
   for chunk in entries.chunks(chunk_size) {

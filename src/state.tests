@@ -5,10 +5,18 @@ import ./model { Hit, Outcome, Tape, World }
 import ./reports { Record }
 import ./trigger { Trigger }
 
-fn random_tape(edit rng: random.Rng, is_shield: Bool) -> Tape {
-  (channels, end) = (1 + rng.below(3), 200 - rng.below(if rng.below(4) == 0 { 200 } else { 10 }))
+// The most that a run has of each thing. One report of a crowded run can fill several chunks of the
+// backlog.
+table Scale | length: Int | hits: Int | shield_hits: Int | report_length: Int | batch_size: Int {
+  small     | 200         | 60        | 6                | 150                | 40
+  crowded   | 600         | 1_200     | 18               | 600                | 600
+}
+
+fn random_tape(edit rng: random.Rng, scale: Scale, is_shield: Bool) -> Tape {
+  channels = 1 + rng.below(3)
+  end = scale.length - rng.below(if rng.below(4) == 0 { scale.length } else { 10 })
   var hits = List<Hit>(), busy = List<(Int, Int)>()
-  for _ in 0..rng.below(if is_shield { 6 } else { 60 }) {
+  for _ in 0..rng.below(if is_shield { scale.shield_hits } else { scale.hits }) {
     hits.push(Hit { time: rng.below(end), channel: rng.below(channels), charge: rng.below(3) })
   }
 
@@ -20,11 +28,11 @@ fn random_tape(edit rng: random.Rng, is_shield: Bool) -> Tape {
   Tape { is_shield, channels, hits, busy, end }
 }
 
-fn random_world(edit rng: random.Rng) -> World {
+fn random_world(edit rng: random.Rng, scale: Scale) -> World {
   var tapes = List<Tape>()
-  for _ in 0..2 + rng.below(2) { tapes.push(random_tape(edit rng, is_shield: false)) }
+  for _ in 0..2 + rng.below(2) { tapes.push(random_tape(edit rng, scale, is_shield: false)) }
   channels = tapes.sum(tape => tape.channels)
-  for _ in 0..rng.below(3) { tapes.push(random_tape(edit rng, is_shield: true)) }
+  for _ in 0..rng.below(3) { tapes.push(random_tape(edit rng, scale, is_shield: true)) }
 
   rng.shuffle(edit tapes)
   World {
@@ -82,7 +90,7 @@ fn State.outcome(self) -> Outcome {
 }
 
 // A random board reports a little more, or leaves if it has nothing more.
-fn step(edit state: State, world: World, edit rng: random.Rng) {
+fn step(edit state: State, world: World, scale: Scale, edit rng: random.Rng) {
   at = rng.below(world.tapes.size)
   (tape, board) = (world.tapes[at], state.run(1).boards[at])
   if not board.is_active { return }
@@ -90,7 +98,8 @@ fn step(edit state: State, world: World, edit rng: random.Rng) {
     return state.edit_run(1, run => run.leave(board.name, tape.end))
   }
 
-  to = min(board.reported + rng.below(if rng.below(5) == 0 { 150 } else { 15 }), tape.end)
+  length = rng.below(if rng.below(5) == 0 { scale.report_length } else { 15 })
+  to = min(board.reported + length, tape.end)
   state.report(1, board.name, report_of(tape, board.reported, to))
 }
 
@@ -107,17 +116,22 @@ fn interrupt(edit state: State, edit world: World, edit rng: random.Rng) {
 }
 
 // What a run came to, and which of the rarer things happened in it.
-data Played { outcome: Outcome, cut_tapes: Int }
+data Played { outcome: Outcome, cut_tapes: Int, split_reports: Int }
 
 // Plays a whole run.
-fn play(seed: u64, has_operator: Bool = false) -> Played {
+fn play(seed: u64, scale: Scale = :small, has_operator: Bool = false) -> Played {
   var rng = random.new(seed)
-  planned = random_world(edit rng)
+  planned = random_world(edit rng, scale)
   var world = copy planned, state = state_for(world), seen = List<(Int, Outcome)>()
+  var split_reports = 0
   while state.run(1).phase() is not :ended {
-    step(edit state, world, edit rng)
+    chunks = state.backlog.chunk_count()
+    step(edit state, world, scale, edit rng)
+    if state.backlog.chunk_count() > chunks + 1 { split_reports += 1 }
     if has_operator and rng.below(25) == 0 { interrupt(edit state, edit world, edit rng) }
-    if rng.below(3) > 0 { state.settle_batch(batch_size: 1 + rng.below(40)) }
+    if rng.below(3) > 0 {
+      state.settle_batch(batch_size: 1 + rng.below(scale.batch_size))
+    }
 
     // What's settled already agrees with the model, which knows what's still to come.
     if rng.below(20) == 0 {
@@ -138,6 +152,7 @@ fn play(seed: u64, has_operator: Bool = false) -> Played {
   Played {
     outcome: state.outcome(),
     cut_tapes: world.tapes.count(tape => not planned.tapes.has(tape)),
+    split_reports,
   }
 }
 
@@ -145,6 +160,17 @@ test "a run agrees with the model, whichever boards lag" (seed: u64) { _ = play(
 
 test "a run agrees with the model, whenever the operator drops a board or stops it" (seed: u64) {
   _ = play(seed, has_operator: true)
+}
+
+test "a run that fills many chunks of the backlog agrees with the model" (seed: u64) {
+  set_time_limit(120s)
+  _ = play(seed, :crowded, has_operator: seed % 2 == 0)
+}
+
+test "the crowded runs have reports that take several chunks" {
+  set_time_limit(120s)
+  runs = List.filled_by(20, seed => play(u64(seed), :crowded))
+  expect runs.count(run => run.split_reports > 1 and run.outcome.events.size > 10) > 8
 }
 
 test "the random runs have every kind of outcome" {
