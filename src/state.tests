@@ -1,48 +1,9 @@
 // Compares the stored state with the model, as random boards report at random paces.
 import random
 import ./boards { Board }
-import ./model { Hit, Outcome, Tape, World }
-import ./reports { Record }
+import ./model { Outcome, World }
 import ./trigger { Trigger }
-
-// The most that a run has of each thing. One report of a crowded run can fill several chunks of the
-// backlog.
-table Scale | length: Int | hits: Int | shield_hits: Int | report_length: Int | batch_size: Int {
-  small     | 200         | 60        | 6                | 150                | 40
-  crowded   | 600         | 1_200     | 18               | 600                | 600
-}
-
-fn random_tape(edit rng: random.Rng, scale: Scale, is_shield: Bool) -> Tape {
-  channels = 1 + rng.below(3)
-  end = scale.length - rng.below(if rng.below(4) == 0 { scale.length } else { 10 })
-  var hits = List<Hit>(), busy = List<(Int, Int)>()
-  for _ in 0..rng.below(if is_shield { scale.shield_hits } else { scale.hits }) {
-    hits.push(Hit { time: rng.below(end), channel: rng.below(channels), charge: rng.below(3) })
-  }
-
-  for _ in 0..rng.below(3) {
-    from = rng.below(end)
-    busy.push((from, min(from + 1 + rng.below(15), end)))
-  }
-
-  Tape { is_shield, channels, hits, busy, end }
-}
-
-fn random_world(edit rng: random.Rng, scale: Scale) -> World {
-  var tapes = List<Tape>()
-  for _ in 0..2 + rng.below(2) { tapes.push(random_tape(edit rng, scale, is_shield: false)) }
-  channels = tapes.sum(tape => tape.channels)
-  for _ in 0..rng.below(3) { tapes.push(random_tape(edit rng, scale, is_shield: true)) }
-
-  rng.shuffle(edit tapes)
-  World {
-    window: 1 + rng.below(10),
-    threshold: min(2 + rng.below(3), channels),
-    before: rng.below(12),
-    after: rng.below(12),
-    tapes,
-  }
-}
+import ./worlds { random_world, report_of, Scale }
 
 fn state_for(world: World) -> State {
   World { window, threshold, before, after, tapes } = world
@@ -55,21 +16,6 @@ fn state_for(world: World) -> State {
   var state = State {}
   expect state.start(Run(Trigger { window, threshold, before, after }, run_boards)) == 1
   state
-}
-
-fn report_of(tape: Tape, from: Int, to: Int) -> Report {
-  var records = List<Record>()
-  for hit in tape.hits {
-    if from <= hit.time < to {
-      records.push(:pulse(hit.time, u8(hit.channel), u32(hit.charge)))
-    }
-  }
-
-  for (start, end) in tape.busy {
-    if max(start, from) < min(end, to) { records.push(:busy(max(start, from), min(end, to))) }
-  }
-
-  Report { from, to, records }
 }
 
 fn State.outcome(self) -> Outcome {

@@ -1,0 +1,97 @@
+// Plays random runs on the real main, through crashes, and compares what a physicist reads with the
+// model.
+import random
+import server/scenarios { close, kill, power_loss, start, wait, write_bytes }
+import ./main
+import ./model { Tape, World }
+import ./worlds { random_world, report_of }
+
+with scenarios
+
+fn token_of(name: Str) -> Text { "the-secret-token-of-{name}" }
+
+// Sends lines on a new connection, and returns the replies to them. A board's name is its position.
+fn ask(caller: Str, lines: Str) -> List<Text> {
+  reply = write_bytes(caller, "AUTH {token_of(caller)}\n{lines}\n", 10s).bytes().utf8_lossy()
+  close(caller)
+  replies = reply.lines()
+  expect replies[0] == "OK {caller}"
+  replies[1..].map(line => "{line}")
+}
+
+fn start_line(world: World) -> Text {
+  var line = "START window={world.window} threshold={world.threshold}"
+    + " before={world.before} after={world.after}"
+  for at, tape in world.tapes {
+    line.add(" {at}:{if tape.is_shield { "shield" } else { "detector" }}:{tape.channels}")
+  }
+
+  line
+}
+
+fn report_lines(tape: Tape, from: Int, to: Int) -> Text {
+  records = report_of(tape, from, to).records.map(record => match record {
+    :pulse(time, channel, charge) => "PULSE {time} {channel} {charge}\n"
+    :busy(start, end) => "BUSY {start} {end}\n"
+  })
+
+  "{records.join("")}UPTO {to}"
+}
+
+// Each board reports until its tape ends or it's dropped, and the server crashes now and then.
+fn play(run: Int, edit world: World, edit rng: random.Rng) {
+  expect ask("operator", start_line(world)) == ["OK {run}"]
+  var reported = List.filled(world.tapes.size, 0)
+  var active = List.filled_by(world.tapes.size, at => at)
+  while rng.choice(copy active) is some(at) {
+    (tape, from) = (world.tapes[at], reported[at])
+    if from == tape.end {
+      expect ask("{at}", "STREAM {run}\nLEAVE") == ["OK {from}", "OK"]
+      active.retain(other => other != at)
+    } else if rng.below(20) == 0 {
+      expect ask("operator", "DROP {run} {at}") == ["OK"]
+      world.tapes[at].cut(from)
+      active.retain(other => other != at)
+    } else {
+      to = min(from + rng.below(150), tape.end)
+      expect ask("{at}", "STREAM {run}\n{report_lines(tape, from, to)}") == ["OK {from}", "OK {to}"]
+      reported[at] = to
+    }
+
+    if rng.below(8) == 0 {
+      if rng.below(2) == 0 { kill() } else { power_loss() }
+      start([])
+    }
+  }
+}
+
+fn compare(run: Int, world: World) {
+  length = world.tapes.map(tape => tape.end).max() else panic("a run has boards")
+  outcome = world.outcome(length)
+  status = ask("operator", "STATUS {run}")
+  expect status[1].starts_with("RUN {run} ended ")
+  expect status[2]
+    == "TIME length={length} live={outcome.live} dead={length - outcome.live}"
+      + " veto={outcome.veto} blind={outcome.blind} holdoff={outcome.holdoff}"
+  expect status[3] == "CANDIDATES accepted={outcome.events.size} rejected={outcome.rejected}"
+
+  var listing: List<Text> = ["OK {outcome.events.size}"]
+  for at, event in outcome.events {
+    pulses = event.map(((time, board, channel, charge)) => "{board}:{channel}:{time}:{charge}")
+    listing.push("EVENT {at + 1} {event[0].0} {pulses.join(" ")}")
+  }
+
+  expect ask("operator", "EVENTS {run}") == listing
+}
+
+test "two runs in a row read as the model says, through drops and crashes" (seed: u64) {
+  set_time_limit(120s)
+  owners = ["operator", "0", "1", "2", "3", "4"]
+  tokens = owners.map(name => "{name}:{token_of(name)}").join(",")
+  scenarios.run(main.main, settings: ["--listen", "127.0.0.1:8090", "TOKENS={tokens}"], () => {
+    var rng = random.new(seed)
+    var worlds = List.filled_by(2, _ => random_world(edit rng, :small))
+    for at, edit world in worlds { play(at + 1, edit world, edit rng) }
+    for at, world in worlds { compare(at + 1, world) }
+  })
+}
