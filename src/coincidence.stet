@@ -1,4 +1,6 @@
 // Finds the moments when enough different channels fired together.
+part proofs/coincidence
+
 import ./trigger { Time, Trigger }
 
 // `board` is a position in the run's list of boards.
@@ -32,6 +34,23 @@ pub spec fn is_coincidence(event: Event, trigger: Trigger) -> Bool {
     and every pulse in event.pulses { event.time <= pulse.time < event.time + trigger.window }
 }
 
+// The pulses in the window that opens at `time`.
+pub spec fn in_window(pulses: [Pulse], trigger: Trigger, time: Int) -> [Pulse] {
+  pulses.filter(pulse => time <= pulse.time < time + trigger.window)
+}
+
+// A pulse opens a window at `time`, and enough different channels fire in it.
+pub spec fn fires_at(pulses: [Pulse], trigger: Trigger, time: Int) -> Bool {
+  opaque
+
+  (any pulse in pulses { pulse.time == time })
+    and channel_count(in_window(pulses, trigger, time)) >= trigger.threshold
+}
+
+pub spec fn is_in_a_window(events: [Event], trigger: Trigger, time: Int) -> Bool {
+  any event in events { event.time <= time < event.time + trigger.window }
+}
+
 // Returns the candidate events that begin in `from..to`. Each pulse in turn opens a window. If that
 // has enough channels it's a candidate, and the search goes on from its end. `pulses` has to be
 // complete up to the end of the last window that could open.
@@ -47,6 +66,16 @@ pub fn find_candidates(pulses: [Pulse], trigger: Trigger, from: Int, to: Int) ->
   // No two windows overlap, so no pulse is in two events.
   claim every i in 1..result.size { result[i - 1].time + trigger.window <= result[i].time }
 
+  // An event has every pulse in its window, each as often as it was reported.
+  claim every event in result {
+    fires_at(pulses, trigger, event.time) and event.pulses == in_window(pulses, trigger, event.time)
+  }
+
+  // No coincidence is missed: it begins an event, or is inside an earlier one.
+  claim every time in from..to {
+    if fires_at(pulses, trigger, time) { is_in_a_window(result, trigger, time) }
+  }
+
   var candidates = List<Event>(), window = Window {}, free_from = from
   for first, pulse in pulses {
     invariant window.first == first and window.slides_over(pulses)
@@ -56,6 +85,24 @@ pub fn find_candidates(pulses: [Pulse], trigger: Trigger, from: Int, to: Int) ->
       is_coincidence(event, trigger)
         and from <= event.time < to
         and event.time + trigger.window <= free_from
+        and fires_at(pulses, trigger, event.time)
+        and event.pulses == in_window(pulses, trigger, event.time)
+    }
+
+    invariant free_from == from or any event in candidates {
+      first > 0
+        and event.time <= pulses[first - 1].time
+        and free_from == event.time + trigger.window
+    }
+
+    invariant every i in first..window.end {
+      first > 0 and pulses[i].time < pulses[first - 1].time + trigger.window
+    }
+
+    invariant every done in pulses[..first] {
+      if done.time >= from and fires_at(pulses, trigger, done.time) {
+        is_in_a_window(candidates, trigger, done.time)
+      }
     }
 
     if pulse.time >= to { break }
@@ -66,6 +113,7 @@ pub fn find_candidates(pulses: [Pulse], trigger: Trigger, from: Int, to: Int) ->
       window.take_next(pulses)
     }
 
+    proof window_opened_by(pulses, trigger, first, window.end)
     if pulse.time >= free_from and window.latest.size >= trigger.threshold {
       candidates.push(Event { time: pulse.time, pulses: copy pulses[first..window.end] })
       free_from = closes
@@ -108,13 +156,4 @@ fn Window.drop_first(edit self, pulses: [Pulse]) {
   channel = pulses[@first].channel
   if @latest.get(channel) == some(@first) { @latest.swap_remove(channel) }
   @first += 1
-}
-
-proof fn count_without_first(pulses: [Pulse]) {
-  require pulses.size > 0
-  claim channel_count(pulses)
-    == channel_count(pulses[1..])
-      + Int(not pulses[1..].any(pulse => pulse.channel == pulses[0].channel))
-
-  if pulses.size > 1 { count_without_first(pulses[..pulses.size - 1]) }
 }
