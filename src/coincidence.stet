@@ -47,14 +47,80 @@ pub spec fn fires_at(pulses: [Pulse], trigger: Trigger, time: Int) -> Bool {
     and channel_count(in_window(pulses, trigger, time)) >= trigger.threshold
 }
 
-pub spec fn is_in_a_window(events: [Event], trigger: Trigger, time: Int) -> Bool {
+// Goes through `start..time` a nanosecond at a time, and returns the end of the last candidate's
+// window, or else `start`.
+pub spec fn search_resumes(pulses: [Pulse], trigger: Trigger, start: Int, time: Int) -> Int {
+  decreases time - start
+  claim result >= start
+
+  if time <= start { return start }
+  earlier = search_resumes(pulses, trigger, start, time - 1)
+  opens_window = earlier <= time - 1 and fires_at(pulses, trigger, time - 1)
+  if opens_window { time - 1 + trigger.window } else { earlier }
+}
+
+pub spec fn is_candidate(pulses: [Pulse], trigger: Trigger, start: Int, time: Int) -> Bool {
+  fires_at(pulses, trigger, time) and search_resumes(pulses, trigger, start, time) <= time
+}
+
+pub spec fn begins_at(events: [Event], time: Int) -> Bool {
+  any event in events { event.time == time }
+}
+
+spec fn is_in_a_window(events: [Event], trigger: Trigger, time: Int) -> Bool {
   any event in events { event.time <= time < event.time + trigger.window }
+}
+
+// Returns the candidate events that begin in `from..to`, for pulses that are in any order.
+pub fn candidates_in(pulses: [Pulse], trigger: Trigger, from: Int, to: Int) -> List<Event> {
+  claim every event in result {
+    is_coincidence(event, trigger)
+      and from <= event.time < to
+      and is_permutation(event.pulses, in_window(pulses, trigger, event.time))
+  }
+
+  claim every i in 1..result.size { result[i - 1].time < result[i].time }
+
+  // They're the ones that a search of every nanosecond finds.
+  claim every time: Int {
+    if time < to {
+      begins_at(result, time) == is_candidate(pulses, trigger, from, time)
+    }
+  }
+
+  claim every time: Int {
+    if time <= to {
+      is_last_end(search_resumes(pulses, trigger, from, time), result, trigger, from, time)
+    }
+  }
+
+  var sorted = copy pulses
+
+  // Ties are broken too, so that an event doesn't depend on which board reported first.
+  sorted.sort_by(pulse => (pulse.time, pulse.channel.board, pulse.channel.number, pulse.charge))
+  candidates = find_candidates(sorted, trigger, from, to)
+  proof order_is_ignored(sorted, pulses, trigger)
+  proof search_agrees(pulses, trigger, candidates, from, to)
+  candidates
+}
+
+// `end` is the latest end of a window that opened before `time`, or else `start`.
+pub spec fn is_last_end(
+  end: Int,
+  events: [Event],
+  trigger: Trigger,
+  start: Int,
+  time: Int,
+) -> Bool {
+  (every event in events { event.time >= time or event.time + trigger.window <= end })
+    and (end == start
+      or any event in events { event.time < time and event.time + trigger.window == end })
 }
 
 // Returns the candidate events that begin in `from..to`. Each pulse in turn opens a window. If that
 // has enough channels it's a candidate, and the search goes on from its end. `pulses` has to be
 // complete up to the end of the last window that could open.
-pub fn find_candidates(pulses: [Pulse], trigger: Trigger, from: Int, to: Int) -> List<Event> {
+fn find_candidates(pulses: [Pulse], trigger: Trigger, from: Int, to: Int) -> List<Event> {
   proved require is_in_order(pulses)
   claim every event in result { is_coincidence(event, trigger) and from <= event.time < to }
 

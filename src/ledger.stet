@@ -1,7 +1,12 @@
 // The settled part of a run: which candidates survived, and what became of each nanosecond.
+part proofs/ledger
+
 import server/store
-import ./coincidence { Event, find_candidates, is_coincidence, Pulse }
-import ./spans { count_covered, covered_length, covers, Span, which_covered }
+import ./coincidence {
+  begins_at, candidates_in, Event, fires_at, in_window, is_candidate, is_coincidence, Pulse,
+  search_resumes,
+}
+import ./spans { count_covered, covered_length, covers, reaches, Span, which_covered }
 import ./trigger { Time, Trigger }
 
 // A nanosecond is live if an event that began then would be accepted. A dead one counts under the
@@ -35,10 +40,33 @@ pub fn Ledger.dead(self) -> Int {
 // What the boards saw, in any order.
 pub data Readout { pulses: List<Pulse>, vetoes: List<Span>, blinds: List<Span> }
 
+// A candidate that began before `time` has a window that's still open then.
+pub spec fn Ledger.is_held_off(self, trigger: Trigger, pulses: [Pulse], time: Int) -> Bool {
+  time < search_resumes(pulses, trigger, max(@length, @holdoff_until), time)
+}
+
+// An event that began at `time`, which isn't settled yet, would be accepted.
+pub spec fn Ledger.is_live(self, trigger: Trigger, readout: Readout, time: Int) -> Bool {
+  time >= @veto_until
+    and not covers(readout.vetoes, time)
+    and time >= @blind_until
+    and not covers(readout.blinds, time)
+    and not @is_held_off(trigger, readout.pulses, time)
+}
+
 // Records spans that begin before `length`, as those from the run's first moments may.
 pub fn Ledger.add_begun(edit self, readout: Readout) {
   claim every span in readout.vetoes { span.from >= @length or span.to <= @veto_until }
   claim every span in readout.blinds { span.from >= @length or span.to <= @blind_until }
+
+  // Those are the only times that become dead.
+  claim every time: Int {
+    if time >= @length {
+      (time < @veto_until) == (time < old @veto_until or reaches(readout.vetoes, @length, time))
+        and (time < @blind_until)
+          == (time < old @blind_until or reaches(readout.blinds, @length, time))
+    }
+  }
 
   @veto_until = max(@veto_until, last_end(readout.vetoes, @length))
   @blind_until = max(@blind_until, last_end(readout.blinds, @length))
@@ -53,6 +81,7 @@ pub fn Ledger.settle(edit self, trigger: Trigger, readout: Readout, to: Time) ->
     is_coincidence(event, trigger) and old @length <= event.time < to
   }
 
+  spec start = max(old @length, old @holdoff_until)
   spec all_vetoes = readout.vetoes + [Span { from: old @length, to: old @veto_until }]
   spec all_blinds = readout.blinds + [Span { from: old @length, to: old @blind_until }]
 
@@ -68,16 +97,42 @@ pub fn Ledger.settle(edit self, trigger: Trigger, readout: Readout, to: Time) ->
   claim @veto + @blind
     == old @veto + old @blind + count_covered(all_vetoes + all_blinds, old @length, to)
 
+  // The live time is the number of nanoseconds that are live, and an event is accepted just when a
+  // coincidence begins in one of them. It's accepted once, with all of its window's pulses.
+  claim @live
+    == old @live
+      + range_list(old @length, to).count(time => (old self).is_live(trigger, readout, time))
+  claim every time in old @length..to {
+    begins_at(result, time)
+      == ((old self).is_live(trigger, readout, time) and fires_at(readout.pulses, trigger, time))
+  }
+
+  claim every i in 1..result.size { result[i - 1].time < result[i].time }
+  claim every event in result {
+    is_permutation(event.pulses, in_window(readout.pulses, trigger, event.time))
+  }
+
+  // Every other candidate is counted as rejected.
+  claim result.size + @rejected - old @rejected
+    == range_list(old @length, to).count(time => is_candidate(readout.pulses, trigger, start, time))
+
+  // The next call goes on with the search where this one would have.
+  claim max(to, @holdoff_until) == max(to, search_resumes(readout.pulses, trigger, start, to))
+
   // A span that has begun is remembered, so the next call doesn't need it.
   claim every span in all_vetoes { span.from >= to or span.to <= @veto_until }
   claim every span in all_blinds { span.from >= to or span.to <= @blind_until }
 
-  from = @length
-  var pulses = copy readout.pulses
+  // Nothing else is.
+  claim every time: Int {
+    if time >= to {
+      (time < @veto_until) == reaches(all_vetoes, to, time)
+        and (time < @blind_until) == reaches(all_blinds, to, time)
+    }
+  }
 
-  // Ties are broken too, so that an event doesn't depend on which board reported first.
-  pulses.sort_by(pulse => (pulse.time, pulse.channel.board, pulse.channel.number, pulse.charge))
-  candidates = find_candidates(pulses, trigger, max(from, @holdoff_until), to)
+  from = @length
+  candidates = candidates_in(readout.pulses, trigger, max(from, @holdoff_until), to)
 
   vetoes = readout.vetoes + [Span { from, to: @veto_until }]
   blinds = readout.blinds + [Span { from, to: @blind_until }]
@@ -85,6 +140,13 @@ pub fn Ledger.settle(edit self, trigger: Trigger, readout: Readout, to: Time) ->
     + [Span { from, to: @holdoff_until }]
   blocks = vetoes + blinds
   events = outside(blocks, candidates)
+
+  prove every time in from..to {
+    covers(holdoffs, time) == @is_held_off(trigger, readout.pulses, time)
+  }
+
+  proof count_live(self, trigger, readout, blocks + holdoffs, to)
+  proof count_candidates(readout.pulses, trigger, start, candidates, from, to)
 
   vetoed = covered_length(vetoes, from, to)
   blocked = covered_length(blocks, from, to)
@@ -104,13 +166,16 @@ pub fn Ledger.settle(edit self, trigger: Trigger, readout: Readout, to: Time) ->
 
 // Returns the events that begin outside all of the spans.
 fn outside(blocks: [Span], events: [Event]) -> List<Event> {
-  require every i in 1..events.size { events[i - 1].time <= events[i].time }
+  require every i in 1..events.size { events[i - 1].time < events[i].time }
+  claim every i in 1..result.size { result[i - 1].time < result[i].time }
   claim every event in result { events.has(event) and not covers(blocks, event.time) }
   claim every event in events { covers(blocks, event.time) or result.has(event) }
 
   is_blocked = which_covered(blocks, events.map(event => Int(event.time)))
   var kept = List<Event>()
   for at, event in events {
+    invariant kept.size == 0 or (at > 0 and kept[kept.size - 1].time <= events[at - 1].time)
+
     if not is_blocked[at] { kept.push(event) }
   }
 

@@ -7,6 +7,11 @@ pub spec fn covers(spans: [Span], time: Int) -> Bool {
   any span in spans { span.from <= time < span.to }
 }
 
+// A span that began before `now` goes on through `time`.
+pub spec fn reaches(spans: [Span], now: Int, time: Int) -> Bool {
+  any span in spans { span.from < now and time < span.to }
+}
+
 // Counts the nanoseconds in `from..to` that any span covers, one at a time.
 pub spec fn count_covered(spans: [Span], from: Int, to: Int) -> Int {
   decreases to - from

@@ -75,3 +75,56 @@ proof fn count_without_channel(pulses: [Pulse], channel: Channel) {
     }
   }
 }
+
+proof fn order_is_ignored(a: [Pulse], b: [Pulse], trigger: Trigger) {
+  require is_permutation(a, b)
+  claim every time: Int {
+    is_permutation(in_window(a, trigger, time), in_window(b, trigger, time))
+      and fires_at(a, trigger, time) == fires_at(b, trigger, time)
+  } by {
+    permutation_filter(a, b, pulse => time <= pulse.time < time + trigger.window)
+    count_of_fewer(in_window(a, trigger, time), in_window(b, trigger, time))
+    count_of_fewer(in_window(b, trigger, time), in_window(a, trigger, time))
+  }
+}
+
+// Only one list of events meets the claims of `find_candidates`, and a search of every nanosecond
+// finds it.
+proof fn search_agrees(pulses: [Pulse], trigger: Trigger, events: [Event], from: Int, to: Int) {
+  require every event in events { from <= event.time and fires_at(pulses, trigger, event.time) }
+  require every i in 1..events.size { events[i - 1].time + trigger.window <= events[i].time }
+  require every time in from..to {
+    if fires_at(pulses, trigger, time) { is_in_a_window(events, trigger, time) }
+  }
+
+  decreases to - from
+  claim every time: Int {
+    if time <= to {
+      is_last_end(search_resumes(pulses, trigger, from, time), events, trigger, from, time)
+    }
+  }
+
+  claim every time: Int {
+    if time < to {
+      begins_at(events, time) == is_candidate(pulses, trigger, from, time)
+    }
+  }
+
+  if from < to {
+    search_agrees(pulses, trigger, events, from, to - 1)
+    windows_are_apart(events, trigger, events.size)
+    prove is_last_end(search_resumes(pulses, trigger, from, to - 1), events, trigger, from, to - 1)
+    prove begins_at(events, to - 1) == is_candidate(pulses, trigger, from, to - 1)
+    prove is_last_end(search_resumes(pulses, trigger, from, to), events, trigger, from, to)
+  }
+}
+
+proof fn windows_are_apart(events: [Event], trigger: Trigger, size: Int) {
+  require 0 <= size <= events.size
+  require every i in 1..events.size { events[i - 1].time + trigger.window <= events[i].time }
+  claim every j in 0..size {
+    every i in 0..j { events[i].time + trigger.window <= events[j].time }
+  }
+
+  if size > 0 { windows_are_apart(events, trigger, size - 1) }
+}
