@@ -11,8 +11,13 @@ pub data Tally { slot: Int = 0, count: Int = 0 }
 
 // `times` mustn't be before any that were added earlier.
 pub fn Tally.add(edit self, take times: List<Time>, window: Window, share: Int) {
+  // Records that fit in the quota are never refused.
+  claim if old @count >= 0 and old @count + (old times).size <= share { succeeds }
+
   times.sort_by_int(time => time)
-  for time in times {
+  for at, time in times {
+    invariant @count <= max(old @count, 0) + at
+
     if time / window != @slot { self = Tally { slot: time / window } }
     if @count >= share { fail Rejection.dense }
     @count += 1

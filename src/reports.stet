@@ -23,6 +23,59 @@ pub fn Entry.time(self) -> Int {
   }
 }
 
+pub spec fn pulses_in(entries: [Entry]) -> [Pulse] {
+  claim every pulse: Pulse { result.has(pulse) == entries.has(:pulse(pulse)) }
+
+  entries.filter_map(entry => if entry is :pulse(pulse) { some(pulse) } else { none })
+}
+
+pub spec fn vetoes_in(entries: [Entry]) -> [Span] {
+  claim every span: Span { result.has(span) == entries.has(:veto(span)) }
+
+  entries.filter_map(entry => if entry is :veto(span) { some(span) } else { none })
+}
+
+pub spec fn blinds_in(entries: [Entry]) -> [Span] {
+  claim every span: Span { result.has(span) == entries.has(:blind(span)) }
+
+  entries.filter_map(entry => if entry is :blind(span) { some(span) } else { none })
+}
+
+pub spec fn Entry.rules_out(self, time: Int) -> Bool {
+  self is :veto(span) | :blind(span) and span.from <= time < span.to
+}
+
+// No event may begin at `time`, because a board with this role reported the record.
+pub spec fn Record.rules_out(self, trigger: Trigger, role: Role, time: Int) -> Bool {
+  (opens, closes) = (time, time + trigger.window)
+  match (self, role) {
+    (:pulse(_, _, _), :detector) => false
+    (:pulse(at, _, _), :shield) => opens - trigger.after <= at < closes + trigger.before
+    (:busy(from, to), :detector) => from < closes and opens < to
+    (:busy(from, to), :shield) => from < closes + trigger.before and opens - trigger.after < to
+  }
+}
+
+// What a record from the board at `position` has to become.
+pub spec fn Record.entry(self, trigger: Trigger, role: Role, position: u8) -> Entry {
+  match (self, role) {
+    (:pulse(time, number, charge), :detector) =>
+      :pulse(Pulse { time, channel: Channel { board: position, number }, charge })
+    (:pulse(time, _, _), :shield) => :veto(vetoed_by(trigger, time))
+    (:busy(from, to), _) => :blind(blinded_by(trigger, role, from, to))
+  }
+}
+
+// Every record is within the report's time, and on one of the board's channels.
+pub spec fn Report.is_valid_for(self, board: Board) -> Bool {
+  @from <= @to and every record in @records {
+    match record {
+      :pulse(time, number, _) => @from <= time < @to and number < board.channels
+      :busy(from, to) => @from <= from < to <= @to
+    }
+  }
+}
+
 // Returns the times at which an event can't begin, if a board was busy in `from..to`.
 pub fn blinded_by(trigger: Trigger, role: Role, from: Time, to: Time) -> Span {
   // An event is lost just when the busy period overlaps its window, or for a shield, its margins.
@@ -60,6 +113,11 @@ pub fn Report.busy_times(self) -> List<Time> {
 
 // Checks a report from the board at `position`, and returns an entry for each record.
 pub fn Report.entries(self, trigger: Trigger, board: Board, position: u8) -> List<Entry> {
+  claim succeeds == @is_valid_for(board)
+  claim if succeeds {
+    result == @records.map(record => record.entry(trigger, board.role, position))
+  }
+
   if @to < @from { fail Rejection.backward }
   @records.map(record => match record {
     :pulse(time, number, charge) => {

@@ -5,8 +5,8 @@ import ./coincidence { Event, is_coincidence }
 import ./density
 import ./ledger { Ledger, Readout }
 import ./rejection { Rejection }
-import ./reports { blinded_by, Entry, Report }
-import ./spans { Span }
+import ./reports { blinded_by, blinds_in, Entry, pulses_in, Report, vetoes_in }
+import ./spans { reaches, Span }
 import ./trigger { end_of_time, Time, Trigger }
 
 pub type Run {
@@ -53,6 +53,19 @@ pub fn Run.resume_time(self, name: Str) -> Time {
   board.reported
 }
 
+// The entries that a board's report stands for.
+pub spec fn Run.entries_for(self, name: Str, report: Report) -> [Entry] {
+  position = @boards.find_where(board => board.name == name) else return []
+  number = u8.of(position) else return []
+  report.records.map(record => record.entry(@trigger, @boards[position].role, number))
+}
+
+// One of a report's shield pulses or busy periods means that no event may begin at `time`.
+pub spec fn Run.is_ruled_out_by(self, name: Str, report: Report, time: Int) -> Bool {
+  position = @boards.find_where(board => board.name == name) else return false
+  any record in report.records { record.rules_out(@trigger, @boards[position].role, time) }
+}
+
 // Moves a board on to the end of its report, and returns the entries to keep until they're settled.
 pub fn Run.accept(edit self, name: Str, report: Report) -> List<Entry> {
   // No time is reported twice or skipped.
@@ -64,9 +77,60 @@ pub fn Run.accept(edit self, name: Str, report: Report) -> List<Entry> {
     }
   }
 
+  // Each record becomes an entry. It's returned, unless it's a span that has begun, which the
+  // ledger remembers instead.
+  spec all = (old self).entries_for(name, report)
+  claim if succeeds {
+    result == all.filter(entry => entry.time() >= @ledger.length)
+  }
+
+  claim if succeeds {
+    every entry in all {
+      if entry is :pulse(_) { result.has(entry) }
+    }
+  }
+
+  claim if succeeds {
+    every time: Time {
+      if time >= @ledger.length {
+        (time < @ledger.veto_until)
+            == (time < old @ledger.veto_until or reaches(vetoes_in(all), @ledger.length, time))
+          and (time < @ledger.blind_until)
+            == (time < old @ledger.blind_until or reaches(blinds_in(all), @ledger.length, time))
+      }
+    }
+  }
+
+  // A shield pulse or a busy period never comes too late for a time that it rules out, and is
+  // never lost.
+  claim if succeeds {
+    every time: Time {
+      if (old self).is_ruled_out_by(name, report, time) {
+        time >= @ledger.length
+          and (time < max(@ledger.veto_until, @ledger.blind_until)
+            or any entry in result { entry.rules_out(time) })
+      }
+    }
+  }
+
+  // An active board's next report is accepted, if it's valid and within the quota.
+  claim if (old @boards).find_where(board => board.name == name) is some(at) {
+    board = (old @boards)[at]
+    if board.is_active
+        and report.from == board.reported
+        and report.is_valid_for(board)
+        and 0 <= board.recent_pulses.count
+        and 0 <= board.recent_busy.count
+        and max(board.recent_pulses.count, board.recent_busy.count) + report.records.size
+          <= 250_000 / @boards.size {
+      succeeds
+    }
+  }
+
   if report.from != @resume_time(name) { fail Rejection.stale }
   position = @find_board(name)
   var entries = report.entries(@trigger, @boards[position], u8(position))
+  prove entries == @entries_for(name, report)
 
   var board = @boards[position]
   share = density.max_per_window / @boards.size
@@ -75,7 +139,15 @@ pub fn Run.accept(edit self, name: Str, report: Report) -> List<Entry> {
   board.reported = report.to
   @boards[position] = board
 
-  @ledger.add_begun(readout_of(entries.filter(entry => entry.time() < @ledger.length)))
+  begun = entries.filter(entry => entry.time() < @ledger.length)
+  prove every time: Int {
+    reaches(vetoes_in(begun), @ledger.length, time)
+        == reaches(vetoes_in(entries), @ledger.length, time)
+      and reaches(blinds_in(begun), @ledger.length, time)
+        == reaches(blinds_in(entries), @ledger.length, time)
+  }
+
+  @ledger.add_begun(readout_of(begun))
   entries.retain(entry => entry.time() >= @ledger.length)
   entries
 }
@@ -166,6 +238,9 @@ fn readout_of(entries: [Entry]) -> Readout {
       :blind(span) => result.blinds.has(span)
     }
   }
+
+  claim result.pulses == pulses_in(entries)
+  claim result.vetoes == vetoes_in(entries) and result.blinds == blinds_in(entries)
 
   var readout = Readout { pulses: [], vetoes: [], blinds: [] }
   for entry in entries {
