@@ -22,8 +22,32 @@ pub data Board {
   recent_busy: Tally = Tally {},
 }
 
+pub spec fn has_left(board: Board, time: Int) -> Bool {
+  not board.is_active and board.reported <= time
+}
+
+pub spec fn channels_at(boards: [Board], time: Int) -> Int {
+  boards.sum(board => if board.role is :shield or has_left(board, time) {
+    0
+  } else {
+    board.channels
+  })
+}
+
+// An event that began at `time` couldn't be trusted, because a board was missing. Either a shield
+// hadn't started or had left within its margins, or departures left too few detector channels.
+pub spec fn is_unwatched(boards: [Board], trigger: Trigger, time: Int) -> Bool {
+  last = time + trigger.window - 1
+  any board in boards {
+    (board.role is :shield and (time < trigger.after or has_left(board, last + trigger.before)))
+      or (has_left(board, last) and channels_at(boards, last) < trigger.threshold)
+  }
+}
+
 // Counts the detector channels at a time, without the boards that had left by then.
 pub fn detector_channels(boards: [Board], time: Time) -> Int {
+  claim result == channels_at(boards, time)
+
   boards.sum(board => {
     is_present = board.is_active or time < board.reported
     if board.role is :detector and is_present { board.channels } else { 0 }

@@ -16,6 +16,7 @@ pub spec fn reaches(spans: [Span], now: Int, time: Int) -> Bool {
 pub spec fn count_covered(spans: [Span], from: Int, to: Int) -> Int {
   decreases to - from
   claim 0 <= result <= max(to - from, 0)
+  claim result == range_list(from, to).count(time => covers(spans, time))
 
   if to <= from {
     0
