@@ -73,6 +73,9 @@ pub fn horizon(boards: [Board], trigger: Trigger) -> Time {
   claim (any board in boards { board.is_active and not has_cleared(board, trigger, result) })
     or every board in boards { not board.is_active and board.reported <= result }
 
+  // A run is never longer than its boards have reported.
+  claim result == 0 or any board in boards { result <= board.reported }
+
   var earliest = boards.map(board => board.reported).max() else 0
   for board in boards {
     reach = if board.role is :shield { trigger.window + trigger.before } else { trigger.window }

@@ -116,6 +116,9 @@ pub fn Ledger.settle(edit self, trigger: Trigger, readout: Readout, to: Time) ->
   claim result.size + @rejected - old @rejected
     == range_list(old @length, to).count(time => is_candidate(readout.pulses, trigger, start, time))
 
+  // No total goes down.
+  claim @blind >= old @blind and @holdoff >= old @holdoff and @rejected >= old @rejected
+
   // The next call goes on with the search where this one would have.
   claim max(to, @holdoff_until) == max(to, search_resumes(readout.pulses, trigger, start, to))
 
@@ -168,6 +171,7 @@ pub fn Ledger.settle(edit self, trigger: Trigger, readout: Readout, to: Time) ->
 fn outside(blocks: [Span], events: [Event]) -> List<Event> {
   require every i in 1..events.size { events[i - 1].time < events[i].time }
   claim every i in 1..result.size { result[i - 1].time < result[i].time }
+  claim result.size <= events.size
   claim every event in result { events.has(event) and not covers(blocks, event.time) }
   claim every event in events { covers(blocks, event.time) or result.has(event) }
 

@@ -10,6 +10,7 @@ import ./coincidence {
 }
 import ./density
 import ./ledger { Ledger, Readout }
+import ./progress
 import ./rejection { Rejection }
 import ./reports { blinded_by, blinds_in, Entry, pulses_in, Report, vetoes_in }
 import ./spans { count_covered, covers, reaches, Span }
@@ -43,6 +44,8 @@ pub fn Run.new(trigger: Trigger, take boards: List<Board>) -> Run {
 pub type Phase = running | ending | ended
 
 pub fn Run.phase(self) -> Phase {
+  claim (result is :ended) == progress.has_ended(self)
+
   if @boards.any(board => board.is_active) { return :running }
   if @can_settle() { :ending } else { :ended }
 }
@@ -170,11 +173,17 @@ pub fn Run.leave(edit self, name: Str, reported: Time) {
 
 // Stops waiting for a board. What it has already reported still counts.
 pub fn Run.drop_board(edit self, name: Str) {
+  claim if progress.has_ended(old self) { identical(self, old self) }
+
   position = @find_board(name)
   @boards[position].is_active = false
 }
 
 pub fn Run.stop(edit self) {
+  claim @boards.size == old @boards.size
+  claim every at, board in old @boards { @boards[at] == Board { ..board, is_active: false } }
+  claim if progress.has_ended(old self) { identical(self, old self) }
+
   for edit board in @boards { board.is_active = false }
 }
 
@@ -266,6 +275,8 @@ pub fn Run.settle(edit self, entries: [Entry], to: Time) -> List<Event> {
   spec start = max(was.ledger.length, was.ledger.holdoff_until)
   claim result.size + @ledger.rejected - was.ledger.rejected
     == times.count(time => is_candidate(pulses_in(entries), @trigger, start, time))
+
+  claim progress.keeps_totals(was, self)
 
   // The next call doesn't need the entries that began before `to`.
   claim max(to, @ledger.holdoff_until)

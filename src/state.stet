@@ -3,6 +3,7 @@ import server/saved_state
 import server/store
 import ./backlog { Backlog }
 import ./coincidence { Event }
+import ./progress
 import ./rejection { Rejection }
 import ./reports { Report }
 import ./runs { Run }
@@ -31,8 +32,37 @@ pub State is saved_state.Stored {
   // This runs after every change, and nothing is saved if a rule is broken.
   fn rules(before: State, after: State, edit tx: saved_state.Tx) {
     events_are_final = after.events.all_old_rows(before.events, _ => false)
-    tx.guard_rule("an event is never changed or removed", events_are_final)
+    kept_events = tx.keeps_rule("an event is never changed or removed", events_are_final)
+    proved require kept_events
+
+    is_same_run = all_runs(before, after, progress.keeps_setup)
+    kept_setup = tx.keeps_rule("a run keeps its trigger and its boards", is_same_run)
+    proved require kept_setup
+
+    totals_rise = all_runs(before, after, progress.keeps_totals)
+    kept_totals = tx.keeps_rule("settled time never goes back", totals_rise)
+    proved require kept_totals
+
+    reports_rise = all_runs(before, after, progress.keeps_reports)
+    kept_reports = tx.keeps_rule("a board's reported time never goes back", reports_rise)
+    proved require kept_reports
+
+    stays_out = all_runs(before, after, progress.keeps_departures)
+    kept_departures = tx.keeps_rule("a board that has left stays out", stays_out)
+    proved require kept_departures
+
+    only_open_runs = after.runs.all_old_rows(before.runs, run => not progress.has_ended(run))
+    kept_ended_runs = tx.keeps_rule("an ended run never changes", only_open_runs)
+    proved require kept_ended_runs
   }
+}
+
+// No run was removed, and `rule` holds of each one that was edited, as it was and as it is now.
+fn all_runs(before: State, after: State, rule: fn(Run, Run) -> Bool) -> Bool {
+  after.runs.all_changes(before.runs, (_, old_run, new_run) => {
+    was = old_run else return true
+    new_run is some(now) and rule(was, now)
+  })
 }
 
 pub fn State.latest_run(self) -> Int { @runs.size() }

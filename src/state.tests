@@ -2,7 +2,9 @@
 import random
 import ./boards { Board }
 import ./model { Outcome, World }
-import ./trigger { Trigger }
+import ./reports { Entry }
+import ./spans { Span }
+import ./trigger { Time, Trigger, Window }
 import ./worlds { random_world, report_of, Scale }
 
 fn state_for(world: World) -> State {
@@ -134,6 +136,47 @@ test "the operator cuts boards short in runs that have events" {
   expect runs.count(run => run.cut_tapes > 1) > 30
 }
 
+// ## The store's rules
+
+// Two boards have reported up to these times, and the second may have left.
+fn run_at(first: Time, second: Time, has_left: Bool = false, window: Window = 10) -> Run {
+  var run = Run(Trigger { window, threshold: 2, before: 0, after: 0 }, [
+    Board { name: "0", role: :detector, channels: 2, reported: first },
+    Board { name: "1", role: :detector, channels: 2, reported: second },
+  ])
+
+  if has_left { run.drop_board("1") }
+  run
+}
+
+fn Run.settled(take self, to: Time) -> Run {
+  _ = @settle([], to)
+  self
+}
+
+fn Run.stopped(take self) -> Run {
+  @stop()
+  self
+}
+
+fn state_of(run: Run) -> State {
+  var state = State {}
+  state.runs.insert(1, run)
+  state
+}
+
+// Returns the name of the rule that refuses a change, or "".
+fn broken_by(before: State, change: fn(edit State) fails Rejection) -> Text {
+  var after = copy before, tx = saved_state.fake_tx("", Moment.epoch())
+  change(edit after)
+  saved_state.run_rules(before, after, edit tx)
+  tx.broken_rule?.text() else ""
+}
+
+fn broken_by_replacing(was: Run, now: Run) -> Text {
+  broken_by(state_of(was), state => state.runs.put(1, now))
+}
+
 test "the store refuses to change or remove an event" {
   var before = State {}
   before.events.insert((1, 1), Event { time: 5, pulses: [] })
@@ -146,4 +189,56 @@ test "the store refuses to change or remove an event" {
 
   saved_state.run_rules(before, after, edit tx)
   expect tx.broken_rule is not none
+}
+
+test "the store refuses to remove a run, or to change how it's set up" {
+  rule = "a run keeps its trigger and its boards"
+  expect broken_by(state_of(run_at(0, 0)), state => state.runs.remove(1)) == rule
+  expect broken_by_replacing(run_at(0, 0), run_at(0, 0, window: 11)) == rule
+
+  board = run_at(0, 0).boards[1]
+  for others in [
+    List<Board>(),
+    [Board { ..board, name: "2" }],
+    [Board { ..board, role: :shield }],
+    [Board { ..board, channels: 3 }],
+  ] {
+    changed = Run(run_at(0, 0).trigger, run_at(0, 0).boards[..1] + others)
+    expect broken_by_replacing(run_at(0, 0), changed) == rule
+  }
+}
+
+test "the store refuses to take back time that's settled or reported" {
+  run = run_at(100, 100)
+  expect broken_by_replacing(run.settled(50), run.settled(49)) == "settled time never goes back"
+  expect broken_by_replacing(run.settled(50), run.settled(51)) == ""
+  expect broken_by_replacing(run, run_at(100, 99)) == "a board's reported time never goes back"
+  expect broken_by_replacing(run, run_at(100, 101)) == ""
+}
+
+test "the store refuses to count settled time again under another cause" {
+  for entry in [Entry.veto(Span { from: 0, to: 5 }), :blind(Span { from: 0, to: 5 })] {
+    var dead = run_at(100, 100)
+    _ = dead.settle([entry], 50)
+    live = run_at(100, 100).settled(50)
+    expect broken_by_replacing(dead, live) == "settled time never goes back"
+    expect broken_by_replacing(live, dead) == "settled time never goes back"
+  }
+}
+
+test "the store refuses to let a board that has left come back or report" {
+  (left, rule) = (run_at(100, 100, has_left: true), "a board that has left stays out")
+  expect broken_by_replacing(left, run_at(100, 100)) == rule
+  expect broken_by_replacing(left, run_at(100, 101, has_left: true)) == rule
+  expect broken_by_replacing(left, run_at(101, 100, has_left: true)) == ""
+}
+
+test "the store refuses to change a run that has ended" {
+  ending = run_at(100, 100).stopped()
+  var vetoed = copy ending
+  _ = vetoed.settle([:veto(Span { from: 99, to: 200 })], 100)
+  var longer_veto = copy ending
+  _ = longer_veto.settle([:veto(Span { from: 99, to: 201 })], 100)
+  expect broken_by_replacing(vetoed, longer_veto) == "an ended run never changes"
+  expect broken_by_replacing(ending.settled(99), ending.settled(100)) == ""
 }

@@ -1,0 +1,43 @@
+// How one write may change a run. The store holds every write to these. They call none of the code
+// that they judge.
+import ./boards { Board }
+import ./runs { Run }
+
+pub fn keeps_setup(was: Run, now: Run) -> Bool {
+  now.trigger == was.trigger
+    and all_boards(
+      was,
+      now,
+      (a, b) => a.name == b.name and a.role == b.role and a.channels == b.channels,
+    )
+}
+
+pub fn keeps_totals(was: Run, now: Run) -> Bool {
+  (a, b) = (was.ledger, now.ledger)
+  a.length <= b.length
+    and a.live <= b.live
+    and a.veto <= b.veto
+    and a.blind <= b.blind
+    and a.holdoff <= b.holdoff
+    and a.accepted <= b.accepted
+    and a.rejected <= b.rejected
+}
+
+pub fn keeps_reports(was: Run, now: Run) -> Bool {
+  all_boards(was, now, (a, b) => a.reported <= b.reported)
+}
+
+pub fn keeps_departures(was: Run, now: Run) -> Bool {
+  all_boards(was, now, (a, b) => a.is_active or b == a)
+}
+
+// Every board has left, and all that they reported is settled.
+pub fn has_ended(run: Run) -> Bool {
+  run.boards.all(board => not board.is_active and board.reported <= run.ledger.length)
+}
+
+// The runs have as many boards, and `rule` holds of each as it was and as it is now.
+fn all_boards(was: Run, now: Run, rule: fn(Board, Board) -> Bool) -> Bool {
+  now.boards.size == was.boards.size
+    and every at in 0..was.boards.size { rule(was.boards[at], now.boards[at]) }
+}
