@@ -3,6 +3,7 @@ import server/saved_state
 import server/store
 import ./backlog { Backlog }
 import ./coincidence { Event }
+import ./ledger { Ledger }
 import ./progress
 import ./rejection { Rejection }
 import ./reports { Report }
@@ -35,6 +36,24 @@ pub State is saved_state.Stored {
     kept_events = tx.keeps_rule("an event is never changed or removed", events_are_final)
     proved require kept_events
 
+    // With the rule above, these two say that a run's events are numbered from 1 to `accepted`.
+    counts_agree = after.runs.all_changes(before.runs, (number, was, now) => {
+      after.events.count_under(number) - before.events.count_under(number)
+        == (now?.ledger.accepted else 0) - (was?.ledger.accepted else 0)
+    })
+
+    kept_counts = tx.keeps_rule("a run has as many events as it has accepted", counts_agree)
+    proved require kept_counts
+
+    events_are_new = after.events.all_changes(before.events, ((number, id), _, row) => {
+      event = row else return true
+      (was, now) = (before.ledger_of(number), after.ledger_of(number))
+      was.accepted < id <= now.accepted and was.length <= event.time < now.length
+    })
+
+    kept_new_events = tx.keeps_rule("an event is saved when its time is settled", events_are_new)
+    proved require kept_new_events
+
     is_same_run = all_runs(before, after, progress.keeps_setup)
     kept_setup = tx.keeps_rule("a run keeps its trigger and its boards", is_same_run)
     proved require kept_setup
@@ -65,6 +84,11 @@ fn all_runs(before: State, after: State, rule: fn(Run, Run) -> Bool) -> Bool {
   })
 }
 
+// A run that doesn't exist has settled nothing.
+fn State.ledger_of(self, number: Int) -> Ledger {
+  @runs.read(number, run => run.ledger) else Ledger()
+}
+
 pub fn State.latest_run(self) -> Int { @runs.size() }
 
 pub fn State.run(self, number: Int) -> Run { @runs.get(number) else fail Rejection.missing }
@@ -85,6 +109,8 @@ pub fn State.events_after(self, number: Int, after: Int) -> List<(Int, Event)> {
 
 // Returns the new run's number.
 pub fn State.start(edit self, take run: Run) -> Int {
+  require run.ledger == Ledger()
+
   if @runs.get(@latest_run()) is some(last) and last.phase() is not :ended {
     fail Rejection.running
   }
@@ -117,9 +143,36 @@ pub fn State.settle_batch(edit self, batch_size: Int = usual_batch_size) {
   to = min(max(@backlog.end_of_batch(from, horizon, batch_size), from + window), horizon)
   var entries = @backlog.take_entries(from, to + window)
   first_id = run.ledger.accepted + 1
-  for at, event in take run.settle(entries, to) { @events.insert((number, first_id + at), event) }
+  @save_events(number, first_id, run.settle(entries, to))
 
   entries.retain(entry => entry.time() >= to)
   @backlog.add(entries)
   @runs.put(number, run)
+}
+
+fn State.save_events(edit self, number: Int, first_id: Int, take events: List<Event>) {
+  claim identical(self, State { ..old self, events: @events })
+  claim @adds_events(old self, number, first_id, old events)
+
+  for at, event in take events {
+    invariant @adds_events(old self, number, first_id, (old events)[..at])
+
+    @events.insert((number, first_id + at), event)
+  }
+}
+
+// The stored events are those in `was`, and these new ones of a run.
+spec fn State.adds_events(self, was: State, number: Int, first_id: Int, added: [Event]) -> Bool {
+  @events.has_same_origin(was.events)
+    and (every key: (Int, Int) {
+      if key.0 == number and 0 <= key.1 - first_id < added.size {
+        was.events.row(key) is none and @events.row(key) == some(added[key.1 - first_id])
+      } else {
+        identical(@events.row(key), was.events.row(key))
+      }
+    })
+    and every run: Int {
+      @events.count_in(:under(run))
+        == was.events.count_in(:under(run)) + if run == number { added.size } else { 0 }
+    }
 }

@@ -1,6 +1,7 @@
 // Compares the stored state with the model, as random boards report at random paces.
 import random
 import ./boards { Board }
+import ./coincidence { Channel, Pulse }
 import ./model { Outcome, World }
 import ./reports { Entry }
 import ./spans { Span }
@@ -188,7 +189,48 @@ test "the store refuses to change or remove an event" {
   }
 
   saved_state.run_rules(before, after, edit tx)
-  expect tx.broken_rule is not none
+  expect tx.broken_rule?.text() == "an event is never changed or removed"
+}
+
+test "the store only takes a run's events with the time and the count that they belong to" {
+  pair = [u8(0), 1].map(number => Entry.pulse(Pulse {
+    time: 30,
+    channel: Channel { board: 0, number },
+    charge: 1,
+  }))
+
+  was = run_at(100, 100).settled(20)
+  var now = copy was
+  expect now.settle(pair, 50).size == 1
+
+  (miscounted, misplaced) =
+    ("a run has as many events as it has accepted", "an event is saved when its time is settled")
+  cases: List<(List<(Int, Int, Time)>, Text)> = [
+    ([(1, 1, 30)], ""),
+    ([], miscounted),
+    ([(1, 1, 30), (1, 2, 40)], miscounted),
+    ([(1, 0, 30)], misplaced),
+    ([(1, 2, 30)], misplaced),
+    ([(1, 1, 19)], misplaced),
+    ([(1, 1, 50)], misplaced),
+    ([(1, 1, 30), (2, 1, 30)], misplaced),
+  ]
+  for (rows, rule) in cases {
+    broken = broken_by(state_of(was), state => {
+      state.runs.put(1, now)
+      for (number, id, time) in rows {
+        state.events.insert((number, id), Event { time, pulses: [] })
+      }
+    })
+
+    expect broken == rule
+  }
+
+  // No run is edited here.
+  expect broken_by(state_of(was), state => state.events.insert((1, 1), Event {
+    time: 5,
+    pulses: [],
+  })) == misplaced
 }
 
 test "the store refuses to remove a run, or to change how it's set up" {
