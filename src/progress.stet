@@ -3,6 +3,14 @@
 import ./boards { Board }
 import ./runs { Run }
 
+pub fn is_fair(was: Run, now: Run) -> Bool {
+  keeps_setup(was, now)
+    and keeps_totals(was, now)
+    and keeps_reports(was, now)
+    and keeps_departures(was, now)
+    and not has_ended(was)
+}
+
 pub fn keeps_setup(was: Run, now: Run) -> Bool {
   now.trigger == was.trigger
     and all_boards(

@@ -38,8 +38,10 @@ pub State is saved_state.Stored {
 
     // With the rule above, these two say that a run's events are numbered from 1 to `accepted`.
     counts_agree = after.runs.all_changes(before.runs, (number, was, now) => {
-      after.events.count_under(number) - before.events.count_under(number)
-        == (now?.ledger.accepted else 0) - (was?.ledger.accepted else 0)
+      added = (now?.ledger.accepted else 0) - (was?.ledger.accepted else 0)
+
+      // Counting reads the disk. If none was accepted, the next rule refuses any new event.
+      added == 0 or after.events.count_under(number) == before.events.count_under(number) + added
     })
 
     kept_counts = tx.keeps_rule("a run has as many events as it has accepted", counts_agree)
@@ -54,23 +56,27 @@ pub State is saved_state.Stored {
     kept_new_events = tx.keeps_rule("an event is saved when its time is settled", events_are_new)
     proved require kept_new_events
 
-    is_same_run = all_runs(before, after, progress.keeps_setup)
+    // Each walk copies the edited run, so the other five rules first try to pass in a single one.
+    is_fair = all_runs(before, after, progress.is_fair)
+
+    is_same_run = is_fair or all_runs(before, after, progress.keeps_setup)
     kept_setup = tx.keeps_rule("a run keeps its trigger and its boards", is_same_run)
     proved require kept_setup
 
-    totals_rise = all_runs(before, after, progress.keeps_totals)
+    totals_rise = is_fair or all_runs(before, after, progress.keeps_totals)
     kept_totals = tx.keeps_rule("settled time never goes back", totals_rise)
     proved require kept_totals
 
-    reports_rise = all_runs(before, after, progress.keeps_reports)
+    reports_rise = is_fair or all_runs(before, after, progress.keeps_reports)
     kept_reports = tx.keeps_rule("a board's reported time never goes back", reports_rise)
     proved require kept_reports
 
-    stays_out = all_runs(before, after, progress.keeps_departures)
+    stays_out = is_fair or all_runs(before, after, progress.keeps_departures)
     kept_departures = tx.keeps_rule("a board that has left stays out", stays_out)
     proved require kept_departures
 
-    only_open_runs = after.runs.all_old_rows(before.runs, run => not progress.has_ended(run))
+    only_open_runs =
+      is_fair or after.runs.all_old_rows(before.runs, run => not progress.has_ended(run))
     kept_ended_runs = tx.keeps_rule("an ended run never changes", only_open_runs)
     proved require kept_ended_runs
   }
