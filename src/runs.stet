@@ -64,6 +64,10 @@ pub fn Run.resume_time(self, name: Str) -> Time {
   board.reported
 }
 
+pub spec fn Run.has_heard_past(self, time: Int) -> Bool {
+  any board in @boards { time < board.reported }
+}
+
 // The entries that a board's report stands for.
 pub spec fn Run.entries_for(self, name: Str, report: Report) -> [Entry] {
   position = @boards.find_where(board => board.name == name) else return []
@@ -110,6 +114,10 @@ pub fn Run.accept(edit self, name: Str, report: Report) -> List<Entry> {
             == (time < old @ledger.blind_until or reaches(blinds_in(all), @ledger.length, time))
       }
     }
+  }
+
+  claim if succeeds {
+    every entry in result { @has_heard_past(entry.time()) }
   }
 
   // A shield pulse or a busy period never comes too late for a time that it rules out, and is

@@ -2,11 +2,12 @@
 import server/saved_state
 import server/store
 import ./backlog { Backlog }
+import ./boards { Board }
 import ./coincidence { Event }
 import ./ledger { Ledger }
 import ./progress
 import ./rejection { Rejection }
-import ./reports { Report }
+import ./reports { Entry, Report }
 import ./runs { Run }
 
 // About how many entries one change settles, so that a board's catching up doesn't stall the
@@ -79,6 +80,11 @@ pub State is saved_state.Stored {
       is_fair or after.runs.all_old_rows(before.runs, run => not progress.has_ended(run))
     kept_ended_runs = tx.keeps_rule("an ended run never changes", only_open_runs)
     proved require kept_ended_runs
+
+    // This reads all of the data, so it's only proved, and not checked as the server runs.
+    if not tx.skips_proof {
+      proved require if before.is_valid() { after.is_valid() }
+    }
   }
 }
 
@@ -89,6 +95,30 @@ fn all_runs(before: State, after: State, rule: fn(Run, Run) -> Bool) -> Bool {
     new_run is some(now) and rule(was, now)
   })
 }
+
+// What every change may rely on.
+pub spec fn State.is_valid(self) -> Bool {
+  opaque
+
+  latest = @latest_run()
+  (latest == 0 or @runs.row(latest) is not none)
+    and (every number: Int {
+      if @runs.row(number) is some(run) {
+        1 <= number <= latest and (number == latest or progress.has_ended(run))
+      }
+    })
+    and @backlog.starts_at(@ledger_of(latest).length)
+    and (every entry: Entry {
+      if @backlog.count_of(entry) > 0 {
+        @runs.row(latest) is some(run) and run.has_heard_past(entry.time())
+      }
+    })
+    and every key: (Int, Int) {
+      if @events.row(key) is some(event) { event.time < @ledger_of(key.0).length }
+    }
+}
+
+pub proof fn new_state_is_valid() { claim State {}.is_valid() }
 
 // A run that doesn't exist has settled nothing.
 fn State.ledger_of(self, number: Int) -> Ledger {
@@ -116,6 +146,16 @@ pub fn State.events_after(self, number: Int, after: Int) -> List<(Int, Event)> {
 // Returns the new run's number.
 pub fn State.start(edit self, take run: Run) -> Int {
   require run.ledger == Ledger()
+  claim if (old self).is_valid() { @is_valid() }
+
+  // A run begins with nothing from the last one.
+  claim if (old self).is_valid() and succeeds {
+    every entry: Entry { @backlog.count_of(entry) == 0 }
+  }
+
+  proof if @is_valid() {
+    backlog.nothing_is_earlier(@backlog, @ledger_of(@latest_run()).length)
+  }
 
   if @runs.get(@latest_run()) is some(last) and last.phase() is not :ended {
     fail Rejection.running
@@ -127,10 +167,39 @@ pub fn State.start(edit self, take run: Run) -> Int {
 }
 
 pub fn State.edit_run(edit self, number: Int, make_edit: fn(edit Run) fails Rejection) {
+  claim if (old self).is_valid() and @only_drops_boards(old self, number) { @is_valid() }
+
   if not @runs.update(number, run => make_edit(edit run)) { fail Rejection.missing }
 }
 
+spec fn State.only_drops_boards(self, before: State, number: Int) -> Bool {
+  before.runs.row(number) is some(was)
+    and @runs.row(number) is some(now)
+    and now.trigger == was.trigger
+    and now.ledger == was.ledger
+    and now.boards.size == was.boards.size
+    and every at, board in was.boards {
+      now.boards[at] == board or now.boards[at] == Board { ..board, is_active: false }
+    }
+}
+
 pub fn State.report(edit self, number: Int, board: Str, report: Report) {
+  // The backlog gains the report's entries, each once, apart from spans that have already begun.
+  claim if (old self).is_valid() and succeeds {
+    @is_valid()
+      and number == @latest_run()
+      and (old @runs).row(number) is some(run)
+      and every entry: Entry {
+        added = if entry.time() < run.ledger.length {
+          0
+        } else {
+          run.entries_for(board, report).count_of(entry)
+        }
+
+        @backlog.count_of(entry) == (old @backlog).count_of(entry) + added
+      }
+  }
+
   var run = @run(number)
   @backlog.add(run.accept(board, report))
   @runs.put(number, run)
@@ -140,6 +209,20 @@ pub fn State.can_settle(self) -> Bool { @runs.get(@latest_run())?.can_settle() e
 
 // Settles the next batch of the latest run's backlog, if its boards have reported far enough.
 pub fn State.settle_batch(edit self, batch_size: Int = usual_batch_size) {
+  claim if (old self).is_valid() { @is_valid() }
+
+  // The backlog loses just the entries that are now settled.
+  claim if (old self).is_valid() {
+    every entry: Entry {
+      is_settled = entry.time() < @ledger_of(@latest_run()).length
+      @backlog.count_of(entry) == if is_settled { 0 } else { (old @backlog).count_of(entry) }
+    }
+  }
+
+  proof if @is_valid() {
+    backlog.nothing_is_earlier(@backlog, @ledger_of(@latest_run()).length)
+  }
+
   if not @can_settle() { return }
   number = @latest_run()
   var run = @runs.get(number) else panic("only a run can be settled")
@@ -148,6 +231,7 @@ pub fn State.settle_batch(edit self, batch_size: Int = usual_batch_size) {
   // A batch has to read a window ahead anyway, so it covers at least that much.
   to = min(max(@backlog.end_of_batch(from, horizon, batch_size), from + window), horizon)
   var entries = @backlog.take_entries(from, to + window)
+  proof if (old self).is_valid() { backlog.nothing_is_earlier(@backlog, to + window) }
   first_id = run.ledger.accepted + 1
   @save_events(number, first_id, run.settle(entries, to))
 

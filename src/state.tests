@@ -1,9 +1,7 @@
 // Compares the stored state with the model, as random boards report at random paces.
 import random
-import ./boards { Board }
 import ./coincidence { Channel, Pulse }
 import ./model { Outcome, World }
-import ./reports { Entry }
 import ./spans { Span }
 import ./trigger { Time, Trigger, Window }
 import ./worlds { random_world, report_of, Scale }
