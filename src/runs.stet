@@ -1,12 +1,12 @@
 // One run of the experiment. Other modules can't write its fields.
-part proofs/runs
+part accounting, proofs/runs
 
 import server/store
 import ./boards {
   Board, channels_at, detector_channels, has_cleared, has_left, horizon, is_unwatched, max_boards,
 }
 import ./coincidence {
-  begins_at, Event, fires_at, in_window, is_candidate, is_coincidence, search_resumes,
+  begins_at, Event, fires_at, in_window, is_candidate, is_coincidence, Pulse, search_resumes,
 }
 import ./density
 import ./ledger { Ledger, Readout }
@@ -201,23 +201,6 @@ pub fn Run.horizon(self) -> Time { horizon(@boards, @trigger) }
 
 pub fn Run.can_settle(self) -> Bool { @ledger.length < @horizon() }
 
-// These three say what becomes of a time that isn't settled yet, if `entries` is the backlog.
-pub spec fn Run.is_vetoed(self, entries: [Entry], time: Int) -> Bool {
-  time < @ledger.veto_until or covers(vetoes_in(entries), time)
-}
-
-pub spec fn Run.is_blind(self, entries: [Entry], time: Int) -> Bool {
-  time < @ledger.blind_until
-    or covers(blinds_in(entries), time)
-    or is_unwatched(@boards, @trigger, time)
-}
-
-pub spec fn Run.is_live(self, entries: [Entry], time: Int) -> Bool {
-  not @is_vetoed(entries, time)
-    and not @is_blind(entries, time)
-    and not @ledger.is_held_off(@trigger, pulses_in(entries), time)
-}
-
 // Settles the time up to `to`, and returns the events that were accepted in it. `entries` has to
 // have all that's unsettled, up to a window after `to`.
 pub fn Run.settle(edit self, entries: [Entry], to: Time) -> List<Event> {
@@ -251,57 +234,14 @@ pub fn Run.settle(edit self, entries: [Entry], to: Time) -> List<Event> {
     }
   }
 
-  spec was = old self
-  spec times = range_list(was.ledger.length, to)
-
   // Nor does one begin while a board is missing.
   claim every event in result { not is_unwatched(@boards, @trigger, event.time) }
 
-  // Each nanosecond counts under the first cause that applies to it, or else as live.
-  claim @ledger.veto == was.ledger.veto + times.count(time => was.is_vetoed(entries, time))
-  claim @ledger.veto + @ledger.blind
-    == was.ledger.veto
-      + was.ledger.blind
-      + times.count(time => was.is_vetoed(entries, time) or was.is_blind(entries, time))
-  claim @ledger.live == was.ledger.live + times.count(time => was.is_live(entries, time))
-
-  // The events are the coincidences that begin in live time, each with all of its pulses.
-  claim every time in was.ledger.length..to {
-    begins_at(result, time)
-      == (was.is_live(entries, time) and fires_at(pulses_in(entries), @trigger, time))
-  }
-
-  claim every event in result {
-    was.ledger.length <= event.time < to
-      and is_permutation(event.pulses, in_window(pulses_in(entries), @trigger, event.time))
-  }
-
-  claim every i in 1..result.size { result[i - 1].time < result[i].time }
-  claim @ledger.accepted == was.ledger.accepted + result.size
-
-  // Every other candidate is counted as rejected.
-  spec start = max(was.ledger.length, was.ledger.holdoff_until)
-  claim result.size + @ledger.rejected - was.ledger.rejected
-    == times.count(time => is_candidate(pulses_in(entries), @trigger, start, time))
-
-  claim progress.keeps_totals(was, self)
-
-  // The next call doesn't need the entries that began before `to`.
-  claim max(to, @ledger.holdoff_until)
-    == max(to, search_resumes(pulses_in(entries), @trigger, start, to))
-  claim every time in to..end_of_time {
-    (time < @ledger.veto_until)
-      == (time < was.ledger.veto_until or reaches(vetoes_in(entries), to, time))
-  }
-
-  claim every time in to..end_of_time {
-    is_carried = time < was.ledger.blind_until or reaches(blinds_in(entries), to, time)
-    if time < @ledger.blind_until {
-      is_carried or is_unwatched(@boards, @trigger, time)
-    } else {
-      not is_carried
-    }
-  }
+  // The totals and the events are exact (accounting.stet).
+  claim (old self).counts_time(entries, @ledger)
+  claim (old self).finds_events(entries, @ledger, result)
+  claim (old self).carries_over(entries, @ledger)
+  claim progress.keeps_totals(old self, self)
 
   var readout = readout_of(entries)
   readout.blinds.append(@gaps())

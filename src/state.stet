@@ -211,6 +211,17 @@ pub fn State.can_settle(self) -> Bool { @runs.get(@latest_run())?.can_settle() e
 pub fn State.settle_batch(edit self, batch_size: Int = usual_batch_size) {
   claim if (old self).is_valid() { @is_valid() }
 
+  // It settles some time if it can, and exactly as the whole backlog says.
+  claim if (old self).is_valid()
+      and (old @runs).row(@latest_run()) is some(was)
+      and was.can_settle() {
+    now = @ledger_of(@latest_run())
+    now.length > was.ledger.length and any events: List<Event> {
+      was.settles_to((old @backlog).entries(), now, events)
+        and @adds_events(old self, @latest_run(), was.ledger.accepted + 1, events)
+    }
+  }
+
   // The backlog loses just the entries that are now settled.
   claim if (old self).is_valid() {
     every entry: Entry {
@@ -233,11 +244,26 @@ pub fn State.settle_batch(edit self, batch_size: Int = usual_batch_size) {
   var entries = @backlog.take_entries(from, to + window)
   proof if (old self).is_valid() { backlog.nothing_is_earlier(@backlog, to + window) }
   first_id = run.ledger.accepted + 1
-  @save_events(number, first_id, run.settle(entries, to))
+  spec was = run
+  events = run.settle(entries, to)
+  spec accepted = events
+  proof if (old self).is_valid() {
+    prove every entry: Entry {
+      if entry.time() < to + window { entries.count_of(entry) == (old @backlog).count_of(entry) }
+    }
+
+    runs.later_entries_are_ignored(was, entries, (old @backlog).entries(), run.ledger, events)
+  }
+
+  @save_events(number, first_id, events)
 
   entries.retain(entry => entry.time() >= to)
   @backlog.add(entries)
   @runs.put(number, run)
+  prove @adds_events(old self, number, first_id, accepted)
+  prove if (old self).is_valid() {
+    was.settles_to((old @backlog).entries(), @ledger_of(number), accepted)
+  }
 }
 
 fn State.save_events(edit self, number: Int, first_id: Int, take events: List<Event>) {

@@ -128,3 +128,47 @@ proof fn windows_are_apart(events: [Event], trigger: Trigger, size: Int) {
 
   if size > 0 { windows_are_apart(events, trigger, size - 1) }
 }
+
+// A search up to `to` only depends on the pulses that are less than a window past it.
+pub proof fn later_pulses_are_ignored(
+  a: [Pulse],
+  b: [Pulse],
+  trigger: Trigger,
+  start: Int,
+  to: Int,
+) {
+  require every pulse: Pulse {
+    if pulse.time < to + trigger.window { a.count_of(pulse) == b.count_of(pulse) }
+  }
+
+  claim every time: Int {
+    if time <= to {
+      is_permutation(in_window(a, trigger, time), in_window(b, trigger, time))
+        and fires_at(a, trigger, time) == fires_at(b, trigger, time)
+    }
+  } by {
+    prove every pulse: Pulse {
+      in_window(a, trigger, time).count_of(pulse) == in_window(b, trigger, time).count_of(pulse)
+    }
+
+    prove is_permutation(in_window(a, trigger, time), in_window(b, trigger, time))
+    count_of_fewer(in_window(a, trigger, time), in_window(b, trigger, time))
+    count_of_fewer(in_window(b, trigger, time), in_window(a, trigger, time))
+  }
+
+  claim every time: Int {
+    if time <= to {
+      search_resumes(a, trigger, start, time) == search_resumes(b, trigger, start, time)
+    }
+  } by {
+    same_search(a, b, trigger, start, time)
+  }
+}
+
+proof fn same_search(a: [Pulse], b: [Pulse], trigger: Trigger, start: Int, to: Int) {
+  require every time in start..to { fires_at(a, trigger, time) == fires_at(b, trigger, time) }
+  decreases to - start
+  claim search_resumes(a, trigger, start, to) == search_resumes(b, trigger, start, to)
+
+  if start < to { same_search(a, b, trigger, start, to - 1) }
+}

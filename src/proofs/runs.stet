@@ -56,3 +56,93 @@ proof fn counts_agree(run: Run, entries: [Entry], readout: Readout, to: Time) {
     time => run.ledger.is_live(run.trigger, readout, time),
   )
 }
+
+// Entries that are a window or more past the end of a step make no difference to it.
+pub proof fn later_entries_are_ignored(
+  run: Run,
+  taken: [Entry],
+  all: [Entry],
+  now: Ledger,
+  events: [Event],
+) {
+  require every entry: Entry {
+    if entry.time() < now.length + run.trigger.window {
+      taken.count_of(entry) == all.count_of(entry)
+    }
+  }
+
+  require run.settles_to(taken, now, events)
+  claim run.settles_to(all, now, events)
+
+  (trigger, to, start) = (run.trigger, now.length, max(run.ledger.length, run.ledger.holdoff_until))
+  (some_pulses, pulses) = (pulses_in(taken), pulses_in(all))
+  prove every pulse: Pulse {
+    if pulse.time < to + trigger.window { some_pulses.count_of(pulse) == pulses.count_of(pulse) }
+  } by {
+    count_pulses(taken, pulse)
+    count_pulses(all, pulse)
+  }
+
+  coincidence.later_pulses_are_ignored(some_pulses, pulses, trigger, start, to)
+  same_spans(taken, all, to)
+  times = range_list(run.ledger.length, to)
+  prove every time in run.ledger.length..to {
+    run.is_vetoed(taken, time) == run.is_vetoed(all, time)
+      and run.is_blind(taken, time) == run.is_blind(all, time)
+      and run.is_live(taken, time) == run.is_live(all, time)
+  }
+
+  count_same(times, time => run.is_vetoed(taken, time), time => run.is_vetoed(all, time))
+  count_same(
+    times,
+    time => run.is_vetoed(taken, time) or run.is_blind(taken, time),
+    time => run.is_vetoed(all, time) or run.is_blind(all, time),
+  )
+  count_same(times, time => run.is_live(taken, time), time => run.is_live(all, time))
+  count_same(
+    times,
+    time => is_candidate(some_pulses, trigger, start, time),
+    time => is_candidate(pulses, trigger, start, time),
+  )
+  prove run.counts_time(all, now)
+  prove every event in events {
+    is_permutation(event.pulses, in_window(pulses, trigger, event.time))
+  } by {
+    permutation_transitive(
+      event.pulses,
+      in_window(some_pulses, trigger, event.time),
+      in_window(pulses, trigger, event.time),
+    )
+  }
+
+  prove run.finds_events(all, now, events)
+  prove every time: Int {
+    reaches(vetoes_in(taken), to, time) == reaches(vetoes_in(all), to, time)
+      and reaches(blinds_in(taken), to, time) == reaches(blinds_in(all), to, time)
+  }
+
+  prove run.carries_over(taken, now)
+  prove run.carries_over(all, now)
+}
+
+proof fn count_pulses(entries: [Entry], pulse: Pulse) {
+  claim pulses_in(entries).count_of(pulse) == entries.count_of(:pulse(pulse))
+
+  if entries.size > 0 { count_pulses(entries[..entries.size - 1], pulse) }
+}
+
+proof fn same_spans(a: [Entry], b: [Entry], to: Int) {
+  require every entry: Entry {
+    if entry.time() < to { a.count_of(entry) == b.count_of(entry) }
+  }
+
+  claim every span: Span {
+    if span.from < to {
+      vetoes_in(a).has(span) == vetoes_in(b).has(span)
+        and blinds_in(a).has(span) == blinds_in(b).has(span)
+    }
+  } by {
+    prove a.count_of(:veto(span)) == b.count_of(:veto(span))
+    prove a.count_of(:blind(span)) == b.count_of(:blind(span))
+  }
+}

@@ -1,0 +1,70 @@
+// What settling has to come to, a nanosecond at a time. Only claims use this.
+part of runs
+
+// These three say what becomes of a time that isn't settled yet, if `entries` is the backlog.
+pub spec fn Run.is_vetoed(self, entries: [Entry], time: Int) -> Bool {
+  time < @ledger.veto_until or covers(vetoes_in(entries), time)
+}
+
+pub spec fn Run.is_blind(self, entries: [Entry], time: Int) -> Bool {
+  time < @ledger.blind_until
+    or covers(blinds_in(entries), time)
+    or is_unwatched(@boards, @trigger, time)
+}
+
+pub spec fn Run.is_live(self, entries: [Entry], time: Int) -> Bool {
+  not @is_vetoed(entries, time)
+    and not @is_blind(entries, time)
+    and not @ledger.is_held_off(@trigger, pulses_in(entries), time)
+}
+
+// `now` and `events` are what this run and its backlog come to, up to `now.length`.
+pub spec fn Run.settles_to(self, entries: [Entry], now: Ledger, events: [Event]) -> Bool {
+  opaque
+
+  @counts_time(entries, now) and @finds_events(entries, now, events) and @carries_over(entries, now)
+}
+
+// Each nanosecond counts under the first cause that applies to it, or else as live. The totals add
+// up to the length, so the rest is holdoff.
+pub spec fn Run.counts_time(self, entries: [Entry], now: Ledger) -> Bool {
+  times = range_list(@ledger.length, now.length)
+  blocked = times.count(time => @is_vetoed(entries, time) or @is_blind(entries, time))
+  now.live == @ledger.live + times.count(time => @is_live(entries, time))
+    and now.veto == @ledger.veto + times.count(time => @is_vetoed(entries, time))
+    and now.veto + now.blind == @ledger.veto + @ledger.blind + blocked
+}
+
+// The events are the coincidences that begin in live time, in order, each with all of its window's
+// pulses. Every other candidate is counted as rejected.
+pub spec fn Run.finds_events(self, entries: [Entry], now: Ledger, events: [Event]) -> Bool {
+  (pulses, start) = (pulses_in(entries), max(@ledger.length, @ledger.holdoff_until))
+  candidates = range_list(@ledger.length, now.length)
+    .count(time => is_candidate(pulses, @trigger, start, time))
+  (every time in @ledger.length..now.length {
+    begins_at(events, time) == (@is_live(entries, time) and fires_at(pulses, @trigger, time))
+  })
+    and (every event in events {
+      @ledger.length <= event.time < now.length
+        and is_permutation(event.pulses, in_window(pulses, @trigger, event.time))
+    })
+    and (every i in 1..events.size { events[i - 1].time < events[i].time })
+    and now.accepted == @ledger.accepted + events.size
+    and now.rejected == @ledger.rejected + candidates - events.size
+}
+
+// `now` remembers just the dead time that has begun, so the next step needs no earlier entry.
+pub spec fn Run.carries_over(self, entries: [Entry], now: Ledger) -> Bool {
+  (start, to) = (max(@ledger.length, @ledger.holdoff_until), now.length)
+  max(to, now.holdoff_until) == max(to, search_resumes(pulses_in(entries), @trigger, start, to))
+    and every time in to..end_of_time {
+      is_vetoed = time < @ledger.veto_until or reaches(vetoes_in(entries), to, time)
+      is_blind = time < @ledger.blind_until or reaches(blinds_in(entries), to, time)
+      (time < now.veto_until) == is_vetoed
+        and if time < now.blind_until {
+          is_blind or is_unwatched(@boards, @trigger, time)
+        } else {
+          not is_blind
+        }
+    }
+}
