@@ -1,4 +1,6 @@
 // The stored data. A change edits a draft of it, which is discarded if the change fails.
+part invariants, proofs/state
+
 import server/saved_state
 import server/store
 import ./backlog { Backlog }
@@ -9,6 +11,7 @@ import ./progress
 import ./rejection { Rejection }
 import ./reports { Entry, Report }
 import ./runs { Run }
+import ./trigger { end_of_time, Time }
 
 // About how many entries one change settles, so that a board's catching up doesn't stall the
 // others.
@@ -81,9 +84,10 @@ pub State is saved_state.Stored {
     kept_ended_runs = tx.keeps_rule("an ended run never changes", only_open_runs)
     proved require kept_ended_runs
 
-    // This reads all of the data, so it's only proved, and not checked as the server runs.
+    // These read all of the data, so they're only proved, and not checked as the server runs.
     if not tx.skips_proof {
       proved require if before.is_valid() { after.is_valid() }
+      proved require if before.is_valid() { after.keeps_barred(before) }
     }
   }
 }
@@ -95,30 +99,6 @@ fn all_runs(before: State, after: State, rule: fn(Run, Run) -> Bool) -> Bool {
     new_run is some(now) and rule(was, now)
   })
 }
-
-// What every change may rely on.
-pub spec fn State.is_valid(self) -> Bool {
-  opaque
-
-  latest = @latest_run()
-  (latest == 0 or @runs.row(latest) is not none)
-    and (every number: Int {
-      if @runs.row(number) is some(run) {
-        1 <= number <= latest and (number == latest or progress.has_ended(run))
-      }
-    })
-    and @backlog.starts_at(@ledger_of(latest).length)
-    and (every entry: Entry {
-      if @backlog.count_of(entry) > 0 {
-        @runs.row(latest) is some(run) and run.has_heard_past(entry.time())
-      }
-    })
-    and every key: (Int, Int) {
-      if @events.row(key) is some(event) { event.time < @ledger_of(key.0).length }
-    }
-}
-
-pub proof fn new_state_is_valid() { claim State {}.is_valid() }
 
 // A run that doesn't exist has settled nothing.
 fn State.ledger_of(self, number: Int) -> Ledger {
@@ -146,7 +126,7 @@ pub fn State.events_after(self, number: Int, after: Int) -> List<(Int, Event)> {
 // Returns the new run's number.
 pub fn State.start(edit self, take run: Run) -> Int {
   require run.ledger == Ledger()
-  claim if (old self).is_valid() { @is_valid() }
+  claim if (old self).is_valid() { @is_valid() and @keeps_barred(old self) }
 
   // A run begins with nothing from the last one.
   claim if (old self).is_valid() and succeeds {
@@ -167,37 +147,34 @@ pub fn State.start(edit self, take run: Run) -> Int {
 }
 
 pub fn State.edit_run(edit self, number: Int, make_edit: fn(edit Run) fails Rejection) {
-  claim if (old self).is_valid() and @only_drops_boards(old self, number) { @is_valid() }
+  claim if (old self).is_valid() and @only_drops_boards(old self, number) {
+    @is_valid() and @keeps_barred(old self)
+  }
 
   if not @runs.update(number, run => make_edit(edit run)) { fail Rejection.missing }
 }
 
-spec fn State.only_drops_boards(self, before: State, number: Int) -> Bool {
-  before.runs.row(number) is some(was)
-    and @runs.row(number) is some(now)
-    and now.trigger == was.trigger
-    and now.ledger == was.ledger
-    and now.boards.size == was.boards.size
-    and every at, board in was.boards {
-      now.boards[at] == board or now.boards[at] == Board { ..board, is_active: false }
-    }
-}
-
 pub fn State.report(edit self, number: Int, board: Str, report: Report) {
+  claim if (old self).is_valid() and succeeds { @is_valid() and @keeps_barred(old self) }
+
+  // From now on, no event can begin near one of its shield pulses or busy periods.
+  claim if (old self).is_valid() and succeeds and (old @runs).row(number) is some(run) {
+    every time: Time {
+      if run.is_ruled_out_by(board, report, time) { @is_barred(number, time) }
+    }
+  }
+
   // The backlog gains the report's entries, each once, apart from spans that have already begun.
   claim if (old self).is_valid() and succeeds {
-    @is_valid()
-      and number == @latest_run()
-      and (old @runs).row(number) is some(run)
-      and every entry: Entry {
-        added = if entry.time() < run.ledger.length {
-          0
-        } else {
-          run.entries_for(board, report).count_of(entry)
-        }
-
-        @backlog.count_of(entry) == (old @backlog).count_of(entry) + added
+    number == @latest_run() and (old @runs).row(number) is some(run) and every entry: Entry {
+      added = if entry.time() < run.ledger.length {
+        0
+      } else {
+        run.entries_for(board, report).count_of(entry)
       }
+
+      @backlog.count_of(entry) == (old @backlog).count_of(entry) + added
+    }
   }
 
   var run = @run(number)
@@ -210,6 +187,7 @@ pub fn State.can_settle(self) -> Bool { @runs.get(@latest_run())?.can_settle() e
 // Settles the next batch of the latest run's backlog, if its boards have reported far enough.
 pub fn State.settle_batch(edit self, batch_size: Int = usual_batch_size) {
   claim if (old self).is_valid() { @is_valid() }
+  claim if (old self).is_valid() { @keeps_barred(old self) }
 
   // It settles some time if it can, and exactly as the whole backlog says.
   claim if (old self).is_valid()
@@ -261,8 +239,9 @@ pub fn State.settle_batch(edit self, batch_size: Int = usual_batch_size) {
   @backlog.add(entries)
   @runs.put(number, run)
   prove @adds_events(old self, number, first_id, accepted)
-  prove if (old self).is_valid() {
-    was.settles_to((old @backlog).entries(), @ledger_of(number), accepted)
+  proof if (old self).is_valid() {
+    prove was.settles_to((old @backlog).entries(), @ledger_of(number), accepted)
+    settling_keeps_barred(old self, self, was, accepted)
   }
 }
 
@@ -275,20 +254,4 @@ fn State.save_events(edit self, number: Int, first_id: Int, take events: List<Ev
 
     @events.insert((number, first_id + at), event)
   }
-}
-
-// The stored events are those in `was`, and these new ones of a run.
-spec fn State.adds_events(self, was: State, number: Int, first_id: Int, added: [Event]) -> Bool {
-  @events.has_same_origin(was.events)
-    and (every key: (Int, Int) {
-      if key.0 == number and 0 <= key.1 - first_id < added.size {
-        was.events.row(key) is none and @events.row(key) == some(added[key.1 - first_id])
-      } else {
-        identical(@events.row(key), was.events.row(key))
-      }
-    })
-    and every run: Int {
-      @events.count_in(:under(run))
-        == was.events.count_in(:under(run)) + if run == number { added.size } else { 0 }
-    }
 }

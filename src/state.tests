@@ -3,7 +3,7 @@ import random
 import ./coincidence { Channel, Pulse }
 import ./model { Outcome, World }
 import ./spans { Span }
-import ./trigger { Time, Trigger, Window }
+import ./trigger { Trigger, Window }
 import ./worlds { random_world, report_of, Scale }
 
 fn state_for(world: World) -> State {

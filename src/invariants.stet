@@ -1,0 +1,87 @@
+// What's true of the stored data from one change to the next. Only claims use this.
+part of state
+
+// What every change may rely on.
+pub spec fn State.is_valid(self) -> Bool {
+  opaque
+
+  latest = @latest_run()
+  (latest == 0 or @runs.row(latest) is not none)
+    and (every number: Int {
+      if @runs.row(number) is some(run) {
+        1 <= number <= latest and (number == latest or progress.has_ended(run))
+      }
+    })
+    and @backlog.starts_at(@ledger_of(latest).length)
+    and (every entry: Entry {
+      if @backlog.count_of(entry) > 0 {
+        @runs.row(latest) is some(run) and run.has_heard_past(entry.time())
+      }
+    })
+    and every key: (Int, Int) {
+      if @events.row(key) is some(event) { event.time < @ledger_of(key.0).length }
+    }
+}
+
+pub proof fn new_state_is_valid() { claim State {}.is_valid() }
+
+// No event of the run begins at `time`, and none ever will. Either the time was settled without
+// one, or a span that rules it out is in the ledger or the backlog.
+pub spec fn State.is_barred(self, number: Int, time: Time) -> Bool {
+  ledger = @ledger_of(number)
+  if time < ledger.length { return not @has_event_at(number, time) }
+  time < max(ledger.veto_until, ledger.blind_until)
+    or (number == @latest_run()
+      and any entry: Entry { @backlog.count_of(entry) > 0 and entry.rules_out(time) })
+}
+
+spec fn State.has_event_at(self, number: Int, time: Int) -> Bool {
+  any id: Int {
+    @events.row((number, id)) is some(event) and event.time == time
+  }
+}
+
+spec fn State.keeps_barred(self, was: State) -> Bool {
+  opaque
+
+  every number: Int {
+    every time in 0..end_of_time {
+      if was.is_barred(number, time) { @is_barred(number, time) }
+    }
+  }
+}
+
+// `State.report` bars the times near a shield pulse or a busy period, and `State.rules` says that
+// every change leaves them barred. This is the last link.
+pub proof fn no_event_is_barred(state: State, number: Int, id: Int) {
+  require state.is_valid()
+  claim if state.events.row((number, id)) is some(event) { not state.is_barred(number, event.time) }
+}
+
+// The run differs from how it was only in that some of its boards have left.
+spec fn State.only_drops_boards(self, before: State, number: Int) -> Bool {
+  before.runs.row(number) is some(was)
+    and @runs.row(number) is some(now)
+    and now.trigger == was.trigger
+    and now.ledger == was.ledger
+    and now.boards.size == was.boards.size
+    and every at, board in was.boards {
+      now.boards[at] == board or now.boards[at] == Board { ..board, is_active: false }
+    }
+}
+
+// The stored events are those in `was`, and these new ones of a run.
+spec fn State.adds_events(self, was: State, number: Int, first_id: Int, added: [Event]) -> Bool {
+  @events.has_same_origin(was.events)
+    and (every key: (Int, Int) {
+      if key.0 == number and 0 <= key.1 - first_id < added.size {
+        was.events.row(key) is none and @events.row(key) == some(added[key.1 - first_id])
+      } else {
+        identical(@events.row(key), was.events.row(key))
+      }
+    })
+    and every run: Int {
+      @events.count_in(:under(run))
+        == was.events.count_in(:under(run)) + if run == number { added.size } else { 0 }
+    }
+}
