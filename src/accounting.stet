@@ -18,6 +18,13 @@ pub spec fn Run.is_live(self, entries: [Entry], time: Int) -> Bool {
     and not @ledger.is_held_off(@trigger, pulses_in(entries), time)
 }
 
+// The event is a coincidence in settled time, and no board that it needed was missing.
+pub spec fn Run.stands_by(self, event: Event) -> Bool {
+  event.time < @ledger.length
+    and is_coincidence(event, @trigger)
+    and not is_unwatched(@boards, @trigger, event.time)
+}
+
 // `now` and `events` are what this run and its backlog come to, up to `now.length`.
 pub spec fn Run.settles_to(self, entries: [Entry], now: Ledger, events: [Event]) -> Bool {
   opaque

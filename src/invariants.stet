@@ -19,7 +19,7 @@ pub spec fn State.is_valid(self) -> Bool {
       }
     })
     and every key: (Int, Int) {
-      if @events.row(key) is some(event) { event.time < @ledger_of(key.0).length }
+      if @events.row(key) is some(event) { @runs.row(key.0) is some(run) and run.stands_by(event) }
     }
 }
 

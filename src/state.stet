@@ -152,6 +152,11 @@ pub fn State.edit_run(edit self, number: Int, make_edit: fn(edit Run) fails Reje
   }
 
   if not @runs.update(number, run => make_edit(edit run)) { fail Rejection.missing }
+  proof if @only_drops_boards(old self, number)
+      and (old @runs).row(number) is some(was)
+      and @runs.row(number) is some(now) {
+    runs.events_still_stand(was, now)
+  }
 }
 
 pub fn State.report(edit self, number: Int, board: Str, report: Report) {
@@ -178,7 +183,9 @@ pub fn State.report(edit self, number: Int, board: Str, report: Report) {
   }
 
   var run = @run(number)
+  spec was = run
   @backlog.add(run.accept(board, report))
+  proof runs.events_still_stand(was, run)
   @runs.put(number, run)
 }
 
@@ -225,6 +232,8 @@ pub fn State.settle_batch(edit self, batch_size: Int = usual_batch_size) {
   spec was = run
   events = run.settle(entries, to)
   spec accepted = events
+  proof runs.events_still_stand(was, run)
+  prove every event in events { run.stands_by(event) }
   proof if (old self).is_valid() {
     prove every entry: Entry {
       if entry.time() < to + window { entries.count_of(entry) == (old @backlog).count_of(entry) }

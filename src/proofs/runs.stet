@@ -146,3 +146,31 @@ proof fn same_spans(a: [Entry], b: [Entry], to: Int) {
     prove a.count_of(:blind(span)) == b.count_of(:blind(span))
   }
 }
+
+// A board that's active has reported past every settled event, so its leaving can't spoil one.
+pub proof fn events_still_stand(was: Run, now: Run) {
+  require now.trigger == was.trigger
+    and now.ledger.length >= was.ledger.length
+    and now.boards.size == was.boards.size
+  require every at, board in was.boards {
+    later = now.boards[at]
+    later.role == board.role
+      and later.channels == board.channels
+      and later.reported >= board.reported
+      and (board.is_active or later == board)
+  }
+
+  claim every event: Event {
+    if was.stands_by(event) { now.stands_by(event) }
+  } by {
+    last = event.time + was.trigger.window - 1
+    prove every at, board in was.boards {
+      has_left(now.boards[at], last) == has_left(board, last)
+        and (board.role is :detector
+          or has_left(now.boards[at], last + was.trigger.before)
+            == has_left(board, last + was.trigger.before))
+    }
+
+    prove channels_at(now.boards, last) == channels_at(was.boards, last)
+  }
+}
