@@ -6,6 +6,7 @@ import server/auth_throttle
 import server/config
 import server/listener
 import server/rules
+import server/saved_state
 import server/store
 import ./access
 import ./protocol
@@ -29,6 +30,8 @@ type Session {
   caller: Text? = none,    // the owner of the token that the client has sent
   stream: Stream? = none,  // After STREAM, the connection carries only that board's reports.
 }
+  // A connection only ever streams for the board whose token it sent.
+  claim if @stream is some(stream) { @caller == some(stream.board) }
 
 // The records are those since `reported`. They're lost if the connection ends before their UPTO.
 type Stream { run: Int, board: Text, reported: Time, records: List<Record> = [] }
@@ -66,6 +69,14 @@ fn Session.respond(
   line: [u8],
   tokens: config.Tokens,
 ) -> Text {
+  // Outside a stream, only the operator writes.
+  claim before saved_state.Database.change {
+    old @stream is not none or old @caller == some("operator")
+  }
+
+  // The caller only changes to the owner of a token.
+  claim @caller == old @caller or any owner_of(_, _, _) returned name { @caller == some(name) }
+
   if edit @stream is some(stream) { return stream.respond(protocol.parse_stream_line(line)) }
 
   match protocol.parse_request(line) {
@@ -120,6 +131,28 @@ fn list_events(edit connection: listener.Connection, number: Int, after: Int) ->
 
 // A record gets no reply.
 fn Stream.respond(edit self, line: protocol.StreamLine) -> Text {
+  claim @board == old @board
+
+  // A board only reports for itself, and can't start or stop a run or drop another board.
+  claim before State.report(_, _, board, _) { board == old @board }
+  claim before Run.drop_board(_, board) { board == old @board }
+  claim State.start never called and Run.stop never called
+
+  // A report has every record since the last one, and is only confirmed once the store has it.
+  claim if line is :record(record) and succeeds {
+    @records == old @records + [record] and @reported == old @reported
+  }
+
+  claim before State.report(_, run, _, report) {
+    line is :up_to(time)
+      and run == old @run
+      and report == Report { from: old @reported, to: time, records: old @records }
+  }
+
+  claim if line is :up_to(time) and succeeds {
+    @records == [] and @reported == time and change_and_settle returned _
+  }
+
   match line {
     :record(record) => {
       if @records.size >= reports.max_records { fail Rejection.large }
@@ -142,6 +175,8 @@ fn Stream.respond(edit self, line: protocol.StreamLine) -> Text {
 
 // Whatever moves a board on also settles a batch, so that the backlog keeps pace with the boards.
 fn change_and_settle(apply: fn(edit State) fails Rejection) {
+  claim if succeeds { saved_state.Database.change returned _ }
+
   database.change(rules.no_caller(), (state, _) => {
     apply(edit state)
     state.settle_batch()
