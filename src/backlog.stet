@@ -73,6 +73,8 @@ pub fn Backlog.add(edit self, take entries: List<Entry>) {
       }
     }
 
+    // The chunks follow one another.
+    prove entries[..done + chunk.size] == entries[..done] + chunk
     spec done += chunk.size
     @chunks.insert((chunk[0].time(), @next_serial), Chunk { entries: copy chunk })
     @next_serial += 1

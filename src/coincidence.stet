@@ -145,7 +145,6 @@ fn find_candidates(pulses: [Pulse], trigger: Trigger, from: Int, to: Int) -> Lis
   var candidates = List<Event>(), window = Window {}, free_from = from
   for first, pulse in pulses {
     invariant window.first == first and window.slides_over(pulses)
-    invariant free_from >= from
 
     invariant every event in candidates {
       is_coincidence(event, trigger)
@@ -173,11 +172,7 @@ fn find_candidates(pulses: [Pulse], trigger: Trigger, from: Int, to: Int) -> Lis
 
     if pulse.time >= to { break }
     closes = pulse.time + trigger.window
-    while window.end < pulses.size and pulses[window.end].time < closes {
-      invariant every i in first..window.end { pulses[i].time < closes }
-
-      window.take_next(pulses)
-    }
+    while window.end < pulses.size and pulses[window.end].time < closes { window.take_next(pulses) }
 
     proof window_opened_by(pulses, trigger, first, window.end)
     if pulse.time >= free_from and window.latest.size >= trigger.threshold {

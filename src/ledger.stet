@@ -178,8 +178,6 @@ fn outside(blocks: [Span], events: [Event]) -> List<Event> {
   is_blocked = which_covered(blocks, events.map(event => Int(event.time)))
   var kept = List<Event>()
   for at, event in events {
-    invariant kept.size == 0 or (at > 0 and kept[kept.size - 1].time <= events[at - 1].time)
-
     if not is_blocked[at] { kept.push(event) }
   }
 

@@ -69,11 +69,7 @@ pub fn which_covered(spans: [Span], times: [Int]) -> List<Bool> {
     invariant every i in 0..next { at > 0 and sorted[i].to <= times[at - 1] }
 
     // Of the spans that haven't ended, the one that begins first decides.
-    while next < sorted.size and sorted[next].to <= time {
-      invariant 0 <= next <= sorted.size and every i in 0..next { sorted[i].to <= time }
-
-      next += 1
-    }
+    while next < sorted.size and sorted[next].to <= time { next += 1 }
 
     answers.push(next < sorted.size and sorted[next].from <= time)
   }

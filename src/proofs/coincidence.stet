@@ -29,14 +29,7 @@ proof fn window_opened_by(pulses: [Pulse], trigger: Trigger, first: Int, end: In
         == (channel_count(pulses[first..end]) >= trigger.threshold)
   }
 
-  prove every pulse in pulses[first..end] { in_window(pulses, trigger, time).has(pulse) }
   count_of_fewer(pulses[first..end], in_window(pulses, trigger, time))
-  if first == 0 or pulses[first - 1].time < time {
-    (earlier, inside, later) = (pulses[..first], pulses[first..end], pulses[end..])
-    prove pulses == earlier + inside + later
-    prove in_window(earlier, trigger, time) == [] and in_window(later, trigger, time) == []
-    prove in_window(inside, trigger, time) == inside
-  }
 }
 
 // Leaving pulses out never adds a channel.
@@ -47,6 +40,8 @@ proof fn count_of_fewer(fewer: [Pulse], more: [Pulse]) {
 
   if fewer.size > 0 {
     channel = fewer[fewer.size - 1].channel
+
+    // Both lists have this channel, so taking it out lowers both counts by one.
     count_without_channel(fewer, channel)
     count_without_channel(more, channel)
     count_of_fewer(without(fewer, channel), without(more, channel))
@@ -64,14 +59,9 @@ proof fn count_without_channel(pulses: [Pulse], channel: Channel) {
   if pulses.size > 0 {
     (earlier, last) = (pulses[..pulses.size - 1], pulses[pulses.size - 1])
     count_without_channel(earlier, channel)
-    prove pulses == earlier + [last]
-    filter_join(earlier, [last], pulse => pulse.channel != channel)
     if last.channel != channel {
-      prove without(pulses, channel) == without(earlier, channel) + [last]
       prove earlier.any(pulse => pulse.channel == last.channel)
         == without(earlier, channel).any(pulse => pulse.channel == last.channel)
-    } else {
-      prove without(pulses, channel) == without(earlier, channel)
     }
   }
 }
@@ -82,7 +72,6 @@ proof fn order_is_ignored(a: [Pulse], b: [Pulse], trigger: Trigger) {
     is_permutation(in_window(a, trigger, time), in_window(b, trigger, time))
       and fires_at(a, trigger, time) == fires_at(b, trigger, time)
   } by {
-    permutation_filter(a, b, pulse => time <= pulse.time < time + trigger.window)
     count_of_fewer(in_window(a, trigger, time), in_window(b, trigger, time))
     count_of_fewer(in_window(b, trigger, time), in_window(a, trigger, time))
   }
@@ -113,9 +102,6 @@ proof fn search_agrees(pulses: [Pulse], trigger: Trigger, events: [Event], from:
   if from < to {
     search_agrees(pulses, trigger, events, from, to - 1)
     windows_are_apart(events, trigger, events.size)
-    prove is_last_end(search_resumes(pulses, trigger, from, to - 1), events, trigger, from, to - 1)
-    prove begins_at(events, to - 1) == is_candidate(pulses, trigger, from, to - 1)
-    prove is_last_end(search_resumes(pulses, trigger, from, to), events, trigger, from, to)
   }
 }
 
@@ -147,10 +133,6 @@ pub proof fn later_pulses_are_ignored(
         and fires_at(a, trigger, time) == fires_at(b, trigger, time)
     }
   } by {
-    prove every pulse: Pulse {
-      in_window(a, trigger, time).count_of(pulse) == in_window(b, trigger, time).count_of(pulse)
-    }
-
     prove is_permutation(in_window(a, trigger, time), in_window(b, trigger, time))
     count_of_fewer(in_window(a, trigger, time), in_window(b, trigger, time))
     count_of_fewer(in_window(b, trigger, time), in_window(a, trigger, time))
@@ -160,15 +142,5 @@ pub proof fn later_pulses_are_ignored(
     if time <= to {
       search_resumes(a, trigger, start, time) == search_resumes(b, trigger, start, time)
     }
-  } by {
-    same_search(a, b, trigger, start, time)
   }
-}
-
-proof fn same_search(a: [Pulse], b: [Pulse], trigger: Trigger, start: Int, to: Int) {
-  require every time in start..to { fires_at(a, trigger, time) == fires_at(b, trigger, time) }
-  decreases to - start
-  claim search_resumes(a, trigger, start, to) == search_resumes(b, trigger, start, to)
-
-  if start < to { same_search(a, b, trigger, start, to - 1) }
 }

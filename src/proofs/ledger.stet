@@ -33,7 +33,6 @@ proof fn count_candidates(
     == range_list(from, to).count(time => is_candidate(pulses, trigger, start, time))
 
   if from < to {
-    prove every i in 0..events.size - 1 { events[i].time < events[events.size - 1].time }
     earlier = if begins_at(events, to - 1) { events[..events.size - 1] } else { events[..] }
     count_candidates(pulses, trigger, start, earlier, from, to - 1)
   }

@@ -50,11 +50,6 @@ proof fn counts_agree(run: Run, entries: [Entry], readout: Readout, to: Time) {
     time => run.is_vetoed(entries, time) or run.is_blind(entries, time),
     time => covers(vetoes + blinds, time),
   )
-  count_same(
-    times,
-    time => run.is_live(entries, time),
-    time => run.ledger.is_live(run.trigger, readout, time),
-  )
 }
 
 // Entries that are a window or more past the end of a step make no difference to it.
@@ -80,7 +75,6 @@ pub proof fn later_entries_are_ignored(
     if pulse.time < to + trigger.window { some_pulses.count_of(pulse) == pulses.count_of(pulse) }
   } by {
     count_pulses(taken, pulse)
-    count_pulses(all, pulse)
   }
 
   coincidence.later_pulses_are_ignored(some_pulses, pulses, trigger, start, to)
@@ -95,34 +89,14 @@ pub proof fn later_entries_are_ignored(
   count_same(times, time => run.is_vetoed(taken, time), time => run.is_vetoed(all, time))
   count_same(
     times,
-    time => run.is_vetoed(taken, time) or run.is_blind(taken, time),
-    time => run.is_vetoed(all, time) or run.is_blind(all, time),
-  )
-  count_same(times, time => run.is_live(taken, time), time => run.is_live(all, time))
-  count_same(
-    times,
     time => is_candidate(some_pulses, trigger, start, time),
     time => is_candidate(pulses, trigger, start, time),
   )
-  prove run.counts_time(all, now)
-  prove every event in events {
-    is_permutation(event.pulses, in_window(pulses, trigger, event.time))
-  } by {
-    permutation_transitive(
-      event.pulses,
-      in_window(some_pulses, trigger, event.time),
-      in_window(pulses, trigger, event.time),
-    )
-  }
 
-  prove run.finds_events(all, now, events)
   prove every time: Int {
     reaches(vetoes_in(taken), to, time) == reaches(vetoes_in(all), to, time)
       and reaches(blinds_in(taken), to, time) == reaches(blinds_in(all), to, time)
   }
-
-  prove run.carries_over(taken, now)
-  prove run.carries_over(all, now)
 }
 
 proof fn count_pulses(entries: [Entry], pulse: Pulse) {
@@ -143,7 +117,6 @@ proof fn same_spans(a: [Entry], b: [Entry], to: Int) {
     }
   } by {
     prove a.count_of(:veto(span)) == b.count_of(:veto(span))
-    prove a.count_of(:blind(span)) == b.count_of(:blind(span))
   }
 }
 
@@ -163,14 +136,10 @@ pub proof fn events_still_stand(was: Run, now: Run) {
   claim every event: Event {
     if was.stands_by(event) { now.stands_by(event) }
   } by {
-    last = event.time + was.trigger.window - 1
+    // The same boards had left by the end of its window.
     prove every at, board in was.boards {
-      has_left(now.boards[at], last) == has_left(board, last)
-        and (board.role is :detector
-          or has_left(now.boards[at], last + was.trigger.before)
-            == has_left(board, last + was.trigger.before))
+      has_left(now.boards[at], event.time + was.trigger.window - 1)
+        == has_left(board, event.time + was.trigger.window - 1)
     }
-
-    prove channels_at(now.boards, last) == channels_at(was.boards, last)
   }
 }

@@ -25,21 +25,13 @@ proof fn settling_keeps_barred(before: State, after: State, run: Run, events: [E
         if time < now.length { not run.is_live(all, time) } else { after.is_barred(latest, time) }
       }
     } by {
-      prove all.has(entry)
       prove match entry {
         :pulse(_) => false
         :veto(span) => reports.vetoes_in(all).has(span)
         :blind(span) => reports.blinds_in(all).has(span)
       }
-
-      prove run.carries_over(all, now)
     }
 
-    if time < now.length {
-      prove run.finds_events(all, now, events)
-      prove not coincidence.begins_at(events, time)
-    } else {
-      prove run.carries_over(all, now)
-    }
+    if time < now.length { prove run.finds_events(all, now, events) }
   }
 }
