@@ -150,7 +150,10 @@ fn Stream.respond(edit self, line: protocol.StreamLine) -> Text {
   }
 
   claim if line is :up_to(time) and succeeds {
-    @records == [] and @reported == time and change_and_settle returned _
+    @records == []
+      and @reported == time
+      and change_and_settle returned _
+      and State.report returned _
   }
 
   match line {
