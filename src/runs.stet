@@ -92,6 +92,12 @@ pub fn Run.accept(edit self, name: Str, report: Report) -> List<Entry> {
     }
   }
 
+  // It doesn't move another board on, or settle anything.
+  claim every at, board in old @boards { board.name == name or @boards[at] == board }
+  claim @ledger.length == old @ledger.length
+    and @ledger.rejected == old @ledger.rejected
+    and @ledger.holdoff_until == old @ledger.holdoff_until
+
   // Each record becomes an entry. It's returned, unless it's a span that has begun, which the
   // ledger remembers instead.
   spec all = (old self).entries_for(name, report)
@@ -181,6 +187,15 @@ pub fn Run.leave(edit self, name: Str, reported: Time) {
 
 // Stops waiting for a board. What it has already reported still counts.
 pub fn Run.drop_board(edit self, name: Str) {
+  claim every at, board in old @boards {
+    @boards[at] == board
+      or (board.name == name and @boards[at] == Board { ..board, is_active: false })
+  }
+
+  claim if succeeds {
+    any board in @boards { board.name == name and not board.is_active }
+  }
+
   claim if progress.has_ended(old self) { identical(self, old self) }
 
   position = @find_board(name)
@@ -199,7 +214,15 @@ pub fn Run.stop(edit self) {
 
 pub fn Run.horizon(self) -> Time { horizon(@boards, @trigger) }
 
-pub fn Run.can_settle(self) -> Bool { @ledger.length < @horizon() }
+pub fn Run.can_settle(self) -> Bool {
+  // Nothing holds a run back but an active board that hasn't reported far enough.
+  claim result
+    == (not progress.has_ended(self) and every board in @boards {
+      if board.is_active { has_cleared(board, @trigger, @ledger.length) }
+    })
+
+  @ledger.length < @horizon()
+}
 
 // Settles the time up to `to`, and returns the events that were accepted in it. `entries` has to
 // have all that's unsettled, up to a window after `to`.
