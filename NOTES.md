@@ -20,6 +20,10 @@
 6. A report that was confirmed counts exactly once, through crashes and resends, and an event that
    I've read never changes.
 7. Only a board can report its own pulses, and only the operator can start or stop a run.
+8. Every coincidence that begins in live time is an event, with all of its window's pulses, and a
+   run has as many events as it says that it accepted.
+9. Settled time and a board's reported time never go back, a board that has left stays out, and a
+   run that has ended never changes.
 
 ## Other rules
 - A board's name is 1 to 32 lower-case letters, digits, `-` or `_`. It has to have a token when the

@@ -82,23 +82,53 @@ a margin is at most a second, and a report has at most 100,000 records. In each 
 time, the boards have equal shares of 250,000 pulses, and of as many busy periods.
 
 ## What's proved
-These hold for each step that settles time, given the pulses and the dead spans that it's handed.
+**Of the stored data, after any series of writes:**
 - No time is settled, and no event is final, until every active board has reported past its window,
   and a shield board past its margin too.
-- Live time plus dead time equals the length. The `veto` time is exactly the number of nanoseconds
-  that any veto covers, however they overlap, and so is `veto` plus `blind` for those two causes.
+- Live time plus dead time equals the length.
 - Every event has pulses from at least `threshold` different channels within its window, so one
   channel never makes an event alone.
-- No event begins in a vetoed or blind span. The span that's worked out for a shield pulse or a busy
-  period is exactly the one in the table above.
+- No event is near a shield pulse or a busy period from any confirmed report of its run, by the
+  table above. Nor does one begin in time that's blind for a missing board, whoever leaves later.
+- Only the latest run can be open, and a run begins with nothing left over from the last.
 
-It's also proved that a report is only accepted if it begins where the board's last one ended.
-That a stored event is never changed or removed is checked on every write.
+**Of each write.** These are also checked as the server runs, and a write that broke one would be
+refused.
+- An event is never changed or removed. A run stores as many events as it says that it accepted,
+  numbered from 1, and each is saved by the write that settles its time.
+- A run is never removed, and keeps its trigger and its boards. Its length, its totals and each
+  board's reported time never go back.
+- A board that has left stays out, and a run that has ended never changes.
 
-The rest is only tested. Random runs are compared with a plain model, to check that each step is
-handed the right data, that no coincidence is missed, that `holdoff` and the blind time of missing
-boards are right, and that the boards' delays make no difference. Simulations cover crashes, disk
-faults, races, tokens and the protocol, and test/run.stet tries the largest sizes.
+**Of each report:**
+- It's only accepted if it begins where the board's last one ended. An active board's next report
+  is accepted if it's valid, and would be within the quota even if it all fell in the latest slot.
+- It has every record that was read since the last `UPTO`, and is only confirmed after the store has
+  taken it.
+- Each record joins the backlog once, and stays there until its time is settled. A dead span that
+  has already begun goes straight to the ledger.
+
+**Of each step that settles time,** given the whole backlog and the dead time that has begun:
+- `live`, `veto`, `blind` and `holdoff` each grow by exactly the nanoseconds that the table gives
+  them, so overlapping vetoes count once.
+- The new events are exactly the coincidences that begin in live time, each with every pulse in its
+  window. Every other candidate is counted as rejected.
+- It settles some time whenever the boards allow, and hands on just the dead time that outlasts it.
+
+**Of a connection:** it only reports or leaves for the board that it signed in as, and can only make
+any other write if it signed in as the operator.
+
+**Where the proofs stop.** They begin at a parsed line and end at the store. They take the store's
+word that a write is all or nothing and that rows read back unchanged, and they don't rule out a
+panic. Apart from the rules for each write, they assume data that began as an empty store and that
+only this server wrote, which nothing checks as it runs. These are only tested:
+- That the steps add up to the same result for a whole run, however the boards lag, split their
+  reports or are dropped. Random runs are compared with a plain model, including ones with DROP and
+  STOP, ones that fill many chunks of the backlog, and ones through the real protocol with crashes.
+- Parsing lines, checking tokens, writing STATUS and EVENTS, paging, and the order of an event's
+  pulses.
+- That a report over the quota is refused, and that a long backlog gets settled in the background.
+- Crashes, disk faults and races, in simulations, and the largest sizes, in test/run.stet.
 
 ## How it's built
 - **main**, **talk**, **protocol**, **replies** and **access** serve connections.
@@ -107,3 +137,5 @@ faults, races, tokens and the protocol, and test/run.stet tries the largest size
 - **runs** and **boards** decide how far time can be settled. **ledger** settles it, with
   **coincidence** and **spans**. None of those waits or touches the disk.
 - **state** has the stored tables, and **settling** works through a long backlog in the background.
+- **progress** has the tests behind the store's rules. **accounting** and **invariants** define what
+  the claims say about a step and about the stored data, and src/proofs/ has the lemmas.

@@ -44,6 +44,7 @@ pub proof fn nothing_is_earlier(backlog: Backlog, time: Int) {
   }
 }
 
+// Tests use this to see that their runs fill several chunks.
 pub fn Backlog.chunk_count(self) -> Size { @chunks.size() }
 
 pub fn Backlog.add(edit self, take entries: List<Entry>) {
