@@ -36,4 +36,6 @@
 - A run shows as `ending` while its last backlog is settled, and the next can't start until then.
 - DROP and STOP may be repeated. A line that isn't a command, or a wrong token, ends the connection.
 - After `ERR down`, the connection ends, and STATUS or STREAM tells whether the write was saved.
+- STREAM waits for writes that are still being saved, so its time includes a report whose reply was
+  lost. STATUS doesn't wait.
 - Runs and events are never deleted.

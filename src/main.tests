@@ -131,6 +131,15 @@ test "a board resumes from its last confirmed report, even after a power failure
   })
 }
 
+test "a board that reconnects while its last report is being saved resumes after that report" {
+  with_run(() => {
+    set_disk_fault(:slow(2s))
+    expect write_bytes("top", "PULSE 70 1 5\nUPTO 100\n", 500ms).bytes() == ""
+    expect reconnect_board("top") == "OK 100"
+    report("top", "", 200)
+  })
+}
+
 test "a bad line discards its whole report, and closes the connection" {
   with_run(() => {
     expect send("top", "UPTO 100") == "OK 100"

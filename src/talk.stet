@@ -70,9 +70,10 @@ fn Session.respond(
   tokens: config.Tokens,
 ) -> Text {
   // Outside a stream, only the operator writes.
-  claim before saved_state.Database.change {
-    old @stream is not none or old @caller == some("operator")
-  }
+  spec is_operator = old @caller == some("operator")
+  claim before start_run { is_operator }
+  claim before change_and_settle { is_operator or old @stream is not none }
+  claim never uses saved_state.Database.change except [start_run, change_and_settle, resume_time]
 
   // The caller only changes to the owner of a token.
   claim @caller == old @caller or any owner_of(_, _, _) returned name { @caller == some(name) }
@@ -88,8 +89,7 @@ fn Session.respond(
     :start(trigger, boards) => {
       access.check_operator(@caller)
       access.check_boards(boards.map(board => board.name), tokens.names())
-      run = Run(trigger, boards)
-      "OK {database.change(rules.no_caller(), (state, _) => state.start(run))}\n"
+      "OK {start_run(Run(trigger, boards))}\n"
     }
     :drop(number, board) => {
       access.check_operator(@caller)
@@ -103,7 +103,7 @@ fn Session.respond(
     }
     :stream(number) => {
       board = access.board_of(@caller)
-      reported = database.state().run(number).resume_time(board)
+      reported = resume_time(number, board)
       @stream = Stream { run: number, board, reported }
       "OK {reported}\n"
     }
@@ -114,6 +114,20 @@ fn Session.respond(
     }
     :events(number, after) => list_events(edit connection, number, after)
   }
+}
+
+fn start_run(run: Run) -> Int {
+  database.change(rules.no_caller(), (state, _) => state.start(run))
+}
+
+// A report from a lost connection may still be on its way to the disk, where a plain read wouldn't
+// see it. A change that edits nothing waits behind it.
+fn resume_time(number: Int, board: Str) -> Time {
+  database.change(rules.no_caller(), (state, _) => {
+    claim identical(state, old state)
+
+    state.run(number).resume_time(board)
+  })
 }
 
 // One event can be tens of megabytes, so readers take turns when memory is short. The page is read
