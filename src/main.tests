@@ -172,6 +172,22 @@ test "a board that's over its share of a window can report that it was busy inst
   })
 }
 
+test "a board that's over its share of busy periods can still report that it was busy" {
+  with_run(() => {
+    share = density.max_per_window / 3
+    report("top", List.filled_by(share, _ => "BUSY 100 101").join("\n"), 101)
+    expect send("top", "BUSY 101 110\nUPTO 110") == "ERR dense"
+    expect reconnect_board("top") == "OK 101"
+    expect send("top", "BUSY 101 111\nBUSY 101 111\nUPTO 111") == "ERR dense"
+    expect reconnect_board("top") == "OK 101"
+
+    // It's blind in 0..50 and 91..111.
+    report("top", "BUSY 101 111", 111)
+    for board in ["top", "bottom", "muon"] { report(board, "", 229) }
+    expect status("TIME") == "TIME length=200 live=130 dead=70 veto=0 blind=70 holdoff=0"
+  })
+}
+
 test "when two connections report the same time for a board, only one counts" {
   with_run(() => {
     sign_in("twin", "top")
