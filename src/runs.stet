@@ -12,7 +12,7 @@ import ./density
 import ./ledger { Ledger, Readout }
 import ./progress
 import ./rejection { Rejection }
-import ./reports { blinded_by, blinds_in, Entry, pulses_in, Report, vetoes_in }
+import ./reports { blinded_by, blinds_in, Entry, pulses_in, Record, Report, vetoes_in }
 import ./spans { count_covered, covers, reaches, Span }
 import ./trigger { end_of_time, Time, Trigger }
 
@@ -148,6 +148,17 @@ pub fn Run.accept(edit self, name: Str, report: Report) -> List<Entry> {
         and 0 <= board.recent_busy.count
         and max(board.recent_pulses.count, board.recent_busy.count) + report.records.size
           <= 250_000 / @boards.size {
+      succeeds
+    }
+  }
+
+  // Whatever it has sent before, an active board can go on by saying that it was busy.
+  claim if (old @boards).find_where(board => board.name == name) is some(at) {
+    board = (old @boards)[at]
+    if board.is_active
+        and report.from == board.reported
+        and report.to >= report.from + @trigger.window
+        and report.records == [Record.busy(report.from, report.to)] {
       succeeds
     }
   }
