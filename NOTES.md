@@ -24,6 +24,7 @@
    run has as many events as it says that it accepted.
 9. Settled time and a board's reported time never go back, a board that has left stays out, and a
    run that has ended never changes.
+10. No limit leaves an active board with nothing true that it can report.
 
 ## Other rules
 - A board's name is 1 to 32 lower-case letters, digits, `-` or `_`. It has to have a token when the

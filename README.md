@@ -79,7 +79,9 @@ minute is closed, and events wait for the slowest board, so a quiet one should k
 
 **Limits.** A run has up to 128 boards of up to 256 channels, and lasts up to 10^18 ns. A window or
 a margin is at most a second, and a report has at most 100,000 records. In each window-long slot of
-time, the boards have equal shares of 250,000 pulses, and of as many busy periods.
+time, the boards have equal shares of 250,000 pulses, and of as many busy periods. A report that's
+just one busy period, at least a window long, doesn't count, so a board that's over its share can
+always go on with that.
 
 ## What's proved
 **Of the stored data, after any series of writes:**
@@ -103,6 +105,7 @@ refused.
 **Of each report:**
 - It's only accepted if it begins where the board's last one ended. An active board's next report
   is accepted if it's valid, and would be within the quota even if it all fell in the latest slot.
+  Whatever it has sent before, it can report that it was busy for a window or more.
 - It has every record that was read since the last `UPTO`, and is only confirmed after the store has
   taken it.
 - Each record joins the backlog once, and stays there until its time is settled. A dead span that

@@ -184,6 +184,7 @@ test "a board that's over its share of busy periods can still report that it was
     // It's blind in 0..50 and 91..111.
     report("top", "BUSY 101 111", 111)
     for board in ["top", "bottom", "muon"] { report(board, "", 229) }
+    wait(5s)  // That backlog is more than one batch.
     expect status("TIME") == "TIME length=200 live=130 dead=70 veto=0 blind=70 holdoff=0"
   })
 }

@@ -3,7 +3,7 @@ import ./boards { Board, Role }
 import ./coincidence { Channel, Pulse }
 import ./rejection { Rejection }
 import ./spans { Span }
-import ./trigger { Time, Trigger }
+import ./trigger { Time, Trigger, Window }
 
 pub const max_records = 100_000  // in one report. It's this server's choice.
 
@@ -109,6 +109,12 @@ pub fn Report.pulse_times(self) -> List<Time> {
 
 pub fn Report.busy_times(self) -> List<Time> {
   @records.filter_map(record => if record is :busy(from, _) { some(from) } else { none })
+}
+
+// Such a report is a board's way past a slot whose quota it has used up, so it isn't counted. It
+// takes the board out of that slot, which can therefore have only one.
+pub fn Report.is_one_long_busy_period(self, window: Window) -> Bool {
+  @records is [:busy(from, to)] and to - from >= window
 }
 
 // Checks a report from the board at `position`, and returns an entry for each record.

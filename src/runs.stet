@@ -171,7 +171,10 @@ pub fn Run.accept(edit self, name: Str, report: Report) -> List<Entry> {
   var board = @boards[position]
   share = density.max_per_window / @boards.size
   board.recent_pulses.add(report.pulse_times(), @trigger.window, share)
-  board.recent_busy.add(report.busy_times(), @trigger.window, share)
+  if not report.is_one_long_busy_period(@trigger.window) {
+    board.recent_busy.add(report.busy_times(), @trigger.window, share)
+  }
+
   board.reported = report.to
   @boards[position] = board
 
