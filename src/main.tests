@@ -79,6 +79,16 @@ test "one run is open at a time, even after a power failure" {
   })
 }
 
+test "an operator whose reply to START was lost learns from STATUS that the run began" {
+  with_server(() => {
+    set_disk_fault(:slow(2s))
+    expect write_bytes("operator", "{start_run}\n", 500ms).bytes() == ""
+    close("operator")
+    sign_in("operator", "operator")
+    expect send("operator", "STATUS").starts_with("OK 6\nRUN 1 running")
+  })
+}
+
 test "when two clients start a run at once, only one succeeds" {
   with_server(() => {
     for i in 0..2 { sign_in("operator-{i}", "operator") }
