@@ -1,7 +1,7 @@
 // These tests run the real main on a simulated network, disk and clock.
 import tasks
 import server/scenarios {
-  checkpoint, close, power_loss, send_sigterm, set_disk_fault, start, wait, write_bytes,
+  checkpoint, close, DiskFault, power_loss, send_sigterm, set_disk_fault, start, wait, write_bytes,
 }
 import ./density
 
@@ -433,6 +433,34 @@ test "only the operator can drop a board or stop a run" {
 }
 
 // ## Connections
+
+test "whichever write goes unconfirmed, what STATUS then tells its sender turns out to be true" {
+  with_run(() => {
+    (sender, line) = each(
+      ("operator", start_run),
+      ("operator", "DROP 1 top"),
+      ("operator", "STOP 1"),
+      ("top", "UPTO 100"),
+      ("top", "LEAVE"),
+    )
+
+    if line == start_run { expect send("operator", "STOP 1") == "OK" }
+    fault: DiskFault = each(:slow(2s), :full, :error)
+    set_disk_fault(fault)
+    expect not write_bytes(sender, "{line}\n", 500ms).bytes().starts_with("OK")
+    close(sender)
+    sign_in(sender, sender)
+    told = send(sender, "STATUS")
+
+    set_disk_fault(:ok)
+    wait(10s)
+    power_loss()
+    start([])
+
+    // Nobody can tell what a failing disk has kept.
+    expect told == send("physicist", "STATUS") or (fault is :error and told == "ERR down")
+  })
+}
 
 test "a wrong token closes the connection" {
   with_server(() => {
