@@ -36,7 +36,8 @@
 - A busy period has to lie within its report, so a board splits a long one at each UPTO.
 - A run shows as `ending` while its last backlog is settled, and the next can't start until then.
 - DROP and STOP may be repeated. A line that isn't a command, or a wrong token, ends the connection.
-- After `ERR down`, the connection ends, and STATUS or STREAM tells whether the write was saved.
-- STREAM waits for writes that are still being saved, so its time includes a report whose reply was
-  lost. STATUS doesn't wait.
+- After `ERR down`, the connection ends. After that or a lost reply, STREAM, or STATUS after AUTH,
+  tells whether the write was saved. They wait for writes that are still being saved, and answer
+  `ERR down` while the disk is failing.
+- EVENTS, and STATUS without AUTH, never wait for a write. They show what's on disk so far.
 - Runs and events are never deleted.

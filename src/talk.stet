@@ -73,7 +73,11 @@ fn Session.respond(
   spec is_operator = old @caller == some("operator")
   claim before start_run { is_operator }
   claim before change_and_settle { is_operator or old @stream is not none }
-  claim never uses saved_state.Database.change except [start_run, change_and_settle, resume_time]
+  claim never uses saved_state.Database.change except [
+    start_run,
+    change_and_settle,
+    read_after_writes,
+  ]
 
   // The caller only changes to the owner of a token.
   claim @caller == old @caller or any owner_of(_, _, _) returned name { @caller == some(name) }
@@ -103,15 +107,14 @@ fn Session.respond(
     }
     :stream(number) => {
       board = access.board_of(@caller)
-      reported = resume_time(number, board)
+      reported = read_after_writes(state => state.run(number).resume_time(board))
       @stream = Stream { run: number, board, reported }
       "OK {reported}\n"
     }
-    :status(asked_for) => {
-      state = database.state()
-      number = asked_for else state.latest_run()
-      replies.status(number, state.run(number))
-    }
+    // A client that has signed in may be asking whether its write was saved.
+    :status(asked_for) if @caller is not none =>
+      read_after_writes(state => status_of(state, asked_for))
+    :status(asked_for) => status_of(database.state(), asked_for)
     :events(number, after) => list_events(edit connection, number, after)
   }
 }
@@ -120,14 +123,19 @@ fn start_run(run: Run) -> Int {
   database.change(rules.no_caller(), (state, _) => state.start(run))
 }
 
-// A report from a lost connection may still be on its way to the disk, where a plain read wouldn't
+// A write from a lost connection may still be on its way to the disk, where a plain read wouldn't
 // see it. A change that edits nothing waits behind it.
-fn resume_time(number: Int, board: Str) -> Time {
+fn read_after_writes<T: Copy + Owned>(look: fn(State) -> T fails Rejection) -> T {
   database.change(rules.no_caller(), (state, _) => {
     claim identical(state, old state)
 
-    state.run(number).resume_time(board)
+    look(state)
   })
+}
+
+fn status_of(state: State, asked_for: Int?) -> Text {
+  number = asked_for else state.latest_run()
+  replies.status(number, state.run(number))
 }
 
 // One event can be tens of megabytes, so readers take turns when memory is short. The page is read
