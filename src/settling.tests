@@ -1,0 +1,41 @@
+// How much the real main writes to its disk, as it settles windows that are crowded.
+import server/scenarios { count_writes_containing, wait, write_bytes }
+import ./main
+
+with scenarios
+
+fn token_of(name: Str) -> Text { "the-secret-token-of-{name}" }
+
+// Returns the last line of the replies.
+fn ask(caller: Str, lines: Str) -> Text {
+  replies = write_bytes(caller, "{lines}\n", 10s).bytes().utf8_lossy()
+  replies.lines().last() else panic("there was no reply")
+}
+
+fn with_run(window: Int, scenario: fn()) {
+  owners = ["operator", "fast", "slow"]
+  tokens = owners.map(name => "{name}:{token_of(name)}").join(",")
+  scenarios.run(main.main, settings: ["--listen", "127.0.0.1:8090", "TOKENS={tokens}"], () => {
+    for name in owners { expect ask(name, "AUTH {token_of(name)}") == "OK {name}" }
+    trigger = "window={window} threshold=2 before=0 after=0"
+    expect ask("operator", "START {trigger} fast:detector:1 slow:detector:1") == "OK 1"
+    for board in ["fast", "slow"] { expect ask(board, "STREAM 1") == "OK 0" }
+    scenario()
+  })
+}
+
+// The bytes of this charge spell the mark, so the disk shows how often its pulse is written.
+const marked_charge = 0x5151_5151
+const mark = "QQQQ"
+
+test "short reports don't each rewrite a crowded window" {
+  with_run(1_000_000, () => {
+    noise = List.filled_by(5_000, i => "PULSE {1_000_000 + i} 0 5\n").join("")
+    expect ask("fast", "{noise}PULSE 1000000 0 {marked_charge}\nUPTO 5000000") == "OK 5000000"
+    expect ask("slow", List.filled_by(100, i => "UPTO {1_500_000 + i}").join("\n")) == "OK 1500099"
+
+    wait(2s)
+    expect write_bytes("physicist", "STATUS\n", 1s).bytes().contains("TIME length=500100 ")
+    expect 1 <= count_writes_containing(mark) <= 5
+  })
+}
