@@ -1,5 +1,6 @@
 // How much the real main writes to its disk, as it settles windows that are crowded.
-import server/scenarios { count_writes_containing, wait, write_bytes }
+import random
+import server/scenarios { checkpoint, count_writes_containing, wait, write_bytes }
 import ./main
 
 with scenarios
@@ -24,6 +25,10 @@ fn with_run(window: Int, scenario: fn()) {
   })
 }
 
+fn has_settled(length: Int) -> Bool {
+  write_bytes("physicist", "STATUS\n", 1s).bytes().contains("TIME length={length} ")
+}
+
 // The bytes of this charge spell the mark, so the disk shows how often its pulse is written.
 const marked_charge = 0x5151_5151
 const mark = "QQQQ"
@@ -35,7 +40,40 @@ test "short reports don't each rewrite a crowded window" {
     expect ask("slow", List.filled_by(100, i => "UPTO {1_500_000 + i}").join("\n")) == "OK 1500099"
 
     wait(2s)
-    expect write_bytes("physicist", "STATUS\n", 1s).bytes().contains("TIME length=500100 ")
+    expect has_settled(500_100)
     expect 1 <= count_writes_containing(mark) <= 5
+  })
+}
+
+test "however a board paces its reports, a crowded window is rewritten about once a second" (
+  seed: u64,
+) {
+  set_time_limit(120s)
+  var rng = random.new(seed)
+  (window, per_window) = (10.pow(2 + rng.below(8)), 2_000 + rng.below(2_000))
+  (end, longest_report) = (4 * window, window / (1 + rng.below(50)))
+  with_run(window, () => {
+    noise = List.filled_by(4 * per_window, i => "PULSE {i * window / per_window} 0 5\n").join("")
+    marked = "PULSE {window + rng.below(window)} 0 {marked_charge}"
+    expect ask("fast", "{noise}{marked}\nUPTO {end}") == "OK {end}"
+
+    since = checkpoint()
+    var reported = 0
+    while reported < end {
+      var lines = List<Text>()
+      for _ in 0..=rng.below(30) {
+        reported = min(reported + 1 + rng.below(longest_report), end)
+        lines.push("UPTO {reported}")
+      }
+
+      expect ask("slow", lines.join("\n")) == "OK {reported}"
+      wait(Duration.from_ms(rng.below(300)))
+    }
+
+    // It's written once on arrival, and each batch that covers a window may write it again.
+    seconds = (checkpoint().at - since.at) / 1_000
+    wait(2s)
+    expect has_settled(end - window + 1)
+    expect 1 <= count_writes_containing(mark) <= 5 + seconds
   })
 }
