@@ -34,6 +34,8 @@
 - A page of events ends with the event that brings it to 10,000 pulses.
 - Rejected candidates are only counted. Pulses that aren't in an accepted event aren't kept.
 - A busy period has to lie within its report, so a board splits a long one at each UPTO.
+- A report's time is usually settled by its reply. A long backlog, or a window with more than about
+  1,000 records, is settled in the background, which may begin a second later.
 - A run shows as `ending` while its last backlog is settled, and the next can't start until then.
 - DROP and STOP may be repeated. A line that isn't a command, or a wrong token, ends the connection.
 - After `ERR down`, the connection ends. After that or a lost reply, STREAM, or STATUS after AUTH,

@@ -130,7 +130,8 @@ only this server wrote, which nothing checks as it runs. These are only tested:
   STOP, ones that fill many chunks of the backlog, and ones through the real protocol with crashes.
 - Parsing lines, checking tokens, writing STATUS and EVENTS, paging, and the order of an event's
   pulses.
-- That a report over the quota is refused, and that a long backlog gets settled in the background.
+- That a report over the quota is refused, and that a long or crowded backlog gets settled in the
+  background, without being rewritten for every report.
 - Crashes, disk faults and races, in simulations, and the largest sizes, in test/run.stet.
 
 ## How it's built
@@ -139,6 +140,7 @@ only this server wrote, which nothing checks as it runs. These are only tested:
   They wait in the **backlog** on disk.
 - **runs** and **boards** decide how far time can be settled. **ledger** settles it, with
   **coincidence** and **spans**. None of those waits or touches the disk.
-- **state** has the stored tables, and **settling** works through a long backlog in the background.
+- **state** has the stored tables, and **settling** works through a long or crowded backlog in the
+  background.
 - **progress** has the tests behind the store's rules. **accounting** and **invariants** define what
   the claims say about a step and about the stored data, and src/proofs/ has the lemmas.

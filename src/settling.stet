@@ -3,11 +3,14 @@ import tasks
 import server/rules
 import ./state { database }
 
-// Each report or departure settles one batch itself. This does the rest, and carries on after a
-// restart.
+// Each report or departure settles one batch itself, if that's cheap. This does the rest, and
+// carries on after a restart.
 pub fn catch_up() {
   while tasks.sleep(100ms) is :woke {
     while database.state().can_settle() {
+      // Reports gather first, so that a crowded window isn't rewritten for each of them.
+      if database.state().is_creeping() and tasks.sleep(1s) is not :woke { return }
+
       database.change(rules.no_caller(), (state, _) => state.settle_batch()) catch e {
         if tasks.is_canceled() { return }
         Log.line("can't settle the backlog yet: {e}")

@@ -17,6 +17,9 @@ import ./trigger { end_of_time, Time }
 // others.
 pub const usual_batch_size = 10_000
 
+// A window with more entries than about this is crowded.
+const crowded_size = 1_000
+
 // A page of events ends once it has this many pulses.
 const pulses_per_page = 10_000
 
@@ -191,6 +194,31 @@ pub fn State.report(edit self, number: Int, board: Str, report: Report) {
 
 pub fn State.can_settle(self) -> Bool { @runs.get(@latest_run())?.can_settle() else false }
 
+// A batch takes in all of its first window, and rewrites the window after its end, however little
+// time it settles. So it's only cheap if neither of those is crowded.
+pub fn State.can_settle_cheaply(self) -> Bool {
+  run = @runs.get(@latest_run()) else return false
+  run.can_settle() and [run.ledger.length, @batch_end(run, usual_batch_size)].all(from => {
+    to = from + run.trigger.window
+    @backlog.end_of_batch(from, to, crowded_size) == to
+  })
+}
+
+// The boards are still reporting, and have cleared less than a window that isn't settled.
+pub fn State.is_creeping(self) -> Bool {
+  @runs.get(@latest_run()) is some(run)
+    and run.phase() is :running
+    and run.horizon() < run.ledger.length + run.trigger.window
+}
+
+// A batch has to read a window ahead anyway, so it covers at least that much if it can.
+fn State.batch_end(self, run: Run, batch_size: Int) -> Time {
+  claim if run.ledger.length < run.horizon() { run.ledger.length < result <= run.horizon() }
+
+  (from, horizon) = (run.ledger.length, run.horizon())
+  min(max(@backlog.end_of_batch(from, horizon, batch_size), from + run.trigger.window), horizon)
+}
+
 // Settles the next batch of the latest run's backlog, if its boards have reported far enough.
 pub fn State.settle_batch(edit self, batch_size: Int = usual_batch_size) {
   claim if (old self).is_valid() { @is_valid() }
@@ -222,10 +250,7 @@ pub fn State.settle_batch(edit self, batch_size: Int = usual_batch_size) {
   if not @can_settle() { return }
   number = @latest_run()
   var run = @runs.get(number) else panic("only a run can be settled")
-  (from, horizon, window) = (run.ledger.length, run.horizon(), run.trigger.window)
-
-  // A batch has to read a window ahead anyway, so it covers at least that much.
-  to = min(max(@backlog.end_of_batch(from, horizon, batch_size), from + window), horizon)
+  (from, to, window) = (run.ledger.length, @batch_end(run, batch_size), run.trigger.window)
   var entries = @backlog.take_entries(from, to + window)
   proof if (old self).is_valid() { backlog.nothing_is_earlier(@backlog, to + window) }
   first_id = run.ledger.accepted + 1

@@ -199,12 +199,13 @@ fn Stream.respond(edit self, line: protocol.StreamLine) -> Text {
 }
 
 // Whatever moves a board on also settles a batch, so that the backlog keeps pace with the boards.
+// A crowded one is left to the background.
 fn change_and_settle(apply: fn(edit State) fails Rejection) {
   claim if succeeds { saved_state.Database.change returned _ }
 
   database.change(rules.no_caller(), (state, _) => {
     apply(edit state)
-    state.settle_batch()
+    if state.can_settle_cheaply() { state.settle_batch() }
   })
 }
 
