@@ -19,7 +19,7 @@ fn token_of(name: Str) -> Text { "the-secret-token-of-{name}" }
 
 fn free_port() -> net.Port { settings.port("PORT") else panic("PORT isn't set") }
 
-fn start_server() -> exec.Child {
+fn start_server(more_env: List<exec.Variable> = []) -> exec.Child {
   program = Env.get("PROGRAM") else panic("PROGRAM isn't set")
   owners = List.filled_by(max_boards, board => name_of(board)) + ["operator"]
   tokens = owners.map(name => "{name}:{token_of(name)}").join(",")
@@ -27,7 +27,7 @@ fn start_server() -> exec.Child {
   start = exec.Start {
     output: :pipe,
     error: :inherit,
-    env: [exec.Variable { name: "TOKENS", value: tokens }],
+    env: more_env + [exec.Variable { name: "TOKENS", value: tokens }],
   }
 
   :started(server) = exec.start(command, start) else panic("the server didn't start")
@@ -140,7 +140,32 @@ fn try_too_many_records() {
   })
 }
 
+// Opens connections that each send this line and then stay, until the server turns one away.
+fn crowd_in(line: Str) -> List<net.Conn> {
+  var crowd = List<net.Conn>()
+  for _ in 0..900 {
+    socket = net.connect("127.0.0.1", free_port())
+    var client = listener.wrap_outgoing(socket.id(), 60s)
+    client.send("{line}\n")
+    if receive(edit client).starts_with("ERR full") { return crowd }
+    crowd.push(socket)
+  }
+
+  panic("the server never filled up")
+}
+
+// This much memory leaves room for about 800 connections.
+fn try_crowd_of_readers() {
+  server = start_server([exec.Variable { name: "STET_MEMORY", value: "32M" }])
+  crowd = crowd_in("STATUS")
+  with_client("operator", _ => {})
+  if crowd.size < 100 { panic("only {crowd.size} readers got in") }
+  _ = exec.stop(server, :kill, 10s)
+}
+
 fn main() {
+  try_crowd_of_readers()
+
   first_server = start_server()
   report_many_events()
   _ = exec.stop(first_server, :kill, 10s)
