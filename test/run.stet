@@ -17,12 +17,15 @@ fn name_of(board: Int) -> Text { "board-{board.zero_pad(26)}" }
 
 fn token_of(name: Str) -> Text { "the-secret-token-of-{name}" }
 
+fn token_owners() -> List<Text> {
+  List.filled_by(max_boards, board => name_of(board)) + ["operator"]
+}
+
 fn free_port() -> net.Port { settings.port("PORT") else panic("PORT isn't set") }
 
 fn start_server(more_env: List<exec.Variable> = []) -> exec.Child {
   program = Env.get("PROGRAM") else panic("PROGRAM isn't set")
-  owners = List.filled_by(max_boards, board => name_of(board)) + ["operator"]
-  tokens = owners.map(name => "{name}:{token_of(name)}").join(",")
+  tokens = token_owners().map(name => "{name}:{token_of(name)}").join(",")
   command = exec.any_program(program, ["--listen", "127.0.0.1:{free_port()}"])
   start = exec.Start {
     output: :pipe,
@@ -140,31 +143,38 @@ fn try_too_many_records() {
   })
 }
 
-// Opens connections that each send this line and then stay, until the server turns one away.
-fn crowd_in(line: Str) -> List<net.Conn> {
-  var crowd = List<net.Conn>()
-  for _ in 0..900 {
-    socket = net.connect("127.0.0.1", free_port())
-    var client = listener.wrap_outgoing(socket.id(), 60s)
-    client.send("{line}\n")
-    if receive(edit client).starts_with("ERR full") { return crowd }
-    crowd.push(socket)
-  }
-
-  panic("the server never filled up")
+// Sends a line on a new connection, which stays open. Returns the first line of the reply.
+fn join(edit crowd: List<net.Conn>, line: Str) -> Text {
+  socket = net.connect("127.0.0.1", free_port())
+  var client = listener.wrap_outgoing(socket.id(), 60s)
+  client.send("{line}\n")
+  reply = receive(edit client)
+  crowd.push(socket)
+  reply
 }
 
-// This much memory leaves room for about 800 connections.
-fn try_crowd_of_readers() {
+// Clients with no token send this line until one is turned away. The operator and the most boards
+// then all have to get in. This much memory leaves room for about 800 connections.
+fn try_crowd(line: Str) {
   server = start_server([exec.Variable { name: "STET_MEMORY", value: "32M" }])
-  crowd = crowd_in("STATUS")
-  with_client("operator", _ => {})
-  if crowd.size < 100 { panic("only {crowd.size} readers got in") }
+  var crowd = List<net.Conn>()
+  while not join(edit crowd, line).starts_with("ERR full") {
+    if crowd.size > 850 { panic("the server never filled up") }
+  }
+
+  if crowd.size < 300 { panic("only {crowd.size} readers got in") }
+  for name in token_owners() {
+    check(join(edit crowd, "AUTH {token_of(name)}"), "OK {name}")
+  }
+
   _ = exec.stop(server, :kill, 10s)
 }
 
 fn main() {
-  try_crowd_of_readers()
+  // These are all the kinds of request that leave such a client connected.
+  for line in ["STATUS", "EVENTS 1", "AUTH", "START", "DROP 1 top", "STOP 1", "STREAM 1"] {
+    try_crowd(line)
+  }
 
   first_server = start_server()
   report_many_events()
