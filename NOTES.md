@@ -37,6 +37,8 @@
 - A report's time is usually settled by its reply. A long backlog, or a window with more than about
   1,000 records, is settled in the background, which may begin a second later.
 - A run shows as `ending` while its last backlog is settled, and the next can't start until then.
+- Connections that don't begin with AUTH get at most half of the server's places, and after that
+  `ERR full`, so that readers can't shut out the boards or the operator.
 - DROP and STOP may be repeated. A line that isn't a command, or a wrong token, ends the connection.
 - After `ERR down`, the connection ends. After that or a lost reply, STREAM, or STATUS after AUTH,
   tells whether the write was saved. They wait for writes that are still being saved, and answer

@@ -33,6 +33,11 @@ pub fn parse_request(line: [u8]) -> Request {
   request else fail Rejection.bad
 }
 
+pub fn is_auth(line: [u8]) -> Bool {
+  request = parse_request(line) catch _ { return false }
+  request is :auth(_)
+}
+
 pub fn parse_stream_line(line: [u8]) -> StreamLine {
   words = words_of(line)
   arguments = words[1..]

@@ -7,6 +7,7 @@ import server/config
 import server/listener
 import server/rules
 import server/saved_state
+import server/slots
 import server/store
 import ./access
 import ./protocol
@@ -37,10 +38,23 @@ type Session {
 type Stream { run: Int, board: Text, reported: Time, records: List<Record> = [] }
 
 pub fn handle_connection(edit connection: listener.Connection, tokens: config.Tokens) {
+  line = next_line(edit connection)
+  if protocol.is_auth(line) { return converse(edit connection, line, tokens) }
+
+  // Anyone can be a reader, so they get only half of the places. The rest are for token holders.
+  readers = slots.Limit { name: "readers", max_per_key: options.effective_max_connections() / 2 }
+  slots.try_run(readers, "", () => converse(edit connection, line, tokens))
+    else fail listener.EndReason.full
+}
+
+fn next_line(edit connection: listener.Connection) -> List<u8> {
+  connection.mark_idle()  // A shutdown doesn't wait for a connection that is between requests.
+  connection.read_line(max_line_size)
+}
+
+fn converse(edit connection: listener.Connection, take line: List<u8>, tokens: config.Tokens) {
   var session = Session {}
   loop {
-    connection.mark_idle()  // A shutdown doesn't wait for a connection that is between requests.
-    line = connection.read_line(max_line_size)
     reply = session.respond(edit connection, line, tokens) catch e {
       match e {
         listener.EndReason(reason) => fail reason
@@ -54,6 +68,8 @@ pub fn handle_connection(edit connection: listener.Connection, tokens: config.To
       connection.send(reply)
       connection.flush()  // The next request may wait for the disk.
     }
+
+    line = next_line(edit connection)
   }
 }
 
