@@ -53,8 +53,13 @@ fn next_line(edit connection: listener.Connection) -> List<u8> {
 }
 
 fn converse(edit connection: listener.Connection, take line: List<u8>, tokens: config.Tokens) {
+  // Once a board's line has been refused or lost, no later UPTO can confirm a report without it.
+  claim before Stream.respond { not has_missed_a_line() }
+
   var session = Session {}
   loop {
+    invariant not has_missed_a_line()
+
     reply = session.respond(edit connection, line, tokens) catch e {
       match e {
         listener.EndReason(reason) => fail reason
@@ -71,6 +76,10 @@ fn converse(edit connection: listener.Connection, take line: List<u8>, tokens: c
 
     line = next_line(edit connection)
   }
+}
+
+spec fn has_missed_a_line() -> Bool {
+  protocol.parse_stream_line failed _ or Stream.respond failed _
 }
 
 // A board's next UPTO would confirm a report that lacks the refused record. Any other client is
@@ -94,6 +103,8 @@ fn Session.respond(
     change_and_settle,
     read_after_writes,
   ]
+
+  claim if has_missed_a_line() { fails and @stream is not none }
 
   // The caller only changes to the owner of a token.
   claim @caller == old @caller or any owner_of(_, _, _) returned name { @caller == some(name) }
