@@ -106,8 +106,10 @@ refused.
 - It's only accepted if it begins where the board's last one ended. An active board's next report
   is accepted if it's valid, and would be within the quota even if it all fell in the latest slot.
   Whatever it has sent before, it can report that it was busy for a window or more.
-- It has every record that was read since the last `UPTO`, and is only confirmed after the store has
-  taken it.
+- It has every record that was read since the last `UPTO`, and none follows a refused line or a
+  failed write on the same connection.
+- It's only confirmed after the store has taken it. That moves its own board on to the report's
+  end, and neither moves nor drops any other.
 - Each record joins the backlog once, and stays there until its time is settled. A dead span that
   has already begun goes straight to the ledger.
 
@@ -117,6 +119,7 @@ refused.
 - The new events are exactly the coincidences that begin in live time, each with every pulse in its
   window. Every other candidate is counted as rejected.
 - It settles some time whenever the boards allow, and hands on just the dead time that outlasts it.
+  It never drops a board or moves one on.
 
 **Of a connection:** it only reports or leaves for the board that it signed in as, and can only make
 any other write if it signed in as the operator.

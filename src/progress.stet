@@ -39,6 +39,17 @@ pub fn keeps_departures(was: Run, now: Run) -> Bool {
   all_boards(was, now, (a, b) => a.is_active or b == a)
 }
 
+// One board of this name has reported `from..to`. No other has reported, and none has left.
+pub spec fn only_moves_on(was: Run, now: Run, name: Str, from: Int, to: Int) -> Bool {
+  now.boards.size == was.boards.size and any moved in 0..was.boards.size {
+    was.boards[moved].name == name
+      and was.boards[moved].reported == from
+      and now.boards[moved].reported == to
+      and now.boards[moved].is_active
+      and every at, board in was.boards { at == moved or now.boards[at] == board }
+  }
+}
+
 // Every board has left, and all that they reported is settled.
 pub fn has_ended(run: Run) -> Bool {
   run.boards.all(board => not board.is_active and board.reported <= run.ledger.length)

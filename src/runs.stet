@@ -85,11 +85,7 @@ pub spec fn Run.is_ruled_out_by(self, name: Str, report: Report, time: Int) -> B
 pub fn Run.accept(edit self, name: Str, report: Report) -> List<Entry> {
   // No time is reported twice or skipped.
   claim if succeeds {
-    any at in 0..@boards.size {
-      @boards[at].name == name
-        and (old @boards)[at].reported == report.from
-        and @boards[at].reported == report.to
-    }
+    progress.only_moves_on(old self, self, name, report.from, report.to)
   }
 
   // It doesn't move another board on, or settle anything.
@@ -195,6 +191,8 @@ pub fn Run.accept(edit self, name: Str, report: Report) -> List<Entry> {
 
 // A board leaves of its own accord. It says where it thinks that its reports ended.
 pub fn Run.leave(edit self, name: Str, reported: Time) {
+  claim every at, board in old @boards { board.name == name or @boards[at] == board }
+
   if reported != @resume_time(name) { fail Rejection.stale }
   @drop_board(name)
 }

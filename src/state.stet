@@ -165,6 +165,16 @@ pub fn State.edit_run(edit self, number: Int, make_edit: fn(edit Run) fails Reje
 pub fn State.report(edit self, number: Int, board: Str, report: Report) {
   claim if (old self).is_valid() and succeeds { @is_valid() and @keeps_barred(old self) }
 
+  // It's only refused if the run refuses it.
+  claim if fails { (old @runs).row(number) is none or Run.accept failed _ }
+
+  // The stored run has moved that board on, and no other.
+  claim if succeeds {
+    (old @runs).row(number) is some(was)
+      and @runs.row(number) is some(now)
+      and progress.only_moves_on(was, now, board, report.from, report.to)
+  }
+
   // From now on, no event can begin near one of its shield pulses or busy periods.
   claim if (old self).is_valid() and succeeds and (old @runs).row(number) is some(run) {
     every time: Time {
@@ -234,6 +244,9 @@ pub fn State.settle_batch(edit self, batch_size: Int = usual_batch_size) {
         and @adds_events(old self, @latest_run(), was.ledger.accepted + 1, events)
     }
   }
+
+  // It never drops a board, or moves one on, to get there.
+  claim every number: Int { @runs.row(number)?.boards == (old @runs).row(number)?.boards }
 
   // The backlog loses just the entries that are now settled.
   claim if (old self).is_valid() {
