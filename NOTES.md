@@ -9,7 +9,14 @@
 - **When does a board stop being active?** Only when it leaves or the operator drops it, and never
   by a timeout or a lost connection. It can't come back in that run.
 - **Is the run live without a board?** Without a detector board it is, while enough channels remain
-  for an event. Without a shield board it isn't.
+  for an event. Without a shield board it isn't. So after STOP, the time that only the fastest
+  detector boards had reported can count as live, though an event that needed a slower one is lost.
+  The alternative is to count a missing detector board as blind, like a busy one.
+- **Should a board's clock be trusted?** Any `UPTO` up to 10^18 is accepted, and can't be taken back.
+  One wild value makes the run that long, and if that board can make events alone and there's no
+  shield, the time is live. The alternative is to refuse a time far ahead of the server's clock.
+- **Should reading need a token?** It doesn't, so anyone on the network can read every event, and
+  can use up the other readers' places and much of the server's time.
 
 ## Rules that must always hold
 1. No event is final until every active board has reported past its window.

@@ -81,7 +81,8 @@ minute is closed, and events wait for the slowest board, so a quiet one should k
 a margin is at most a second, and a report has at most 100,000 records. In each window-long slot of
 time, the boards have equal shares of 250,000 pulses, and of as many busy periods. A report that's
 just one busy period, at least a window long, doesn't count, so a board that's over its share can
-always go on with that.
+always go on with that. With every share full, settling a window takes about 250 MB, and holds up
+other writes for a second or two.
 
 ## What's proved
 **Of the stored data, after any series of writes:**
@@ -135,7 +136,8 @@ only this server wrote, which nothing checks as it runs. These are only tested:
   pulses.
 - That a report over the quota is refused, and that a long or crowded backlog gets settled in the
   background, without being rewritten for every report.
-- Crashes, disk faults and races, in simulations, and the largest sizes, in test/run.stet.
+- Crashes, disk faults and races, in simulations, and the largest sizes and a crowd of readers, in
+  test/run.stet.
 
 ## How it's built
 - **main**, **talk**, **protocol**, **replies** and **access** serve connections.
