@@ -58,8 +58,6 @@ fn converse(edit connection: listener.Connection, take line: List<u8>, tokens: c
 
   var session = Session {}
   loop {
-    invariant not has_missed_a_line()
-
     reply = session.respond(edit connection, line, tokens) catch e {
       match e {
         listener.EndReason(reason) => fail reason

@@ -86,7 +86,6 @@ pub proof fn later_entries_are_ignored(
       and run.is_live(taken, time) == run.is_live(all, time)
   }
 
-  count_same(times, time => run.is_vetoed(taken, time), time => run.is_vetoed(all, time))
   count_same(
     times,
     time => is_candidate(some_pulses, trigger, start, time),
