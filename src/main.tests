@@ -13,7 +13,7 @@ const start_run =
 fn token_of(name: Str) -> Text { "the-secret-token-of-{name}" }
 
 fn with_server(scenario: fn()) {
-  owners = ["operator", "top", "bottom", "muon", "spare"]
+  owners = ["operator", "top", "bottom", "muon", "spare", "a", "b", "c", "s"]
   tokens = owners.map(name => "{name}:{token_of(name)}").join(",")
   scenarios.run(main, settings: ["--listen", "127.0.0.1:8090", "TOKENS={tokens}"], () => {
     sign_in("operator", "operator")
@@ -55,6 +55,15 @@ fn with_run(scenario: fn()) {
   })
 }
 
+// The run has the detector boards a and b, and any others that are given. None has connected.
+fn with_two_detectors(others: Str, scenario: fn()) {
+  with_server(() => {
+    trigger = "window=10 threshold=2 before=20 after=50"
+    expect send("operator", "START {trigger} a:detector:4 b:detector:4 {others}") == "OK 1"
+    scenario()
+  })
+}
+
 // Returns the lines of the latest run's STATUS that begin with a word.
 fn status(word: Str) -> Text {
   send("physicist", "STATUS").lines().filter(line => line.starts_with(word)).join("\n")
@@ -63,6 +72,16 @@ fn status(word: Str) -> Text {
 fn report(board: Str, records: Str, to: Int) {
   lines = if records.is_empty() { "UPTO {to}" } else { "{records}\nUPTO {to}" }
   expect send(board, lines) == "OK {to}"
+}
+
+fn first_report(board: Str, records: Str, to: Int) {
+  expect connect_board(board) == "OK 0"
+  report(board, records, to)
+}
+
+fn stop_run() {
+  expect send("operator", "STOP 1") == "OK"
+  expect status("RUN").starts_with("RUN 1 ended ")
 }
 
 // ## Starting
@@ -429,6 +448,120 @@ test "only the operator can drop a board or stop a run" {
 
     expect send("operator", "DROP 1 spare\nSTOP 2") == "ERR missing\nERR missing"
     expect not status("BOARD").contains("left")
+  })
+}
+
+// ## Stopping while a board lags
+
+fn report_fast_board() {
+  first_report("a", "PULSE 100 0 5\nPULSE 800 0 5\nPULSE 801 1 5", 1_000)
+}
+
+fn report_both_boards() {
+  report_fast_board()
+  first_report("b", "PULSE 103 0 5", 400)
+}
+
+fn expect_slow_board_cut_off() {
+  expect status("TIME") == "TIME length=1000 live=382 dead=618 veto=0 blind=609 holdoff=9"
+  expect status("CANDIDATES") == "CANDIDATES accepted=1 rejected=1"
+  expect status("BOARD b") == "BOARD b:detector:4 left reported=400"
+  expect send("physicist", "EVENTS 1") == "OK 1\nEVENT 1 100 a:0:100:5 b:0:103:5"
+}
+
+test "after STOP, the time that a slower detector board never reported is blind" {
+  with_two_detectors("", () => {
+    report_both_boards()
+    for _ in 0..2 {
+      stop_run()
+      expect_slow_board_cut_off()
+    }
+
+    power_loss()
+    close("physicist")
+    start([])
+    expect_slow_board_cut_off()
+  })
+}
+
+test "STOP doesn't make the absence of a board that had left blind" {
+  with_two_detectors("", () => {
+    report_both_boards()
+    (sender, line) = each(("operator", "DROP 1 b"), ("b", "LEAVE"))
+    expect send(sender, line) == "OK"
+    stop_run()
+    expect status("TIME") == "TIME length=1000 live=973 dead=27 veto=0 blind=9 holdoff=18"
+    expect status("CANDIDATES") == "CANDIDATES accepted=2 rejected=0"
+  })
+}
+
+test "STOP keeps a candidate only if the slower board had reported all of its window" {
+  with_two_detectors("", () => {
+    (time, counts, events) = each(
+      (390, "accepted=1 rejected=0", "OK 1\nEVENT 1 390 a:0:390:5 a:1:399:5"),
+      (391, "accepted=0 rejected=1", "OK 0"),
+    )
+
+    first_report("a", "PULSE {time} 0 5\nPULSE 399 1 5", 1_000)
+    first_report("b", "", 400)
+    stop_run()
+    expect status("TIME") == "TIME length=1000 live=391 dead=609 veto=0 blind=609 holdoff=0"
+    expect status("CANDIDATES") == "CANDIDATES {counts}"
+    expect send("physicist", "EVENTS 1") == events
+  })
+}
+
+test "STOP tells a board that it cuts off from one that left earlier" {
+  with_two_detectors("c:detector:4", () => {
+    first_report("c", "", 200)
+    expect send("c", "LEAVE") == "OK"
+    report_both_boards()
+    stop_run()
+    expect_slow_board_cut_off()
+  })
+}
+
+test "a veto still comes first in the time that STOP makes blind" {
+  with_two_detectors("s:shield:1", () => {
+    first_report("s", "PULSE 500 0 9", 1_029)
+    report_both_boards()
+    stop_run()
+    expect status("TIME") == "TIME length=1029 live=332 dead=697 veto=80 blind=608 holdoff=9"
+    expect status("CANDIDATES") == "CANDIDATES accepted=1 rejected=1"
+  })
+}
+
+test "a run that's stopped before a detector board connects has no live time" {
+  with_two_detectors("", () => {
+    report_fast_board()
+    stop_run()
+    expect status("TIME") == "TIME length=1000 live=0 dead=1000 veto=0 blind=1000 holdoff=0"
+    expect status("CANDIDATES") == "CANDIDATES accepted=0 rejected=1"
+  })
+}
+
+test "a crash, a DROP or another STOP while the run is ending doesn't change what STOP comes to" {
+  with_two_detectors("", () => {
+    // These pairs take ten batches to settle, and b's report ends in the last.
+    pairs = List.filled_by(50_000, i => "PULSE {20 * i} 0 5\nPULSE {20 * i} 1 5")
+    first_report("a", pairs.join("\n"), 1_000_000)
+    set_disk_fault(:slow(1s))
+    first_report("b", "", 950_000)
+    expect send("operator", "STOP 1") == "OK"
+    if each(none, some("DROP 1 b"), some("STOP 1")) is some(line) {
+      expect send("operator", line) == "OK"
+    }
+
+    expect status("RUN").starts_with("RUN 1 ending ") and status("TIME").contains(" blind=0 ")
+    power_loss()
+    close("physicist")
+    set_disk_fault(:ok)
+    start([])
+    wait(1s)
+    expect status("RUN").starts_with("RUN 1 ended ")
+    expect status("TIME")
+      == "TIME length=1000000 live=522491 dead=477509 veto=0 blind=50009 holdoff=427500"
+    expect status("CANDIDATES") == "CANDIDATES accepted=47500 rejected=2500"
   })
 }
 
