@@ -15,6 +15,21 @@ pub fn Tape.cut(edit self, end: Int) {
   @end = end
 }
 
+// The operator stops the run while these boards are active, each given by its position and the time
+// that it has reported. A detector board among them is busy from then to the end of the run.
+pub fn World.stop(edit self, active: [(Int, Int)]) {
+  for (at, reported) in active { @tapes[at].cut(reported) }
+
+  length = @length()
+  for (at, reported) in active {
+    if not @tapes[at].is_shield and reported < length { @tapes[at].busy.push((reported, length)) }
+  }
+}
+
+pub fn World.length(self) -> Int {
+  @tapes.map(tape => tape.end).max() else panic("a run has boards")
+}
+
 // A pulse is its time, board, channel and charge.
 pub data Outcome {
   events: List<List<(Int, Int, Int, Int)>> = [],

@@ -219,6 +219,21 @@ pub fn Run.stop(edit self) {
   claim every at, board in old @boards { @boards[at] == Board { ..board, is_active: false } }
   claim if progress.has_ended(old self) { identical(self, old self) }
 
+  // A time becomes blind just if a board that this cuts off hasn't reported all of its window.
+  claim every time: Time {
+    is_unreported = any board in old @boards {
+      board.is_active and not has_cleared(board, @trigger, time)
+    }
+
+    is_unwatched(@boards, @trigger, time)
+      == (is_unreported or is_unwatched(old @boards, @trigger, time))
+  }
+
+  // Nothing changes that was already settled.
+  claim @ledger == old @ledger and every time in 0..@ledger.length {
+    is_unwatched(@boards, @trigger, time) == is_unwatched(old @boards, @trigger, time)
+  }
+
   for edit board in @boards { board.is_active = false }
 }
 

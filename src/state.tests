@@ -53,12 +53,21 @@ fn step(edit state: State, world: World, scale: Scale, edit rng: random.Rng) {
 // The operator drops a random board, which may have left already, or else stops the run.
 fn interrupt(edit state: State, edit world: World, edit rng: random.Rng) {
   (is_stop, chosen) = (rng.below(4) == 0, rng.below(world.tapes.size))
+  var active = List<(Int, Int)>()
+  for at, board in state.run(1).boards {
+    if board.is_active { active.push((at, board.reported)) }
+  }
+
   state.edit_run(1, run => if is_stop { run.stop() } else { run.drop_board("{chosen}") })
   for at, board in state.run(1).boards {
     if not is_stop and at != chosen { continue }
     late = report_of(world.tapes[at], board.reported, world.tapes[at].end)
     expect state.report(1, board.name, late) fails :left
-    world.tapes[at].cut(board.reported)
+  }
+
+  if is_stop { return world.stop(active) }
+  for (at, reported) in active {
+    if at == chosen { world.tapes[at].cut(reported) }
   }
 }
 
@@ -92,13 +101,15 @@ fn play(seed: u64, scale: Scale = :small, has_operator: Bool = false) -> Played 
     for (settled, outcome) in seen { expect outcome == world.outcome(settled) }
   }
 
-  length = world.tapes.map(tape => tape.end).max() else panic("a run has boards")
+  length = world.length()
   expect state.run(1).ledger.length == length
   expect state.outcome() == world.outcome(length)
   expect state.backlog.take_entries(Int.min_value(), Int.max_value()) == []
   Played {
     outcome: state.outcome(),
-    cut_tapes: world.tapes.count(tape => not planned.tapes.has(tape)),
+    cut_tapes: List
+      .filled_by(world.tapes.size, at => Int(world.tapes[at].end < planned.tapes[at].end))
+      .sum(),
     split_reports,
   }
 }

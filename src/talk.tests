@@ -38,7 +38,8 @@ fn report_lines(tape: Tape, from: Int, to: Int) -> Text {
   "{records.join("")}UPTO {to}"
 }
 
-// Each board reports until its tape ends or it's dropped, and the server crashes now and then.
+// Each board reports until its tape ends, it's dropped or the run is stopped. The server crashes
+// now and then.
 fn play(run: Int, edit world: World, edit rng: random.Rng) {
   expect ask("operator", start_line(world)) == ["OK {run}"]
   var reported = List.filled(world.tapes.size, 0)
@@ -52,6 +53,10 @@ fn play(run: Int, edit world: World, edit rng: random.Rng) {
       expect ask("operator", "DROP {run} {at}") == ["OK"]
       world.tapes[at].cut(from)
       active.retain(other => other != at)
+    } else if rng.below(40) == 0 {
+      expect ask("operator", "STOP {run}") == ["OK"]
+      world.stop(active.map(other => (other, reported[other])))
+      active.clear()
     } else {
       to = min(from + rng.below(150), tape.end)
       expect ask("{at}", "STREAM {run}\n{report_lines(tape, from, to)}") == ["OK {from}", "OK {to}"]
@@ -66,7 +71,7 @@ fn play(run: Int, edit world: World, edit rng: random.Rng) {
 }
 
 fn compare(run: Int, world: World) {
-  length = world.tapes.map(tape => tape.end).max() else panic("a run has boards")
+  length = world.length()
   outcome = world.outcome(length)
   status = ask("operator", "STATUS {run}")
   expect status[1].starts_with("RUN {run} ended ")
@@ -84,7 +89,7 @@ fn compare(run: Int, world: World) {
   expect ask("operator", "EVENTS {run}") == listing
 }
 
-test "two runs in a row read as the model says, through drops and crashes" (seed: u64) {
+test "two runs in a row read as the model says, through drops, stops and crashes" (seed: u64) {
   set_time_limit(120s)
   owners = ["operator", "0", "1", "2", "3", "4"]
   tokens = owners.map(name => "{name}:{token_of(name)}").join(",")
