@@ -9,9 +9,7 @@
 - **When does a board stop being active?** Only when it leaves or the operator drops it, and never
   by a timeout or a lost connection. It can't come back in that run.
 - **Is the run live without a board?** Without a detector board it is, while enough channels remain
-  for an event. Without a shield board it isn't. So after STOP, the time that only the fastest
-  detector boards had reported can count as live, though an event that needed a slower one is lost.
-  The alternative is to count a missing detector board as blind, like a busy one.
+  for an event. Without a shield board it isn't.
 - **Should a board's clock be trusted?** Any `UPTO` up to 10^18 is accepted, and can't be taken back.
   One wild value makes the run that long, and if that board can make events alone and there's no
   shield, the time is live. The alternative is to refuse a time far ahead of the server's clock.
@@ -32,6 +30,8 @@
 9. Settled time and a board's reported time never go back, a board that has left stays out, and a
    run that has ended never changes.
 10. No limit leaves an active board with nothing true that it can report.
+11. STOP never leaves a nanosecond live, or an event accepted, whose window wasn't fully reported by
+    every board that it cut off. It changes nothing that was already settled.
 
 ## Other rules
 - A board's name is 1 to 32 lower-case letters, digits, `-` or `_`. It has to have a token when the
@@ -44,6 +44,7 @@
 - A report's time is usually settled by its reply. A long backlog, or a window with more than about
   1,000 records, is settled in the background, which may begin a second later.
 - A run shows as `ending` while its last backlog is settled, and the next can't start until then.
+  A crash, a DROP or another STOP in that time doesn't change its outcome.
 - Connections that don't begin with AUTH get at most half of the server's places, and after that
   `ERR full`, so that readers can't shut out the boards or the operator.
 - DROP and STOP may be repeated. A line that isn't a command, or a wrong token, ends the connection.

@@ -50,6 +50,10 @@ A time is *settled*, and final, once every active detector board has reported `w
 every active shield board `window + before`. A run's `length` is what's settled so far. It ends when
 no board is active, at the furthest time that any reported. One run is open at a time.
 
+`STOP` cuts off the boards that are still active. A detector board among them counts as busy from its
+reported time to the end of the run, and shows as `left`. After `DROP` or `LEAVE`, the run goes on
+without that board instead, and a later `STOP` doesn't make its absence blind.
+
 ## The protocol
 A request is a line of words. The reply is `OK …`, or `ERR name reason` (src/rejection.stet lists
 them). A listing is `OK n` followed by n lines. A write is confirmed only once it's on disk.
@@ -61,7 +65,7 @@ them). A listing is `OK n` followed by n lines. A write is confirmed only once i
 | anyone | `EVENTS run [after]` | a page of the events numbered above `after`, each as `EVENT number time board:channel:time:charge…`. Ask again from its last number, until it's empty |
 | operator | `START window=N threshold=N before=N after=N name:role:channels…` | `OK run`. A role is `detector` or `shield` |
 | operator | `DROP run board` | `OK`. The run stops waiting for that board |
-| operator | `STOP run` | `OK`. It drops every board at once. To keep what a slow board has yet to send, let it `LEAVE` instead |
+| operator | `STOP run` | `OK`. It cuts off every active board, so time that any of them hasn't reported is dead. To keep what a slow board has yet to send, let it `LEAVE` instead |
 | board | `STREAM run` | `OK time`, which is where the board has to resume |
 
 After `STREAM`, the connection takes only these:
@@ -93,6 +97,8 @@ other writes for a second or two.
   channel never makes an event alone.
 - No event is near a shield pulse or a busy period from any confirmed report of its run, by the
   table above. Nor does one begin in time that's blind for a missing board, whoever leaves later.
+- Every board that STOP cut off had reported all of each event's window, and a run has no more live
+  time than any such board had reported whole windows for.
 - Only the latest run can be open, and a run begins with nothing left over from the last.
 
 **Of each write.** These are also checked as the server runs, and a write that broke one would be
@@ -113,6 +119,10 @@ refused.
   end, and neither moves nor drops any other.
 - Each record joins the backlog once, and stays there until its time is settled. A dead span that
   has already begun goes straight to the ledger.
+
+**Of stopping a run:** it cuts off just the boards that are active. A time becomes blind exactly if
+one of them hadn't reported all of its window, or a shield board its margin too. Nothing that's
+settled changes.
 
 **Of each step that settles time,** given the whole backlog and the dead time that has begun:
 - `live`, `veto`, `blind` and `holdoff` each grow by exactly the nanoseconds that the table gives

@@ -20,6 +20,7 @@ pub data Board {
   is_active: Bool = true,
   recent_pulses: Tally = Tally {},
   recent_busy: Tally = Tally {},
+  is_cut_off: Bool = false,  // It was still active when the run was stopped.
 }
 
 pub spec fn has_left(board: Board, time: Int) -> Bool {
@@ -34,13 +35,15 @@ pub spec fn channels_at(boards: [Board], time: Int) -> Int {
   })
 }
 
-// An event that began at `time` couldn't be trusted, because a board was missing. Either a shield
-// hadn't started or had left within its margins, or departures left too few detector channels.
+// An event that began at `time` couldn't be trusted, because a board was missing. A shield hadn't
+// started or had left within its margins, STOP cut a board off before the window's end, or
+// departures left too few detector channels.
 pub spec fn is_unwatched(boards: [Board], trigger: Trigger, time: Int) -> Bool {
   last = time + trigger.window - 1
   any board in boards {
     (board.role is :shield and (time < trigger.after or has_left(board, last + trigger.before)))
-      or (has_left(board, last) and channels_at(boards, last) < trigger.threshold)
+      or (has_left(board, last)
+        and (board.is_cut_off or channels_at(boards, last) < trigger.threshold))
   }
 }
 

@@ -58,7 +58,7 @@ pub proof fn no_event_is_barred(state: State, number: Int, id: Int) {
   claim if state.events.row((number, id)) is some(event) { not state.is_barred(number, event.time) }
 }
 
-// The run differs from how it was only in that some of its boards have left.
+// The run differs from how it was only in that some of its boards have left or been cut off.
 spec fn State.only_drops_boards(self, before: State, number: Int) -> Bool {
   before.runs.row(number) is some(was)
     and @runs.row(number) is some(now)
@@ -66,7 +66,10 @@ spec fn State.only_drops_boards(self, before: State, number: Int) -> Bool {
     and now.ledger == was.ledger
     and now.boards.size == was.boards.size
     and every at, board in was.boards {
-      now.boards[at] == board or now.boards[at] == Board { ..board, is_active: false }
+      later = now.boards[at]
+      later == board
+        or (board.is_active
+          and later == Board { ..board, is_active: false, is_cut_off: later.is_cut_off })
     }
 }
 

@@ -404,9 +404,10 @@ test "a run ends at the furthest report once every board has left, and the next 
 test "STOP keeps every confirmed report, and refuses later ones" {
   with_run(() => {
     report("top", "PULSE 100 0 5\nPULSE 101 1 5", 200)
+    report("bottom", "", 110)
     report("muon", "", 200)
     expect send("operator", "STOP 1") == "OK"
-    expect send("bottom", "PULSE 102 0 5\nUPTO 200") == "ERR left"
+    expect send("bottom", "PULSE 112 0 5\nUPTO 200") == "ERR left"
     expect send("physicist", "EVENTS 1") == "OK 1\nEVENT 1 100 top:0:100:5 top:1:101:5"
   })
 }

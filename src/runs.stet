@@ -26,6 +26,11 @@ pub type Run {
     if board.is_active and @ledger.length > 0 { has_cleared(board, @trigger, @ledger.length - 1) }
   }
 
+  // A run never has more live time than a board that STOP cut off had reported whole windows for.
+  claim every board in @boards {
+    if board.is_cut_off and @ledger.live > 0 { has_cleared(board, @trigger, @ledger.live - 1) }
+  }
+
 pub Run is store.Row
 
 pub fn Run.new(trigger: Trigger, take boards: List<Board>) -> Run {
@@ -214,9 +219,15 @@ pub fn Run.drop_board(edit self, name: Str) {
   @boards[position].is_active = false
 }
 
+// Cuts off the boards that are still active. The run doesn't go on without them, as it does after
+// `drop_board`, so the time that they haven't reported is blind.
 pub fn Run.stop(edit self) {
   claim @boards.size == old @boards.size
-  claim every at, board in old @boards { @boards[at] == Board { ..board, is_active: false } }
+  claim every at, board in old @boards {
+    @boards[at]
+      == if board.is_active { Board { ..board, is_active: false, is_cut_off: true } } else { board }
+  }
+
   claim if progress.has_ended(old self) { identical(self, old self) }
 
   // A time becomes blind just if a board that this cuts off hasn't reported all of its window.
@@ -234,7 +245,12 @@ pub fn Run.stop(edit self) {
     is_unwatched(@boards, @trigger, time) == is_unwatched(old @boards, @trigger, time)
   }
 
-  for edit board in @boards { board.is_active = false }
+  for edit board in @boards {
+    if board.is_active {
+      board.is_active = false
+      board.is_cut_off = true
+    }
+  }
 }
 
 // ## Settling
@@ -301,6 +317,7 @@ pub fn Run.settle(edit self, entries: [Entry], to: Time) -> List<Event> {
   }
 
   proof counts_agree(self, entries, readout, to)
+  proof live_time_ends_at_cut_off(self, entries, to)
   @ledger.settle(@trigger, readout, to)
 }
 
@@ -320,7 +337,9 @@ fn Run.gaps(self) -> List<Span> {
     if board.role is :shield { gaps.push(Span { from: 0, to: @trigger.after }) }
 
     if board.is_active { continue }
-    if board.role is :shield or detector_channels(@boards, board.reported) < @trigger.threshold {
+    if board.role is :shield
+        or board.is_cut_off
+        or detector_channels(@boards, board.reported) < @trigger.threshold {
       gaps.push(blinded_by(@trigger, board.role, board.reported, end_of_time))
     }
   }

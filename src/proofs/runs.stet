@@ -5,7 +5,8 @@ spec fn Run.leaves_gap(self, board: Board, time: Int) -> Bool {
   last = time + @trigger.window - 1
   match board.role {
     :shield => time < @trigger.after or has_left(board, last + @trigger.before)
-    :detector => has_left(board, last) and channels_at(@boards, board.reported) < @trigger.threshold
+    :detector => has_left(board, last)
+      and (board.is_cut_off or channels_at(@boards, board.reported) < @trigger.threshold)
   }
 }
 
@@ -50,6 +51,25 @@ proof fn counts_agree(run: Run, entries: [Entry], readout: Readout, to: Time) {
     time => run.is_vetoed(entries, time) or run.is_blind(entries, time),
     time => covers(vetoes + blinds, time),
   )
+}
+
+// Each live nanosecond is one that every cut-off board had cleared, so their count is no greater.
+proof fn live_time_ends_at_cut_off(run: Run, entries: [Entry], to: Int) {
+  require run.ledger.length <= to
+  require every board in run.boards {
+    if board.is_active { has_cleared(board, run.trigger, to - 1) }
+  }
+
+  decreases to - run.ledger.length
+
+  spec live =
+    run.ledger.live + range_list(run.ledger.length, to).count(time => run.is_live(entries, time))
+  claim live <= to
+  claim every board in run.boards {
+    if board.is_cut_off and live > 0 { has_cleared(board, run.trigger, live - 1) }
+  }
+
+  if run.ledger.length < to { live_time_ends_at_cut_off(run, entries, to - 1) }
 }
 
 // Entries that are a window or more past the end of a step make no difference to it.
