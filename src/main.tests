@@ -191,6 +191,40 @@ test "a bad line discards its whole report, and closes the connection" {
   })
 }
 
+test "a report of over an hour is refused whole, and closes the connection" {
+  with_two_detectors("", () => {
+    for board in ["a", "b"] { first_report(board, "", 1_000) }
+    wild = each(3_600_000_001_001, 1_000_000_000_000_000_000)
+    reply = write_bytes("a", "PULSE 1500 0 5\nPULSE 1501 1 5\nUPTO {wild}\n", 10s)
+    expect reply.bytes() == "ERR far a report covers more than an hour\n"
+    expect reply.is_closed()
+    expect reconnect_board("a") == "OK 1000"
+
+    for board in ["a", "b"] { report(board, "", 3_600_000_001_000) }
+    stop_run()
+    expect status("TIME")
+      == "TIME length=3600000001000 live=3600000000991 dead=9 veto=0 blind=9 holdoff=0"
+    expect status("CANDIDATES") == "CANDIDATES accepted=0 rejected=0"
+  })
+}
+
+test "a board that was busy for its first two hours catches up by several reports" {
+  with_two_detectors("", () => {
+    expect connect_board("a") == "OK 0"
+    expect send("a", "BUSY 0 7200000000000\nUPTO 7200000000000") == "ERR far"
+    expect reconnect_board("a") == "OK 0"
+
+    report("a", "BUSY 0 3600000000000", 3_600_000_000_000)
+    report("a", "BUSY 3600000000000 7200000000000", 7_200_000_000_000)
+    report("a", "", 7_200_000_001_000)
+    expect connect_board("b") == "OK 0"
+    for to in [3_600_000_000_000, 7_200_000_000_000, 7_200_000_001_000] { report("b", "", to) }
+    stop_run()
+    expect status("TIME")
+      == "TIME length=7200000001000 live=991 dead=7200000000009 veto=0 blind=7200000000009 holdoff=0"
+  })
+}
+
 test "a board that's over its share of a window can report that it was busy instead" {
   with_run(() => {
     share = density.max_per_window / 3
