@@ -7,6 +7,7 @@ pub fn is_fair(was: Run, now: Run) -> Bool {
   keeps_setup(was, now)
     and keeps_totals(was, now)
     and keeps_reports(was, now)
+    and keeps_pace(was, now)
     and keeps_departures(was, now)
     and not has_ended(was)
 }
@@ -33,6 +34,11 @@ pub fn keeps_totals(was: Run, now: Run) -> Bool {
 
 pub fn keeps_reports(was: Run, now: Run) -> Bool {
   all_boards(was, now, (a, b) => a.reported <= b.reported)
+}
+
+// No board has moved on by more than an hour.
+pub fn keeps_pace(was: Run, now: Run) -> Bool {
+  all_boards(was, now, (a, b) => b.reported - a.reported <= 3_600_000_000_000)
 }
 
 pub fn keeps_departures(was: Run, now: Run) -> Bool {

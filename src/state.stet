@@ -63,7 +63,7 @@ pub State is saved_state.Stored {
     kept_new_events = tx.keeps_rule("an event is saved when its time is settled", events_are_new)
     proved require kept_new_events
 
-    // Each walk copies the edited run, so the other five rules first try to pass in a single one.
+    // Each walk copies the edited run, so the other six rules first try to pass in a single one.
     is_fair = all_runs(before, after, progress.is_fair)
 
     is_same_run = is_fair or all_runs(before, after, progress.keeps_setup)
@@ -77,6 +77,10 @@ pub State is saved_state.Stored {
     reports_rise = is_fair or all_runs(before, after, progress.keeps_reports)
     kept_reports = tx.keeps_rule("a board's reported time never goes back", reports_rise)
     proved require kept_reports
+
+    has_no_jump = is_fair or all_runs(before, after, progress.keeps_pace)
+    kept_pace = tx.keeps_rule("a board moves on by at most an hour at once", has_no_jump)
+    proved require kept_pace
 
     stays_out = is_fair or all_runs(before, after, progress.keeps_departures)
     kept_departures = tx.keeps_rule("a board that has left stays out", stays_out)
@@ -165,8 +169,9 @@ pub fn State.edit_run(edit self, number: Int, make_edit: fn(edit Run) fails Reje
 pub fn State.report(edit self, number: Int, board: Str, report: Report) {
   claim if (old self).is_valid() and succeeds { @is_valid() and @keeps_barred(old self) }
 
-  // It's only refused if the run refuses it.
+  // It's only refused if the run refuses it, and then nothing changes.
   claim if fails { (old @runs).row(number) is none or Run.accept failed _ }
+  claim if fails { identical(self, old self) }
 
   // The stored run has moved that board on, and no other.
   claim if succeeds {

@@ -267,6 +267,12 @@ test "the store refuses to take back time that's settled or reported" {
   expect broken_by_replacing(run, run_at(100, 101)) == ""
 }
 
+test "the store refuses to move a board on by more than an hour" {
+  (run, rule) = (run_at(100, 100), "a board moves on by at most an hour at once")
+  expect broken_by_replacing(run, run_at(100, 3_600_000_000_101)) == rule
+  expect broken_by_replacing(run, run_at(100, 3_600_000_000_100)) == ""
+}
+
 test "the store refuses to count settled time again under another cause" {
   for entry in [Entry.veto(Span { from: 0, to: 5 }), :blind(Span { from: 0, to: 5 })] {
     var dead = run_at(100, 100)
