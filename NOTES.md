@@ -10,9 +10,6 @@
   by a timeout or a lost connection. It can't come back in that run.
 - **Is the run live without a board?** Without a detector board it is, while enough channels remain
   for an event. Without a shield board it isn't.
-- **Should a board's clock be trusted?** Any `UPTO` up to 10^18 is accepted, and can't be taken back.
-  One wild value makes the run that long, and if that board can make events alone and there's no
-  shield, the time is live. The alternative is to refuse a time far ahead of the server's clock.
 - **Should reading need a token?** It doesn't, so anyone on the network can read every event, and
   can use up the other readers' places and much of the server's time.
 
@@ -32,6 +29,7 @@
 10. No limit leaves an active board with nothing true that it can report.
 11. STOP never leaves a nanosecond live, or an event accepted, whose window wasn't fully reported by
     every board that it cut off. It changes nothing that was already settled.
+12. No report moves a board on by more than an hour, and a refused report changes nothing.
 
 ## Other rules
 - A board's name is 1 to 32 lower-case letters, digits, `-` or `_`. It has to have a token when the

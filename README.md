@@ -88,6 +88,11 @@ just one busy period, at least a window long, doesn't count, so a board that's o
 always go on with that. With every share full, settling a window takes about 250 MB, and holds up
 other writes for a second or two.
 
+A report covers at most an hour, 3,600,000,000,000 ns, even if it's a board's first or is only a busy
+period. A longer one gets `ERR far`, so a board that was away for longer catches up by several
+reports. A smaller jump in a board's clock is still believed, and can't be taken back. The server's
+own clock plays no part, so a recorded run can be replayed at full speed.
+
 ## What's proved
 **Of the stored data, after any series of writes:**
 - No time is settled, and no event is final, until every active board has reported past its window,
@@ -107,12 +112,15 @@ refused.
   numbered from 1, and each is saved by the write that settles its time.
 - A run is never removed, and keeps its trigger and its boards. Its length, its totals and each
   board's reported time never go back.
+- No board moves on by more than an hour.
 - A board that has left stays out, and a run that has ended never changes.
 
 **Of each report:**
 - It's only accepted if it begins where the board's last one ended. An active board's next report
-  is accepted if it's valid, and would be within the quota even if it all fell in the latest slot.
-  Whatever it has sent before, it can report that it was busy for a window or more.
+  is accepted if it's valid, covers at most an hour, and would be within the quota even if it all
+  fell in the latest slot. Whatever it has sent before, it can report that it was busy for any time
+  from a window to an hour.
+- One that's refused changes nothing in the store.
 - It has every record that was read since the last `UPTO`, and none follows a refused line or a
   failed write on the same connection.
 - It's only confirmed after the store has taken it. That moves its own board on to the report's

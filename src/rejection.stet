@@ -11,6 +11,7 @@ pub table Rejection | reason: Str {
   missing           | "there's no such run, or no such board in it"
   stale             | "another connection has reported for this board since"
   backward          | "a report or a busy period ends before it begins"
+  far               | "a report covers more than an hour"
   outside           | "a record is outside the time that its report covers"
   channel           | "the board has no such channel"
   large             | "a report has too many records"

@@ -7,6 +7,9 @@ import ./trigger { Time, Trigger, Window }
 
 pub const max_records = 100_000  // in one report. It's this server's choice.
 
+// A report covers at most an hour, so that a wild jump in a board's clock isn't believed.
+const max_length = 3_600_000_000_000
+
 pub type Record = pulse(time: Time, channel: u8, charge: u32) | busy(from: Time, to: Time)
 
 // Everything that a board saw in `from..to`, in any order.
@@ -66,9 +69,9 @@ pub spec fn Record.entry(self, trigger: Trigger, role: Role, position: u8) -> En
   }
 }
 
-// Every record is within the report's time, and on one of the board's channels.
+// It covers at most an hour. Every record is within that time, and on one of the board's channels.
 pub spec fn Report.is_valid_for(self, board: Board) -> Bool {
-  @from <= @to and every record in @records {
+  @from <= @to <= @from + 3_600_000_000_000 and every record in @records {
     match record {
       :pulse(time, number, _) => @from <= time < @to and number < board.channels
       :busy(from, to) => @from <= from < to <= @to
@@ -125,6 +128,7 @@ pub fn Report.entries(self, trigger: Trigger, board: Board, position: u8) -> Lis
   }
 
   if @to < @from { fail Rejection.backward }
+  if @to - @from > max_length { fail Rejection.far }
   @records.map(record => match record {
     :pulse(time, number, charge) => {
       if not @from <= time < @to { fail Rejection.outside }

@@ -158,7 +158,7 @@ pub fn Run.accept(edit self, name: Str, report: Report) -> List<Entry> {
     board = (old @boards)[at]
     if board.is_active
         and report.from == board.reported
-        and report.to >= report.from + @trigger.window
+        and @trigger.window <= report.to - report.from <= 3_600_000_000_000
         and report.records == [Record.busy(report.from, report.to)] {
       succeeds
     }

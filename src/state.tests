@@ -1,7 +1,7 @@
 // Compares the stored state with the model, as random boards report at random paces.
 import random
 import ./coincidence { Channel, Pulse }
-import ./model { Outcome, World }
+import ./model { Hit, Outcome, Tape, World }
 import ./spans { Span }
 import ./trigger { Trigger, Window }
 import ./worlds { random_world, report_of, Scale }
@@ -144,6 +144,28 @@ test "the operator cuts boards short in runs that have events" {
     .filter(run => run.outcome.events.size > 0)
   expect runs.count(run => run.cut_tapes == 1) > 30
   expect runs.count(run => run.cut_tapes > 1) > 30
+}
+
+test "a run can last until the end of time, an hour at a time" {
+  set_time_limit(120s)
+  (hour, window, end) = (3_600_000_000_000, 1_000_000_000, 1_000_000_000_000_000_000)
+  hits = [
+    Hit { time: end - window, channel: 0, charge: 1 },
+    Hit { time: end - 1, channel: 1, charge: 2 },
+  ]
+  tape = Tape { is_shield: false, channels: 2, hits, busy: [], end }
+  var state = state_for(World { window, threshold: 2, before: 0, after: 0, tapes: [tape] })
+  for from in 0..end by hour {
+    state.report(1, "0", report_of(tape, from, min(from + hour, end)))
+  }
+
+  state.edit_run(1, run => run.stop())
+  while state.can_settle() { state.settle_batch() }
+  expect state.outcome() == Outcome {
+    events: [[(end - window, 0, 0, 1), (end - 1, 0, 1, 2)]],
+    live: end - window + 1,
+    blind: window - 1,
+  }
 }
 
 // ## The store's rules

@@ -121,9 +121,9 @@ fn read_many_events(edit client: Connection) {
   check("{count}", "{max_records}")
 }
 
-// The most boards report at once, and each fills its quota on both sides of a slot's edge.
+// The most boards report an hour at once, and each fills its quota on both sides of a slot's edge.
 fn try_largest_event() {
-  (window, share, edge) = (1_000_000_000, max_per_window / max_boards, 900_000_000_000_000_000)
+  (window, share, edge) = (1_000_000_000, max_per_window / max_boards, 3_598_000_000_000)
   start_run(2, window, max_boards)
   pulses = "PULSE {edge - 1} 255 4294967295\nPULSE {edge} 255 4294967295\n".repeat(share)
   _ = tasks.map_index(max_boards, board => report(2, board, pulses, edge + 2 * window))
