@@ -155,7 +155,7 @@ only this server wrote, which nothing checks as it runs. These are only tested:
 - That a report over the quota is refused, and that a long or crowded backlog gets settled in the
   background, without being rewritten for every report.
 - Crashes, disk faults and races, in simulations, and the largest sizes and a crowd of readers, in
-  test/run.stet.
+  test/run.stet. slow/longest_run.sh, which is run by hand, takes a run to 10^18 ns.
 
 ## How it's built
 - **main**, **talk**, **protocol**, **replies** and **access** serve connections.
