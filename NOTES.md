@@ -1,17 +1,7 @@
 # Notes
 
 ## Open questions about the spec
-- **Is the rest of a candidate's window dead time?** No second event can begin there, so it's counted
-  as dead. It's listed apart, as `holdoff`, for anyone who wants to add it back.
-- **What does a busy board cost?** One busy detector board makes the whole detector dead. A busy
-  shield board might have missed a pulse at any moment, so it costs as much as one that fired
-  throughout. So does the time before the run, which makes the run's first `after` nanoseconds dead.
-- **When does a board stop being active?** Only when it leaves or the operator drops it, and never
-  by a timeout or a lost connection. It can't come back in that run.
-- **Is the run live without a board?** Without a detector board it is, while enough channels remain
-  for an event. Without a shield board it isn't.
-- **Should reading need a token?** It doesn't, so anyone on the network can read every event, and
-  can use up the other readers' places and much of the server's time.
+None.
 
 ## Rules that must always hold
 1. No event is final until every active board has reported past its window.
@@ -32,6 +22,9 @@
 12. No report moves a board on by more than an hour, and a refused report changes nothing.
 
 ## Other rules
+- A board stops being active only by LEAVE, DROP or STOP, and never by a timeout or a lost
+  connection.
+- A shield board hadn't started before the run, so with one, the first `after` nanoseconds are dead.
 - A board's name is 1 to 32 lower-case letters, digits, `-` or `_`. It has to have a token when the
   run starts, and can't be `operator`.
 - `threshold` is at least 2, and no more than the run's detector channels.
@@ -43,6 +36,8 @@
   1,000 records, is settled in the background, which may begin a second later.
 - A run shows as `ending` while its last backlog is settled, and the next can't start until then.
   A crash, a DROP or another STOP in that time doesn't change its outcome.
+- A run that was stopped by a release in which STOP only dropped the boards keeps that meaning, even
+  if it was still `ending` at the upgrade.
 - Connections that don't begin with AUTH get at most half of the server's places, and after that
   `ERR full`, so that readers can't shut out the boards or the operator.
 - DROP and STOP may be repeated. A line that isn't a command, or a wrong token, ends the connection.

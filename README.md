@@ -150,6 +150,7 @@ only this server wrote, which nothing checks as it runs. These are only tested:
 - That the steps add up to the same result for a whole run, however the boards lag, split their
   reports or are dropped. Random runs are compared with a plain model, including ones with DROP and
   STOP, ones that fill many chunks of the backlog, and ones through the real protocol with crashes.
+- That STOP, DROP and LEAVE each make the change that they name.
 - Parsing lines, checking tokens, writing STATUS and EVENTS, paging, and the order of an event's
   pulses.
 - That a report over the quota is refused, and that a long or crowded backlog gets settled in the
