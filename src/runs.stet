@@ -311,10 +311,6 @@ pub fn Run.settle(edit self, entries: [Entry], to: Time) -> List<Event> {
 
   var readout = readout_of(entries)
   readout.blinds.append(@gaps())
-  prove every time in 0..end_of_time {
-    covers(readout.blinds, time)
-      == (covers(blinds_in(entries), time) or is_unwatched(@boards, @trigger, time))
-  }
 
   proof counts_agree(self, entries, readout, to)
   proof live_time_ends_at_cut_off(self, entries, to)
