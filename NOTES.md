@@ -4,36 +4,44 @@
 None.
 
 ## Rules that must always hold
-1. No event is final until every active board has reported past its window.
+An event's *span* runs from `lead` before its window to `tail` past it.
+
+1. No event is final until every active board has reported past its span.
 2. Live time plus dead time is exactly the run's length, and overlapping vetoes count once.
-3. Repeated pulses on one channel never make an event by themselves.
-4. No event that I read was close to a shield pulse, or began in time that's counted as dead.
+3. Repeated pulses on one channel never make an event by themselves, and pulses in a lead or a tail
+   never count towards `threshold`.
+4. No event that I read has a span that was close to a shield pulse, or that a board wasn't listening
+   to, and none began in time that's counted as dead.
 5. The events and the live time don't depend on which board was slow, or on how it split its reports.
    Only what a board had yet to report at its DROP, or at STOP, is lost.
 6. A report that was confirmed counts exactly once, through crashes and resends, and an event that
    I've read never changes.
 7. Only a board can report its own pulses, and only the operator can start or stop a run.
-8. Every coincidence that begins in live time is an event, with all of its window's pulses, and a
-   run has as many events as it says that it accepted.
+8. Every coincidence that begins in live time is an event, with every detector pulse of its span
+   exactly once and no others. No pulse is in two events, and a run has as many events as it says
+   that it accepted.
 9. Settled time and a board's reported time never go back, a board that has left stays out, and a
    run that has ended never changes.
 10. No limit leaves an active board with nothing true that it can report.
-11. STOP never leaves a nanosecond live, or an event accepted, whose window wasn't fully reported by
+11. STOP never leaves a nanosecond live, or an event accepted, whose span wasn't fully reported by
     every board that it cut off. It changes nothing that was already settled.
 12. No report moves a board on by more than an hour, and a refused report changes nothing.
 
 ## Other rules
 - A board stops being active only by LEAVE, DROP or STOP, and never by a timeout or a lost
   connection.
-- A shield board hadn't started before the run, so with one, the first `after` nanoseconds are dead.
+- The first `lead` nanoseconds of a run are dead. A shield board hadn't started before the run, so
+  with one, that's the first `lead + after`.
 - A board's name is 1 to 32 lower-case letters, digits, `-` or `_`. It has to have a token when the
   run starts, and can't be `operator`.
 - `threshold` is at least 2, and no more than the run's detector channels.
 - An event's pulses are listed by time, and then by the board's place in START, channel and charge.
 - A page of events ends with the event that brings it to 10,000 pulses.
-- Rejected candidates are only counted. Pulses that aren't in an accepted event aren't kept.
+- Rejected candidates are only counted. Pulses that aren't in an accepted event are only kept while
+  a later event's lead could reach them, and never past the end of their run.
+- `ERR dense` gives the same reason, "within one window", when the quota's slots are a span long.
 - A busy period has to lie within its report, so a board splits a long one at each UPTO.
-- A report's time is usually settled by its reply. A long backlog, or a window with more than about
+- A report's time is usually settled by its reply. A long backlog, or a span with more than about
   1,000 records, is settled in the background, which may begin a second later.
 - A run shows as `ending` while its last backlog is settled, and the next can't start until then.
   A crash, a DROP or another STOP in that time doesn't change its outcome.
