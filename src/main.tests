@@ -600,6 +600,49 @@ test "a crash, a DROP or another STOP while the run is ending doesn't change wha
   })
 }
 
+// ## A lead and a tail
+
+const short_trigger = "window=10 threshold=2 before=20 after=50"
+
+test "STATUS shows both the lead and the tail, if a run has either" {
+  with_server(() => {
+    (settings, shown) = each(
+      ("lead=30 tail=100", " lead=30 tail=100"),
+      ("lead=30", " lead=30 tail=0"),
+      ("tail=100", " lead=0 tail=100"),
+      ("lead=1000000000 tail=1000000000", " lead=1000000000 tail=1000000000"),
+      ("lead=0 tail=0", ""),
+      ("", ""),
+    )
+
+    expect send("operator", "START {short_trigger} {settings} a:detector:4") == "OK 1"
+    power_loss()
+    start([])
+    expect status("RUN") == "RUN 1 running {short_trigger}{shown}"
+  })
+}
+
+test "a lead or a tail that's out of range, repeated or out of place starts no run" {
+  with_server(() => {
+    for arguments in [
+      "{short_trigger} tail=100 lead=30 a:detector:4",
+      "{short_trigger} lead=30 lead=30 a:detector:4",
+      "{short_trigger} lead=0 tail=0 tail=0 a:detector:4",
+      "{short_trigger} lead=-1 a:detector:4",
+      "{short_trigger} lead= a:detector:4",
+      "{short_trigger} lead=1000000001 a:detector:4",
+      "{short_trigger} tail=1000000001 a:detector:4",
+      "{short_trigger} lead=30 a:detector:4 tail=100",
+      "window=10 threshold=2 before=20 lead=30 after=50 a:detector:4",
+    ] {
+      expect send("operator", "START {arguments}") == "ERR bad"
+    }
+
+    expect send("operator", "START {short_trigger} lead=30") == "ERR boards"
+    expect send("physicist", "STATUS") == "ERR missing"
+  })
+}
+
 // ## Connections
 
 test "whichever write goes unconfirmed, what STATUS then tells its sender turns out to be true" {

@@ -69,20 +69,30 @@ fn parse_auth(arguments: [Str]) -> Request? {
 
 fn parse_start(arguments: [Str]) -> Request? {
   [window, threshold, before, after, ..] = arguments else return none
+  (lead, after_lead) = try parse_optional_margin(arguments[4..], "lead=")
+  (tail, board_words) = try parse_optional_margin(after_lead, "tail=")
   trigger = Trigger {
     window: try Window.of(try parse_setting(window, "window=")),
     threshold: try Threshold.of(try parse_setting(threshold, "threshold=")),
     before: try Margin.of(try parse_setting(before, "before=")),
     after: try Margin.of(try parse_setting(after, "after=")),
+    lead,
+    tail,
   }
 
   var boards = List<Board>()
-  for word in arguments[4..] { boards.push(try parse_board(word)) }
+  for word in board_words { boards.push(try parse_board(word)) }
 
   :start(trigger, boards)
 }
 
 fn parse_setting(word: Str, label: Str) -> Int? { parse_number(try word.strip_prefix(label)) }
+
+// Returns the setting, which is 0 unless the first word has this label, and the words after it.
+fn parse_optional_margin(words: [Str], label: Str) -> (Margin, [Str])? {
+  if words.is_empty() or not words[0].starts_with(label) { return (0, words) }
+  (try Margin.of(try parse_setting(words[0], label)), words[1..])
+}
 
 // Reads a word such as "top:detector:32".
 fn parse_board(word: Str) -> Board? {

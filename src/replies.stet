@@ -4,9 +4,11 @@ import ./runs { Run }
 
 pub fn status(number: Int, run: Run) -> Text {
   (trigger, ledger) = (run.trigger, run.ledger)
+  is_widened = trigger.lead > 0 or trigger.tail > 0
+  lead_and_tail = if is_widened { " lead={trigger.lead} tail={trigger.tail}" } else { "" }
   summary: List<Text> = [
     "RUN {number} {run.phase().name} window={trigger.window} threshold={trigger.threshold}"
-      + " before={trigger.before} after={trigger.after}",
+      + " before={trigger.before} after={trigger.after}{lead_and_tail}",
     "TIME length={ledger.length} live={ledger.live} dead={ledger.dead()}"
       + " veto={ledger.veto} blind={ledger.blind} holdoff={ledger.holdoff}",
     "CANDIDATES accepted={ledger.accepted} rejected={ledger.rejected}",
