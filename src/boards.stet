@@ -35,13 +35,13 @@ pub spec fn channels_at(boards: [Board], time: Int) -> Int {
   })
 }
 
-// An event that began at `time` couldn't be trusted, because a board was missing. A shield hadn't
-// started or had left within its margins, STOP cut a board off before the window's end, or
-// departures left too few detector channels.
+// An event that began at `time` couldn't be trusted, because a board was missing. Its span began
+// before the run, a shield hadn't started or had left within its margins, STOP cut a board off
+// before the span's end, or departures left too few detector channels.
 pub spec fn is_unwatched(boards: [Board], trigger: Trigger, time: Int) -> Bool {
-  last = time + trigger.window - 1
-  any board in boards {
-    (board.role is :shield and (time < trigger.after or has_left(board, last + trigger.before)))
+  (first, last) = (time - trigger.lead, time + trigger.window + trigger.tail - 1)
+  first < 0 or any board in boards {
+    (board.role is :shield and (first < trigger.after or has_left(board, last + trigger.before)))
       or (has_left(board, last)
         and (board.is_cut_off or channels_at(boards, last) < trigger.threshold))
   }
@@ -60,8 +60,8 @@ pub fn detector_channels(boards: [Board], time: Time) -> Int {
 // The board has reported everything that could change an event that begins at `time`.
 pub spec fn has_cleared(board: Board, trigger: Trigger, time: Int) -> Bool {
   match board.role {
-    :detector => board.reported >= time + trigger.window
-    :shield => board.reported >= time + trigger.window + trigger.before
+    :detector => board.reported >= time + trigger.window + trigger.tail
+    :shield => board.reported >= time + trigger.window + trigger.tail + trigger.before
   }
 }
 
@@ -81,7 +81,7 @@ pub fn horizon(boards: [Board], trigger: Trigger) -> Time {
 
   var earliest = boards.map(board => board.reported).max() else 0
   for board in boards {
-    reach = if board.role is :shield { trigger.window + trigger.before } else { trigger.window }
+    reach = if board.role is :shield { trigger.reach() + trigger.before } else { trigger.reach() }
     if board.is_active { earliest = min(earliest, max(board.reported - reach + 1, 0)) }
   }
 

@@ -7,6 +7,8 @@ import ./density
 
 with scenarios
 
+const short_trigger = "window=10 threshold=2 before=20 after=50"
+
 const start_run =
   "START window=10 threshold=2 before=20 after=50 top:detector:4 bottom:detector:4 muon:shield:2"
 
@@ -56,9 +58,9 @@ fn with_run(scenario: fn()) {
 }
 
 // The run has the detector boards a and b, and any others that are given. None has connected.
-fn with_two_detectors(others: Str, scenario: fn()) {
+fn with_two_detectors(others: Str, scenario: fn(), settings: Str = "") {
   with_server(() => {
-    trigger = "window=10 threshold=2 before=20 after=50"
+    trigger = "{short_trigger} {settings}"
     expect send("operator", "START {trigger} a:detector:4 b:detector:4 {others}") == "OK 1"
     scenario()
   })
@@ -602,8 +604,6 @@ test "a crash, a DROP or another STOP while the run is ending doesn't change wha
 
 // ## A lead and a tail
 
-const short_trigger = "window=10 threshold=2 before=20 after=50"
-
 test "STATUS shows both the lead and the tail, if a run has either" {
   with_server(() => {
     (settings, shown) = each(
@@ -640,6 +640,43 @@ test "a lead or a tail that's out of range, repeated or out of place starts no r
 
     expect send("operator", "START {short_trigger} lead=30") == "ERR boards"
     expect send("physicist", "STATUS") == "ERR missing"
+  })
+}
+
+// The run has a span of 140 ns, the detector boards a and b, and any others that are given.
+fn with_spans(others: Str, scenario: fn()) {
+  with_two_detectors(others, scenario, "lead=30 tail=100")
+}
+
+fn leave(boards: [Str]) {
+  for board in boards { expect send(board, "LEAVE") == "OK" }
+  expect status("RUN").contains(" ended ")
+}
+
+test "a time waits for its tail and the shield's margin, and not for its lead" {
+  with_spans("s:shield:1", () => {
+    for board in ["a", "b"] { first_report(board, "", 500) }
+    first_report("s", "", 400)
+    expect status("TIME") == "TIME length=271 live=191 dead=80 veto=0 blind=80 holdoff=0"
+    report("s", "", 1_000)
+    expect status("TIME") == "TIME length=391 live=311 dead=80 veto=0 blind=80 holdoff=0"
+  })
+}
+
+test "a time is dead if any of its span is near a shield pulse, or in a busy period" {
+  with_spans("s:shield:1", () => {
+    (a_sends, s_sends, totals) = each(
+      ("", "PULSE 500 0 9", "live=581 dead=419 veto=210 blind=209"),
+      ("", "BUSY 500 510", "live=572 dead=428 veto=0 blind=428"),
+      ("BUSY 500 510", "", "live=642 dead=358 veto=0 blind=358"),
+    )
+
+    for (board, records) in [("a", a_sends), ("b", ""), ("s", s_sends)] {
+      first_report(board, records, 1_000)
+    }
+
+    leave(["a", "b", "s"])
+    expect status("TIME") == "TIME length=1000 {totals} holdoff=0"
   })
 }
 

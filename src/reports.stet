@@ -50,7 +50,7 @@ pub spec fn Entry.rules_out(self, time: Int) -> Bool {
 
 // No event may begin at `time`, because a board with this role reported the record.
 pub spec fn Record.rules_out(self, trigger: Trigger, role: Role, time: Int) -> Bool {
-  (opens, closes) = (time, time + trigger.window)
+  (opens, closes) = (time - trigger.lead, time + trigger.window + trigger.tail)
   match (self, role) {
     (:pulse(_, _, _), :detector) => false
     (:pulse(at, _, _), :shield) => opens - trigger.after <= at < closes + trigger.before
@@ -81,29 +81,34 @@ pub spec fn Report.is_valid_for(self, board: Board) -> Bool {
 
 // Returns the times at which an event can't begin, if a board was busy in `from..to`.
 pub fn blinded_by(trigger: Trigger, role: Role, from: Time, to: Time) -> Span {
-  // An event is lost just when the busy period overlaps its window, or for a shield, its margins.
+  // An event is lost just when the busy period overlaps its span, or for a shield, its margins.
   claim every time: Int {
+    (opens, closes) = (time - trigger.lead, time + trigger.window + trigger.tail)
     (result.from <= time < result.to) == match role {
-      :detector => from < time + trigger.window and time < to
-      :shield => from < time + trigger.window + trigger.before and time - trigger.after < to
+      :detector => from < closes and opens < to
+      :shield => from < closes + trigger.before and opens - trigger.after < to
     }
   }
 
+  (first, end) = (from - trigger.reach() + 1, to + trigger.lead)
   match role {
-    :detector => Span { from: from - trigger.window + 1, to }
-    :shield => Span { from: from - trigger.before - trigger.window + 1, to: to + trigger.after }
+    :detector => Span { from: first, to: end }
+    :shield => Span { from: first - trigger.before, to: end + trigger.after }
   }
 }
 
 // Returns the times at which an event can't begin, because of a shield pulse.
 pub fn vetoed_by(trigger: Trigger, pulse: Time) -> Span {
-  // An event is lost just when the pulse is in its window, or within the margins on either side.
+  // An event is lost just when the pulse is in its span, or within the margins on either side.
   claim every time: Int {
-    (result.from <= time < result.to)
-      == (time - trigger.after <= pulse < time + trigger.window + trigger.before)
+    (opens, closes) = (time - trigger.lead, time + trigger.window + trigger.tail)
+    (result.from <= time < result.to) == (opens - trigger.after <= pulse < closes + trigger.before)
   }
 
-  Span { from: pulse - trigger.before - trigger.window + 1, to: pulse + trigger.after + 1 }
+  Span {
+    from: pulse - trigger.before - trigger.reach() + 1,
+    to: pulse + trigger.after + trigger.lead + 1,
+  }
 }
 
 pub fn Report.pulse_times(self) -> List<Time> {

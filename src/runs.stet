@@ -26,7 +26,7 @@ pub type Run {
     if board.is_active and @ledger.length > 0 { has_cleared(board, @trigger, @ledger.length - 1) }
   }
 
-  // A run never has more live time than a board that STOP cut off had reported whole windows for.
+  // A run never has more live time than a board that STOP cut off had reported whole spans for.
   claim every board in @boards {
     if board.is_cut_off and @ledger.live > 0 { has_cleared(board, @trigger, @ledger.live - 1) }
   }
@@ -230,7 +230,7 @@ pub fn Run.stop(edit self) {
 
   claim if progress.has_ended(old self) { identical(self, old self) }
 
-  // A time becomes blind just if a board that this cuts off hasn't reported all of its window.
+  // A time becomes blind just if a board that this cuts off hasn't reported all of its span.
   claim every time: Time {
     is_unreported = any board in old @boards {
       board.is_active and not has_cleared(board, @trigger, time)
@@ -323,14 +323,17 @@ fn Run.gaps(self) -> List<Span> {
     covers(result, time) == is_unwatched(@boards, @trigger, time)
   }
 
-  var gaps = List<Span>()
+  var gaps: List<Span> = [Span { from: 0, to: @trigger.lead }]
   for at, board in @boards {
     invariant every time in 0..end_of_time {
-      covers(gaps, time) == any done in @boards[..at] { @leaves_gap(done, time) }
+      covers(gaps, time)
+        == (time < @trigger.lead or any done in @boards[..at] { @leaves_gap(done, time) })
     }
 
     // A shield pulse from before the run would have gone unseen.
-    if board.role is :shield { gaps.push(Span { from: 0, to: @trigger.after }) }
+    if board.role is :shield {
+      gaps.push(Span { from: 0, to: @trigger.lead + @trigger.after })
+    }
 
     if board.is_active { continue }
     if board.role is :shield
@@ -341,7 +344,8 @@ fn Run.gaps(self) -> List<Span> {
   }
 
   prove every time in 0..end_of_time {
-    is_unwatched(@boards, @trigger, time) == any board in @boards { @leaves_gap(board, time) }
+    is_unwatched(@boards, @trigger, time)
+      == (time < @trigger.lead or any board in @boards { @leaves_gap(board, time) })
   } by {
     gaps_are_unwatched(self, time)
   }

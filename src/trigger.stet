@@ -21,3 +21,6 @@ pub data Trigger {
   lead: Margin = 0,      // how long before its window an event's span begins
   tail: Margin = 0,      // how long after its window an event's span lasts
 }
+
+// How long an event's span lasts after the event's time.
+pub fn Trigger.reach(self) -> Int { @window + @tail }
