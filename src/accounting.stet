@@ -42,7 +42,7 @@ pub spec fn Run.counts_time(self, entries: [Entry], now: Ledger) -> Bool {
     and now.veto + now.blind == @ledger.veto + @ledger.blind + blocked
 }
 
-// The events are the coincidences that begin in live time, in order, each with all of its window's
+// The events are the coincidences that begin in live time, in order, each with all of its span's
 // pulses. Every other candidate is counted as rejected.
 pub spec fn Run.finds_events(self, entries: [Entry], now: Ledger, events: [Event]) -> Bool {
   (pulses, start) = (pulses_in(entries), max(@ledger.length, @ledger.holdoff_until))
@@ -53,7 +53,7 @@ pub spec fn Run.finds_events(self, entries: [Entry], now: Ledger, events: [Event
   })
     and (every event in events {
       @ledger.length <= event.time < now.length
-        and is_permutation(event.pulses, in_window(pulses, @trigger, event.time))
+        and is_permutation(event.pulses, in_span(pulses, @trigger, event.time))
     })
     and (every i in 1..events.size { events[i - 1].time < events[i].time })
     and now.accepted == @ledger.accepted + events.size

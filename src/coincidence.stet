@@ -7,7 +7,8 @@ import ./trigger { Time, Trigger }
 pub data Channel { board: u8, number: u8 }
 pub data Pulse { time: Time, channel: Channel, charge: u32 }
 
-// An event has all the pulses in its window, which begins at the first of them.
+// An event's time is the start of its window. It has all the pulses in its span, which runs from
+// the lead before that window to the tail after it.
 pub data Event { time: Time, pulses: List<Pulse> }
 
 pub spec fn is_in_order(pulses: [Pulse]) -> Bool {
@@ -28,15 +29,27 @@ pub spec fn channel_count(pulses: [Pulse]) -> Int {
   channel_count(earlier) + Int(not earlier.any(pulse => pulse.channel == last.channel))
 }
 
-// Enough different channels fired within the event's window.
+// Enough different channels fired within the event's window, and it has no pulse outside its span.
 pub spec fn is_coincidence(event: Event, trigger: Trigger) -> Bool {
-  channel_count(event.pulses) >= trigger.threshold
-    and every pulse in event.pulses { event.time <= pulse.time < event.time + trigger.window }
+  channel_count(in_window(event.pulses, trigger, event.time)) >= trigger.threshold
+    and every pulse in event.pulses {
+      event.time - trigger.lead <= pulse.time < event.time + trigger.window + trigger.tail
+    }
 }
 
 // The pulses in the window that opens at `time`.
 pub spec fn in_window(pulses: [Pulse], trigger: Trigger, time: Int) -> [Pulse] {
   pulses.filter(pulse => time <= pulse.time < time + trigger.window)
+}
+
+// The pulses in the span around that window.
+pub spec fn in_span(pulses: [Pulse], trigger: Trigger, time: Int) -> [Pulse] {
+  pulses.filter(pulse => time - trigger.lead <= pulse.time < time + trigger.window + trigger.tail)
+}
+
+// The search goes on from here after a candidate at `time`, so that their spans don't overlap.
+pub spec fn holdoff_end(trigger: Trigger, time: Int) -> Int {
+  time + trigger.lead + trigger.window + trigger.tail
 }
 
 // A pulse opens a window at `time`, and enough different channels fire in it.
@@ -48,7 +61,7 @@ pub spec fn fires_at(pulses: [Pulse], trigger: Trigger, time: Int) -> Bool {
 }
 
 // Goes through `start..time` a nanosecond at a time, and returns the end of the last candidate's
-// window, or else `start`.
+// holdoff, or else `start`.
 pub spec fn search_resumes(pulses: [Pulse], trigger: Trigger, start: Int, time: Int) -> Int {
   decreases time - start
   claim result >= start
@@ -56,7 +69,7 @@ pub spec fn search_resumes(pulses: [Pulse], trigger: Trigger, start: Int, time: 
   if time <= start { return start }
   earlier = search_resumes(pulses, trigger, start, time - 1)
   opens_window = earlier <= time - 1 and fires_at(pulses, trigger, time - 1)
-  if opens_window { time - 1 + trigger.window } else { earlier }
+  if opens_window { holdoff_end(trigger, time - 1) } else { earlier }
 }
 
 pub spec fn is_candidate(pulses: [Pulse], trigger: Trigger, start: Int, time: Int) -> Bool {
@@ -67,8 +80,8 @@ pub spec fn begins_at(events: [Event], time: Int) -> Bool {
   any event in events { event.time == time }
 }
 
-spec fn is_in_a_window(events: [Event], trigger: Trigger, time: Int) -> Bool {
-  any event in events { event.time <= time < event.time + trigger.window }
+spec fn is_taken(events: [Event], trigger: Trigger, time: Int) -> Bool {
+  any event in events { event.time <= time < holdoff_end(trigger, event.time) }
 }
 
 // Returns the candidate events that begin in `from..to`, for pulses that are in any order.
@@ -76,7 +89,7 @@ pub fn candidates_in(pulses: [Pulse], trigger: Trigger, from: Int, to: Int) -> L
   claim every event in result {
     is_coincidence(event, trigger)
       and from <= event.time < to
-      and is_permutation(event.pulses, in_window(pulses, trigger, event.time))
+      and is_permutation(event.pulses, in_span(pulses, trigger, event.time))
   }
 
   claim every i in 1..result.size { result[i - 1].time < result[i].time }
@@ -104,7 +117,7 @@ pub fn candidates_in(pulses: [Pulse], trigger: Trigger, from: Int, to: Int) -> L
   candidates
 }
 
-// `end` is the latest end of a window that opened before `time`, or else `start`.
+// `end` is the latest end of the holdoff of an event before `time`, or else `start`.
 pub spec fn is_last_end(
   end: Int,
   events: [Event],
@@ -112,14 +125,17 @@ pub spec fn is_last_end(
   start: Int,
   time: Int,
 ) -> Bool {
-  (every event in events { event.time >= time or event.time + trigger.window <= end })
-    and (end == start
-      or any event in events { event.time < time and event.time + trigger.window == end })
+  (every event in events {
+    event.time >= time or holdoff_end(trigger, event.time) <= end
+  })
+    and (end == start or any event in events {
+      event.time < time and holdoff_end(trigger, event.time) == end
+    })
 }
 
 // Returns the candidate events that begin in `from..to`. Each pulse in turn opens a window. If that
-// has enough channels it's a candidate, and the search goes on from its end. `pulses` has to be
-// complete up to the end of the last window that could open.
+// has enough channels it's a candidate, and the search goes on a span later. `pulses` has to have
+// all of the span of each window that could open.
 fn find_candidates(pulses: [Pulse], trigger: Trigger, from: Int, to: Int) -> List<Event> {
   proved require is_in_order(pulses)
   claim every event in result { is_coincidence(event, trigger) and from <= event.time < to }
@@ -129,17 +145,17 @@ fn find_candidates(pulses: [Pulse], trigger: Trigger, from: Int, to: Int) -> Lis
     every pulse in event.pulses { pulses.has(pulse) }
   }
 
-  // No two windows overlap, so no pulse is in two events.
-  claim every i in 1..result.size { result[i - 1].time + trigger.window <= result[i].time }
+  // No two spans overlap, so no pulse is in two events.
+  claim every i in 1..result.size { holdoff_end(trigger, result[i - 1].time) <= result[i].time }
 
-  // An event has every pulse in its window, each as often as it was reported.
+  // An event has every pulse in its span, each as often as it was reported.
   claim every event in result {
-    fires_at(pulses, trigger, event.time) and event.pulses == in_window(pulses, trigger, event.time)
+    fires_at(pulses, trigger, event.time) and event.pulses == in_span(pulses, trigger, event.time)
   }
 
-  // No coincidence is missed: it begins an event, or is inside an earlier one.
+  // No coincidence is missed: it begins an event, or is in an earlier one's holdoff.
   claim every time in from..to {
-    if fires_at(pulses, trigger, time) { is_in_a_window(result, trigger, time) }
+    if fires_at(pulses, trigger, time) { is_taken(result, trigger, time) }
   }
 
   var candidates = List<Event>(), window = Window {}, free_from = from
@@ -149,15 +165,15 @@ fn find_candidates(pulses: [Pulse], trigger: Trigger, from: Int, to: Int) -> Lis
     invariant every event in candidates {
       is_coincidence(event, trigger)
         and from <= event.time < to
-        and event.time + trigger.window <= free_from
+        and holdoff_end(trigger, event.time) <= free_from
         and fires_at(pulses, trigger, event.time)
-        and event.pulses == in_window(pulses, trigger, event.time)
+        and event.pulses == in_span(pulses, trigger, event.time)
     }
 
     invariant free_from == from or any event in candidates {
       first > 0
         and event.time <= pulses[first - 1].time
-        and free_from == event.time + trigger.window
+        and free_from == holdoff_end(trigger, event.time)
     }
 
     invariant every i in first..window.end {
@@ -166,7 +182,7 @@ fn find_candidates(pulses: [Pulse], trigger: Trigger, from: Int, to: Int) -> Lis
 
     invariant every done in pulses[..first] {
       if done.time >= from and fires_at(pulses, trigger, done.time) {
-        is_in_a_window(candidates, trigger, done.time)
+        is_taken(candidates, trigger, done.time)
       }
     }
 
@@ -176,14 +192,27 @@ fn find_candidates(pulses: [Pulse], trigger: Trigger, from: Int, to: Int) -> Lis
 
     proof window_opened_by(pulses, trigger, first, window.end)
     if pulse.time >= free_from and window.latest.size >= trigger.threshold {
-      candidates.push(Event { time: pulse.time, pulses: copy pulses[first..window.end] })
-      free_from = closes
+      candidates.push(Event { time: pulse.time, pulses: copy span_around(pulses, trigger, first) })
+      free_from = pulse.time + trigger.span_length()
     }
 
     window.drop_first(pulses)
   }
 
   candidates
+}
+
+// Returns the pulses in the span of the window that the one at `opener` opens.
+fn span_around(pulses: [Pulse], trigger: Trigger, opener: Size) -> [Pulse] {
+  proved require is_in_order(pulses) and opener < pulses.size
+  claim result == in_span(pulses, trigger, pulses[opener].time)
+
+  time = pulses[opener].time
+  var first = opener, end = opener
+  while first > 0 and pulses[first - 1].time >= time - trigger.lead { first -= 1 }
+  while end < pulses.size and pulses[end].time < time + trigger.reach() { end += 1 }
+
+  pulses[first..end]
 }
 
 // The pulses at the positions `first..end`. Sliding it takes constant time for each pulse, however

@@ -3,7 +3,7 @@ part proofs/ledger
 
 import server/store
 import ./coincidence {
-  begins_at, candidates_in, Event, fires_at, in_window, is_candidate, is_coincidence, Pulse,
+  begins_at, candidates_in, Event, fires_at, in_span, is_candidate, is_coincidence, Pulse,
   search_resumes,
 }
 import ./spans { count_covered, covered_length, covers, reaches, Span, which_covered }
@@ -16,7 +16,7 @@ pub type Ledger {
   pub readonly live: Time = 0,
   pub readonly veto: Time = 0,     // near a shield pulse
   pub readonly blind: Time = 0,    // A board wasn't listening.
-  pub readonly holdoff: Time = 0,  // in the window of an earlier candidate
+  pub readonly holdoff: Time = 0,  // less than a span after an earlier candidate
   pub readonly accepted: Size = 0,
   pub readonly rejected: Size = 0,
 
@@ -40,7 +40,7 @@ pub fn Ledger.dead(self) -> Int {
 // What the boards saw, in any order.
 pub data Readout { pulses: List<Pulse>, vetoes: List<Span>, blinds: List<Span> }
 
-// A candidate that began before `time` has a window that's still open then.
+// A candidate began less than a span before `time`.
 pub spec fn Ledger.is_held_off(self, trigger: Trigger, pulses: [Pulse], time: Int) -> Bool {
   time < search_resumes(pulses, trigger, max(@length, @holdoff_until), time)
 }
@@ -73,7 +73,8 @@ pub fn Ledger.add_begun(edit self, readout: Readout) {
 }
 
 // Settles the time from `length` up to `to`, and returns the events that were accepted in it. The
-// readout has to have every span that begins in that time, and every pulse up to a window after it.
+// readout has to have every span that begins in that time, and every pulse from a lead before it to
+// a window and a tail after it.
 pub fn Ledger.settle(edit self, trigger: Trigger, readout: Readout, to: Time) -> List<Event> {
   require @length < to
   claim @length == to and @accepted == old @accepted + result.size
@@ -98,7 +99,7 @@ pub fn Ledger.settle(edit self, trigger: Trigger, readout: Readout, to: Time) ->
     == old @veto + old @blind + count_covered(all_vetoes + all_blinds, old @length, to)
 
   // The live time is the number of nanoseconds that are live, and an event is accepted just when a
-  // coincidence begins in one of them. It's accepted once, with all of its window's pulses.
+  // coincidence begins in one of them. It's accepted once, with all of its span's pulses.
   claim @live
     == old @live
       + range_list(old @length, to).count(time => (old self).is_live(trigger, readout, time))
@@ -109,7 +110,7 @@ pub fn Ledger.settle(edit self, trigger: Trigger, readout: Readout, to: Time) ->
 
   claim every i in 1..result.size { result[i - 1].time < result[i].time }
   claim every event in result {
-    is_permutation(event.pulses, in_window(readout.pulses, trigger, event.time))
+    is_permutation(event.pulses, in_span(readout.pulses, trigger, event.time))
   }
 
   // Every other candidate is counted as rejected.
@@ -139,8 +140,11 @@ pub fn Ledger.settle(edit self, trigger: Trigger, readout: Readout, to: Time) ->
 
   vetoes = readout.vetoes + [Span { from, to: @veto_until }]
   blinds = readout.blinds + [Span { from, to: @blind_until }]
-  holdoffs = candidates.map(event => Span { from: event.time + 1, to: event.time + trigger.window })
-    + [Span { from, to: @holdoff_until }]
+  holdoffs = candidates.map(event => Span {
+    from: event.time + 1,
+    to: event.time + trigger.span_length(),
+  }) + [Span { from, to: @holdoff_until }]
+
   blocks = vetoes + blinds
   events = outside(blocks, candidates)
 

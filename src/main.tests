@@ -680,6 +680,108 @@ test "a time is dead if any of its span is near a shield pulse, or in a busy per
   })
 }
 
+const first_pulses_of_a = "PULSE 169 0 1\nPULSE 170 0 2\nPULSE 200 1 3\nPULSE 280 2 5"
+const pulses_of_b = "PULSE 205 0 4\nPULSE 281 1 6"
+
+fn report_scatter(b_also_sends: Str = "", b_ends_at: Int = 1_000) {
+  first_report("a", "{first_pulses_of_a}\nPULSE 309 3 7\nPULSE 310 3 8", 1_000)
+  first_report("b", "{b_also_sends}{pulses_of_b}", b_ends_at)
+}
+
+fn expect_outcome(time: Str, events: [Str], rejected: Int = 0) {
+  expect status("TIME") == "TIME {time}"
+  expect status("CANDIDATES") == "CANDIDATES accepted={events.size} rejected={rejected}"
+  expect send("physicist", "EVENTS 1").lines()[1..] == events
+}
+
+// The scatter is the run's only candidate.
+fn expect_scatter(time: Str, is_accepted: Bool = true) {
+  event = "EVENT 1 200 a:0:170:2 a:1:200:3 b:0:205:4 a:2:280:5 b:1:281:6 a:3:309:7"
+  if is_accepted { expect_outcome(time, [event]) } else { expect_outcome(time, [], rejected: 1) }
+}
+
+test "an event has every pulse from its lead to its tail" {
+  with_spans("", () => {
+    report_scatter()
+    leave(["a", "b"])
+    expect_scatter("length=1000 live=722 dead=278 veto=0 blind=139 holdoff=139")
+  })
+}
+
+test "with no lead and no tail, a scatter is two events" {
+  with_two_detectors("", settings: each("lead=0 tail=0", ""), scenario: () => {
+    report_scatter()
+    leave(["a", "b"])
+    expect_outcome("length=1000 live=973 dead=27 veto=0 blind=9 holdoff=18", [
+      "EVENT 1 200 a:1:200:3 b:0:205:4",
+      "EVENT 2 280 a:2:280:5 b:1:281:6",
+    ])
+  })
+}
+
+test "a coincidence less than a span after a candidate is neither an event nor rejected" {
+  with_spans("", () => {
+    time = each(339, 340)
+    early = "PULSE 200 0 1\nPULSE 201 1 1\nPULSE 309 0 2\nPULSE 320 0 3"
+    first_report("a", "{early}\nPULSE {time} 2 4\nPULSE {time} 3 4", 1_000)
+    first_report("b", "", 1_000)
+    leave(["a", "b"])
+
+    first = "EVENT 1 200 a:0:200:1 a:1:201:1 a:0:309:2"
+    if time == 339 {
+      expect_outcome("length=1000 live=722 dead=278 veto=0 blind=139 holdoff=139", [first])
+    } else {
+      second = "EVENT 2 340 a:0:320:3 a:2:340:4 a:3:340:4"
+      expect_outcome("length=1000 live=583 dead=417 veto=0 blind=139 holdoff=278", [first, second])
+    }
+  })
+}
+
+test "a shield pulse vetoes an event just if it's near its span" {
+  with_spans("s:shield:1", () => {
+    (time, is_accepted, totals) = each(
+      (119, true, "live=532 dead=468 veto=200 blind=129 holdoff=139"),
+      (120, false, "live=531 dead=469 veto=201 blind=129 holdoff=139"),
+      (329, false, "live=581 dead=419 veto=210 blind=209 holdoff=0"),
+      (330, true, "live=581 dead=419 veto=210 blind=209 holdoff=0"),
+    )
+
+    report_scatter()
+    first_report("s", "PULSE {time} 0 9", 1_000)
+    expect status("TIME").starts_with("TIME length=871 ")
+    leave(["a", "b", "s"])
+    expect_scatter("length=1000 {totals}", is_accepted)
+  })
+}
+
+test "a busy period rejects an event just if it overlaps its span" {
+  with_spans("", () => {
+    (period, is_accepted, totals) = each(
+      ("160 170", true, "live=573 dead=427 veto=0 blind=288 holdoff=139"),
+      ("160 171", false, "live=572 dead=428 veto=0 blind=289 holdoff=139"),
+      ("309 320", false, "live=711 dead=289 veto=0 blind=289 holdoff=0"),
+      ("310 320", true, "live=712 dead=288 veto=0 blind=288 holdoff=0"),
+    )
+
+    report_scatter(b_also_sends: "BUSY {period}\n")
+    leave(["a", "b"])
+    expect_scatter("length=1000 {totals}", is_accepted)
+  })
+}
+
+test "STOP keeps a candidate only if the slower board had reported all of its span" {
+  with_spans("", () => {
+    (reported, is_accepted, totals) = each(
+      (310, true, "live=171 dead=829 veto=0 blind=829"),
+      (309, false, "live=170 dead=830 veto=0 blind=830"),
+    )
+
+    report_scatter(b_ends_at: reported)
+    stop_run()
+    expect_scatter("length=1000 {totals} holdoff=0", is_accepted)
+  })
+}
+
 // ## Connections
 
 test "whichever write goes unconfirmed, what STATUS then tells its sender turns out to be true" {

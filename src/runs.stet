@@ -6,7 +6,7 @@ import ./boards {
   Board, channels_at, detector_channels, has_cleared, has_left, horizon, is_unwatched, max_boards,
 }
 import ./coincidence {
-  begins_at, Event, fires_at, in_window, is_candidate, is_coincidence, Pulse, search_resumes,
+  begins_at, Event, fires_at, in_span, is_candidate, is_coincidence, Pulse, search_resumes,
 }
 import ./density
 import ./ledger { Ledger, Readout }
@@ -268,7 +268,8 @@ pub fn Run.can_settle(self) -> Bool {
 }
 
 // Settles the time up to `to`, and returns the events that were accepted in it. `entries` has to
-// have all that's unsettled, up to a window after `to`.
+// have all that's unsettled, up to a window and a tail after `to`, and the pulses of the lead
+// before it.
 pub fn Run.settle(edit self, entries: [Entry], to: Time) -> List<Event> {
   proved require @ledger.length < to <= @horizon()
   claim @ledger.length == to

@@ -268,9 +268,9 @@ pub fn State.settle_batch(edit self, batch_size: Int = usual_batch_size) {
   if not @can_settle() { return }
   number = @latest_run()
   var run = @runs.get(number) else panic("only a run can be settled")
-  (from, to, window) = (run.ledger.length, @batch_end(run, batch_size), run.trigger.window)
-  var entries = @backlog.take_entries(from, to + window)
-  proof if (old self).is_valid() { backlog.nothing_is_earlier(@backlog, to + window) }
+  (from, to, reach) = (run.ledger.length, @batch_end(run, batch_size), run.trigger.reach())
+  var entries = @backlog.take_entries(from, to + reach)
+  proof if (old self).is_valid() { backlog.nothing_is_earlier(@backlog, to + reach) }
   first_id = run.ledger.accepted + 1
   spec was = run
   events = run.settle(entries, to)
@@ -279,7 +279,7 @@ pub fn State.settle_batch(edit self, batch_size: Int = usual_batch_size) {
   prove every event in events { run.stands_by(event) }
   proof if (old self).is_valid() {
     prove every entry: Entry {
-      if entry.time() < to + window { entries.count_of(entry) == (old @backlog).count_of(entry) }
+      if entry.time() < to + reach { entries.count_of(entry) == (old @backlog).count_of(entry) }
     }
 
     runs.later_entries_are_ignored(was, entries, (old @backlog).entries(), run.ledger, events)

@@ -24,3 +24,6 @@ pub data Trigger {
 
 // How long an event's span lasts after the event's time.
 pub fn Trigger.reach(self) -> Int { @window + @tail }
+
+// How long an event's span lasts in all.
+pub fn Trigger.span_length(self) -> Int { @lead + @window + @tail }

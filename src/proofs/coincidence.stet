@@ -81,9 +81,9 @@ proof fn order_is_ignored(a: [Pulse], b: [Pulse], trigger: Trigger) {
 // finds it.
 proof fn search_agrees(pulses: [Pulse], trigger: Trigger, events: [Event], from: Int, to: Int) {
   require every event in events { from <= event.time and fires_at(pulses, trigger, event.time) }
-  require every i in 1..events.size { events[i - 1].time + trigger.window <= events[i].time }
+  require every i in 1..events.size { holdoff_end(trigger, events[i - 1].time) <= events[i].time }
   require every time in from..to {
-    if fires_at(pulses, trigger, time) { is_in_a_window(events, trigger, time) }
+    if fires_at(pulses, trigger, time) { is_taken(events, trigger, time) }
   }
 
   decreases to - from
@@ -101,18 +101,18 @@ proof fn search_agrees(pulses: [Pulse], trigger: Trigger, events: [Event], from:
 
   if from < to {
     search_agrees(pulses, trigger, events, from, to - 1)
-    windows_are_apart(events, trigger, events.size)
+    spans_are_apart(events, trigger, events.size)
   }
 }
 
-proof fn windows_are_apart(events: [Event], trigger: Trigger, size: Int) {
+proof fn spans_are_apart(events: [Event], trigger: Trigger, size: Int) {
   require 0 <= size <= events.size
-  require every i in 1..events.size { events[i - 1].time + trigger.window <= events[i].time }
+  require every i in 1..events.size { holdoff_end(trigger, events[i - 1].time) <= events[i].time }
   claim every j in 0..size {
-    every i in 0..j { events[i].time + trigger.window <= events[j].time }
+    every i in 0..j { holdoff_end(trigger, events[i].time) <= events[j].time }
   }
 
-  if size > 0 { windows_are_apart(events, trigger, size - 1) }
+  if size > 0 { spans_are_apart(events, trigger, size - 1) }
 }
 
 // A search up to `to` only depends on the pulses that are less than a window past it.
