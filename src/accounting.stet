@@ -18,6 +18,12 @@ pub spec fn Run.is_live(self, entries: [Entry], time: Int) -> Bool {
     and not @ledger.is_held_off(@trigger, pulses_in(entries), time)
 }
 
+// The entry isn't settled yet, or it's a pulse that could be in a later event's lead.
+pub spec fn Run.needs(self, entry: Entry) -> Bool {
+  lead = if entry is :pulse(_) and not progress.has_ended(self) { @trigger.lead } else { 0 }
+  entry.time() >= @ledger.length - lead
+}
+
 // The event is a coincidence in settled time, and no board that it needed was missing.
 pub spec fn Run.stands_by(self, event: Event) -> Bool {
   event.time < @ledger.length

@@ -1,5 +1,5 @@
-// The entries that boards have reported, and that wait for a slower board. They're on disk, so a
-// board can be away for as long as the disk has room.
+// The entries that boards have reported, and that wait for a slower board or could be in a later
+// event's lead. They're on disk, so a board can be away for as long as the disk has room.
 import server/store
 import ./reports { Entry }
 

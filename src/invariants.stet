@@ -12,15 +12,20 @@ pub spec fn State.is_valid(self) -> Bool {
         1 <= number <= latest and (number == latest or progress.has_ended(run))
       }
     })
-    and @backlog.starts_at(@ledger_of(latest).length)
+    and @backlog.starts_at(@backlog_start())
     and (every entry: Entry {
       if @backlog.count_of(entry) > 0 {
-        @runs.row(latest) is some(run) and run.has_heard_past(entry.time())
+        @runs.row(latest) is some(run) and run.has_heard_past(entry.time()) and run.needs(entry)
       }
     })
     and every key: (Int, Int) {
       if @events.row(key) is some(event) { @runs.row(key.0) is some(run) and run.stands_by(event) }
     }
+}
+
+spec fn State.backlog_start(self) -> Int {
+  run = @runs.row(@latest_run()) else return 0
+  run.ledger.length - if progress.has_ended(run) { 0 } else { run.trigger.lead }
 }
 
 pub proof fn new_state_is_valid() { claim State {}.is_valid() }

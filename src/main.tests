@@ -1,7 +1,8 @@
 // These tests run the real main on a simulated network, disk and clock.
 import tasks
 import server/scenarios {
-  checkpoint, close, DiskFault, power_loss, send_sigterm, set_disk_fault, start, wait, write_bytes,
+  checkpoint, close, DiskFault, kill, power_loss, send_sigterm, set_disk_fault, start, wait,
+  write_bytes,
 }
 import ./density
 
@@ -779,6 +780,76 @@ test "STOP keeps a candidate only if the slower board had reported all of its sp
     report_scatter(b_ends_at: reported)
     stop_run()
     expect_scatter("length=1000 {totals} holdoff=0", is_accepted)
+  })
+}
+
+test "an event has the lead pulses whose time was settled before it, even through a crash" {
+  with_spans("", () => {
+    first_report("b", pulses_of_b, 1_000)
+    first_report("a", first_pulses_of_a, 309)
+    expect_outcome("length=200 live=170 dead=30 veto=0 blind=30 holdoff=0", [])
+
+    if each(true, false) { kill() } else { power_loss() }
+    close("physicist")
+    start([])
+    expect reconnect_board("a") == "OK 309"
+    report("a", "PULSE 309 3 7", 310)
+    expect_scatter("length=201 live=171 dead=30 veto=0 blind=30 holdoff=0")
+  })
+}
+
+// Starts the second run, in which a sends two pulses at once. They have to be all of its event.
+fn expect_second_run_to_start_afresh(trigger: Str) {
+  expect send("operator", "START {trigger} a:detector:4 b:detector:4") == "OK 2"
+  for (board, records) in [("a", "PULSE 1010 0 1\nPULSE 1010 1 1\n"), ("b", "")] {
+    sign_in("{board}-again", board)
+    expect send("{board}-again", "STREAM 2\n{records}UPTO 2000\nLEAVE") == "OK 0\nOK 2000\nOK"
+  }
+
+  expect send("physicist", "EVENTS 2") == "OK 1\nEVENT 1 1010 a:0:1010:1 a:1:1010:1"
+}
+
+test "a lead reaches neither before its run, nor into the last one" {
+  with_spans("", () => {
+    time = each(29, 30)
+    strays = "PULSE 500 0 1\nPULSE 505 0 1\nPULSE 515 1 1\nPULSE 990 2 1"
+    first_report("a", "PULSE 0 3 9\nPULSE {time} 0 1\nPULSE {time} 1 1\n{strays}", 1_000)
+    first_report("b", "", 1_000)
+    leave(["a", "b"])
+
+    totals = "length=1000 live=722 dead=278 veto=0 blind=139 holdoff=139"
+    if time == 30 {
+      expect_outcome(totals, ["EVENT 1 30 a:3:0:9 a:0:30:1 a:1:30:1"])
+    } else {
+      expect_outcome(totals, [], rejected: 1)
+    }
+
+    expect_second_run_to_start_afresh("{short_trigger} lead=30 tail=100")
+  })
+}
+
+test "a run that ends with nothing left to settle leaves no lead pulse to the next" {
+  with_server(() => {
+    trigger = "window=1 threshold=2 before=0 after=0 lead=30"
+    expect send("operator", "START {trigger} a:detector:4") == "OK 1"
+    first_report("a", "PULSE 990 2 1", 1_000)
+    expect status("TIME").starts_with("TIME length=1000 ")
+
+    (sender, line) = each(("a", "LEAVE"), ("operator", "DROP 1 a"), ("operator", "STOP 1"))
+    expect send(sender, line) == "OK"
+    expect_second_run_to_start_afresh(trigger)
+  })
+}
+
+test "a late STOP of an earlier run doesn't cost the open one its lead" {
+  with_spans("", () => {
+    stop_run()
+    expect send("operator", "START {short_trigger} lead=30 a:detector:4") == "OK 2"
+    sign_in("a", "a")
+    expect send("a", "STREAM 2\nPULSE 75 0 1\nUPTO 100") == "OK 0\nOK 100"
+    expect send("operator", "STOP 1") == "OK"
+    report("a", "PULSE 100 0 1\nPULSE 100 1 1", 200)
+    expect send("physicist", "EVENTS 2") == "OK 1\nEVENT 1 100 a:0:75:1 a:0:100:1 a:1:100:1"
   })
 }
 

@@ -267,6 +267,13 @@ pub fn Run.can_settle(self) -> Bool {
   @ledger.length < @horizon()
 }
 
+// A pulse outlasts its own time's settling while a later event's lead could reach it.
+pub fn Run.earliest_needed(self) -> Int {
+  claim result == @ledger.length - if progress.has_ended(self) { 0 } else { @trigger.lead }
+
+  if @phase() is :ended { @ledger.length } else { @ledger.length - @trigger.lead }
+}
+
 // Settles the time up to `to`, and returns the events that were accepted in it. `entries` has to
 // have all that's unsettled, up to a window and a tail after `to`, and the pulses of the lead
 // before it.

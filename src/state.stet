@@ -140,9 +140,7 @@ pub fn State.start(edit self, take run: Run) -> Int {
     every entry: Entry { @backlog.count_of(entry) == 0 }
   }
 
-  proof if @is_valid() {
-    backlog.nothing_is_earlier(@backlog, @ledger_of(@latest_run()).length)
-  }
+  proof if @is_valid() { backlog.nothing_is_earlier(@backlog, @backlog_start()) }
 
   if @runs.get(@latest_run()) is some(last) and last.phase() is not :ended {
     fail Rejection.running
@@ -163,6 +161,11 @@ pub fn State.edit_run(edit self, number: Int, make_edit: fn(edit Run) fails Reje
       and (old @runs).row(number) is some(was)
       and @runs.row(number) is some(now) {
     runs.events_still_stand(was, now)
+  }
+
+  // With a window of 1 ns and no tail, a run can end with no last batch to drop its lead.
+  if @runs.get(@latest_run()) is some(run) and run.phase() is :ended {
+    _ = @backlog.take_entries(run.ledger.length - run.trigger.lead, run.ledger.length)
   }
 }
 
@@ -253,22 +256,20 @@ pub fn State.settle_batch(edit self, batch_size: Int = usual_batch_size) {
   // It never drops a board, or moves one on, to get there.
   claim every number: Int { @runs.row(number)?.boards == (old @runs).row(number)?.boards }
 
-  // The backlog loses just the entries that are now settled.
+  // The backlog loses just the entries that are now settled, and that no later lead can reach.
   claim if (old self).is_valid() {
     every entry: Entry {
-      is_settled = entry.time() < @ledger_of(@latest_run()).length
-      @backlog.count_of(entry) == if is_settled { 0 } else { (old @backlog).count_of(entry) }
+      is_needed = @runs.row(@latest_run()) is some(now) and now.needs(entry)
+      @backlog.count_of(entry) == if is_needed { (old @backlog).count_of(entry) } else { 0 }
     }
   }
 
-  proof if @is_valid() {
-    backlog.nothing_is_earlier(@backlog, @ledger_of(@latest_run()).length)
-  }
+  proof if @is_valid() { backlog.nothing_is_earlier(@backlog, @backlog_start()) }
 
   if not @can_settle() { return }
   number = @latest_run()
   var run = @runs.get(number) else panic("only a run can be settled")
-  (from, to, reach) = (run.ledger.length, @batch_end(run, batch_size), run.trigger.reach())
+  (from, to, reach) = (run.earliest_needed(), @batch_end(run, batch_size), run.trigger.reach())
   var entries = @backlog.take_entries(from, to + reach)
   proof if (old self).is_valid() { backlog.nothing_is_earlier(@backlog, to + reach) }
   first_id = run.ledger.accepted + 1
@@ -287,7 +288,8 @@ pub fn State.settle_batch(edit self, batch_size: Int = usual_batch_size) {
 
   @save_events(number, first_id, events)
 
-  entries.retain(entry => entry.time() >= to)
+  earliest = run.earliest_needed()
+  entries.retain(entry => entry.time() >= if entry is :pulse(_) { earliest } else { to })
   @backlog.add(entries)
   @runs.put(number, run)
   prove @adds_events(old self, number, first_id, accepted)
