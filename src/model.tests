@@ -6,7 +6,15 @@ pub data Hit { time: Int, channel: Int, charge: Int }
 // All that a board will ever report. It leaves at `end`.
 pub data Tape { is_shield: Bool, channels: Int, hits: List<Hit>, busy: List<(Int, Int)>, end: Int }
 
-pub data World { window: Int, threshold: Int, before: Int, after: Int, tapes: List<Tape> }
+pub data World {
+  window: Int,
+  threshold: Int,
+  before: Int,
+  after: Int,
+  tapes: List<Tape>,
+  lead: Int = 0,
+  tail: Int = 0,
+}
 
 // The operator drops a board that has reported up to `end`, so the rest of its tape never arrives.
 pub fn Tape.cut(edit self, end: Int) {
@@ -30,9 +38,9 @@ pub fn World.length(self) -> Int {
   @tapes.map(tape => tape.end).max() else panic("a run has boards")
 }
 
-// A pulse is its time, board, channel and charge.
+// An event is its time and its pulses. A pulse is its time, board, channel and charge.
 pub data Outcome {
-  events: List<List<(Int, Int, Int, Int)>> = [],
+  events: List<(Int, List<(Int, Int, Int, Int)>)> = [],
   rejected: Int = 0,
   live: Int = 0,
   veto: Int = 0,
@@ -55,22 +63,26 @@ pub fn World.outcome(self, length: Int) -> Outcome {
       outcome.live += 1
     }
 
-    pulses = @window_at(time)
+    pulses = @pulses_in(time, time + @window)
     channels = Set.of(pulses.map(pulse => (pulse.1, pulse.2)))
     if is_free and channels.size >= @threshold and pulses[0].0 == time {
-      free_from = time + @window
-      if is_vetoed or is_blind { outcome.rejected += 1 } else { outcome.events.push(pulses) }
+      free_from = time + @lead + @window + @tail
+      if is_vetoed or is_blind {
+        outcome.rejected += 1
+      } else {
+        outcome.events.push((time, @pulses_in(time - @lead, time + @window + @tail)))
+      }
     }
   }
 
   outcome
 }
 
-fn World.window_at(self, time: Int) -> List<(Int, Int, Int, Int)> {
+fn World.pulses_in(self, from: Int, to: Int) -> List<(Int, Int, Int, Int)> {
   var pulses = List<(Int, Int, Int, Int)>()
   for board, tape in @tapes {
     for hit in tape.hits {
-      if not tape.is_shield and time <= hit.time < time + @window {
+      if not tape.is_shield and from <= hit.time < to {
         pulses.push((hit.time, board, hit.channel, hit.charge))
       }
     }
@@ -80,7 +92,7 @@ fn World.window_at(self, time: Int) -> List<(Int, Int, Int, Int)> {
 }
 
 fn World.is_vetoed(self, time: Int) -> Bool {
-  for moment in time..time + @window {
+  for moment in time - @lead..time + @window + @tail {
     for tape in @tapes {
       if tape.is_shield
           and tape.hits.any(hit => hit.time - @before <= moment <= hit.time + @after) {
@@ -94,12 +106,13 @@ fn World.is_vetoed(self, time: Int) -> Bool {
 
 fn World.is_blind(self, time: Int) -> Bool {
   detectors = @tapes.filter(tape => not tape.is_shield)
-  for moment in time..time + @window {
+  for moment in time - @lead..time + @window + @tail {
+    if moment < 0 { return true }
     channels = detectors.sum(tape => if moment < tape.end { tape.channels } else { 0 })
     if channels < @threshold or detectors.any(tape => tape.is_busy(moment)) { return true }
   }
 
-  for moment in time - @after..time + @window + @before {
+  for moment in time - @lead - @after..time + @window + @tail + @before {
     if @tapes.any(tape => tape.is_shield and (tape.is_busy(moment) or not 0 <= moment < tape.end)) {
       return true
     }

@@ -4,10 +4,10 @@ import ./coincidence { Channel, Pulse }
 import ./model { Hit, Outcome, Tape, World }
 import ./spans { Span }
 import ./trigger { Trigger, Window }
-import ./worlds { random_world, report_of, Scale }
+import ./worlds { random_world, report_of, Scale, widen }
 
 fn state_for(world: World) -> State {
-  World { window, threshold, before, after, tapes } = world
+  World { window, threshold, before, after, lead, tail, tapes } = world
   run_boards = List.filled_by(tapes.size, at => Board {
     name: "{at}",
     role: if tapes[at].is_shield { :shield } else { :detector },
@@ -15,7 +15,7 @@ fn state_for(world: World) -> State {
   })
 
   var state = State {}
-  expect state.start(Run(Trigger { window, threshold, before, after }, run_boards)) == 1
+  expect state.start(Run(Trigger { window, threshold, before, after, lead, tail }, run_boards)) == 1
   state
 }
 
@@ -23,11 +23,15 @@ fn State.outcome(self) -> Outcome {
   ledger = @run(1).ledger
   page = @events_after(1, 0)
   expect page.map(((id, _)) => id) == List.filled_by(ledger.accepted, i => i + 1)
-  expect page.all(((_, event)) => event.time == event.pulses[0].time)
   Outcome {
-    events: page.map(((_, event)) => event.pulses.map(pulse => {
-      (Int(pulse.time), Int(pulse.channel.board), Int(pulse.channel.number), Int(pulse.charge))
-    })),
+    events: page.map(
+      ((_, event)) => (
+        Int(event.time),
+        event.pulses.map(pulse => {
+          (Int(pulse.time), Int(pulse.channel.board), Int(pulse.channel.number), Int(pulse.charge))
+        }),
+      )
+    ),
     rejected: ledger.rejected,
     live: ledger.live,
     veto: ledger.veto,
@@ -75,9 +79,15 @@ fn interrupt(edit state: State, edit world: World, edit rng: random.Rng) {
 data Played { outcome: Outcome, cut_tapes: Int, split_reports: Int }
 
 // Plays a whole run.
-fn play(seed: u64, scale: Scale = :small, has_operator: Bool = false) -> Played {
+fn play(
+  seed: u64,
+  scale: Scale = :small,
+  has_operator: Bool = false,
+  is_widened: Bool = false,
+) -> Played {
   var rng = random.new(seed)
-  planned = random_world(edit rng, scale)
+  var planned = random_world(edit rng, scale)
+  if is_widened { widen(edit planned, edit rng) }
   var world = copy planned, state = state_for(world), seen = List<(Int, Outcome)>()
   var split_reports = 0
   while state.run(1).phase() is not :ended {
@@ -125,6 +135,21 @@ test "a run that fills many chunks of the backlog agrees with the model" (seed: 
   _ = play(seed, :crowded, has_operator: seed % 2 == 0)
 }
 
+test "a run with a lead or a tail agrees with the model" (seed: u64, has_operator: Bool) {
+  _ = play(seed, :small, has_operator, is_widened: true)
+}
+
+test "a run whose leads and tails fill many chunks agrees with the model" (seed: u64) {
+  set_time_limit(120s)
+  _ = play(seed, :crowded, has_operator: seed % 2 == 0, is_widened: true)
+}
+
+test "the runs with a lead have events with pulses in it" {
+  set_time_limit(120s)
+  outcomes = List.filled_by(300, seed => play(u64(seed), is_widened: true).outcome)
+  expect outcomes.count(outcome => outcome.events.any(((time, pulses)) => pulses[0].0 < time)) > 75
+}
+
 test "the crowded runs have reports that take several chunks" {
   set_time_limit(120s)
   runs = List.filled_by(20, seed => play(u64(seed), :crowded))
@@ -162,7 +187,7 @@ test "a run can last until the end of time, an hour at a time" {
   state.edit_run(1, run => run.stop())
   while state.can_settle() { state.settle_batch() }
   expect state.outcome() == Outcome {
-    events: [[(end - window, 0, 0, 1), (end - 1, 0, 1, 2)]],
+    events: [(end - window, [(end - window, 0, 0, 1), (end - 1, 0, 1, 2)])],
     live: end - window + 1,
     blind: window - 1,
   }

@@ -4,7 +4,7 @@ import random
 import server/scenarios { close, kill, power_loss, start, wait, write_bytes }
 import ./main
 import ./model { Tape, World }
-import ./worlds { random_world, report_of }
+import ./worlds { random_world, report_of, widen }
 
 with scenarios
 
@@ -22,6 +22,8 @@ fn ask(caller: Str, lines: Str) -> List<Text> {
 fn start_line(world: World) -> Text {
   var line = "START window={world.window} threshold={world.threshold}"
     + " before={world.before} after={world.after}"
+  if world.lead > 0 { line.add(" lead={world.lead}") }
+  if world.tail > 0 { line.add(" tail={world.tail}") }
   for at, tape in world.tapes {
     line.add(" {at}:{if tape.is_shield { "shield" } else { "detector" }}:{tape.channels}")
   }
@@ -82,21 +84,34 @@ fn compare(run: Int, world: World) {
 
   var listing: List<Text> = ["OK {outcome.events.size}"]
   for at, event in outcome.events {
-    pulses = event.map(((time, board, channel, charge)) => "{board}:{channel}:{time}:{charge}")
-    listing.push("EVENT {at + 1} {event[0].0} {pulses.join(" ")}")
+    pulses = event.1.map(((time, board, channel, charge)) => "{board}:{channel}:{time}:{charge}")
+    listing.push("EVENT {at + 1} {event.0} {pulses.join(" ")}")
   }
 
   expect ask("operator", "EVENTS {run}") == listing
 }
 
-test "two runs in a row read as the model says, through drops, stops and crashes" (seed: u64) {
-  set_time_limit(120s)
+fn play_two_runs(seed: u64, is_widened: Bool) {
   owners = ["operator", "0", "1", "2", "3", "4"]
   tokens = owners.map(name => "{name}:{token_of(name)}").join(",")
   scenarios.run(main.main, settings: ["--listen", "127.0.0.1:8090", "TOKENS={tokens}"], () => {
     var rng = random.new(seed)
     var worlds = List.filled_by(2, _ => random_world(edit rng, :small))
-    for at, edit world in worlds { play(at + 1, edit world, edit rng) }
+    for at, edit world in worlds {
+      if is_widened { widen(edit world, edit rng) }
+      play(at + 1, edit world, edit rng)
+    }
+
     for at, world in worlds { compare(at + 1, world) }
   })
+}
+
+test "two runs in a row read as the model says, through drops, stops and crashes" (seed: u64) {
+  set_time_limit(120s)
+  play_two_runs(seed, is_widened: false)
+}
+
+test "two runs with a lead or a tail read as the model says, through the same" (seed: u64) {
+  set_time_limit(120s)
+  play_two_runs(seed, is_widened: true)
 }

@@ -43,6 +43,14 @@ pub fn random_world(edit rng: random.Rng, scale: Scale) -> World {
   }
 }
 
+// Gives a run a lead, a tail or both. One in four has the shortest window.
+pub fn widen(edit world: World, edit rng: random.Rng) {
+  kind = rng.below(4)
+  if kind != 0 { world.lead = 1 + rng.below(15) }
+  if kind != 1 { world.tail = 1 + rng.below(15) }
+  if rng.below(4) == 0 { world.window = 1 }
+}
+
 pub fn report_of(tape: Tape, from: Int, to: Int) -> Report {
   var records = List<Record>()
   for hit in tape.hits {
