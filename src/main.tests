@@ -230,7 +230,7 @@ test "a board that was busy for its first two hours catches up by several report
 
 test "a board that's over its share of a window can report that it was busy instead" {
   with_run(() => {
-    share = density.max_per_window / 3
+    share = density.max_per_slot / 3
     report("top", List.filled_by(share, _ => "PULSE 100 0 5").join("\n"), 101)
     expect send("top", "PULSE 109 0 5\nUPTO 110") == "ERR dense"
     expect reconnect_board("top") == "OK 101"
@@ -240,7 +240,7 @@ test "a board that's over its share of a window can report that it was busy inst
 
 test "a board that's over its share of busy periods can still report that it was busy" {
   with_run(() => {
-    share = density.max_per_window / 3
+    share = density.max_per_slot / 3
     report("top", List.filled_by(share, _ => "BUSY 100 101").join("\n"), 101)
     expect send("top", "BUSY 101 110\nUPTO 110") == "ERR dense"
     expect reconnect_board("top") == "OK 101"
@@ -850,6 +850,25 @@ test "a late STOP of an earlier run doesn't cost the open one its lead" {
     expect send("operator", "STOP 1") == "OK"
     report("a", "PULSE 100 0 1\nPULSE 100 1 1", 200)
     expect send("physicist", "EVENTS 2") == "OK 1\nEVENT 1 100 a:0:75:1 a:0:100:1 a:1:100:1"
+  })
+}
+
+test "the quota's slots are a span long" {
+  with_spans("", () => {
+    first_report("a", List.filled_by(100_000, _ => "PULSE 0 0 1").join("\n"), 100)
+    expect send("a", "{"PULSE 139 0 1\n".repeat(25_001)}UPTO 141") == "ERR dense"
+    expect reconnect_board("a") == "OK 100"
+    expect send("a", "{"PULSE 140 0 1\n".repeat(25_001)}UPTO 141") == "OK 141"
+  })
+}
+
+test "the lone busy period that the quota leaves out is at least a span long" {
+  with_spans("s:shield:1", () => {
+    share = density.max_per_slot / 3
+    first_report("a", List.filled_by(share, _ => "BUSY 0 1").join("\n"), 100)
+    expect send("a", "BUSY 100 239\nUPTO 239") == "ERR dense"
+    expect reconnect_board("a") == "OK 100"
+    report("a", "BUSY 100 240", 240)
   })
 }
 

@@ -3,7 +3,7 @@ import ./boards { Board, Role }
 import ./coincidence { Channel, Pulse }
 import ./rejection { Rejection }
 import ./spans { Span }
-import ./trigger { Time, Trigger, Window }
+import ./trigger { SpanLength, Time, Trigger }
 
 pub const max_records = 100_000  // in one report. It's this server's choice.
 
@@ -121,8 +121,8 @@ pub fn Report.busy_times(self) -> List<Time> {
 
 // Such a report is a board's way past a slot whose quota it has used up, so it isn't counted. It
 // takes the board out of that slot, which can therefore have only one.
-pub fn Report.is_one_long_busy_period(self, window: Window) -> Bool {
-  @records is [:busy(from, to)] and to - from >= window
+pub fn Report.is_one_long_busy_period(self, slot_length: SpanLength) -> Bool {
+  @records is [:busy(from, to)] and to - from >= slot_length
 }
 
 // Checks a report from the board at `position`, and returns an entry for each record.

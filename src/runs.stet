@@ -158,7 +158,9 @@ pub fn Run.accept(edit self, name: Str, report: Report) -> List<Entry> {
     board = (old @boards)[at]
     if board.is_active
         and report.from == board.reported
-        and @trigger.window <= report.to - report.from <= 3_600_000_000_000
+        and @trigger.lead + @trigger.window + @trigger.tail
+          <= report.to - report.from
+          <= 3_600_000_000_000
         and report.records == [Record.busy(report.from, report.to)] {
       succeeds
     }
@@ -170,10 +172,10 @@ pub fn Run.accept(edit self, name: Str, report: Report) -> List<Entry> {
   prove entries == @entries_for(name, report)
 
   var board = @boards[position]
-  share = density.max_per_window / @boards.size
-  board.recent_pulses.add(report.pulse_times(), @trigger.window, share)
-  if not report.is_one_long_busy_period(@trigger.window) {
-    board.recent_busy.add(report.busy_times(), @trigger.window, share)
+  (slot_length, share) = (@trigger.span_length(), density.max_per_slot / @boards.size)
+  board.recent_pulses.add(report.pulse_times(), slot_length, share)
+  if not report.is_one_long_busy_period(slot_length) {
+    board.recent_busy.add(report.busy_times(), slot_length, share)
   }
 
   board.reported = report.to

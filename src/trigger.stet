@@ -9,6 +9,7 @@ pub type Time = Int where 0 <= it <= end_of_time
 // second.
 pub type Window = Int where 1 <= it <= 1_000_000_000
 pub type Margin = Int where 0 <= it <= 1_000_000_000
+pub type SpanLength = Int where 1 <= it <= 3_000_000_000  // a lead, a window and a tail
 
 // A coincidence takes at least two channels.
 pub type Threshold = Int where it >= 2
@@ -26,4 +27,4 @@ pub data Trigger {
 pub fn Trigger.reach(self) -> Int { @window + @tail }
 
 // How long an event's span lasts in all.
-pub fn Trigger.span_length(self) -> Int { @lead + @window + @tail }
+pub fn Trigger.span_length(self) -> SpanLength { @lead + @window + @tail }

@@ -11,7 +11,7 @@ import server/listener { Connection }
 
 const max_boards = 128
 const max_records = 100_000
-const max_per_window = 250_000
+const max_per_slot = 250_000
 
 fn name_of(board: Int) -> Text { "board-{board.zero_pad(26)}" }
 
@@ -123,7 +123,7 @@ fn read_many_events(edit client: Connection) {
 
 // The most boards report an hour at once, and each fills its quota on both sides of a slot's edge.
 fn try_largest_event() {
-  (window, share, edge) = (1_000_000_000, max_per_window / max_boards, 3_598_000_000_000)
+  (window, share, edge) = (1_000_000_000, max_per_slot / max_boards, 3_598_000_000_000)
   start_run(2, window, max_boards)
   pulses = "PULSE {edge - 1} 255 4294967295\nPULSE {edge} 255 4294967295\n".repeat(share)
   _ = tasks.map_index(max_boards, board => report(2, board, pulses, edge + 2 * window))
