@@ -8,7 +8,7 @@ import ./state { database }
 pub fn catch_up() {
   while tasks.sleep(100ms) is :woke {
     while database.state().can_settle() {
-      // Reports gather first, so that a crowded window isn't rewritten for each of them.
+      // Reports gather first, so that a crowded span isn't rewritten for each of them.
       if database.state().is_creeping() and tasks.sleep(1s) is not :woke { return }
 
       database.change(rules.no_caller(), (state, _) => state.settle_batch()) catch e {

@@ -1,4 +1,4 @@
-// How much the real main writes to its disk, as it settles windows that are crowded.
+// How much the real main writes to its disk, as it settles spans that are crowded.
 import random
 import server/scenarios { checkpoint, count_writes_containing, wait, write_bytes }
 import ./main
@@ -13,12 +13,21 @@ fn ask(caller: Str, lines: Str) -> Text {
   replies.lines().last() else panic("there was no reply")
 }
 
-fn with_run(window: Int, scenario: fn()) {
+// Each of these takes up all of a span, or all but a window of 1 ns.
+type Shape = window | lead | tail
+
+fn with_run(span: Int, shape: Shape, scenario: fn()) {
+  (window, lead, tail) = match shape {
+    :window => (span, 0, 0)
+    :lead => (1, span - 1, 0)
+    :tail => (1, 0, span - 1)
+  }
+
   owners = ["operator", "fast", "slow"]
   tokens = owners.map(name => "{name}:{token_of(name)}").join(",")
   scenarios.run(main.main, settings: ["--listen", "127.0.0.1:8090", "TOKENS={tokens}"], () => {
     for name in owners { expect ask(name, "AUTH {token_of(name)}") == "OK {name}" }
-    trigger = "window={window} threshold=2 before=0 after=0"
+    trigger = "window={window} threshold=2 before=0 after=0 lead={lead} tail={tail}"
     expect ask("operator", "START {trigger} fast:detector:1 slow:detector:1") == "OK 1"
     for board in ["fast", "slow"] { expect ask(board, "STREAM 1") == "OK 0" }
     scenario()
@@ -33,28 +42,26 @@ fn has_settled(length: Int) -> Bool {
 const marked_charge = 0x5151_5151
 const mark = "QQQQ"
 
-test "short reports don't each rewrite a crowded window" {
-  with_run(1_000_000, () => {
+test "short reports don't each rewrite a crowded window, lead or tail" {
+  shape = each(Shape.all)
+  with_run(1_000_000, shape, () => {
     noise = List.filled_by(5_000, i => "PULSE {1_000_000 + i} 0 5\n").join("")
     expect ask("fast", "{noise}PULSE 1000000 0 {marked_charge}\nUPTO 5000000") == "OK 5000000"
     expect ask("slow", List.filled_by(100, i => "UPTO {1_500_000 + i}").join("\n")) == "OK 1500099"
 
     wait(2s)
-    expect has_settled(500_100)
+    expect has_settled(if shape is :lead { 1_500_099 } else { 500_100 })
     expect 1 <= count_writes_containing(mark) <= 5
   })
 }
 
-test "however a board paces its reports, a crowded window is rewritten about once a second" (
-  seed: u64,
-) {
-  set_time_limit(120s)
+fn pace_reports(seed: u64, shape: Shape) {
   var rng = random.new(seed)
-  (window, per_window) = (10.pow(2 + rng.below(8)), 2_000 + rng.below(2_000))
-  (end, longest_report) = (4 * window, window / (1 + rng.below(50)))
-  with_run(window, () => {
-    noise = List.filled_by(4 * per_window, i => "PULSE {i * window / per_window} 0 5\n").join("")
-    marked = "PULSE {window + rng.below(window)} 0 {marked_charge}"
+  (span, per_span) = (10.pow(2 + rng.below(8)), 2_000 + rng.below(2_000))
+  (end, longest_report) = (4 * span, span / (1 + rng.below(50)))
+  with_run(span, shape, () => {
+    noise = List.filled_by(4 * per_span, i => "PULSE {i * span / per_span} 0 5\n").join("")
+    marked = "PULSE {span + rng.below(span)} 0 {marked_charge}"
     expect ask("fast", "{noise}{marked}\nUPTO {end}") == "OK {end}"
 
     since = checkpoint()
@@ -70,10 +77,22 @@ test "however a board paces its reports, a crowded window is rewritten about onc
       wait(Duration.from_ms(rng.below(300)))
     }
 
-    // It's written once on arrival, and each batch that covers a window may write it again.
+    // It's written once on arrival, and each batch that covers a span may write it again.
     seconds = (checkpoint().at - since.at) / 1_000
     wait(2s)
-    expect has_settled(end - window + 1)
+    expect has_settled(if shape is :lead { end } else { end - span + 1 })
     expect 1 <= count_writes_containing(mark) <= 5 + seconds
   })
+}
+
+test "however a board paces its reports, a crowded window is rewritten about once a second" (
+  seed: u64,
+) {
+  set_time_limit(120s)
+  pace_reports(seed, :window)
+}
+
+test "a crowded lead or tail is rewritten no more often than a crowded window" (seed: u64) {
+  set_time_limit(120s)
+  pace_reports(seed, if seed % 2 == 0 { :lead } else { :tail })
 }

@@ -17,7 +17,7 @@ import ./trigger { end_of_time, Time }
 // others.
 pub const usual_batch_size = 10_000
 
-// A window with more entries than about this is crowded.
+// A span with more entries than about this is crowded.
 const crowded_size = 1_000
 
 // A page of events ends once it has this many pulses.
@@ -212,29 +212,31 @@ pub fn State.report(edit self, number: Int, board: Str, report: Report) {
 
 pub fn State.can_settle(self) -> Bool { @runs.get(@latest_run())?.can_settle() else false }
 
-// A batch takes in all of its first window, and rewrites the window after its end, however little
+// A batch takes in all of its first span, and rewrites the span around its end, however little
 // time it settles. So it's only cheap if neither of those is crowded.
 pub fn State.can_settle_cheaply(self) -> Bool {
   run = @runs.get(@latest_run()) else return false
-  run.can_settle() and [run.ledger.length, @batch_end(run, usual_batch_size)].all(from => {
-    to = from + run.trigger.window
+  run.can_settle() and [run.ledger.length, @batch_end(run, usual_batch_size)].all(time => {
+    (from, to) = (time - run.trigger.lead, time + run.trigger.reach())
     @backlog.end_of_batch(from, to, crowded_size) == to
   })
 }
 
-// The boards are still reporting, and have cleared less than a window that isn't settled.
+// The boards are still reporting, and have cleared less than a span that isn't settled.
 pub fn State.is_creeping(self) -> Bool {
   @runs.get(@latest_run()) is some(run)
     and run.phase() is :running
-    and run.horizon() < run.ledger.length + run.trigger.window
+    and run.horizon() < run.ledger.length + run.trigger.span_length()
 }
 
-// A batch has to read a window ahead anyway, so it covers at least that much if it can.
+// A batch has to read an extra span anyway, so it covers at least that much if it can. Its lead
+// counts towards its size, so that it never has to hold two crowded spans that are far apart.
 fn State.batch_end(self, run: Run, batch_size: Int) -> Time {
   claim if run.ledger.length < run.horizon() { run.ledger.length < result <= run.horizon() }
 
   (from, horizon) = (run.ledger.length, run.horizon())
-  min(max(@backlog.end_of_batch(from, horizon, batch_size), from + run.trigger.window), horizon)
+  full_at = @backlog.end_of_batch(from - run.trigger.lead, horizon, batch_size)
+  min(max(full_at, from + run.trigger.span_length()), horizon)
 }
 
 // Settles the next batch of the latest run's backlog, if its boards have reported far enough.
