@@ -192,6 +192,7 @@ fn find_candidates(pulses: [Pulse], trigger: Trigger, from: Int, to: Int) -> Lis
 
     proof window_opened_by(pulses, trigger, first, window.end)
     if pulse.time >= free_from and window.latest.size >= trigger.threshold {
+      proof span_has_its_window(pulses, trigger, pulse.time)
       candidates.push(Event { time: pulse.time, pulses: copy span_around(pulses, trigger, first) })
       free_from = pulse.time + trigger.span_length()
     }

@@ -6,7 +6,8 @@ import ./boards {
   Board, channels_at, detector_channels, has_cleared, has_left, horizon, is_unwatched, max_boards,
 }
 import ./coincidence {
-  begins_at, Event, fires_at, in_span, is_candidate, is_coincidence, Pulse, search_resumes,
+  begins_at, Event, fires_at, in_span, in_window, is_candidate, is_coincidence, Pulse,
+  search_resumes,
 }
 import ./density
 import ./ledger { Ledger, Readout }
@@ -293,7 +294,8 @@ pub fn Run.settle(edit self, entries: [Entry], to: Time) -> List<Event> {
 
   // One channel never makes an event alone, however often it fires.
   claim every event in result {
-    any pulse in event.pulses { pulse.channel != event.pulses[0].channel }
+    window = in_window(event.pulses, @trigger, event.time)
+    any pulse in window { pulse.channel != window[0].channel }
   }
 
   // No event begins in a span that's vetoed or blind.

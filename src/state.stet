@@ -165,7 +165,19 @@ pub fn State.edit_run(edit self, number: Int, make_edit: fn(edit Run) fails Reje
 
   // With a window of 1 ns and no tail, a run can end with no last batch to drop its lead.
   if @runs.get(@latest_run()) is some(run) and run.phase() is :ended {
+    spec kept = @backlog
     _ = @backlog.take_entries(run.ledger.length - run.trigger.lead, run.ledger.length)
+    proof if (old self).is_valid() and @only_drops_boards(old self, number) {
+      prove kept.starts_at(run.ledger.length - run.trigger.lead)
+      backlog.nothing_is_earlier(@backlog, run.ledger.length)
+
+      // The backlog had only that lead, and now it's empty.
+      prove every entry: Entry {
+        if kept.count_of(entry) > 0 { entry is :pulse(_) and entry.time() < run.ledger.length }
+      }
+
+      prove every entry: Entry { @backlog.count_of(entry) == 0 }
+    }
   }
 }
 

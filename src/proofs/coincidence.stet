@@ -32,6 +32,10 @@ proof fn window_opened_by(pulses: [Pulse], trigger: Trigger, first: Int, end: In
   count_of_fewer(pulses[first..end], in_window(pulses, trigger, time))
 }
 
+proof fn span_has_its_window(pulses: [Pulse], trigger: Trigger, time: Int) {
+  claim in_window(in_span(pulses, trigger, time), trigger, time) == in_window(pulses, trigger, time)
+}
+
 // Leaving pulses out never adds a channel.
 proof fn count_of_fewer(fewer: [Pulse], more: [Pulse]) {
   require every pulse in fewer { more.has(pulse) }
@@ -69,9 +73,10 @@ proof fn count_without_channel(pulses: [Pulse], channel: Channel) {
 proof fn order_is_ignored(a: [Pulse], b: [Pulse], trigger: Trigger) {
   require is_permutation(a, b)
   claim every time: Int {
-    is_permutation(in_window(a, trigger, time), in_window(b, trigger, time))
+    is_permutation(in_span(a, trigger, time), in_span(b, trigger, time))
       and fires_at(a, trigger, time) == fires_at(b, trigger, time)
   } by {
+    prove is_permutation(in_window(a, trigger, time), in_window(b, trigger, time))
     count_of_fewer(in_window(a, trigger, time), in_window(b, trigger, time))
     count_of_fewer(in_window(b, trigger, time), in_window(a, trigger, time))
   }
@@ -115,7 +120,7 @@ proof fn spans_are_apart(events: [Event], trigger: Trigger, size: Int) {
   if size > 0 { spans_are_apart(events, trigger, size - 1) }
 }
 
-// A search up to `to` only depends on the pulses that are less than a window past it.
+// A search up to `to` only depends on the pulses that are less than a window and a tail past it.
 pub proof fn later_pulses_are_ignored(
   a: [Pulse],
   b: [Pulse],
@@ -124,12 +129,12 @@ pub proof fn later_pulses_are_ignored(
   to: Int,
 ) {
   require every pulse: Pulse {
-    if pulse.time < to + trigger.window { a.count_of(pulse) == b.count_of(pulse) }
+    if pulse.time < to + trigger.window + trigger.tail { a.count_of(pulse) == b.count_of(pulse) }
   }
 
   claim every time: Int {
     if time <= to {
-      is_permutation(in_window(a, trigger, time), in_window(b, trigger, time))
+      is_permutation(in_span(a, trigger, time), in_span(b, trigger, time))
         and fires_at(a, trigger, time) == fires_at(b, trigger, time)
     }
   } by {

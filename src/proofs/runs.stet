@@ -2,9 +2,9 @@
 part of runs
 
 spec fn Run.leaves_gap(self, board: Board, time: Int) -> Bool {
-  last = time + @trigger.window - 1
+  last = time + @trigger.window + @trigger.tail - 1
   match board.role {
-    :shield => time < @trigger.after or has_left(board, last + @trigger.before)
+    :shield => time < @trigger.lead + @trigger.after or has_left(board, last + @trigger.before)
     :detector => has_left(board, last)
       and (board.is_cut_off or channels_at(@boards, board.reported) < @trigger.threshold)
   }
@@ -13,9 +13,9 @@ spec fn Run.leaves_gap(self, board: Board, time: Int) -> Bool {
 // Channels only go away, so there are too few from the moment that some board leaves.
 proof fn gaps_are_unwatched(run: Run, time: Int) {
   claim is_unwatched(run.boards, run.trigger, time)
-    == any board in run.boards { run.leaves_gap(board, time) }
+    == (time < run.trigger.lead or any board in run.boards { run.leaves_gap(board, time) })
 
-  last = time + run.trigger.window - 1
+  last = time + run.trigger.window + run.trigger.tail - 1
   prove every board in run.boards {
     if has_left(board, last) {
       channels_at(run.boards, last) <= channels_at(run.boards, board.reported)
@@ -72,7 +72,7 @@ proof fn live_time_ends_at_cut_off(run: Run, entries: [Entry], to: Int) {
   if run.ledger.length < to { live_time_ends_at_cut_off(run, entries, to - 1) }
 }
 
-// Entries that are a window or more past the end of a step make no difference to it.
+// Entries that are a window and a tail or more past the end of a step make no difference to it.
 pub proof fn later_entries_are_ignored(
   run: Run,
   taken: [Entry],
@@ -81,7 +81,7 @@ pub proof fn later_entries_are_ignored(
   events: [Event],
 ) {
   require every entry: Entry {
-    if entry.time() < now.length + run.trigger.window {
+    if entry.time() < now.length + run.trigger.window + run.trigger.tail {
       taken.count_of(entry) == all.count_of(entry)
     }
   }
@@ -92,7 +92,9 @@ pub proof fn later_entries_are_ignored(
   (trigger, to, start) = (run.trigger, now.length, max(run.ledger.length, run.ledger.holdoff_until))
   (some_pulses, pulses) = (pulses_in(taken), pulses_in(all))
   prove every pulse: Pulse {
-    if pulse.time < to + trigger.window { some_pulses.count_of(pulse) == pulses.count_of(pulse) }
+    if pulse.time < to + trigger.window + trigger.tail {
+      some_pulses.count_of(pulse) == pulses.count_of(pulse)
+    }
   } by {
     count_pulses(taken, pulse)
   }
@@ -155,10 +157,10 @@ pub proof fn events_still_stand(was: Run, now: Run) {
   claim every event: Event {
     if was.stands_by(event) { now.stands_by(event) }
   } by {
-    // The same boards had left by the end of its window.
+    // The same boards had left by the end of its span.
     prove every at, board in was.boards {
-      has_left(now.boards[at], event.time + was.trigger.window - 1)
-        == has_left(board, event.time + was.trigger.window - 1)
+      has_left(now.boards[at], event.time + was.trigger.window + was.trigger.tail - 1)
+        == has_left(board, event.time + was.trigger.window + was.trigger.tail - 1)
     }
   }
 }
