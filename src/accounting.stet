@@ -24,9 +24,14 @@ pub spec fn Run.needs(self, entry: Entry) -> Bool {
   entry.time() >= @ledger.length - lead
 }
 
-// The event is a coincidence in settled time, and no board that it needed was missing.
+// No later candidate begins before this time.
+pub spec fn Run.searches_from(self) -> Int { max(@ledger.length, @ledger.holdoff_until) }
+
+// The event is a coincidence in settled time, no later span can overlap its own, and no board that
+// it needed was missing.
 pub spec fn Run.stands_by(self, event: Event) -> Bool {
   event.time < @ledger.length
+    and holdoff_end(@trigger, event.time) <= @searches_from()
     and is_coincidence(event, @trigger)
     and not is_unwatched(@boards, @trigger, event.time)
 }

@@ -80,6 +80,13 @@ pub spec fn begins_at(events: [Event], time: Int) -> Bool {
   any event in events { event.time == time }
 }
 
+// No two of their spans overlap.
+pub spec fn are_apart(events: [Event], trigger: Trigger) -> Bool {
+  every a in events {
+    every b in events { a.time >= b.time or holdoff_end(trigger, a.time) <= b.time }
+  }
+}
+
 spec fn is_taken(events: [Event], trigger: Trigger, time: Int) -> Bool {
   any event in events { event.time <= time < holdoff_end(trigger, event.time) }
 }
@@ -93,6 +100,7 @@ pub fn candidates_in(pulses: [Pulse], trigger: Trigger, from: Int, to: Int) -> L
   }
 
   claim every i in 1..result.size { result[i - 1].time < result[i].time }
+  claim are_apart(result, trigger)
 
   // They're the ones that a search of every nanosecond finds.
   claim every time: Int {
@@ -114,6 +122,7 @@ pub fn candidates_in(pulses: [Pulse], trigger: Trigger, from: Int, to: Int) -> L
   candidates = find_candidates(sorted, trigger, from, to)
   proof order_is_ignored(sorted, pulses, trigger)
   proof search_agrees(pulses, trigger, candidates, from, to)
+  proof spans_are_apart(candidates, trigger, candidates.size)
   candidates
 }
 

@@ -18,9 +18,35 @@ pub spec fn State.is_valid(self) -> Bool {
         @runs.row(latest) is some(run) and run.has_heard_past(entry.time()) and run.needs(entry)
       }
     })
+    and @keeps_events_apart()
     and every key: (Int, Int) {
       if @events.row(key) is some(event) { @runs.row(key.0) is some(run) and run.stands_by(event) }
     }
+}
+
+// Of any two events of a run, one begins at least a span after the other.
+spec fn State.keeps_events_apart(self) -> Bool {
+  every a: (Int, Int) {
+    every b: (Int, Int) {
+      if a.0 == b.0
+          and a.1 != b.1
+          and @runs.row(a.0) is some(run)
+          and @events.row(a) is some(first)
+          and @events.row(b) is some(second)
+          and first.time <= second.time {
+        holdoff_end(run.trigger, first.time) <= second.time
+      }
+    }
+  }
+}
+
+// No pulse is in two events.
+pub proof fn events_share_no_pulse(state: State, number: Int, a: Int, b: Int) {
+  require state.is_valid() and a != b
+  claim if state.events.row((number, a)) is some(one)
+      and state.events.row((number, b)) is some(other) {
+    every pulse in one.pulses { not other.pulses.has(pulse) }
+  }
 }
 
 spec fn State.backlog_start(self) -> Int {

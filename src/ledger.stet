@@ -3,8 +3,8 @@ part proofs/ledger
 
 import server/store
 import ./coincidence {
-  begins_at, candidates_in, Event, fires_at, in_span, is_candidate, is_coincidence, Pulse,
-  search_resumes,
+  are_apart, begins_at, candidates_in, Event, fires_at, holdoff_end, in_span, is_candidate,
+  is_coincidence, Pulse, search_resumes,
 }
 import ./spans { count_covered, covered_length, covers, reaches, Span, which_covered }
 import ./trigger { Time, Trigger }
@@ -112,6 +112,11 @@ pub fn Ledger.settle(edit self, trigger: Trigger, readout: Readout, to: Time) ->
   claim every event in result {
     is_permutation(event.pulses, in_span(readout.pulses, trigger, event.time))
   }
+
+  // No event's span overlaps another's, from this call or a later one.
+  claim are_apart(result, trigger)
+  claim every event in result { holdoff_end(trigger, event.time) <= max(to, @holdoff_until) }
+  claim max(to, @holdoff_until) >= old @holdoff_until
 
   // Every other candidate is counted as rejected.
   claim result.size + @rejected - old @rejected

@@ -6,8 +6,8 @@ import ./boards {
   Board, channels_at, detector_channels, has_cleared, has_left, horizon, is_unwatched, max_boards,
 }
 import ./coincidence {
-  begins_at, Event, fires_at, in_span, in_window, is_candidate, is_coincidence, Pulse,
-  search_resumes,
+  are_apart, begins_at, Event, fires_at, holdoff_end, in_span, in_window, is_candidate,
+  is_coincidence, Pulse, search_resumes,
 }
 import ./density
 import ./ledger { Ledger, Readout }
@@ -314,6 +314,13 @@ pub fn Run.settle(edit self, entries: [Entry], to: Time) -> List<Event> {
 
   // Nor does one begin while a board is missing.
   claim every event in result { not is_unwatched(@boards, @trigger, event.time) }
+
+  // No event's span overlaps another's, from this step or any other.
+  claim are_apart(result, @trigger) and @searches_from() >= (old self).searches_from()
+  claim every event in result {
+    (old self).searches_from() <= event.time
+      and holdoff_end(@trigger, event.time) <= @searches_from()
+  }
 
   // The totals and the events are exact (accounting.stet).
   claim (old self).counts_time(entries, @ledger)

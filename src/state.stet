@@ -5,7 +5,7 @@ import server/saved_state
 import server/store
 import ./backlog { Backlog }
 import ./boards { Board }
-import ./coincidence { Event }
+import ./coincidence { Event, holdoff_end }
 import ./ledger { Ledger }
 import ./progress
 import ./rejection { Rejection }

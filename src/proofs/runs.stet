@@ -145,6 +145,7 @@ proof fn same_spans(a: [Entry], b: [Entry], to: Int) {
 pub proof fn events_still_stand(was: Run, now: Run) {
   require now.trigger == was.trigger
     and now.ledger.length >= was.ledger.length
+    and now.searches_from() >= was.searches_from()
     and now.boards.size == was.boards.size
   require every at, board in was.boards {
     later = now.boards[at]
