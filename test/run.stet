@@ -64,10 +64,11 @@ fn list(edit client: Connection, request: Str) -> List<Text> {
   List.filled_by(count, _ => receive(edit client))
 }
 
-fn start_run(run: Int, window: Int, board_count: Int) {
+fn start_run(run: Int, window: Int, board_count: Int, lead_and_tail: Str = "") {
   boards = List.filled_by(board_count, board => "{name_of(board)}:detector:256").join(" ")
   with_client("operator", client => {
-    ask(edit client, "START window={window} threshold=2 before=0 after=0 {boards}", "OK {run}")
+    trigger = "window={window} threshold=2 before=0 after=0 {lead_and_tail}"
+    ask(edit client, "START {trigger} {boards}", "OK {run}")
   })
 }
 
@@ -134,10 +135,29 @@ fn try_largest_event() {
   })
 }
 
+// The same with the longest span, whose slots meet at 3 s. A rejected candidate at 0.5 s holds the
+// search off until 3.5 s, so one slot's quota is in the event's lead, and the other's in its tail.
+fn try_largest_span() {
+  (second, share) = (1_000_000_000, max_per_slot / max_boards)
+  (early, time) = (second / 2, 3 * second + second / 2)
+  start_run(3, second, max_boards, "lead={second} tail={second}")
+  pulses = "PULSE {early} 0 1\n"
+    + "PULSE {time - second} 255 4294967295\n".repeat(share - 1)
+    + "PULSE {time} 255 4294967295\n"
+    + "PULSE {time + 2 * second - 1} 255 4294967295\n".repeat(share - 1)
+  _ = tasks.map_index(max_boards, board => report(3, board, pulses, time + 2 * second))
+  with_client("operator", client => {
+    _ = final_times(edit client, 3)
+    [event] = list(edit client, "EVENTS 3") else panic("there should be one event")
+    check(event.first_bytes(19), "EVENT 1 {time} ")
+    check("{event.count(":4294967295")}", "{(2 * share - 1) * max_boards}")
+  })
+}
+
 fn try_too_many_records() {
-  start_run(3, window: 5, board_count: 1)
+  start_run(4, window: 5, board_count: 1)
   with_client(name_of(0), client => {
-    ask(edit client, "STREAM 3", "OK 0")
+    ask(edit client, "STREAM 4", "OK 0")
     pulses = List.filled_by(max_records + 1, i => "PULSE {i} 0 1").join("\n")
     ask(edit client, pulses, "ERR large a report has too many records")
   })
@@ -183,6 +203,7 @@ fn main() {
   server = start_server()
   with_client("operator", client => read_many_events(edit client))
   try_largest_event()
+  try_largest_span()
   try_too_many_records()
 
   // On Windows, :term is a kill.
