@@ -36,23 +36,54 @@ Times are whole nanoseconds since the run began, on a clock that the boards shar
 includes its start and not its end.
 
 Each detector pulse in turn opens a `window`. If at least `threshold` different channels fired in
-it, it's a *candidate*, and the search goes on from the window's end. A candidate is accepted as an
-event if it begins in live time. A nanosecond is dead if a window that began then would be one of
-these, and it counts under the first that applies:
+it, it's a *candidate*, whose time is the window's start. The window's *span* runs from `lead` before
+its start to `tail` past its end, and both of those are 0 unless START gives them. After a candidate,
+the search goes on from its time plus `lead + window + tail`, so spans never overlap.
 
-| Cause | The window |
+A candidate is accepted as an event if its time is live, and then it lists every detector pulse in
+its span. A nanosecond is dead if a window that began then would have one of these spans, and it
+counts under the first that applies:
+
+| Cause | The span |
 |-|-|
 | `veto` | overlaps the time from `before` ahead of a shield pulse through `after` past it |
-| `blind` | overlaps a detector board's busy period, or a time when too few detector channels remain. Or it comes within those margins of a time when a shield board was busy, had left or hadn't started |
-| `holdoff` | begins inside an earlier candidate's window |
+| `blind` | begins before the run, or overlaps a detector board's busy period, or a time when too few detector channels remain. Or it comes within those margins of a time when a shield board was busy, had left or hadn't started |
+| `holdoff` | overlaps an earlier candidate's span |
 
-A time is *settled*, and final, once every active detector board has reported `window` past it, and
-every active shield board `window + before`. A run's `length` is what's settled so far. It ends when
-no board is active, at the furthest time that any reported. One run is open at a time.
+A time is *settled*, and final, once every active detector board has reported `window + tail` past
+it, and every active shield board `window + tail + before`. The lead adds no wait. A run's `length`
+is what's settled so far. It ends when no board is active, at the furthest time that any reported.
+One run is open at a time.
 
 `STOP` cuts off the boards that are still active. A detector board among them counts as busy from its
 reported time to the end of the run, and shows as `left`. After `DROP` or `LEAVE`, the run goes on
 without that board instead, and a later `STOP` doesn't make its absence blind.
+
+## Recording a whole scatter
+A scatter makes a faint flash, and a bright one much later. A short window keeps dark counts from
+making candidates, and a lead and a tail keep both flashes in one event. To go on from the example
+above:
+
+    say 'AUTH change-me-operator' 'STOP 1' \
+      'START window=10 threshold=2 before=20 after=50 lead=30 tail=100 tpc:detector:8'
+    say 'AUTH change-me-board-tpc' 'STREAM 2' \
+      'PULSE 169 0 1' 'PULSE 170 0 2' 'PULSE 200 1 3' 'PULSE 205 4 4' \
+      'PULSE 280 2 50' 'PULSE 281 5 60' 'PULSE 309 3 7' 'PULSE 310 3 8' 'UPTO 1000' 'LEAVE'
+    say 'STATUS' 'EVENTS 2'
+
+The window at 200 has two channels, so its span runs from 170 up to 310. The flash at 280 is in its
+tail, and isn't a second candidate. That ends with:
+
+    OK 4
+    RUN 2 ended window=10 threshold=2 before=20 after=50 lead=30 tail=100
+    TIME length=1000 live=722 dead=278 veto=0 blind=139 holdoff=139
+    CANDIDATES accepted=1 rejected=0
+    BOARD tpc:detector:8 left reported=1000
+    OK 1
+    EVENT 1 200 tpc:0:170:2 tpc:1:200:3 tpc:4:205:4 tpc:2:280:50 tpc:5:281:60 tpc:3:309:7
+
+A longer span costs live time. The first 30 ns and the last 109 ns are blind, since their spans don't
+fit in the run, and the 139 ns after the event are holdoff.
 
 ## The protocol
 A request is a line of words. The reply is `OK …`, or `ERR name reason` (src/rejection.stet lists
@@ -61,9 +92,9 @@ them). A listing is `OK n` followed by n lines. A write is confirmed only once i
 | Who | Request | Reply |
 |-|-|-|
 | anyone | `AUTH token` | `OK name` |
-| anyone | `STATUS [run]` | a listing as above, for the latest run by default |
+| anyone | `STATUS [run]` | a listing as above, for the latest run by default. It shows `lead` and `tail` if either is above 0 |
 | anyone | `EVENTS run [after]` | a page of the events numbered above `after`, each as `EVENT number time board:channel:time:charge…`. Ask again from its last number, until it's empty |
-| operator | `START window=N threshold=N before=N after=N name:role:channels…` | `OK run`. A role is `detector` or `shield` |
+| operator | `START window=N threshold=N before=N after=N [lead=N] [tail=N] name:role:channels…` | `OK run`. The settings come in that order, and a role is `detector` or `shield` |
 | operator | `DROP run board` | `OK`. The run stops waiting for that board |
 | operator | `STOP run` | `OK`. It cuts off every active board, so time that any of them hasn't reported is dead. To keep what a slow board has yet to send, let it `LEAVE` instead |
 | board | `STREAM run` | `OK time`, which is where the board has to resume |
@@ -81,12 +112,12 @@ A report is saved whole or not at all. Any error ends a board's connection. Afte
 it connects again and resends from the time that `STREAM` gives. A connection that's silent for a
 minute is closed, and events wait for the slowest board, so a quiet one should keep sending `UPTO`.
 
-**Limits.** A run has up to 128 boards of up to 256 channels, and lasts up to 10^18 ns. A window or
-a margin is at most a second, and a report has at most 100,000 records. In each window-long slot of
-time, the boards have equal shares of 250,000 pulses, and of as many busy periods. A report that's
-just one busy period, at least a window long, doesn't count, so a board that's over its share can
-always go on with that. With every share full, settling a window takes about 250 MB, and holds up
-other writes for a second or two.
+**Limits.** A run has up to 128 boards of up to 256 channels, and lasts up to 10^18 ns. A window, a
+margin, a lead or a tail is at most a second, and a report has at most 100,000 records. In each
+span-long slot of time, the boards have equal shares of 250,000 pulses, and of as many busy periods.
+A report that's just one busy period, at least a span long, doesn't count, so a board that's over its
+share can always go on with that. With every share full, settling a span takes about 250 MB, and
+holds up other writes for a second or two.
 
 A report covers at most an hour, 3,600,000,000,000 ns, even if it's a board's first or is only a busy
 period. A longer one gets `ERR far`, so a board that was away for longer catches up by several
@@ -95,15 +126,17 @@ own clock plays no part, so a recorded run can be replayed at full speed.
 
 ## What's proved
 **Of the stored data, after any series of writes:**
-- No time is settled, and no event is final, until every active board has reported past its window,
+- No time is settled, and no event is final, until every active board has reported past its span,
   and a shield board past its margin too.
 - Live time plus dead time equals the length.
 - Every event has pulses from at least `threshold` different channels within its window, so one
-  channel never makes an event alone.
+  channel never makes an event alone, whatever is in its lead or its tail.
+- No event has a pulse from outside its span, and no pulse is in two events.
 - No event is near a shield pulse or a busy period from any confirmed report of its run, by the
-  table above. Nor does one begin in time that's blind for a missing board, whoever leaves later.
-- Every board that STOP cut off had reported all of each event's window, and a run has no more live
-  time than any such board had reported whole windows for.
+  table above. Nor does one begin in time that's blind for a missing board, whoever leaves later,
+  or have a span that begins before the run.
+- Every board that STOP cut off had reported all of each event's span, and a run has no more live
+  time than any such board had reported whole spans for.
 - Only the latest run can be open, and a run begins with nothing left over from the last.
 
 **Of each write.** These are also checked as the server runs, and a write that broke one would be
@@ -119,24 +152,25 @@ refused.
 - It's only accepted if it begins where the board's last one ended. An active board's next report
   is accepted if it's valid, covers at most an hour, and would be within the quota even if it all
   fell in the latest slot. Whatever it has sent before, it can report that it was busy for any time
-  from a window to an hour.
+  from a span to an hour.
 - One that's refused changes nothing in the store.
 - It has every record that was read since the last `UPTO`, and none follows a refused line or a
   failed write on the same connection.
 - It's only confirmed after the store has taken it. That moves its own board on to the report's
   end, and neither moves nor drops any other.
-- Each record joins the backlog once, and stays there until its time is settled. A dead span that
-  has already begun goes straight to the ledger.
+- Each record joins the backlog once, and stays there until its time is settled. A detector pulse
+  stays for another `lead`, unless the run ends first. Dead time that has already begun goes straight
+  to the ledger.
 
 **Of stopping a run:** it cuts off just the boards that are active. A time becomes blind exactly if
-one of them hadn't reported all of its window, or a shield board its margin too. Nothing that's
+one of them hadn't reported all of its span, or a shield board its margin too. Nothing that's
 settled changes.
 
 **Of each step that settles time,** given the whole backlog and the dead time that has begun:
 - `live`, `veto`, `blind` and `holdoff` each grow by exactly the nanoseconds that the table gives
   them, so overlapping vetoes count once.
-- The new events are exactly the coincidences that begin in live time, each with every pulse in its
-  window. Every other candidate is counted as rejected.
+- The new events are exactly the coincidences that begin in live time, each with every pulse that
+  the backlog has in its span, once. Every other candidate is counted as rejected.
 - It settles some time whenever the boards allow, and hands on just the dead time that outlasts it.
   It never drops a board or moves one on.
 
@@ -148,8 +182,9 @@ word that a write is all or nothing and that rows read back unchanged, and they 
 panic. Apart from the rules for each write, they assume data that began as an empty store and that
 only this server wrote, which nothing checks as it runs. These are only tested:
 - That the steps add up to the same result for a whole run, however the boards lag, split their
-  reports or are dropped. Random runs are compared with a plain model, including ones with DROP and
-  STOP, ones that fill many chunks of the backlog, and ones through the real protocol with crashes.
+  reports or are dropped, so that an event has every pulse that was reported in its span. Random runs
+  are compared with a plain model, including ones with a lead or a tail, ones with DROP and STOP, ones
+  that fill many chunks of the backlog, and ones through the real protocol with crashes.
 - That STOP, DROP and LEAVE each make the change that they name.
 - Parsing lines, checking tokens, writing STATUS and EVENTS, paging, and the order of an event's
   pulses.
@@ -160,8 +195,8 @@ only this server wrote, which nothing checks as it runs. These are only tested:
 
 ## How it's built
 - **main**, **talk**, **protocol**, **replies** and **access** serve connections.
-- **reports** turns a board's records into pulses and dead spans, within the quota in **density**.
-  They wait in the **backlog** on disk.
+- **reports** turns a board's records into pulses and dead time, within the quota in **density**.
+  They wait in the **backlog** on disk, which also keeps the settled pulses that a lead could reach.
 - **runs** and **boards** decide how far time can be settled. **ledger** settles it, with
   **coincidence** and **spans**. None of those waits or touches the disk.
 - **state** has the stored tables, and **settling** works through a long or crowded backlog in the
