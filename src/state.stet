@@ -156,6 +156,11 @@ pub fn State.edit_run(edit self, number: Int, make_edit: fn(edit Run) fails Reje
     @is_valid() and @keeps_barred(old self)
   }
 
+  // A run that hasn't ended keeps all of its backlog.
+  claim if @runs.row(@latest_run()) is some(run) and not progress.has_ended(run) {
+    identical(@backlog, old @backlog)
+  }
+
   if not @runs.update(number, run => make_edit(edit run)) { fail Rejection.missing }
   proof if @only_drops_boards(old self, number)
       and (old @runs).row(number) is some(was)
