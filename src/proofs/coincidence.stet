@@ -76,7 +76,6 @@ proof fn order_is_ignored(a: [Pulse], b: [Pulse], trigger: Trigger) {
     is_permutation(in_span(a, trigger, time), in_span(b, trigger, time))
       and fires_at(a, trigger, time) == fires_at(b, trigger, time)
   } by {
-    prove is_permutation(in_window(a, trigger, time), in_window(b, trigger, time))
     count_of_fewer(in_window(a, trigger, time), in_window(b, trigger, time))
     count_of_fewer(in_window(b, trigger, time), in_window(a, trigger, time))
   }
