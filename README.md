@@ -36,9 +36,9 @@ Times are whole nanoseconds since the run began, on a clock that the boards shar
 includes its start and not its end.
 
 Each detector pulse in turn opens a `window`. If at least `threshold` different channels fired in
-it, it's a *candidate*, whose time is the window's start. The window's *span* runs from `lead` before
-its start to `tail` past its end, and both of those are 0 unless START gives them. After a candidate,
-the search goes on from its time plus `lead + window + tail`, so spans never overlap.
+it, it's a *candidate*, whose time is the window's start. The window's *span* runs from `lead`
+before its start to `tail` past its end, and both of those are 0 unless START gives them. After a
+candidate, the search goes on from its time plus `lead + window + tail`, so spans never overlap.
 
 A candidate is accepted as an event if its time is live, and then it lists every detector pulse in
 its span. A nanosecond is dead if a window that began then would have one of these spans, and it
@@ -55,9 +55,9 @@ it, and every active shield board `window + tail + before`. The lead adds no wai
 is what's settled so far. It ends when no board is active, at the furthest time that any reported.
 One run is open at a time.
 
-`STOP` cuts off the boards that are still active. A detector board among them counts as busy from its
-reported time to the end of the run, and shows as `left`. After `DROP` or `LEAVE`, the run goes on
-without that board instead, and a later `STOP` doesn't make its absence blind.
+`STOP` cuts off the boards that are still active. A detector board among them counts as busy from
+its reported time to the end of the run, and shows as `left`. After `DROP` or `LEAVE`, the run goes
+on without that board instead, and a later `STOP` doesn't make its absence blind.
 
 ## Recording a whole scatter
 A scatter makes a faint flash, and a bright one much later. A short window keeps dark counts from
@@ -82,8 +82,8 @@ tail, and isn't a second candidate. That ends with:
     OK 1
     EVENT 1 200 tpc:0:170:2 tpc:1:200:3 tpc:4:205:4 tpc:2:280:50 tpc:5:281:60 tpc:3:309:7
 
-A longer span costs live time. The first 30 ns and the last 109 ns are blind, since their spans don't
-fit in the run, and the 139 ns after the event are holdoff.
+A longer span costs live time. The first 30 ns and the last 109 ns are blind, since their spans
+don't fit in the run, and the 139 ns after the event are holdoff.
 
 ## The protocol
 A request is a line of words. The reply is `OK …`, or `ERR name reason` (src/rejection.stet lists
@@ -115,12 +115,12 @@ minute is closed, and events wait for the slowest board, so a quiet one should k
 **Limits.** A run has up to 128 boards of up to 256 channels, and lasts up to 10^18 ns. A window, a
 margin, a lead or a tail is at most a second, and a report has at most 100,000 records. In each
 span-long slot of time, the boards have equal shares of 250,000 pulses, and of as many busy periods.
-A report that's just one busy period, at least a span long, doesn't count, so a board that's over its
-share can always go on with that. With every share full, settling a span takes about 250 MB, and
+A report that's just one busy period, at least a span long, doesn't count, so a board that's over
+its share can always go on with that. With every share full, settling a span takes about 250 MB, and
 holds up other writes for a second or two.
 
-A report covers at most an hour, 3,600,000,000,000 ns, even if it's a board's first or is only a busy
-period. A longer one gets `ERR far`, so a board that was away for longer catches up by several
+A report covers at most an hour, 3,600,000,000,000 ns, even if it's a board's first or is only a
+busy period. A longer one gets `ERR far`, so a board that was away for longer catches up by several
 reports. A smaller jump in a board's clock is still believed, and can't be taken back. The server's
 own clock plays no part, so a recorded run can be replayed at full speed.
 
@@ -159,8 +159,8 @@ refused.
 - It's only confirmed after the store has taken it. That moves its own board on to the report's
   end, and neither moves nor drops any other.
 - Each record joins the backlog once, and stays there until its time is settled. A detector pulse
-  stays for another `lead`, unless the run ends first. Dead time that has already begun goes straight
-  to the ledger.
+  stays for another `lead`, unless the run ends first. Dead time that has already begun goes
+  straight to the ledger.
 
 **Of stopping a run:** it cuts off just the boards that are active. A time becomes blind exactly if
 one of them hadn't reported all of its span, or a shield board its margin too. Nothing that's
@@ -182,9 +182,9 @@ word that a write is all or nothing and that rows read back unchanged, and they 
 panic. Apart from the rules for each write, they assume data that began as an empty store and that
 only this server wrote, which nothing checks as it runs. These are only tested:
 - That the steps add up to the same result for a whole run, however the boards lag, split their
-  reports or are dropped, so that an event has every pulse that was reported in its span. Random runs
-  are compared with a plain model, including ones with a lead or a tail, ones with DROP and STOP, ones
-  that fill many chunks of the backlog, and ones through the real protocol with crashes.
+  reports or are dropped, so that an event has every pulse that was reported in its span. Random
+  runs are compared with a plain model, including ones with a lead or a tail, ones with DROP and
+  STOP, ones that fill many chunks of the backlog, and ones through the real protocol with crashes.
 - That STOP, DROP and LEAVE each make the change that they name.
 - Parsing lines, checking tokens, writing STATUS and EVENTS, paging, and the order of an event's
   pulses.
