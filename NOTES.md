@@ -10,8 +10,8 @@ An event's *span* runs from `lead` before its window to `tail` past it.
 2. Live time plus dead time is exactly the run's length, and overlapping vetoes count once.
 3. Repeated pulses on one channel never make an event by themselves, and pulses in a lead or a tail
    never count towards `threshold`.
-4. No event that I read has a span that was close to a shield pulse, or that a board wasn't
-   listening to, and none began in time that's counted as dead.
+4. No event that I read has a span that was close to a shield pulse or in blind time, and none
+   began in time that's counted as dead.
 5. The events and the live time don't depend on which board was slow, or on how it split its
    reports. Only what a board had yet to report at its DROP, or at STOP, is lost.
 6. A report that was confirmed counts exactly once, through crashes and resends, and an event that
