@@ -1,10 +1,17 @@
 # Notes
 
 ## Open questions about the spec
-None.
+- **What should a MASK that comes too late do?** Its ticket has MASK answer `OK` for any time. But
+  settled time can't be redone (rules 6 and 9), and a mask that only began later would break rule
+  13. So it gets `ERR late` and changes nothing, as does a new mask in a run that has ended. That's
+  so even if the channel happened to be quiet, since settled pulses aren't kept.
+- **Is time live when masks leave fewer than `threshold` detector channels?** The ticket doesn't
+  say. SPEC.md's live time is when an event could have been accepted, so it's counted as blind. That
+  costs no event. Masks on a shield make nothing blind, even if they cover all of its channels.
 
 ## Rules that must always hold
-An event's *span* runs from `lead` before its window to `tail` past it.
+An event's *span* runs from `lead` before its window to `tail` past it. In rules 4 and 8, a masked
+pulse doesn't count as a pulse.
 
 1. No event is final until every active board has reported past its span.
 2. Live time plus dead time is exactly the run's length, and overlapping vetoes count once.
@@ -16,7 +23,8 @@ An event's *span* runs from `lead` before its window to `tail` past it.
    reports. Only what a board had yet to report at its DROP, or at STOP, is lost.
 6. A report that was confirmed counts exactly once, through crashes and resends, and an event that
    I've read never changes.
-7. Only a board can report its own pulses, and only the operator can start or stop a run.
+7. Only a board can report its own pulses, and only the operator can start or stop a run, or mask a
+   channel.
 8. Every coincidence that begins in live time is an event, with every detector pulse of its span
    exactly once and no others. No pulse is in two events, and a run has as many events as it says
    that it accepted.
@@ -26,6 +34,10 @@ An event's *span* runs from `lead` before its window to `tail` past it.
 11. STOP never leaves a nanosecond live, or an event accepted, whose span wasn't fully reported by
     every board that it cut off. It changes nothing that was already settled.
 12. No report moves a board on by more than an hour, and a refused report changes nothing.
+13. Once a MASK is confirmed, no pulse that it masks is in any event of its run, or has made or
+    vetoed one. The channel's earlier pulses, and those of every other channel, count as before.
+14. A mask is never moved or lifted, and lasts just as long as its run. A refused MASK changes
+    nothing.
 
 ## Other rules
 - A board stops being active only by LEAVE, DROP or STOP, and never by a timeout or a lost
@@ -47,6 +59,11 @@ An event's *span* runs from `lead` before its window to `tail` past it.
   A crash, a DROP or another STOP in that time doesn't change its outcome.
 - A run that was stopped by a release in which STOP only dropped the boards keeps that meaning, even
   if it was still `ending` at the upgrade.
+- A board that has left can still be masked, and so can one in a run that's `ending`.
+- MASK is refused for the first of these that applies: `bad`, `denied`, `missing`, `channel`,
+  `masked`, `late`. Repeating a mask answers `OK` however late it is, even after the run has ended.
+- A shield's mask can't reach back into reports that a release without MASK took, since their vetoes
+  were saved with no channel. That gets `ERR late` too.
 - Connections that don't begin with AUTH get at most half of the server's places, and after that
   `ERR full`, so that readers can't shut out the boards or the operator.
 - DROP and STOP may be repeated. A line that isn't a command, or a wrong token, ends the connection.
