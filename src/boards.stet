@@ -21,7 +21,11 @@ pub data Board {
   recent_pulses: Tally = Tally {},
   recent_busy: Tally = Tally {},
   is_cut_off: Bool = false,  // It was still active when the run was stopped.
+  masks: List<Time?> = [],   // by channel, up to the last one that's masked
 }
+
+// Returns the time from which a channel's pulses are masked.
+pub fn Board.mask_of(self, channel: Int) -> Time? { try @masks.get(channel) }
 
 pub spec fn has_left(board: Board, time: Int) -> Bool {
   not board.is_active and board.reported <= time

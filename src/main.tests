@@ -872,6 +872,69 @@ test "the lone busy period that the quota leaves out is at least a span long" {
   })
 }
 
+// ## Masks
+
+fn mask(arguments: Str) -> Text { send("operator", "MASK 1 {arguments}") }
+
+fn kill_and_restart() {
+  kill()
+  for connection in ["physicist", "operator"] { close(connection) }
+  start([])
+  sign_in("operator", "operator")
+}
+
+test "a mask can be repeated but not moved, and a refused one changes nothing" {
+  with_two_detectors("", () => {
+    for arguments in ["a 3 900", "a 1 500", "a 1 500"] { expect mask(arguments) == "OK" }
+    for (arguments, rejection) in [
+      ("a 1 600", "masked"),
+      ("a 1 499", "masked"),
+      ("a 4 500", "channel"),
+      ("a 256 500", "channel"),
+      ("c 0 500", "missing"),
+      ("a 0", "bad"),
+      ("a 0 -1", "bad"),
+      ("a -1 500", "bad"),
+      ("a 0 500 600", "bad"),
+      ("a 0 1000000000000000001", "bad"),
+    ] {
+      expect mask(arguments) == "ERR {rejection}"
+    }
+
+    expect send("operator", "MASK 2 a 0 500") == "ERR missing"
+    sign_in("a", "a")
+    for client in ["a", "stranger"] { expect send(client, "MASK 1 a 0 500") == "ERR denied" }
+    expect status("BOARD a") == "BOARD a:detector:4 active reported=0 masked=1@500,3@900"
+    expect status("BOARD b") == "BOARD b:detector:4 active reported=0"
+  })
+}
+
+test "when two clients mask a channel from different times at once, only one succeeds" {
+  with_two_detectors("", () => {
+    for i in 0..2 { sign_in("operator-{i}", "operator") }
+    replies =
+      simulate(only: [], () => tasks.map_index(2, i => send("operator-{i}", "MASK 1 a 0 {i}")))
+    expect replies.sorted() == ["ERR masked", "OK"]
+    expect status("BOARD a").ends_with(" masked=0@{Int(replies[1] == "OK")}")
+  })
+}
+
+test "a run that has ended keeps its masks and takes no more, and the next starts with none" {
+  with_two_detectors("", () => {
+    expect mask("a 0 1000000000000000000") == "OK"
+    stop_run()
+    kill_and_restart()
+    expect mask("a 0 1000000000000000000") == "OK"
+    expect mask("a 0 5") == "ERR masked"
+    expect mask("a 1 5") == "ERR late"
+    expect status("BOARD a") == "BOARD a:detector:4 left reported=0 masked=0@1000000000000000000"
+
+    expect send("operator", "START {short_trigger} a:detector:4") == "OK 2"
+    expect mask("a 1 5") == "ERR late"
+    expect status("BOARD") == "BOARD a:detector:4 active reported=0"
+  })
+}
+
 // ## Connections
 
 test "whichever write goes unconfirmed, what STATUS then tells its sender turns out to be true" {
@@ -880,6 +943,7 @@ test "whichever write goes unconfirmed, what STATUS then tells its sender turns 
       ("operator", start_run),
       ("operator", "DROP 1 top"),
       ("operator", "STOP 1"),
+      ("operator", "MASK 1 top 0 5"),
       ("top", "UPTO 100"),
       ("top", "LEAVE"),
     )

@@ -9,6 +9,7 @@ pub fn is_fair(was: Run, now: Run) -> Bool {
     and keeps_reports(was, now)
     and keeps_pace(was, now)
     and keeps_departures(was, now)
+    and keeps_masks(was, now)
     and not has_ended(was)
 }
 
@@ -41,8 +42,18 @@ pub fn keeps_pace(was: Run, now: Run) -> Bool {
   all_boards(was, now, (a, b) => b.reported - a.reported <= 3_600_000_000_000)
 }
 
+// A board that has left can only gain masks.
 pub fn keeps_departures(was: Run, now: Run) -> Bool {
-  all_boards(was, now, (a, b) => a.is_active or b == a)
+  all_boards(was, now, (a, b) => a.is_active or b == a or b == Board { ..a, masks: b.masks })
+}
+
+pub fn keeps_masks(was: Run, now: Run) -> Bool {
+  all_boards(
+    was,
+    now,
+    (a, b) => a.masks.size <= b.masks.size
+      and every at, mask in a.masks { mask is none or b.masks[at] == mask },
+  )
 }
 
 // One board of this name has reported `from..to`. No other has reported, and none has left.

@@ -8,6 +8,7 @@ pub type Request =
   | auth(token: Text)
   | start(Trigger, List<Board>)
   | drop(run: Int, board: Text)
+  | mask(run: Int, board: Text, channel: Int, from: Time)
   | stop(run: Int)
   | stream(run: Int)
   | status(run: Int?)
@@ -23,6 +24,7 @@ pub fn parse_request(line: [u8]) -> Request {
     "AUTH" => parse_auth(arguments)
     "START" => parse_start(arguments)
     "DROP" => parse_drop(arguments)
+    "MASK" => parse_mask(arguments)
     "STOP" => parse_only_number(arguments).map(run => Request.stop(run))
     "STATUS" => parse_status(arguments)
     "EVENTS" => parse_events(arguments)
@@ -107,6 +109,11 @@ fn parse_board(word: Str) -> Board? {
 fn parse_drop(arguments: [Str]) -> Request? {
   [run, board] = arguments else return none
   :drop(try parse_number(run), board)
+}
+
+fn parse_mask(arguments: [Str]) -> Request? {
+  [run, board, channel, from] = arguments else return none
+  :mask(try parse_number(run), board, try parse_number(channel), try parse_time(from))
 }
 
 fn parse_status(arguments: [Str]) -> Request? {

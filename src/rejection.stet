@@ -18,4 +18,6 @@ pub table Rejection | reason: Str {
   left              | "the board has left this run"
   unfinished        | "a board has to send UPTO for its records before it leaves"
   dense             | "there are too many records within one window"
+  masked            | "that channel is already masked from another time"
+  late              | "it's too late to mask that channel from that time"
 }

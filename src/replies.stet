@@ -1,4 +1,5 @@
 // Writes what physicists read. A listing is `OK n` followed by n lines.
+import ./boards { Board }
 import ./coincidence { Event }
 import ./runs { Run }
 
@@ -18,8 +19,18 @@ pub fn status(number: Int, run: Run) -> Text {
     summary + run.boards.map(board => {
       state = if board.is_active { "active" } else { "left" }
       "BOARD {board.name}:{board.role.name}:{board.channels} {state} reported={board.reported}"
+        + masks_of(board)
     })
   )
+}
+
+fn masks_of(board: Board) -> Text {
+  var masks = List<Text>()
+  for channel, mask in board.masks {
+    if mask is some(from) { masks.push("{channel}@{from}") }
+  }
+
+  if masks.is_empty() { "" } else { " masked={masks.join(",")}" }
 }
 
 pub fn events(run: Run, page: [(Int, Event)]) -> Text {

@@ -172,7 +172,7 @@ pub fn Run.accept(edit self, name: Str, report: Report) -> List<Entry> {
   var entries = report.entries(@trigger, @boards[position], u8(position))
   prove entries == @entries_for(name, report)
 
-  var board = @boards[position]
+  var board = copy @boards[position]  // A refused report leaves the quota as it was.
   (slot_length, share) = (@trigger.span_length(), density.max_per_slot / @boards.size)
   board.recent_pulses.add(report.pulse_times(), slot_length, share)
   if not report.is_one_long_busy_period(slot_length) {
@@ -193,6 +193,23 @@ pub fn Run.accept(edit self, name: Str, report: Report) -> List<Entry> {
   @ledger.add_begun(readout_of(begun))
   entries.retain(entry => entry.time() >= @ledger.length)
   entries
+}
+
+// ## Masks
+
+// Masks a channel's pulses at or after `from`.
+pub fn Run.mask(edit self, name: Str, channel: Int, from: Time) {
+  position = @find_board(name)
+  board = @boards[position]
+  if not 0 <= channel < board.channels { fail Rejection.channel }
+  if board.mask_of(channel) is some(earlier) {
+    if earlier != from { fail Rejection.masked }
+    return
+  }
+
+  if @phase() is :ended or from < board.reported { fail Rejection.late }
+  @boards[position].masks.grow_to(channel + 1, none)
+  @boards[position].masks[channel] = from
 }
 
 // ## Ending

@@ -63,7 +63,7 @@ pub State is saved_state.Stored {
     kept_new_events = tx.keeps_rule("an event is saved when its time is settled", events_are_new)
     proved require kept_new_events
 
-    // Each walk copies the edited run, so the other six rules first try to pass in a single one.
+    // Each walk copies the edited run, so the other seven rules first try to pass in a single one.
     is_fair = all_runs(before, after, progress.is_fair)
 
     is_same_run = is_fair or all_runs(before, after, progress.keeps_setup)
@@ -85,6 +85,10 @@ pub State is saved_state.Stored {
     stays_out = is_fair or all_runs(before, after, progress.keeps_departures)
     kept_departures = tx.keeps_rule("a board that has left stays out", stays_out)
     proved require kept_departures
+
+    masks_stay = is_fair or all_runs(before, after, progress.keeps_masks)
+    kept_masks = tx.keeps_rule("a mask is never moved or lifted", masks_stay)
+    proved require kept_masks
 
     only_open_runs =
       is_fair or after.runs.all_old_rows(before.runs, run => not progress.has_ended(run))
@@ -225,6 +229,10 @@ pub fn State.report(edit self, number: Int, board: Str, report: Report) {
   @backlog.add(run.accept(board, report))
   proof runs.events_still_stand(was, run)
   @runs.put(number, run)
+}
+
+pub fn State.mask(edit self, number: Int, board: Str, channel: Int, from: Time) {
+  if not @runs.update(number, run => run.mask(board, channel, from)) { fail Rejection.missing }
 }
 
 pub fn State.can_settle(self) -> Bool { @runs.get(@latest_run())?.can_settle() else false }

@@ -337,6 +337,21 @@ test "the store refuses to let a board that has left come back or report" {
   expect broken_by_replacing(left, run_at(101, 100, has_left: true)) == ""
 }
 
+fn Run.masked(take self, channel: Int, from: Time) -> Run {
+  @mask("1", channel, from)
+  self
+}
+
+test "the store refuses to move or lift a mask, whether or not its board has left" {
+  (run, rule) = (run_at(100, 100, has_left: each(false, true)), "a mask is never moved or lifted")
+  was = run.masked(0, 200)
+  for now in [run, run.masked(1, 200), run.masked(0, 199), run.masked(0, 201)] {
+    expect broken_by_replacing(was, now) == rule
+  }
+
+  expect broken_by_replacing(was, was.masked(1, 150)) == ""
+}
+
 test "the store refuses to change a run that has ended" {
   ending = run_at(100, 100).stopped()
   var vetoed = copy ending

@@ -125,6 +125,11 @@ fn Session.respond(
       change_and_settle(state => state.edit_run(number, run => run.drop_board(board)))
       "OK\n"
     }
+    :mask(number, board, channel, from) => {
+      access.check_operator(@caller)
+      change_and_settle(state => state.mask(number, board, channel, from))
+      "OK\n"
+    }
     :stop(number) => {
       access.check_operator(@caller)
       change_and_settle(state => state.edit_run(number, run => run.stop()))
@@ -180,10 +185,10 @@ fn list_events(edit connection: listener.Connection, number: Int, after: Int) ->
 fn Stream.respond(edit self, line: protocol.StreamLine) -> Text {
   claim @board == old @board
 
-  // A board only reports for itself, and can't start or stop a run or drop another board.
+  // A board only reports for itself, and can't start or stop a run, mask or drop another board.
   claim before State.report(_, _, board, _) { board == old @board }
   claim before Run.drop_board(_, board) { board == old @board }
-  claim State.start never called and Run.stop never called
+  claim State.start never called and Run.stop never called and Run.mask never called
 
   // A report has every record since the last one, and is only confirmed once the store has it.
   claim if line is :record(record) and succeeds {

@@ -192,7 +192,9 @@ fn try_crowd(line: Str) {
 
 fn main() {
   // These are all the kinds of request that leave such a client connected.
-  for line in ["STATUS", "EVENTS 1", "AUTH", "START", "DROP 1 top", "STOP 1", "STREAM 1"] {
+  for line in [
+    "STATUS", "EVENTS 1", "AUTH", "START", "DROP 1 top", "MASK 1 top 0 0", "STOP 1", "STREAM 1",
+  ] {
     try_crowd(line)
   }
 
