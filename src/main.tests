@@ -877,10 +877,123 @@ test "the lone busy period that the quota leaves out is at least a span long" {
 fn mask(arguments: Str) -> Text { send("operator", "MASK 1 {arguments}") }
 
 fn kill_and_restart() {
+  boards = status("BOARD")
   kill()
   for connection in ["physicist", "operator"] { close(connection) }
   start([])
   sign_in("operator", "operator")
+  expect status("BOARD") == boards
+}
+
+const early_pulses_of_a = "PULSE 200 1 3"
+const early_pulses_of_b = "PULSE 205 0 4"
+const late_pulses_of_a = "PULSE 500 1 5\nPULSE 700 1 7\nPULSE 702 2 8"
+const late_pulses_of_b = "PULSE 505 0 6\nPULSE 705 1 9"
+const usual_pulses_of_a = "{early_pulses_of_a}\n{late_pulses_of_a}"
+const usual_pulses_of_b = "{early_pulses_of_b}\n{late_pulses_of_b}"
+
+fn send_usual_reports() {
+  first_report("a", usual_pulses_of_a, 1_000)
+  first_report("b", usual_pulses_of_b, 1_000)
+}
+
+// The usual reports have ended the run, with channel 1 of a masked from 500.
+fn expect_masked_from_500() {
+  expect_outcome("length=1000 live=973 dead=27 veto=0 blind=9 holdoff=18", [
+    "EVENT 1 200 a:1:200:3 b:0:205:4",
+    "EVENT 2 702 a:2:702:8 b:1:705:9",
+  ])
+  expect status("BOARD a") == "BOARD a:detector:4 left reported=1000 masked=1@500"
+  expect status("BOARD b") == "BOARD b:detector:4 left reported=1000"
+}
+
+test "a masked pulse opens no window, and doesn't count towards the threshold" {
+  with_two_detectors("", () => {
+    expect mask("a 1 500") == "OK"
+    send_usual_reports()
+    leave(["a", "b"])
+    expect_masked_from_500()
+  })
+}
+
+test "a mask spares its channel's earlier pulses, and the next run's" {
+  with_two_detectors("", () => {
+    expect mask("a 1 501") == "OK"
+    send_usual_reports()
+    leave(["a", "b"])
+    totals = "length=1000 live=964 dead=36 veto=0 blind=9 holdoff=27"
+    (first, second) = ("EVENT 1 200 a:1:200:3 b:0:205:4", "EVENT 2 500 a:1:500:5 b:0:505:6")
+    expect_outcome(totals, [first, second, "EVENT 3 702 a:2:702:8 b:1:705:9"])
+
+    expect send("operator", "START {short_trigger} a:detector:4 b:detector:4") == "OK 2"
+    for (board, pulses) in [("a", usual_pulses_of_a), ("b", usual_pulses_of_b)] {
+      sign_in("{board}-again", board)
+      expect send("{board}-again", "STREAM 2\n{pulses}\nUPTO 1000\nLEAVE") == "OK 0\nOK 1000\nOK"
+    }
+
+    expect status("TIME") == "TIME {totals}"
+    expect send("physicist", "EVENTS 2")
+      == "OK 3\n{first}\n{second}\nEVENT 3 700 a:1:700:7 a:2:702:8 b:1:705:9"
+  })
+}
+
+test "a mask that's given in the middle of a run lasts through a crash" {
+  with_two_detectors("", () => {
+    first_report("a", early_pulses_of_a, 500)
+    first_report("b", early_pulses_of_b, 500)
+    expect mask("a 1 500") == "OK"
+    kill_and_restart()
+    expect status("BOARD a") == "BOARD a:detector:4 active reported=500 masked=1@500"
+
+    for (board, pulses) in [("a", late_pulses_of_a), ("b", late_pulses_of_b)] {
+      expect reconnect_board(board) == "OK 500"
+      report(board, pulses, 1_000)
+    }
+
+    leave(["a", "b"])
+    expect_masked_from_500()
+  })
+}
+
+test "a masked shield pulse vetoes nothing" {
+  with_two_detectors("s:shield:2", () => {
+    expect mask("s 0 300") == "OK"
+    send_usual_reports()
+    first_report("s", "PULSE 190 0 9\nPULSE 490 0 9\nPULSE 690 1 9", 1_000)
+    leave(["a", "b", "s"])
+    totals = "length=1000 live=752 dead=248 veto=160 blind=79 holdoff=9"
+    expect_outcome(totals, ["EVENT 1 500 a:1:500:5 b:0:505:6"], rejected: 2)
+  })
+}
+
+test "a masked pulse isn't listed in an event's tail" {
+  with_spans("", () => {
+    expect mask("a 1 250") == "OK"
+    pulses = "PULSE 180 1 1\nPULSE 200 0 2\nPULSE 249 1 3\nPULSE 250 1 4\nPULSE 260 2 5"
+    first_report("a", pulses, 1_000)
+    first_report("b", "PULSE 205 0 6", 1_000)
+    leave(["a", "b"])
+    expect_outcome("length=1000 live=722 dead=278 veto=0 blind=139 holdoff=139", [
+      "EVENT 1 200 a:1:180:1 a:0:200:2 b:0:205:6 a:1:249:3 a:2:260:5",
+    ])
+  })
+}
+
+test "a masked pulse is still checked and held to the quota, and its board can still be busy" {
+  with_two_detectors("", () => {
+    expect mask("a 0 0") == "OK"
+    first_report("a", "{"PULSE 100 0 1\n".repeat(99_999)}BUSY 50 60", 101)
+    for (lines, rejection) in [
+      ("PULSE 200 0 1", "outside"),
+      ("{"PULSE 109 0 1\n".repeat(25_001)}PULSE 109 0 1", "dense"),
+    ] {
+      expect send("a", "{lines}\nUPTO 200") == "ERR {rejection}"
+      expect reconnect_board("a") == "OK 101"
+    }
+
+    first_report("b", "", 101)
+    expect status("TIME") == "TIME length=92 live=73 dead=19 veto=0 blind=19 holdoff=0"
+  })
 }
 
 test "a mask can be repeated but not moved, and a refused one changes nothing" {

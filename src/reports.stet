@@ -16,14 +16,29 @@ pub type Record = pulse(time: Time, channel: u8, charge: u32) | busy(from: Time,
 pub data Report { from: Time, to: Time, records: List<Record> }
 
 // A record, as the event builder needs it. A span holds the times at which an event can't begin,
-// because of a shield pulse (`veto`) or because a board wasn't listening (`blind`).
-pub type Entry = pulse(Pulse) | veto(Span) | blind(Span)
+// because of a pulse on a shield's channel (`shield`) or because a board wasn't listening
+// (`blind`). Releases without MASK saved a shield pulse as a `veto`, which has no channel.
+pub type Entry = pulse(Pulse) | veto(Span) | blind(Span) | shield(Span, Channel)
 
 pub fn Entry.time(self) -> Int {
   match self {
     :pulse(pulse) => pulse.time
-    :veto(span) | :blind(span) => span.from
+    :veto(span) | :shield(span, _) | :blind(span) => span.from
   }
+}
+
+// The entry stands for a pulse that one of these boards has masked.
+pub fn Entry.is_masked(self, boards: [Board], trigger: Trigger) -> Bool {
+  match self {
+    :pulse(pulse) => is_masked_at(boards, pulse.channel, pulse.time)
+    :shield(span, channel) =>
+      is_masked_at(boards, channel, span.to - trigger.after - trigger.lead - 1)
+    :veto(_) | :blind(_) => false
+  }
+}
+
+fn is_masked_at(boards: [Board], channel: Channel, time: Int) -> Bool {
+  boards.get(channel.board)?.mask_of(channel.number) is some(from) and from <= time
 }
 
 pub spec fn pulses_in(entries: [Entry]) -> [Pulse] {
@@ -33,9 +48,15 @@ pub spec fn pulses_in(entries: [Entry]) -> [Pulse] {
 }
 
 pub spec fn vetoes_in(entries: [Entry]) -> [Span] {
-  claim every span: Span { result.has(span) == entries.has(:veto(span)) }
+  claim every span: Span {
+    result.has(span) == any entry in entries { entry.veto_span() == some(span) }
+  }
 
-  entries.filter_map(entry => if entry is :veto(span) { some(span) } else { none })
+  entries.filter_map(entry => entry.veto_span())
+}
+
+pub spec fn Entry.veto_span(self) -> Span? {
+  if self is :veto(span) | :shield(span, _) { some(span) } else { none }
 }
 
 pub spec fn blinds_in(entries: [Entry]) -> [Span] {
@@ -45,7 +66,7 @@ pub spec fn blinds_in(entries: [Entry]) -> [Span] {
 }
 
 pub spec fn Entry.rules_out(self, time: Int) -> Bool {
-  self is :veto(span) | :blind(span) and span.from <= time < span.to
+  self is :veto(span) | :shield(span, _) | :blind(span) and span.from <= time < span.to
 }
 
 // No event may begin at `time`, because a board with this role reported the record.
@@ -64,7 +85,8 @@ pub spec fn Record.entry(self, trigger: Trigger, role: Role, position: u8) -> En
   match (self, role) {
     (:pulse(time, number, charge), :detector) =>
       :pulse(Pulse { time, channel: Channel { board: position, number }, charge })
-    (:pulse(time, _, _), :shield) => :veto(vetoed_by(trigger, time))
+    (:pulse(time, number, _), :shield) =>
+      :shield(vetoed_by(trigger, time), Channel { board: position, number })
     (:busy(from, to), _) => :blind(blinded_by(trigger, role, from, to))
   }
 }
@@ -138,10 +160,10 @@ pub fn Report.entries(self, trigger: Trigger, board: Board, position: u8) -> Lis
     :pulse(time, number, charge) => {
       if not @from <= time < @to { fail Rejection.outside }
       if number >= board.channels { fail Rejection.channel }
+      channel = Channel { board: position, number }
       match board.role {
-        :detector =>
-          Entry.pulse(Pulse { time, channel: Channel { board: position, number }, charge })
-        :shield => Entry.veto(vetoed_by(trigger, time))
+        :detector => Entry.pulse(Pulse { time, channel, charge })
+        :shield => Entry.shield(vetoed_by(trigger, time), channel)
       }
     }
     :busy(from, to) => {

@@ -182,6 +182,7 @@ pub fn Run.accept(edit self, name: Str, report: Report) -> List<Entry> {
   board.reported = report.to
   @boards[position] = board
 
+  @drop_masked(edit entries)
   begun = entries.filter(entry => entry.time() < @ledger.length)
   prove every time: Int {
     reaches(vetoes_in(begun), @ledger.length, time)
@@ -210,6 +211,10 @@ pub fn Run.mask(edit self, name: Str, channel: Int, from: Time) {
   if @phase() is :ended or from < board.reported { fail Rejection.late }
   @boards[position].masks.grow_to(channel + 1, none)
   @boards[position].masks[channel] = from
+}
+
+pub fn Run.drop_masked(self, edit entries: List<Entry>) {
+  entries.retain(entry => not entry.is_masked(@boards, @trigger))
 }
 
 // ## Ending
@@ -318,7 +323,9 @@ pub fn Run.settle(edit self, entries: [Entry], to: Time) -> List<Event> {
   // No event begins in a span that's vetoed or blind.
   claim every event in result {
     every entry in entries {
-      if entry is :veto(span) | :blind(span) { not span.from <= event.time < span.to }
+      if entry is :veto(span) | :shield(span, _) | :blind(span) {
+        not span.from <= event.time < span.to
+      }
     }
   }
 
@@ -393,7 +400,7 @@ fn readout_of(entries: [Entry]) -> Readout {
   claim every entry in entries {
     match entry {
       :pulse(pulse) => result.pulses.has(pulse)
-      :veto(span) => result.vetoes.has(span)
+      :veto(span) | :shield(span, _) => result.vetoes.has(span)
       :blind(span) => result.blinds.has(span)
     }
   }
@@ -405,7 +412,7 @@ fn readout_of(entries: [Entry]) -> Readout {
   for entry in entries {
     match entry {
       :pulse(pulse) => readout.pulses.push(pulse)
-      :veto(span) => readout.vetoes.push(span)
+      :veto(span) | :shield(span, _) => readout.vetoes.push(span)
       :blind(span) => readout.blinds.push(span)
     }
   }

@@ -27,7 +27,7 @@ proof fn settling_keeps_barred(before: State, after: State, run: Run, events: [E
     } by {
       prove match entry {
         :pulse(_) => false
-        :veto(span) => reports.vetoes_in(all).has(span)
+        :veto(span) | :shield(span, _) => reports.vetoes_in(all).has(span)
         :blind(span) => reports.blinds_in(all).has(span)
       }
     }
