@@ -62,8 +62,10 @@ pulse doesn't count as a pulse.
 - A board that has left can still be masked, and so can one in a run that's `ending`.
 - MASK is refused for the first of these that applies: `bad`, `denied`, `missing`, `channel`,
   `masked`, `late`. Repeating a mask answers `OK` however late it is, even after the run has ended.
-- A shield's mask can't reach back into reports that a release without MASK took, since their vetoes
-  were saved with no channel. That gets `ERR late` too.
+- A shield's mask gets `ERR late` in two more cases, even with nothing settled. One is a `time` at
+  or before any shield pulse that was counted in the run's first `window + tail + before - 1` ns,
+  since such a veto goes straight to the ledger. The other is a `time` within the reports that a
+  release without MASK took, since their vetoes were saved with no channel.
 - Connections that don't begin with AUTH get at most half of the server's places, and after that
   `ERR full`, so that readers can't shut out the boards or the operator.
 - DROP and STOP may be repeated. A line that isn't a command, or a wrong token, ends the connection.

@@ -22,6 +22,9 @@ pub data Board {
   recent_busy: Tally = Tally {},
   is_cut_off: Bool = false,  // It was still active when the run was stopped.
   masks: List<Time?> = [],   // by channel, up to the last one that's masked
+
+  // Where its first report to a release with MASK began. Earlier vetoes were saved with no channel.
+  named_from: Time? = none,
 }
 
 // Returns the time from which a channel's pulses are masked.

@@ -996,6 +996,77 @@ test "a masked pulse is still checked and held to the quota, and its board can s
   })
 }
 
+test "a mask covers the pulses that were waiting for a slower board, even through a crash" {
+  with_two_detectors("", () => {
+    first_report("a", usual_pulses_of_a, 1_000)
+    first_report("b", early_pulses_of_b, 500)
+    if each(true, false) { expect send("a", "LEAVE") == "OK" }
+    expect mask("a 1 500") == "OK"
+    kill_and_restart()
+
+    expect reconnect_board("b") == "OK 500"
+    report("b", late_pulses_of_b, 1_000)
+    expect send("operator", "DROP 1 a") == "OK"
+    leave(["b"])
+    expect_masked_from_500()
+  })
+}
+
+test "a mask takes back its own channel's waiting vetoes, and no others" {
+  with_two_detectors("s:shield:2", () => {
+    first_report("s", "PULSE 190 0 9\nPULSE 490 0 9\nPULSE 690 1 9", 1_000)
+    expect mask("s 0 {each(191, 300, 490)}") == "OK"
+    send_usual_reports()
+    leave(["a", "b", "s"])
+    totals = "length=1000 live=752 dead=248 veto=160 blind=79 holdoff=9"
+    expect_outcome(totals, ["EVENT 1 500 a:1:500:5 b:0:505:6"], rejected: 2)
+  })
+}
+
+test "a mask is too late just if it reaches a settled time's span, or a shield's margin" {
+  with_spans("s:shield:2", () => {
+    report_scatter()
+    first_report("s", "", 330)
+    expect_scatter("length=201 live=121 dead=80 veto=0 blind=80 holdoff=0")
+
+    before = send("physicist", "STATUS")
+    for arguments in ["a 3 0", "a 3 200", "a 3 309", "s 0 329"] {
+      expect mask(arguments) == "ERR late"
+    }
+
+    expect send("physicist", "STATUS") == before
+    for arguments in ["a 3 310", "s 0 330"] { expect mask(arguments) == "OK" }
+    report("s", "", 1_000)
+    leave(["a", "b", "s"])
+    expect_scatter("length=1000 live=652 dead=348 veto=0 blind=209 holdoff=139")
+  })
+}
+
+test "a mask can't take back a veto that began before the run" {
+  with_two_detectors("s:shield:2", () => {
+    first_report("s", "PULSE 28 0 9\nPULSE 29 0 9", 1_029)
+    expect mask("s 0 28") == "ERR late"
+    expect mask("s 0 29") == "OK"
+    for board in ["a", "b"] { first_report(board, "", 1_009) }
+    expect status("TIME") == "TIME length=1000 live=921 dead=79 veto=79 blind=0 holdoff=0"
+  })
+}
+
+test "a mask that races with a report is either confirmed and obeyed, or refused" {
+  with_two_detectors("", () => {
+    first_report("a", "PULSE 500 1 5", 1_000)
+    first_report("b", "", 500)
+    (reply, _) = simulate(
+      only: [],
+      () => tasks.all(() => mask("a 1 500"), () => report("b", "PULSE 505 0 6", 1_000)),
+    )
+
+    outcome = (reply, send("physicist", "EVENTS 1"))
+    expect outcome == ("OK", "OK 0")
+      or outcome == ("ERR late", "OK 1\nEVENT 1 500 a:1:500:5 b:0:505:6")
+  })
+}
+
 test "a mask can be repeated but not moved, and a refused one changes nothing" {
   with_two_detectors("", () => {
     for arguments in ["a 3 900", "a 1 500", "a 1 500"] { expect mask(arguments) == "OK" }

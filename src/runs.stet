@@ -13,7 +13,7 @@ import ./density
 import ./ledger { Ledger, Readout }
 import ./progress
 import ./rejection { Rejection }
-import ./reports { blinded_by, blinds_in, Entry, pulses_in, Record, Report, vetoes_in }
+import ./reports { blinded_by, blinds_in, Entry, pulses_in, Record, Report, vetoed_by, vetoes_in }
 import ./spans { count_covered, covers, reaches, Span }
 import ./trigger { end_of_time, Time, Trigger }
 
@@ -180,6 +180,7 @@ pub fn Run.accept(edit self, name: Str, report: Report) -> List<Entry> {
   }
 
   board.reported = report.to
+  board.named_from = board.named_from else report.from
   @boards[position] = board
 
   @drop_masked(edit entries)
@@ -208,9 +209,24 @@ pub fn Run.mask(edit self, name: Str, channel: Int, from: Time) {
     return
   }
 
-  if @phase() is :ended or from < board.reported { fail Rejection.late }
+  if @is_too_late(board, from) { fail Rejection.late }
   @boards[position].masks.grow_to(channel + 1, none)
   @boards[position].masks[channel] = from
+}
+
+// A mask from this time could cover a pulse that can't be taken back.
+fn Run.is_too_late(self, board: Board, from: Time) -> Bool {
+  if @phase() is :ended { return true }
+  if from >= board.reported { return false }
+  if board.role is :detector {
+    return @ledger.length > 0 and from - @trigger.reach() + 1 < @ledger.length
+  }
+
+  if from < (board.named_from else board.reported) { return true }
+  veto = vetoed_by(@trigger, from)
+
+  // A veto that begins before the run goes to the ledger at once, with nothing settled.
+  veto.from < @ledger.length and (@ledger.length > 0 or veto.to <= @ledger.veto_until)
 }
 
 pub fn Run.drop_masked(self, edit entries: List<Entry>) {

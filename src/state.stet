@@ -299,6 +299,7 @@ pub fn State.settle_batch(edit self, batch_size: Int = usual_batch_size) {
   (from, to, reach) = (run.earliest_needed(), @batch_end(run, batch_size), run.trigger.reach())
   var entries = @backlog.take_entries(from, to + reach)
   proof if (old self).is_valid() { backlog.nothing_is_earlier(@backlog, to + reach) }
+  run.drop_masked(edit entries)  // They may have been reported before their MASK.
   first_id = run.ledger.accepted + 1
   spec was = run
   events = run.settle(entries, to)

@@ -193,6 +193,21 @@ test "a run can last until the end of time, an hour at a time" {
   }
 }
 
+test "a shield's mask can't reach the vetoes that an earlier release saved with no channel" {
+  var run = Run(Trigger { window: 10, threshold: 2, before: 0, after: 0 }, [
+    Board { name: "0", role: :detector, channels: 2, reported: 100 },
+    Board { name: "1", role: :shield, channels: 2, reported: 100 },
+  ])
+
+  if each(true, false) {
+    _ = run.accept("1", Report { from: 100, to: 200, records: [] })
+  }
+
+  expect run.mask("1", 0, 99) fails :late
+  run.mask("1", 0, 100)
+  run.mask("0", 0, 0)
+}
+
 // ## The store's rules
 
 // Two boards have reported up to these times, and the second may have left.
