@@ -4,7 +4,14 @@
 pub data Hit { time: Int, channel: Int, charge: Int }
 
 // All that a board will ever report. It leaves at `end`.
-pub data Tape { is_shield: Bool, channels: Int, hits: List<Hit>, busy: List<(Int, Int)>, end: Int }
+pub data Tape {
+  is_shield: Bool,
+  channels: Int,
+  hits: List<Hit>,
+  busy: List<(Int, Int)>,
+  end: Int,
+  masks: Map<Int, Int> = Map(),  // by channel, whenever they were confirmed
+}
 
 pub data World {
   window: Int,
@@ -82,7 +89,7 @@ fn World.pulses_in(self, from: Int, to: Int) -> List<(Int, Int, Int, Int)> {
   var pulses = List<(Int, Int, Int, Int)>()
   for board, tape in @tapes {
     for hit in tape.hits {
-      if not tape.is_shield and from <= hit.time < to {
+      if not tape.is_shield and from <= hit.time < to and tape.counts(hit) {
         pulses.push((hit.time, board, hit.channel, hit.charge))
       }
     }
@@ -94,8 +101,9 @@ fn World.pulses_in(self, from: Int, to: Int) -> List<(Int, Int, Int, Int)> {
 fn World.is_vetoed(self, time: Int) -> Bool {
   for moment in time - @lead..time + @window + @tail {
     for tape in @tapes {
-      if tape.is_shield
-          and tape.hits.any(hit => hit.time - @before <= moment <= hit.time + @after) {
+      if tape.is_shield and tape.hits.any(hit => {
+        hit.time - @before <= moment <= hit.time + @after and tape.counts(hit)
+      }) {
         return true
       }
     }
@@ -119,6 +127,12 @@ fn World.is_blind(self, time: Int) -> Bool {
   }
 
   false
+}
+
+pub fn Tape.counts(self, hit: Hit) -> Bool { not @is_masked(hit.channel, hit.time) }
+
+fn Tape.is_masked(self, channel: Int, moment: Int) -> Bool {
+  @masks.get(channel) is some(from) and moment >= from
 }
 
 fn Tape.is_busy(self, moment: Int) -> Bool { @busy.any(((from, to)) => from <= moment < to) }

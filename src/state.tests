@@ -75,8 +75,41 @@ fn interrupt(edit state: State, edit world: World, edit rng: random.Rng) {
   }
 }
 
+// The operator tries to mask a random channel, often from about the earliest time that could work.
+// Returns true if that masks a pulse which was already reported.
+fn mask_one(edit state: State, edit world: World, edit rng: random.Rng) -> Bool {
+  (at, was) = (rng.below(world.tapes.size), state.run(1))
+  (tape, reported, length) = (world.tapes[at], was.boards[at].reported, was.ledger.length)
+  margin = if tape.is_shield { world.before } else { 0 }
+  free_from = length + world.window + world.tail + margin - 1
+  channel = rng.below(tape.channels)
+  from = if rng.below(2) == 0 { max(free_from - 2 + rng.below(5), 0) } else { rng.below(200) }
+
+  // With nothing settled, only a shield pulse whose veto begins before the run is past recall.
+  is_late = was.phase() is :ended
+    or (from < min(reported, free_from)
+      and (length > 0
+        or (tape.is_shield and tape.hits.any(hit => {
+          from <= hit.time < min(reported, free_from) and tape.counts(hit)
+        }))))
+
+  if tape.masks.get(channel) is some(earlier) and earlier != from {
+    expect state.mask(1, "{at}", channel, from) fails :masked
+  } else if is_late and not tape.masks.has(channel) {
+    expect state.mask(1, "{at}", channel, from) fails :late
+  } else {
+    state.mask(1, "{at}", channel, from)
+    is_new = not tape.masks.has(channel)
+    world.tapes[at].masks[channel] = from
+    return is_new and tape.hits.any(hit => hit.channel == channel and from <= hit.time < reported)
+  }
+
+  expect state.run(1) == was
+  false
+}
+
 // What a run came to, and which of the rarer things happened in it.
-data Played { outcome: Outcome, cut_tapes: Int, split_reports: Int }
+data Played { outcome: Outcome, cut_tapes: Int, split_reports: Int, masks_of_backlog: Int }
 
 // Plays a whole run.
 fn play(
@@ -84,17 +117,22 @@ fn play(
   scale: Scale = :small,
   has_operator: Bool = false,
   is_widened: Bool = false,
+  has_masks: Bool = false,
 ) -> Played {
   var rng = random.new(seed)
   var planned = random_world(edit rng, scale)
   if is_widened { widen(edit planned, edit rng) }
   var world = copy planned, state = state_for(world), seen = List<(Int, Outcome)>()
-  var split_reports = 0
+  var split_reports = 0, masks_of_backlog = 0
   while state.run(1).phase() is not :ended {
     chunks = state.backlog.chunk_count()
     step(edit state, world, scale, edit rng)
     if state.backlog.chunk_count() > chunks + 1 { split_reports += 1 }
     if has_operator and rng.below(25) == 0 { interrupt(edit state, edit world, edit rng) }
+    if has_masks and rng.below(15) == 0 and mask_one(edit state, edit world, edit rng) {
+      masks_of_backlog += 1
+    }
+
     if rng.below(3) > 0 {
       state.settle_batch(batch_size: 1 + rng.below(scale.batch_size))
     }
@@ -106,8 +144,8 @@ fn play(
     }
   }
 
-  // It was final, whichever boards were dropped later.
-  if has_operator {
+  // It was final, whichever boards were dropped or channels masked later.
+  if has_operator or has_masks {
     for (settled, outcome) in seen { expect outcome == world.outcome(settled) }
   }
 
@@ -121,6 +159,7 @@ fn play(
       .filled_by(world.tapes.size, at => Int(world.tapes[at].end < planned.tapes[at].end))
       .sum(),
     split_reports,
+    masks_of_backlog,
   }
 }
 
@@ -142,6 +181,25 @@ test "a run with a lead or a tail agrees with the model" (seed: u64, has_operato
 test "a run whose leads and tails fill many chunks agrees with the model" (seed: u64) {
   set_time_limit(120s)
   _ = play(seed, :crowded, has_operator: seed % 2 == 0, is_widened: true)
+}
+
+test "a run agrees with the model, whenever the operator masks its channels" (
+  seed: u64,
+  has_operator: Bool,
+  is_widened: Bool,
+) {
+  _ = play(seed, :small, has_operator, is_widened, has_masks: true)
+}
+
+test "a run with masks that fills many chunks agrees with the model" (seed: u64) {
+  set_time_limit(120s)
+  _ = play(seed, :crowded, has_operator: seed % 2 == 0, is_widened: seed % 4 < 2, has_masks: true)
+}
+
+test "the runs with masks have events, and masks that reach into the backlog" {
+  set_time_limit(120s)
+  runs = List.filled_by(300, seed => play(u64(seed), has_masks: true))
+  expect runs.count(run => run.masks_of_backlog > 0 and run.outcome.events.size > 0) > 75
 }
 
 test "the runs with a lead have events with pulses in it" {

@@ -40,9 +40,23 @@ fn report_lines(tape: Tape, from: Int, to: Int) -> Text {
   "{records.join("")}UPTO {to}"
 }
 
+// The operator tries to mask a random channel, and the model believes the reply.
+fn mask_one(run: Int, edit world: World, edit rng: random.Rng) {
+  at = rng.below(world.tapes.size)
+  (channel, from) = (rng.below(world.tapes[at].channels), rng.below(200))
+  [reply] = ask("operator", "MASK {run} {at} {channel} {from}") else panic("there's one reply")
+  if world.tapes[at].masks.get(channel) is some(earlier) {
+    expect reply.starts_with(if earlier == from { "OK" } else { "ERR masked " })
+  } else if reply == "OK" {
+    world.tapes[at].masks[channel] = from
+  } else {
+    expect reply.starts_with("ERR late ")
+  }
+}
+
 // Each board reports until its tape ends, it's dropped or the run is stopped. The server crashes
 // now and then.
-fn play(run: Int, edit world: World, edit rng: random.Rng) {
+fn play(run: Int, edit world: World, has_masks: Bool, edit rng: random.Rng) {
   expect ask("operator", start_line(world)) == ["OK {run}"]
   var reported = List.filled(world.tapes.size, 0)
   var active = List.filled_by(world.tapes.size, at => at)
@@ -65,6 +79,7 @@ fn play(run: Int, edit world: World, edit rng: random.Rng) {
       reported[at] = to
     }
 
+    if has_masks and rng.below(3) == 0 { mask_one(run, edit world, edit rng) }
     if rng.below(8) == 0 {
       if rng.below(2) == 0 { kill() } else { power_loss() }
       start([])
@@ -91,7 +106,7 @@ fn compare(run: Int, world: World) {
   expect ask("operator", "EVENTS {run}") == listing
 }
 
-fn play_two_runs(seed: u64, is_widened: Bool) {
+fn play_two_runs(seed: u64, is_widened: Bool, has_masks: Bool = false) {
   owners = ["operator", "0", "1", "2", "3", "4"]
   tokens = owners.map(name => "{name}:{token_of(name)}").join(",")
   scenarios.run(main.main, settings: ["--listen", "127.0.0.1:8090", "TOKENS={tokens}"], () => {
@@ -99,7 +114,7 @@ fn play_two_runs(seed: u64, is_widened: Bool) {
     var worlds = List.filled_by(2, _ => random_world(edit rng, :small))
     for at, edit world in worlds {
       if is_widened { widen(edit world, edit rng) }
-      play(at + 1, edit world, edit rng)
+      play(at + 1, edit world, has_masks, edit rng)
     }
 
     for at, world in worlds { compare(at + 1, world) }
@@ -114,4 +129,9 @@ test "two runs in a row read as the model says, through drops, stops and crashes
 test "two runs with a lead or a tail read as the model says, through the same" (seed: u64) {
   set_time_limit(120s)
   play_two_runs(seed, is_widened: true)
+}
+
+test "two runs with masks read as the model says, through the same" (seed: u64) {
+  set_time_limit(120s)
+  play_two_runs(seed, is_widened: seed % 2 == 0, has_masks: true)
 }
