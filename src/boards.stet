@@ -1,6 +1,6 @@
 // The readout boards of a run.
 import ./density { Tally }
-import ./trigger { Time, Trigger }
+import ./trigger { end_of_time, Time, Trigger }
 
 // These limits are this server's choices.
 pub const max_boards = 128
@@ -42,12 +42,21 @@ pub spec fn channels_at(boards: [Board], time: Int) -> Int {
   })
 }
 
+pub spec fn unmasked_channels_at(boards: [Board], time: Int) -> Int {
+  boards.sum(board => if board.role is :shield or has_left(board, time) {
+    0
+  } else {
+    board.channels - board.masks.count(mask => mask is some(from) and from <= time)
+  })
+}
+
 // An event that began at `time` couldn't be trusted, because a board was missing. Its span began
 // before the run, a shield hadn't started or had left within its margins, STOP cut a board off
-// before the span's end, or departures left too few detector channels.
+// before the span's end, or departures left too few detector channels. Or none could begin then,
+// because too few of them were unmasked.
 pub spec fn is_unwatched(boards: [Board], trigger: Trigger, time: Int) -> Bool {
   (first, last) = (time - trigger.lead, time + trigger.window + trigger.tail - 1)
-  first < 0 or any board in boards {
+  first < 0 or unmasked_channels_at(boards, time) < trigger.threshold or any board in boards {
     (board.role is :shield and (first < trigger.after or has_left(board, last + trigger.before)))
       or (has_left(board, last)
         and (board.is_cut_off or channels_at(boards, last) < trigger.threshold))
@@ -62,6 +71,33 @@ pub fn detector_channels(boards: [Board], time: Time) -> Int {
     is_present = board.is_active or time < board.reported
     if board.role is :detector and is_present { board.channels } else { 0 }
   })
+}
+
+fn unmasked_channels(boards: [Board], time: Time) -> Int {
+  claim result == unmasked_channels_at(boards, time)
+
+  boards.sum(board => {
+    is_present = board.is_active or time < board.reported
+    masked = board.masks.count(mask => mask is some(from) and from <= time)
+    if board.role is :detector and is_present { board.channels - masked } else { 0 }
+  })
+}
+
+// Returns the time from which too few detector channels are present and unmasked, or else the end
+// of time. They never come back, so it can bisect.
+pub fn start_of_shortage(boards: [Board], threshold: Int) -> Time {
+  claim every time in 0..end_of_time {
+    (time >= result) == (unmasked_channels_at(boards, time) < threshold)
+  }
+
+  if unmasked_channels(boards, end_of_time) >= threshold { return end_of_time }
+  var low: Time = 0, high: Time = end_of_time
+  while low < high {
+    middle = (low + high) / 2
+    if unmasked_channels(boards, middle) < threshold { high = middle } else { low = middle + 1 }
+  }
+
+  low
 }
 
 // The board has reported everything that could change an event that begins at `time`.

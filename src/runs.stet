@@ -4,6 +4,7 @@ part accounting, proofs/runs
 import server/store
 import ./boards {
   Board, channels_at, detector_channels, has_cleared, has_left, horizon, is_unwatched, max_boards,
+  start_of_shortage, unmasked_channels_at,
 }
 import ./coincidence {
   are_apart, begins_at, Event, fires_at, holdoff_end, in_span, in_window, is_candidate,
@@ -376,7 +377,7 @@ pub fn Run.settle(edit self, entries: [Entry], to: Time) -> List<Event> {
   @ledger.settle(@trigger, readout, to)
 }
 
-// Returns the spans that are blind because no board was there to report.
+// Returns the spans that are blind because no board was there to report, or too few channels were.
 fn Run.gaps(self) -> List<Span> {
   claim every time in 0..end_of_time {
     covers(result, time) == is_unwatched(@boards, @trigger, time)
@@ -402,9 +403,12 @@ fn Run.gaps(self) -> List<Span> {
     }
   }
 
+  gaps.push(Span { from: start_of_shortage(@boards, @trigger.threshold), to: end_of_time })
   prove every time in 0..end_of_time {
     is_unwatched(@boards, @trigger, time)
-      == (time < @trigger.lead or any board in @boards { @leaves_gap(board, time) })
+      == (time < @trigger.lead
+        or unmasked_channels_at(@boards, time) < @trigger.threshold
+        or any board in @boards { @leaves_gap(board, time) })
   } by {
     gaps_are_unwatched(self, time)
   }

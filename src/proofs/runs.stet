@@ -13,7 +13,9 @@ spec fn Run.leaves_gap(self, board: Board, time: Int) -> Bool {
 // Channels only go away, so there are too few from the moment that some board leaves.
 proof fn gaps_are_unwatched(run: Run, time: Int) {
   claim is_unwatched(run.boards, run.trigger, time)
-    == (time < run.trigger.lead or any board in run.boards { run.leaves_gap(board, time) })
+    == (time < run.trigger.lead
+      or unmasked_channels_at(run.boards, time) < run.trigger.threshold
+      or any board in run.boards { run.leaves_gap(board, time) })
 
   last = time + run.trigger.window + run.trigger.tail - 1
   prove every board in run.boards {
