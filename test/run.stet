@@ -154,10 +154,37 @@ fn try_largest_span() {
   })
 }
 
+// Every channel of the most boards is masked, after one board has sent the largest report. Just
+// its first pair of pulses is before the masks.
+fn try_most_masks() {
+  start_run(4, window: 5, board_count: max_boards)
+  pulses = List.filled_by(max_records, i => "PULSE {10 * (i / 2)} {i % 256} 1\n").join("")
+  report(4, 0, pulses, 10 * max_records)
+  _ = tasks.map_index(max_boards, board => with_client("operator", client => {
+    for channel in 0..256 {
+      ask(edit client, "MASK 4 {name_of(board)} {channel} 10", "OK")
+    }
+  }))
+
+  _ = tasks.map_index(max_boards - 1, board => report(4, board + 1, "", 10 * max_records))
+  with_client("operator", client => {
+    times = "TIME length=1000000 live=6 dead=999994 veto=0 blind=999990 holdoff=4"
+    check(final_times(edit client, 4), times)
+    masks = List.filled_by(256, channel => "{channel}@10").join(",")
+    boards = List.filled_by(max_boards, board => {
+      "BOARD {name_of(board)}:detector:256 left reported=1000000 masked={masks}"
+    })
+
+    status = list(edit client, "STATUS 4")
+    check(status[2], "CANDIDATES accepted=1 rejected=0")
+    check(status[3..].join("\n"), boards.join("\n"))
+  })
+}
+
 fn try_too_many_records() {
-  start_run(4, window: 5, board_count: 1)
+  start_run(5, window: 5, board_count: 1)
   with_client(name_of(0), client => {
-    ask(edit client, "STREAM 4", "OK 0")
+    ask(edit client, "STREAM 5", "OK 0")
     pulses = List.filled_by(max_records + 1, i => "PULSE {i} 0 1").join("\n")
     ask(edit client, pulses, "ERR large a report has too many records")
   })
@@ -206,6 +233,7 @@ fn main() {
   with_client("operator", client => read_many_events(edit client))
   try_largest_event()
   try_largest_span()
+  try_most_masks()
   try_too_many_records()
 
   // On Windows, :term is a kill.
