@@ -27,13 +27,14 @@ pub spec fn Run.needs(self, entry: Entry) -> Bool {
 // No later candidate begins before this time.
 pub spec fn Run.searches_from(self) -> Int { max(@ledger.length, @ledger.holdoff_until) }
 
-// The event is a coincidence in settled time, no later span can overlap its own, and no board that
-// it needed was missing.
+// The event is a coincidence in settled time, no later span can overlap its own, no board that it
+// needed was missing, and none of its pulses is masked.
 pub spec fn Run.stands_by(self, event: Event) -> Bool {
   event.time < @ledger.length
     and holdoff_end(@trigger, event.time) <= @searches_from()
     and is_coincidence(event, @trigger)
     and not is_unwatched(@boards, @trigger, event.time)
+    and every pulse in event.pulses { @has_reported(pulse) and not @masks(:pulse(pulse)) }
 }
 
 // `now` and `events` are what this run and its backlog come to, up to `now.length`.

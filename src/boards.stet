@@ -30,6 +30,39 @@ pub data Board {
 // Returns the time from which a channel's pulses are masked.
 pub fn Board.mask_of(self, channel: Int) -> Time? { try @masks.get(channel) }
 
+pub spec fn Board.has_masked(self, channel: Int, time: Int) -> Bool {
+  0 <= channel < @masks.size and @masks[channel] is some(from) and from <= time
+}
+
+// Counts the board's channels that are masked at a time.
+pub spec fn Board.masked_at(self, time: Int) -> Int {
+  claim 0 <= result <= @channels
+
+  range_list(0, @channels).count(channel => @has_masked(channel, time))
+}
+
+fn Board.count_masked(self, time: Time) -> Int {
+  claim result == @masked_at(time)
+
+  var count = 0
+  for channel in 0..min(@masks.size, @channels) {
+    invariant count == range_list(0, channel).count(done => @has_masked(done, time))
+
+    if @masks[channel] is some(from) and from <= time { count += 1 }
+  }
+
+  proof count_ends_with_masks(self, time, @channels)
+  count
+}
+
+proof fn count_ends_with_masks(board: Board, time: Int, size: Int) {
+  require size >= 0
+  claim range_list(0, size).count(channel => board.has_masked(channel, time))
+    == range_list(0, min(board.masks.size, size)).count(channel => board.has_masked(channel, time))
+
+  if size > board.masks.size { count_ends_with_masks(board, time, size - 1) }
+}
+
 pub spec fn has_left(board: Board, time: Int) -> Bool {
   not board.is_active and board.reported <= time
 }
@@ -46,7 +79,7 @@ pub spec fn unmasked_channels_at(boards: [Board], time: Int) -> Int {
   boards.sum(board => if board.role is :shield or has_left(board, time) {
     0
   } else {
-    board.channels - board.masks.count(mask => mask is some(from) and from <= time)
+    board.channels - board.masked_at(time)
   })
 }
 
@@ -78,8 +111,11 @@ fn unmasked_channels(boards: [Board], time: Time) -> Int {
 
   boards.sum(board => {
     is_present = board.is_active or time < board.reported
-    masked = board.masks.count(mask => mask is some(from) and from <= time)
-    if board.role is :detector and is_present { board.channels - masked } else { 0 }
+    if board.role is :detector and is_present {
+      board.channels - board.count_masked(time)
+    } else {
+      0
+    }
   })
 }
 
@@ -90,14 +126,36 @@ pub fn start_of_shortage(boards: [Board], threshold: Int) -> Time {
     (time >= result) == (unmasked_channels_at(boards, time) < threshold)
   }
 
+  proof channels_never_return(boards, end_of_time)
   if unmasked_channels(boards, end_of_time) >= threshold { return end_of_time }
   var low: Time = 0, high: Time = end_of_time
   while low < high {
+    invariant low <= high and every time in 0..end_of_time {
+      is_short = unmasked_channels_at(boards, time) < threshold
+      (if time < low { not is_short }) and (if time >= high { is_short })
+    }
+
     middle = (low + high) / 2
+    proof channels_never_return(boards, middle)
     if unmasked_channels(boards, middle) < threshold { high = middle } else { low = middle + 1 }
   }
 
   low
+}
+
+proof fn channels_never_return(boards: [Board], now: Int) {
+  claim every time: Int {
+    (then, current) = (unmasked_channels_at(boards, time), unmasked_channels_at(boards, now))
+    if time <= now { then >= current } else { then <= current }
+  } by {
+    prove every board in boards {
+      if time <= now {
+        board.masked_at(time) <= board.masked_at(now)
+      } else {
+        board.masked_at(time) >= board.masked_at(now)
+      }
+    }
+  }
 }
 
 // The board has reported everything that could change an event that begins at `time`.

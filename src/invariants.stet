@@ -15,7 +15,7 @@ pub spec fn State.is_valid(self) -> Bool {
     and @backlog.starts_at(@backlog_start())
     and (every entry: Entry {
       if @backlog.count_of(entry) > 0 {
-        @runs.row(latest) is some(run) and run.has_heard_past(entry.time()) and run.needs(entry)
+        @runs.row(latest) is some(run) and run.has_heard(entry) and run.needs(entry)
       }
     })
     and @keeps_events_apart()
@@ -56,14 +56,14 @@ spec fn State.backlog_start(self) -> Int {
 
 pub proof fn new_state_is_valid() { claim State {}.is_valid() }
 
-// No event of the run begins at `time`, and none ever will. Either the time was settled without
-// one, or a span that rules it out is in the ledger or the backlog.
-pub spec fn State.is_barred(self, number: Int, time: Time) -> Bool {
+// No event of the run begins at `time`, and none ever will, unless `cause` is masked. Either the
+// time was settled without one, or it's dead in the ledger, or the cause is in the backlog.
+pub spec fn State.is_barred(self, number: Int, cause: Entry, time: Time) -> Bool {
+  if @runs.row(number) is some(run) and run.masks(cause) { return true }
   ledger = @ledger_of(number)
   if time < ledger.length { return not @has_event_at(number, time) }
   time < max(ledger.veto_until, ledger.blind_until)
-    or (number == @latest_run()
-      and any entry: Entry { @backlog.count_of(entry) > 0 and entry.rules_out(time) })
+    or (number == @latest_run() and @backlog.count_of(cause) > 0 and cause.rules_out(time))
 }
 
 spec fn State.has_event_at(self, number: Int, time: Int) -> Bool {
@@ -76,17 +76,22 @@ spec fn State.keeps_barred(self, was: State) -> Bool {
   opaque
 
   every number: Int {
-    every time in 0..end_of_time {
-      if was.is_barred(number, time) { @is_barred(number, time) }
+    every cause: Entry {
+      every time in 0..end_of_time {
+        if was.is_barred(number, cause, time) { @is_barred(number, cause, time) }
+      }
     }
   }
 }
 
 // `State.report` bars the times near a shield pulse or a busy period, and `State.rules` says that
 // every change leaves them barred. This is the last link.
-pub proof fn no_event_is_barred(state: State, number: Int, id: Int) {
+pub proof fn no_event_is_barred(state: State, number: Int, id: Int, cause: Entry) {
   require state.is_valid()
-  claim if state.events.row((number, id)) is some(event) { not state.is_barred(number, event.time) }
+  claim if state.events.row((number, id)) is some(event)
+      and state.is_barred(number, cause, event.time) {
+    state.runs.row(number) is some(run) and run.masks(cause)
+  }
 }
 
 // The run differs from how it was only in that some of its boards have left or been cut off.

@@ -48,12 +48,11 @@ pub fn keeps_departures(was: Run, now: Run) -> Bool {
 }
 
 pub fn keeps_masks(was: Run, now: Run) -> Bool {
-  all_boards(
-    was,
-    now,
-    (a, b) => a.masks.size <= b.masks.size
-      and every at, mask in a.masks { mask is none or b.masks[at] == mask },
-  )
+  now.boards.size == was.boards.size and every at in 0..was.boards.size {
+    (a, b) = (was.boards[at].masks, now.boards[at].masks)
+    a.size <= b.size
+      and every channel in 0..a.size { a[channel] is none or b[channel] == a[channel] }
+  }
 }
 
 // One board of this name has reported `from..to`. No other has reported, and none has left.
@@ -65,6 +64,21 @@ pub spec fn only_moves_on(was: Run, now: Run, name: Str, from: Int, to: Int) -> 
       and now.boards[moved].is_active
       and every at, board in was.boards { at == moved or now.boards[at] == board }
   }
+}
+
+// One board of this name has that channel masked from `from`, and nothing else has changed.
+pub spec fn only_masks(was: Run, now: Run, name: Str, channel: Int, from: Int) -> Bool {
+  now.trigger == was.trigger
+    and now.ledger == was.ledger
+    and now.boards.size == was.boards.size
+    and any masked in 0..was.boards.size {
+      (a, b) = (was.boards[masked], now.boards[masked])
+      a.name == name
+        and b == Board { ..a, masks: b.masks }
+        and (b.mask_of(channel) is some(time) and time == from)
+        and (every other in 0..256 { other == channel or b.mask_of(other) == a.mask_of(other) })
+        and every at, board in was.boards { at == masked or now.boards[at] == board }
+    }
 }
 
 // Every board has left, and all that they reported is settled.

@@ -29,6 +29,21 @@ pub fn Entry.time(self) -> Int {
 
 // The entry stands for a pulse that one of these boards has masked.
 pub fn Entry.is_masked(self, boards: [Board], trigger: Trigger) -> Bool {
+  claim result == @is_masked_by(boards, trigger)
+
+  match self {
+    :pulse(pulse) => mask_of(boards, pulse.channel) is some(from) and pulse.time >= from
+    :shield(span, channel) =>
+      mask_of(boards, channel) is some(from) and span.to >= vetoed_by(trigger, from).to
+    :veto(_) | :blind(_) => false
+  }
+}
+
+fn mask_of(boards: [Board], channel: Channel) -> Time? {
+  boards.get(channel.board)?.mask_of(channel.number)
+}
+
+pub spec fn Entry.is_masked_by(self, boards: [Board], trigger: Trigger) -> Bool {
   match self {
     :pulse(pulse) => is_masked_at(boards, pulse.channel, pulse.time)
     :shield(span, channel) =>
@@ -37,8 +52,8 @@ pub fn Entry.is_masked(self, boards: [Board], trigger: Trigger) -> Bool {
   }
 }
 
-fn is_masked_at(boards: [Board], channel: Channel, time: Int) -> Bool {
-  boards.get(channel.board)?.mask_of(channel.number) is some(from) and from <= time
+spec fn is_masked_at(boards: [Board], channel: Channel, time: Int) -> Bool {
+  channel.board < boards.size and boards[channel.board].has_masked(channel.number, time)
 }
 
 pub spec fn pulses_in(entries: [Entry]) -> [Pulse] {
@@ -89,6 +104,15 @@ pub spec fn Record.entry(self, trigger: Trigger, role: Role, position: u8) -> En
       :shield(vetoed_by(trigger, time), Channel { board: position, number })
     (:busy(from, to), _) => :blind(blinded_by(trigger, role, from, to))
   }
+}
+
+// A record is masked just if it's a pulse at or after the time of its own channel's mask.
+pub proof fn masks_are_exact(record: Record, boards: [Board], trigger: Trigger, position: u8) {
+  require position < boards.size
+
+  spec board = boards[position]
+  claim record.entry(trigger, board.role, position).is_masked_by(boards, trigger)
+    == (record is :pulse(time, channel, _) and board.has_masked(channel, time))
 }
 
 // It covers at most an hour. Every record is within that time, and on one of the board's channels.

@@ -71,8 +71,14 @@ pub fn Run.resume_time(self, name: Str) -> Time {
   board.reported
 }
 
-pub spec fn Run.has_heard_past(self, time: Int) -> Bool {
-  any board in @boards { time < board.reported }
+// Some board has reported past the entry. For a detector pulse, its own board has.
+pub spec fn Run.has_heard(self, entry: Entry) -> Bool {
+  (any board in @boards { entry.time() < board.reported })
+    and if entry is :pulse(pulse) { @has_reported(pulse) }
+}
+
+pub spec fn Run.has_reported(self, pulse: Pulse) -> Bool {
+  pulse.channel.board < @boards.size and pulse.time < @boards[pulse.channel.board].reported
 }
 
 // The entries that a board's report stands for.
@@ -82,10 +88,15 @@ pub spec fn Run.entries_for(self, name: Str, report: Report) -> [Entry] {
   report.records.map(record => record.entry(@trigger, @boards[position].role, number))
 }
 
-// One of a report's shield pulses or busy periods means that no event may begin at `time`.
-pub spec fn Run.is_ruled_out_by(self, name: Str, report: Report, time: Int) -> Bool {
+// `cause` is the entry for one of a report's shield pulses or busy periods, which means that no
+// event may begin at `time` unless it's masked.
+pub spec fn Run.is_ruled_out_by(self, name: Str, report: Report, cause: Entry, time: Int) -> Bool {
   position = @boards.find_where(board => board.name == name) else return false
-  any record in report.records { record.rules_out(@trigger, @boards[position].role, time) }
+  number = u8.of(position) else return false
+  role = @boards[position].role
+  any record in report.records {
+    record.rules_out(@trigger, role, time) and cause == record.entry(@trigger, role, number)
+  }
 }
 
 // Moves a board on to the end of its report, and returns the entries to keep until they're settled.
@@ -101,9 +112,9 @@ pub fn Run.accept(edit self, name: Str, report: Report) -> List<Entry> {
     and @ledger.rejected == old @ledger.rejected
     and @ledger.holdoff_until == old @ledger.holdoff_until
 
-  // Each record becomes an entry. It's returned, unless it's a span that has begun, which the
-  // ledger remembers instead.
-  spec all = (old self).entries_for(name, report)
+  // Each record that isn't masked becomes an entry. It's returned, unless it's a span that has
+  // begun, which the ledger remembers instead.
+  spec all = (old self).unmasked((old self).entries_for(name, report))
   claim if succeeds {
     result == all.filter(entry => entry.time() >= @ledger.length)
   }
@@ -126,20 +137,24 @@ pub fn Run.accept(edit self, name: Str, report: Report) -> List<Entry> {
   }
 
   claim if succeeds {
-    every entry in result { @has_heard_past(entry.time()) }
+    every entry in result { @has_heard(entry) }
   }
 
   // A shield pulse or a busy period never comes too late for a time that it rules out, and is
   // never lost.
   claim if succeeds {
-    every time: Time {
-      if (old self).is_ruled_out_by(name, report, time) {
-        time >= @ledger.length
-          and (time < max(@ledger.veto_until, @ledger.blind_until)
-            or any entry in result { entry.rules_out(time) })
+    every cause: Entry {
+      every time: Time {
+        if (old self).is_ruled_out_by(name, report, cause, time) and not (old self).masks(cause) {
+          time >= @ledger.length
+            and (time < max(@ledger.veto_until, @ledger.blind_until)
+              or (result.has(cause) and cause.rules_out(time)))
+        }
       }
     }
   }
+
+  claim every at, board in old @boards { @boards[at].masks == board.masks }
 
   // An active board's next report is accepted, if it's valid and within the quota.
   claim if (old @boards).find_where(board => board.name == name) is some(at) {
@@ -172,6 +187,19 @@ pub fn Run.accept(edit self, name: Str, report: Report) -> List<Entry> {
   position = @find_board(name)
   var entries = report.entries(@trigger, @boards[position], u8(position))
   prove entries == @entries_for(name, report)
+  prove every entry in entries {
+    entry.time() < report.to and if entry is :pulse(pulse) { pulse.channel.board == position }
+  }
+
+  prove every cause: Entry {
+    every time: Time {
+      if @is_ruled_out_by(name, report, cause, time) {
+        entries.has(cause) and cause.rules_out(time) and time >= @ledger.length
+      }
+    }
+  }
+
+  @drop_masked(edit entries)
 
   var board = copy @boards[position]  // A refused report leaves the quota as it was.
   (slot_length, share) = (@trigger.span_length(), density.max_per_slot / @boards.size)
@@ -184,7 +212,6 @@ pub fn Run.accept(edit self, name: Str, report: Report) -> List<Entry> {
   board.named_from = board.named_from else report.from
   @boards[position] = board
 
-  @drop_masked(edit entries)
   begun = entries.filter(entry => entry.time() < @ledger.length)
   prove every time: Int {
     reaches(vetoes_in(begun), @ledger.length, time)
@@ -200,8 +227,49 @@ pub fn Run.accept(edit self, name: Str, report: Report) -> List<Entry> {
 
 // ## Masks
 
+pub spec fn Run.masks(self, entry: Entry) -> Bool { entry.is_masked_by(@boards, @trigger) }
+
+pub spec fn Run.unmasked(self, entries: [Entry]) -> [Entry] {
+  claim every entry: Entry {
+    result.count_of(entry) == if @masks(entry) { 0 } else { entries.count_of(entry) }
+  } by {
+    count_unmasked(self, entries, entry)
+  }
+
+  entries.filter(entry => not @masks(entry))
+}
+
+// Nothing that a board saw at or after `from` has any bearing on settled time.
+spec fn Run.is_past_settled(self, board: Board, from: Time) -> Bool {
+  @ledger.length == 0
+    or has_cleared(Board { ..board, reported: from }, @trigger, @ledger.length - 1)
+}
+
 // Masks a channel's pulses at or after `from`.
 pub fn Run.mask(edit self, name: Str, channel: Int, from: Time) {
+  claim if succeeds { progress.only_masks(old self, self, name, channel, from) }
+  claim if fails or progress.has_ended(old self) { identical(self, old self) }
+  claim progress.keeps_masks(old self, self)
+
+  // No settled time could depend on a pulse that it newly masks.
+  claim every at, board in old @boards {
+    if @boards[at].masks != board.masks { from >= board.reported or @is_past_settled(board, from) }
+  }
+
+  // A repeat is accepted. So is a new mask that's in time, unless a shield's vetoes can no longer
+  // be told apart.
+  claim if (old @boards).find_where(board => board.name == name) is some(at) {
+    board = (old @boards)[at]
+    knows_channels = board.role is :detector or (board.named_from == some(0) and @ledger.length > 0)
+    is_in_time = not progress.has_ended(old self)
+      and (from >= board.reported or (knows_channels and @is_past_settled(board, from)))
+    if 0 <= channel < board.channels
+        and (board.mask_of(channel) == some(from)
+          or (board.mask_of(channel) is none and is_in_time)) {
+      succeeds
+    }
+  }
+
   position = @find_board(name)
   board = @boards[position]
   if not 0 <= channel < board.channels { fail Rejection.channel }
@@ -231,6 +299,8 @@ fn Run.is_too_late(self, board: Board, from: Time) -> Bool {
 }
 
 pub fn Run.drop_masked(self, edit entries: List<Entry>) {
+  claim entries == @unmasked(old entries)
+
   entries.retain(entry => not entry.is_masked(@boards, @trigger))
 }
 
@@ -318,11 +388,16 @@ pub fn Run.earliest_needed(self) -> Int {
 
 // Settles the time up to `to`, and returns the events that were accepted in it. `entries` has to
 // have all that's unsettled, up to a window and a tail after `to`, and the pulses of the lead
-// before it.
+// before it, but none that's masked.
 pub fn Run.settle(edit self, entries: [Entry], to: Time) -> List<Event> {
   proved require @ledger.length < to <= @horizon()
   claim @ledger.length == to
   claim every event in result { is_coincidence(event, @trigger) }
+
+  // An event's pulses all come from the entries.
+  claim every event in result {
+    every pulse in event.pulses { entries.has(:pulse(pulse)) }
+  }
 
   // An event is only final once every active board has reported past it.
   claim every event in result {

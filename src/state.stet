@@ -204,17 +204,20 @@ pub fn State.report(edit self, number: Int, board: Str, report: Report) {
       and progress.only_moves_on(was, now, board, report.from, report.to)
   }
 
-  // From now on, no event can begin near one of its shield pulses or busy periods.
+  // From now on, no event can begin near one of its busy periods or unmasked shield pulses.
   claim if (old self).is_valid() and succeeds and (old @runs).row(number) is some(run) {
-    every time: Time {
-      if run.is_ruled_out_by(board, report, time) { @is_barred(number, time) }
+    every cause: Entry {
+      every time: Time {
+        if run.is_ruled_out_by(board, report, cause, time) { @is_barred(number, cause, time) }
+      }
     }
   }
 
-  // The backlog gains the report's entries, each once, apart from spans that have already begun.
+  // The backlog gains the report's entries, each once, apart from masked ones and spans that have
+  // already begun.
   claim if (old self).is_valid() and succeeds {
     number == @latest_run() and (old @runs).row(number) is some(run) and every entry: Entry {
-      added = if entry.time() < run.ledger.length {
+      added = if entry.time() < run.ledger.length or run.masks(entry) {
         0
       } else {
         run.entries_for(board, report).count_of(entry)
@@ -232,7 +235,21 @@ pub fn State.report(edit self, number: Int, board: Str, report: Report) {
 }
 
 pub fn State.mask(edit self, number: Int, board: Str, channel: Int, from: Time) {
+  claim if (old self).is_valid() and succeeds { @is_valid() and @keeps_barred(old self) }
+  claim if fails { identical(self, old self) }
+
+  // The stored run has that mask, and nothing else changes.
+  claim identical(self, State { ..old self, runs: @runs })
+  claim if succeeds {
+    (old @runs).row(number) is some(was)
+      and @runs.row(number) is some(now)
+      and progress.only_masks(was, now, board, channel, from)
+  }
+
   if not @runs.update(number, run => run.mask(board, channel, from)) { fail Rejection.missing }
+  proof if (old @runs).row(number) is some(was) and @runs.row(number) is some(now) {
+    runs.events_still_stand(was, now)
+  }
 }
 
 pub fn State.can_settle(self) -> Bool { @runs.get(@latest_run())?.can_settle() else false }
@@ -269,13 +286,13 @@ pub fn State.settle_batch(edit self, batch_size: Int = usual_batch_size) {
   claim if (old self).is_valid() { @is_valid() }
   claim if (old self).is_valid() { @keeps_barred(old self) }
 
-  // It settles some time if it can, and exactly as the whole backlog says.
+  // It settles some time if it can, and exactly as the backlog's unmasked entries say.
   claim if (old self).is_valid()
       and (old @runs).row(@latest_run()) is some(was)
       and was.can_settle() {
     now = @ledger_of(@latest_run())
     now.length > was.ledger.length and any events: List<Event> {
-      was.settles_to((old @backlog).entries(), now, events)
+      was.settles_to(was.unmasked((old @backlog).entries()), now, events)
         and @adds_events(old self, @latest_run(), was.ledger.accepted + 1, events)
     }
   }
@@ -284,10 +301,13 @@ pub fn State.settle_batch(edit self, batch_size: Int = usual_batch_size) {
   claim every number: Int { @runs.row(number)?.boards == (old @runs).row(number)?.boards }
 
   // The backlog loses just the entries that are now settled, and that no later lead can reach.
+  // It may lose masked ones too.
   claim if (old self).is_valid() {
     every entry: Entry {
       is_needed = @runs.row(@latest_run()) is some(now) and now.needs(entry)
-      @backlog.count_of(entry) == if is_needed { (old @backlog).count_of(entry) } else { 0 }
+      kept = if is_needed { (old @backlog).count_of(entry) } else { 0 }
+      is_masked = @runs.row(@latest_run()) is some(now) and now.masks(entry)
+      @backlog.count_of(entry) == kept or (is_masked and @backlog.count_of(entry) < kept)
     }
   }
 
@@ -300,18 +320,23 @@ pub fn State.settle_batch(edit self, batch_size: Int = usual_batch_size) {
   var entries = @backlog.take_entries(from, to + reach)
   proof if (old self).is_valid() { backlog.nothing_is_earlier(@backlog, to + reach) }
   run.drop_masked(edit entries)  // They may have been reported before their MASK.
+  proof if (old self).is_valid() {
+    prove every entry in entries { run.has_heard(entry) and not run.masks(entry) }
+  }
+
   first_id = run.ledger.accepted + 1
   spec was = run
   events = run.settle(entries, to)
   spec accepted = events
   proof runs.events_still_stand(was, run)
-  prove every event in events { run.stands_by(event) }
+  spec all = was.unmasked((old @backlog).entries())
   proof if (old self).is_valid() {
+    prove every event in events { run.stands_by(event) }
     prove every entry: Entry {
-      if entry.time() < to + reach { entries.count_of(entry) == (old @backlog).count_of(entry) }
+      if entry.time() < to + reach { entries.count_of(entry) == all.count_of(entry) }
     }
 
-    runs.later_entries_are_ignored(was, entries, (old @backlog).entries(), run.ledger, events)
+    runs.later_entries_are_ignored(was, entries, all, run.ledger, events)
   }
 
   @save_events(number, first_id, events)
@@ -322,8 +347,9 @@ pub fn State.settle_batch(edit self, batch_size: Int = usual_batch_size) {
   @runs.put(number, run)
   prove @adds_events(old self, number, first_id, accepted)
   proof if (old self).is_valid() {
-    prove was.settles_to((old @backlog).entries(), @ledger_of(number), accepted)
+    prove was.settles_to(all, @ledger_of(number), accepted)
     settling_keeps_barred(old self, self, was, accepted)
+    settling_keeps_events_apart(old self, self, was, accepted)
   }
 }
 

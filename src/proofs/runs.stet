@@ -122,6 +122,13 @@ pub proof fn later_entries_are_ignored(
   }
 }
 
+proof fn count_unmasked(run: Run, entries: [Entry], entry: Entry) {
+  claim entries.filter(other => not run.masks(other)).count_of(entry)
+    == if run.masks(entry) { 0 } else { entries.count_of(entry) }
+
+  if entries.size > 0 { count_unmasked(run, entries[..entries.size - 1], entry) }
+}
+
 proof fn count_pulses(entries: [Entry], pulse: Pulse) {
   claim pulses_in(entries).count_of(pulse) == entries.count_of(:pulse(pulse))
 
@@ -144,6 +151,7 @@ proof fn same_spans(a: [Entry], b: [Entry], to: Int) {
 }
 
 // A board that's active has reported past every settled event, so its leaving can't spoil one.
+// Nor can a mask that begins after them all, or after all that its board has reported.
 pub proof fn events_still_stand(was: Run, now: Run) {
   require now.trigger == was.trigger
     and now.ledger.length >= was.ledger.length
@@ -154,7 +162,19 @@ pub proof fn events_still_stand(was: Run, now: Run) {
     later.role == board.role
       and later.channels == board.channels
       and later.reported >= board.reported
-      and (board.is_active or later == board)
+      and (board.is_active or later == Board { ..board, masks: later.masks })
+  }
+
+  require every at, board in was.boards {
+    every channel in 0..256 {
+      every time in 0..min(
+        board.reported,
+        was.ledger.length - 1 + was.trigger.window + was.trigger.tail,
+      ) {
+        was.ledger.length == 0
+          or now.boards[at].has_masked(channel, time) == board.has_masked(channel, time)
+      }
+    }
   }
 
   claim every event: Event {
@@ -165,5 +185,15 @@ pub proof fn events_still_stand(was: Run, now: Run) {
       has_left(now.boards[at], event.time + was.trigger.window + was.trigger.tail - 1)
         == has_left(board, event.time + was.trigger.window + was.trigger.tail - 1)
     }
+
+    // The same channels were present and unmasked at its start.
+    prove every at, board in was.boards {
+      has_left(now.boards[at], event.time) == has_left(board, event.time)
+        and (has_left(board, event.time)
+          or now.boards[at].masked_at(event.time) == board.masked_at(event.time))
+    }
+
+    prove unmasked_channels_at(now.boards, event.time)
+      == unmasked_channels_at(was.boards, event.time)
   }
 }

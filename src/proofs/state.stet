@@ -3,35 +3,66 @@ part of state
 
 proof fn settling_keeps_barred(before: State, after: State, run: Run, events: [Event]) {
   spec latest = before.latest_run()
-  spec (all, now) = (before.backlog.entries(), after.ledger_of(latest))
+  spec (all, now) = (run.unmasked(before.backlog.entries()), after.ledger_of(latest))
 
   require before.is_valid() and before.runs.row(latest) == some(run)
   require after.latest_run() == latest and after.runs.differs_only_at(before.runs, latest)
+  require after.runs.row(latest) is some(later)
+    and later.boards == run.boards
+    and later.trigger == run.trigger
   require run.ledger.length < now.length and run.settles_to(all, now, events)
   require after.adds_events(before, latest, run.ledger.accepted + 1, events)
   require every entry: Entry {
-    if entry.time() >= now.length {
+    if entry.time() >= now.length and not run.masks(entry) {
       after.backlog.count_of(entry) == before.backlog.count_of(entry)
     }
   }
 
   claim after.keeps_barred(before)
 
-  prove every time in run.ledger.length..end_of_time {
-    if before.is_barred(latest, time) { after.is_barred(latest, time) }
+  prove every cause: Entry {
+    every time in run.ledger.length..end_of_time {
+      if before.is_barred(latest, cause, time) { after.is_barred(latest, cause, time) }
+    }
   } by {
-    prove every entry: Entry {
-      if before.backlog.count_of(entry) > 0 and entry.rules_out(time) {
-        if time < now.length { not run.is_live(all, time) } else { after.is_barred(latest, time) }
-      }
-    } by {
-      prove match entry {
+    if before.backlog.count_of(cause) > 0 and cause.rules_out(time) and not run.masks(cause) {
+      prove all.has(cause)
+      prove match cause {
         :pulse(_) => false
         :veto(span) | :shield(span, _) => reports.vetoes_in(all).has(span)
         :blind(span) => reports.blinds_in(all).has(span)
       }
+
+      prove if time < now.length {
+        not run.is_live(all, time)
+      } else {
+        after.is_barred(latest, cause, time)
+      }
     }
 
     if time < now.length { prove run.finds_events(all, now, events) }
+  }
+}
+
+// A step's events come after the holdoff of each one that's stored.
+proof fn settling_keeps_events_apart(before: State, after: State, was: Run, events: [Event]) {
+  spec latest = before.latest_run()
+
+  require before.is_valid() and before.runs.row(latest) == some(was)
+  require after.runs.differs_only_at(before.runs, latest)
+  require after.runs.row(latest) is some(now) and now.trigger == was.trigger
+  require after.adds_events(before, latest, was.ledger.accepted + 1, events)
+  require coincidence.are_apart(events, was.trigger)
+  require every j in 0..events.size {
+    was.searches_from() <= events[j].time and every i in 0..j { events[i].time < events[j].time }
+  }
+
+  claim after.keeps_events_apart()
+
+  prove before.keeps_events_apart()
+  prove every id: Int {
+    if before.events.row((latest, id)) is some(event) {
+      holdoff_end(was.trigger, event.time) <= was.searches_from()
+    }
   }
 }
