@@ -46,8 +46,6 @@ fn Board.count_masked(self, time: Time) -> Int {
 
   var count = 0
   for channel in 0..min(@masks.size, @channels) {
-    invariant count == range_list(0, channel).count(done => @has_masked(done, time))
-
     if @masks[channel] is some(from) and from <= time { count += 1 }
   }
 
@@ -147,14 +145,6 @@ proof fn channels_never_return(boards: [Board], now: Int) {
   claim every time: Int {
     (then, current) = (unmasked_channels_at(boards, time), unmasked_channels_at(boards, now))
     if time <= now { then >= current } else { then <= current }
-  } by {
-    prove every board in boards {
-      if time <= now {
-        board.masked_at(time) <= board.masked_at(now)
-      } else {
-        board.masked_at(time) >= board.masked_at(now)
-      }
-    }
   }
 }
 

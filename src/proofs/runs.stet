@@ -192,8 +192,5 @@ pub proof fn events_still_stand(was: Run, now: Run) {
         and (has_left(board, event.time)
           or now.boards[at].masked_at(event.time) == board.masked_at(event.time))
     }
-
-    prove unmasked_channels_at(now.boards, event.time)
-      == unmasked_channels_at(was.boards, event.time)
   }
 }

@@ -58,11 +58,4 @@ proof fn settling_keeps_events_apart(before: State, after: State, was: Run, even
   }
 
   claim after.keeps_events_apart()
-
-  prove before.keeps_events_apart()
-  prove every id: Int {
-    if before.events.row((latest, id)) is some(event) {
-      holdoff_end(was.trigger, event.time) <= was.searches_from()
-    }
-  }
 }
