@@ -50,6 +50,8 @@ counts under the first that applies:
 | `blind` | begins before the run, or overlaps a detector board's busy period, or a time when too few detector channels remain. Or it comes within those margins of a time when a shield board was busy, had left or hadn't started |
 | `holdoff` | overlaps an earlier candidate's span |
 
+A nanosecond is also `blind` if masks leave too few detector channels for a candidate to begin then.
+
 A time is *settled*, and final, once every active detector board has reported `window + tail` past
 it, and every active shield board `window + tail + before`. The lead adds no wait. A run's `length`
 is what's settled so far. It ends when no board is active, at the furthest time that any reported.
@@ -85,6 +87,40 @@ tail, and isn't a second candidate. That ends with:
 A longer span costs live time. The first 30 ns and the last 109 ns are blind, since their spans
 don't fit in the run, and the 139 ns after the event are holdoff.
 
+## Masking a hot channel
+A tube that goes hot makes false events, or in the shield, dead time. `MASK run board channel time`
+masks that channel's pulses at or after `time`, and keeps the board's other channels. A masked pulse
+opens no window, doesn't count towards `threshold`, is listed in no event and vetoes nothing. To go
+on from the example above:
+
+    say 'AUTH change-me-operator' \
+      'START window=10 threshold=2 before=20 after=50 tpc:detector:8' 'MASK 3 tpc 1 500'
+    say 'AUTH change-me-board-tpc' 'STREAM 3' \
+      'PULSE 200 1 3' 'PULSE 205 4 4' 'PULSE 500 1 5' 'PULSE 505 4 6' 'UPTO 1009'
+    say 'STATUS' 'EVENTS 3'
+
+The pulse at 500 is masked, so that ends with:
+
+    OK 4
+    RUN 3 running window=10 threshold=2 before=20 after=50
+    TIME length=1000 live=991 dead=9 veto=0 blind=0 holdoff=9
+    CANDIDATES accepted=1 rejected=0
+    BOARD tpc:detector:8 active reported=1009 masked=1@500
+    OK 1
+    EVENT 1 200 tpc:1:200:3 tpc:4:205:4
+
+The board needn't know. Its reports are checked, held to the limits and confirmed as before, masked
+pulses included, and its busy periods still count. A mask can't be moved or lifted. It lasts to the
+end of its run, through crashes, and the next run starts with none. Once fewer than `threshold`
+detector channels are present and unmasked, no event can begin, so the rest of the run is blind.
+
+**A mask can't reach into settled time,** which is final. It does cover pulses that are still
+waiting for a slower board. Once anything is settled, `time` has to be at least
+`length + window + tail - 1`, and for a shield `before` more, or else no earlier than the board's
+`reported`. Otherwise MASK gets `ERR late` and changes nothing, as it does in a run that has ended.
+So while the boards are streaming, choose a time a little ahead of what STATUS shows. NOTES.md has
+two rarer cases in which a shield's mask is late.
+
 ## The protocol
 A request is a line of words. The reply is `OK …`, or `ERR name reason` (src/rejection.stet lists
 them). A listing is `OK n` followed by n lines. A write is confirmed only once it's on disk.
@@ -92,10 +128,11 @@ them). A listing is `OK n` followed by n lines. A write is confirmed only once i
 | Who | Request | Reply |
 |-|-|-|
 | anyone | `AUTH token` | `OK name` |
-| anyone | `STATUS [run]` | a listing as above, for the latest run by default. It shows `lead` and `tail` if either is above 0 |
+| anyone | `STATUS [run]` | a listing as above, for the latest run by default. It shows `lead` and `tail` if either is above 0, and a board's masks in order of channel, as in `masked=1@500,3@900` |
 | anyone | `EVENTS run [after]` | a page of the events numbered above `after`, each as `EVENT number time board:channel:time:charge…`. Ask again from its last number, until it's empty |
 | operator | `START window=N threshold=N before=N after=N [lead=N] [tail=N] name:role:channels…` | `OK run`. The settings come in that order, and a role is `detector` or `shield` |
 | operator | `DROP run board` | `OK`. The run stops waiting for that board |
+| operator | `MASK run board channel time` | `OK`, also if it's repeated. Another time for that channel gets `ERR masked`, and a time that's too early `ERR late` |
 | operator | `STOP run` | `OK`. It cuts off every active board, so time that any of them hasn't reported is dead. To keep what a slow board has yet to send, let it `LEAVE` instead |
 | board | `STREAM run` | `OK time`, which is where the board has to resume |
 
@@ -132,9 +169,10 @@ own clock plays no part, so a recorded run can be replayed at full speed.
 - Every event has pulses from at least `threshold` different channels within its window, so one
   channel never makes an event alone, whatever is in its lead or its tail.
 - No event has a pulse from outside its span, and no pulse is in two events.
-- No event is near a shield pulse or a busy period from any confirmed report of its run, by the
-  table above. Nor does one begin in time that's blind for a missing board, whoever leaves later,
-  or have a span that begins before the run.
+- No event has a masked pulse, whenever its mask was confirmed.
+- No event is near an unmasked shield pulse or a busy period from any confirmed report of its run,
+  by the table above. Nor does one begin in time that's blind for a missing board, whoever leaves
+  later, or have a span that begins before the run.
 - Every board that STOP cut off had reported all of each event's span, and a run has no more live
   time than any such board had reported whole spans for.
 - Only the latest run can be open, and a run begins with nothing left over from the last.
@@ -146,6 +184,7 @@ refused.
 - A run is never removed, and keeps its trigger and its boards. Its length, its totals and each
   board's reported time never go back.
 - No board moves on by more than an hour.
+- A mask is never moved or lifted.
 - A board that has left stays out, and a run that has ended never changes.
 
 **Of each report:**
@@ -158,15 +197,23 @@ refused.
   failed write on the same connection.
 - It's only confirmed after the store has taken it. That moves its own board on to the report's
   end, and neither moves nor drops any other.
-- Each record joins the backlog once, and stays there until its time is settled. A detector pulse
-  stays for another `lead`, unless the run ends first. Dead time that has already begun goes
-  straight to the ledger.
+- Each record joins the backlog once, and stays there until its time is settled, unless it's a
+  masked pulse. A detector pulse stays for another `lead`, unless the run ends first. Dead time that
+  has already begun goes straight to the ledger.
+
+**Of masking a channel:**
+- It sets that one mask, and one that's refused changes nothing.
+- A record is masked exactly if it's a pulse on that channel at or after the mask's time.
+- A new mask never covers a reported pulse that's in a settled time's span, or a shield's margin.
+- A repeat is accepted. Until the run ends, so is a new mask from the board's reported time or
+  later, or on a detector board, from any time that's past every settled span.
 
 **Of stopping a run:** it cuts off just the boards that are active. A time becomes blind exactly if
 one of them hadn't reported all of its span, or a shield board its margin too. Nothing that's
 settled changes.
 
-**Of each step that settles time,** given the whole backlog and the dead time that has begun:
+**Of each step that settles time,** given the backlog without its masked pulses, and the dead time
+that has begun:
 - `live`, `veto`, `blind` and `holdoff` each grow by exactly the nanoseconds that the table gives
   them, so overlapping vetoes count once.
 - The new events are exactly the coincidences that begin in live time, each with every pulse that
@@ -184,8 +231,11 @@ only this server wrote, which nothing checks as it runs. These are only tested:
 - That the steps add up to the same result for a whole run, however the boards lag, split their
   reports or are dropped, so that an event has every pulse that was reported in its span. Random
   runs are compared with a plain model, including ones with a lead or a tail, ones with DROP and
-  STOP, ones that fill many chunks of the backlog, and ones through the real protocol with crashes.
-- That STOP, DROP and LEAVE each make the change that they name.
+  STOP, ones with masks, ones that fill many chunks of the backlog, and ones through the real
+  protocol with crashes.
+- That a masked shield pulse leaves no dead time behind, and just when a shield's mask can reach
+  back into what it has reported.
+- That STOP, DROP, LEAVE and MASK each make the change that they name.
 - Parsing lines, checking tokens, writing STATUS and EVENTS, paging, and the order of an event's
   pulses.
 - That a report over the quota is refused, and that a long or crowded backlog gets settled in the
