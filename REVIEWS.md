@@ -1,0 +1,43 @@
+# Reviews
+
+## 2027-01-08, at e79ea98
+**I found no bug.** All of this was tried on the built server, over sockets:
+- About 22,000 random runs agreed with a new model, written for this review. They had ties, 1 ns
+  windows, leads and tails, busy periods, masks at the edge of `ERR late`, DROP, STOP and about
+  4,500 kills.
+- Four boards streamed at once, one of them on two connections, through 16 masks and 8 kills. The
+  139,721 events and the totals matched a replay with one board at a time.
+- Odd numbers and spacing, lines cut short, half-closed connections, strangers, a report that took
+  90 s to arrive, 1,000 silent connections, and up to 1,000 busy or stalled readers.
+- A second server on the same folder, a linked folder, and an upgrade from f420c67 in mid-run. A
+  journal that's cut short is refused. If only its last writes are cut off, they're lost, and the
+  log says that it removed a torn end.
+- A run of 2.5 million events, a backlog of 50,000 reports, a 1 s lead or tail with tiny reports,
+  and 128 boards with full quotas. Nothing slowed down as a run grew.
+
+### For the owner to decide
+README.md or NOTES.md names each of these. The runs use `window=10 threshold=2 before=20 after=50`
+unless they say otherwise.
+
+1. **A shield that's wholly masked still counts as watching.** With `s:shield:2`, `MASK R s 0 0` and
+   `MASK R s 1 0`, a shield pulse at 490 and a coincidence at 500 give an event, and `live=912` of
+   971. The ticket asks for that event, but a shield that's busy or has left makes such time blind.
+   Only STATUS's `masked=` shows that there was no veto.
+2. **A mask can't go back to when the tube went hot.** Once the only board has sent `UPTO 1000`,
+   `MASK R a 1 500` and even `MASK R a 1 999` get `ERR late`, where the ticket names only `OK`. The
+   false events and dead time up to then stay. A guess that's too far ahead can't be mended either:
+   after `MASK R a 1 5000`, `MASK R a 1 500` gets `ERR masked`.
+3. **A shield's mask can be late with nothing settled, because of another channel.** After just
+   `PULSE 5 1 9`, `PULSE 490 0 9`, `UPTO 1000` from the shield, `MASK R s 0 0` gets `ERR late` at
+   `length=0`. `MASK R s 0 6` works. After an upgrade, a shield that had reported up to 600 to the
+   old release couldn't be masked from 599, though only 493 ns were settled.
+4. **A masked tube can still cost its whole board.** With 128 boards and a 1 s window, a board's
+   share is 1,953 pulses a slot. A masked channel at 2 kHz gets `ERR dense`, so the board has to
+   report itself busy. The ticket asks for this.
+5. **A clock jump of up to an hour becomes live time.** One `UPTO 3600000000000` from the only board
+   gave `live=3599999999991` for good, and its true next report got `ERR backward`.
+6. **STOP with a detector board that never connected loses the whole run.** It gave `blind=1000` of
+   1000, and rejected the other board's coincidence. After DROP instead, that's an event.
+7. **Anyone who can connect can read, and so use much memory.** 1,000 stalled readers of a
+   240,000-pulse event took the server to 1.4 GB. With `STET_MEMORY=512M`, it stayed under the limit
+   and reset a few of 60 readers of the largest event. No board's report was refused in either case.
