@@ -170,11 +170,10 @@ own clock plays no part, so a recorded run can be replayed at full speed.
   channel never makes an event alone, whatever is in its lead or its tail.
 - No event has a pulse from outside its span, and no pulse is in two events.
 - No event has a masked pulse, whenever its mask was confirmed.
-- No event is near an unmasked shield pulse or a busy period from any confirmed report of its run,
-  by the table above. Nor does one begin in time that's blind for a missing board, whoever leaves
-  later, or have a span that begins before the run.
-- Every board that STOP cut off had reported all of each event's span, and a run has no more live
-  time than any such board had reported whole spans for.
+- No event begins in time that the table above calls `veto` or `blind`, whatever is reported later
+  and whichever board leaves. A masked shield pulse doesn't count.
+- Every board that STOP cut off had reported all of each event's span. The run's live time is no
+  more than the time whose spans that board had reported.
 - Only the latest run can be open, and a run begins with nothing left over from the last.
 
 **Of each write.** These are also checked as the server runs, and a write that broke one would be
@@ -188,25 +187,26 @@ refused.
 - A board that has left stays out, and a run that has ended never changes.
 
 **Of each report:**
-- It's only accepted if it begins where the board's last one ended. An active board's next report
-  is accepted if it's valid, covers at most an hour, and would be within the quota even if it all
-  fell in the latest slot. Whatever it has sent before, it can report that it was busy for any time
-  from a span to an hour.
+- It's only accepted if it begins where the board's last one ended.
+- A run accepts an active board's next report if it's valid, covers at most an hour, and would fit
+  in what's left of the board's share of its latest slot.
+- Whatever an active board has sent before, the run accepts a report that it was busy throughout,
+  for any time from a span to an hour.
 - One that's refused changes nothing in the store.
-- It has every record that was read since the last `UPTO`, and none follows a refused line or a
-  failed write on the same connection.
+- It has every record that was read since the last `UPTO`. After a refused line or a failed write,
+  that connection takes no more reports.
 - It's only confirmed after the store has taken it. That moves its own board on to the report's
   end, and neither moves nor drops any other.
-- Each record joins the backlog once, and stays there until its time is settled, unless it's a
-  masked pulse. A detector pulse stays for another `lead`, unless the run ends first. Dead time that
-  has already begun goes straight to the ledger.
+- Each record, unless it's a masked pulse, is saved once in the *backlog*, where it waits until its
+  time is settled. A detector pulse stays for another `lead`, unless the run ends first. Dead time
+  that reaches back before the run is saved with the run's totals instead.
 
 **Of masking a channel:**
 - It sets that one mask, and one that's refused changes nothing.
 - A record is masked exactly if it's a pulse on that channel at or after the mask's time.
 - A new mask never covers a reported pulse that's in a settled time's span, or a shield's margin.
-- A repeat is accepted. Until the run ends, so is a new mask from the board's reported time or
-  later, or on a detector board, from any time that's past every settled span.
+- A run accepts a repeat. Until it ends, it also accepts a new mask from the board's reported time
+  or later. For a detector board, any time past every settled span will do.
 
 **Of stopping a run:** it cuts off just the boards that are active. A time becomes blind exactly if
 one of them hadn't reported all of its span, or a shield board its margin too. Nothing that's
@@ -218,8 +218,8 @@ that has begun:
   them, so overlapping vetoes count once.
 - The new events are exactly the coincidences that begin in live time, each with every pulse that
   the backlog has in its span, once. Every other candidate is counted as rejected.
-- It settles some time whenever the boards allow, and hands on just the dead time that outlasts it.
-  It never drops a board or moves one on.
+- It settles some time whenever the boards allow, and never drops a board or moves one on.
+- Dead time that runs past the step's end is carried into the next step, and no other is.
 
 **Of a connection:** it only reports or leaves for the board that it signed in as, and can only make
 any other write if it signed in as the operator.
@@ -227,15 +227,18 @@ any other write if it signed in as the operator.
 **Where the proofs stop.** They begin at a parsed line and end at the store. They take the store's
 word that a write is all or nothing and that rows read back unchanged, and they don't rule out a
 panic. Apart from the rules for each write, they assume data that began as an empty store and that
-only this server wrote, which nothing checks as it runs. These are only tested:
+only this release wrote, which nothing checks as it runs. So they don't cover a store that an
+earlier release began. These are only tested:
+- That a board or the operator gets `OK` for a report or a mask that the run accepts. A report of
+  over 100,000 records is refused before the run sees it, and any write can get `ERR down`.
 - That the steps add up to the same result for a whole run, however the boards lag, split their
-  reports or are dropped, so that an event has every pulse that was reported in its span. Random
-  runs are compared with a plain model, including ones with a lead or a tail, ones with DROP and
-  STOP, ones with masks, ones that fill many chunks of the backlog, and ones through the real
-  protocol with crashes.
+  reports or are dropped. So it's only tested that a whole run's live time is exact, that it misses
+  no event, and that an event has every unmasked pulse in its span. Random runs are compared with a
+  plain model, with leads and tails, DROP and STOP, masks, long backlogs, and crashes.
 - That a masked shield pulse leaves no dead time behind, and just when a shield's mask can reach
   back into what it has reported.
-- That STOP, DROP, LEAVE and MASK each make the change that they name.
+- That the commands STOP, DROP, LEAVE and MASK each set off the right change, in the run that's
+  meant.
 - Parsing lines, checking tokens, writing STATUS and EVENTS, paging, and the order of an event's
   pulses.
 - That a report over the quota is refused, and that a long or crowded backlog gets settled in the
