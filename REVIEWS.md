@@ -41,3 +41,39 @@ unless they say otherwise.
 7. **Anyone who can connect can read, and so use much memory.** 1,000 stalled readers of a
    240,000-pulse event took the server to 1.4 GB. With `STET_MEMORY=512M`, it stayed under the limit
    and reset a few of 60 readers of the largest event. No board's report was refused in either case.
+
+## 2027-01-08, a second look, at ed6239f
+**I found no bug.** I looked where the review above didn't, on the built server, over sockets:
+- 1,329 large random runs agreed with a new model, written for this review. They had 66 million
+  records in all, from up to 128 boards at once, with crowded spans and masks while a run was
+  `ending`. They went through 424 kills, 378 SIGTERMs and 523 handovers by `STET_TAKE_OVER`.
+- The data folder or its journal removed, moved or replaced while in use, and a journal that
+  couldn't grow. The next report got `ERR down`. With a table file that was damaged, cut short or
+  missing, the server answered correctly, gave `ERR down` or refused to start.
+- Upgrades in mid-run, with a backlog, from a76f175, 2509840 and d585b1a gave the same results as no
+  upgrade. Each of those releases then refused the newer data.
+- 128 of the largest reports at once. Full quotas in 1.5 million one-record reports, up to 2.4 years
+  into a run. Short runs after long ones, and a store of 20,000 runs.
+- 1,200 strangers against 1,024 file descriptors, with wrong tokens or lines that never end, and
+  floods of STATUS. None shut a board out. Empty, repeated and odd tokens in `TOKENS`.
+
+### For the owner to decide
+These add to the seven above, with the same settings.
+
+8. **Masked channels still count as watching an event's tail.** Take `tail=100 a:detector:2
+   b:detector:2`, with `MASK R b 0 0` and `MASK R b 1 0`. a sends `PULSE 990 0 3`, `PULSE 992 1 4`,
+   `UPTO 1000` and leaves. If b leaves after `UPTO 1000`, that candidate is rejected, with
+   `live=891`. If b leaves after `UPTO 2000`, it's an event, with `live=991`, though no unmasked
+   channel saw any of its tail. NOTES.md means masks to cost no event, but its rule 4 can be read as
+   ruling this one out.
+9. **Time is fully live with most of the detector gone.** With `a:detector:256 b:detector:2`, a
+   leaves at 100 and b at 1000. That gives `live=991` of 1000, nine tenths of it with 2 channels of
+   258. Only a's `reported=100` shows that.
+10. **Full quotas can cost more than README.md's "about 250 MB" and "a second or two".** With a 1 s
+    window, no margins and a lagging detector board, 31 shields filled their shares of pulses and
+    busy periods in three slots, within 2 s, an hour into the run. At one record a report, settling
+    took 500 MB and held the operator up for 9 s. With `STET_MEMORY=384M`, it also reset a
+    connection. The results were the same as at 1,000 records a report, which cost what README.md
+    says. I doubt that a real board would send this.
+11. **A token with a space in it is taken at startup, but can't sign in.** With
+    `operator:correct horse battery staple` in `TOKENS`, nothing warns, and its AUTH gets `ERR bad`.
