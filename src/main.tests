@@ -16,7 +16,7 @@ const start_run =
 fn token_of(name: Str) -> Text { "the-secret-token-of-{name}" }
 
 fn with_server(scenario: fn()) {
-  owners = ["operator", "top", "bottom", "muon", "spare", "a", "b", "c", "s"]
+  owners = ["operator", "top", "bottom", "muon", "spare", "a", "b", "c", "s", "t"]
   tokens = owners.map(name => "{name}:{token_of(name)}").join(",")
   scenarios.run(main, settings: ["--listen", "127.0.0.1:8090", "TOKENS={tokens}"], () => {
     sign_in("operator", "operator")
@@ -1129,6 +1129,46 @@ test "a run that has ended keeps its masks and takes no more, and the next start
     expect send("operator", "START {short_trigger} a:detector:4") == "OK 2"
     expect mask("a 1 5") == "ERR late"
     expect status("BOARD") == "BOARD a:detector:4 active reported=0"
+  })
+}
+
+// ## Masks that leave too little watching
+
+// `rest` is the end of the run's START. No board has connected.
+fn with_started(rest: Str, scenario: fn()) {
+  with_server(() => {
+    expect send("operator", "START {short_trigger} {rest}") == "OK 1"
+    scenario()
+  })
+}
+
+const two_pairs = "PULSE 200 0 3\nPULSE 205 1 4\nPULSE 500 0 5\nPULSE 505 1 6"
+const event_at_200 = "EVENT 1 200 a:0:200:3 a:1:205:4"
+const event_at_500 = "EVENT 2 500 a:0:500:5 a:1:505:6"
+
+// Both channels of s are masked before a muon crosses them, just ahead of the second pair.
+fn report_masked_muon() {
+  for arguments in ["s 0 300", "s 1 480"] { expect mask(arguments) == "OK" }
+  first_report("a", two_pairs, 1_000)
+  first_report("s", "PULSE 490 0 900\nPULSE 491 1 900", 1_000)
+}
+
+test "a shield that's wholly masked counts as having left at its latest mask" {
+  with_started("a:detector:4 s:shield:2", () => {
+    report_masked_muon()
+    leave(["a", "s"])
+    totals = "length=1000 live=392 dead=608 veto=0 blind=599 holdoff=9"
+    expect_outcome(totals, [event_at_200], rejected: 1)
+  })
+}
+
+test "masks on the shield make nothing blind while any of its boards has an unmasked channel" {
+  with_started("a:detector:4 s:shield:2 t:shield:1", () => {
+    report_masked_muon()
+    first_report("t", "", 1_000)
+    leave(["a", "s", "t"])
+    totals = "length=1000 live=903 dead=97 veto=0 blind=79 holdoff=18"
+    expect_outcome(totals, [event_at_200, event_at_500])
   })
 }
 
