@@ -18,6 +18,23 @@ pub spec fn Run.is_live(self, entries: [Entry], time: Int) -> Bool {
     and not @ledger.is_held_off(@trigger, pulses_in(entries), time)
 }
 
+// Masks left something to veto with, all through the span at `time` and its margins.
+pub spec fn Run.has_channels_for(self, time: Int) -> Bool {
+  (opens, closes) = (time - @trigger.lead, time + @trigger.window + @trigger.tail)
+  every moment in opens - @trigger.after..closes + @trigger.before {
+    not is_shield_masked(@boards, moment)
+  }
+}
+
+pub proof fn live_time_has_channels(run: Run, entries: [Entry], time: Int) {
+  claim if run.is_live(entries, time) { run.has_channels_for(time) }
+}
+
+// A run stands by each of its stored events, whatever is masked later (invariants.stet).
+pub proof fn events_have_channels(run: Run, event: Event) {
+  claim if run.stands_by(event) { run.has_channels_for(event.time) }
+}
+
 // The entry isn't settled yet, or it's a pulse that could be in a later event's lead.
 pub spec fn Run.needs(self, entry: Entry) -> Bool {
   lead = if entry is :pulse(_) and not progress.has_ended(self) { @trigger.lead } else { 0 }

@@ -81,6 +81,14 @@ pub spec fn unmasked_channels_at(boards: [Board], time: Int) -> Int {
   })
 }
 
+// The run has a shield, and every channel of it is masked at this time.
+pub spec fn is_shield_masked(boards: [Board], time: Int) -> Bool {
+  (any board in boards { board.role is :shield }) and every board in boards {
+    board.role is :detector
+      or every channel in 0..board.channels { board.has_masked(channel, time) }
+  }
+}
+
 // An event that began at `time` couldn't be trusted, because a board was missing. Its span began
 // before the run, a shield hadn't started or had left within its margins, STOP cut a board off
 // before the span's end, or departures left too few detector channels. Or none could begin then,

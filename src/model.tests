@@ -125,10 +125,11 @@ fn World.is_blind(self, time: Int) -> Bool {
     if channels < @threshold or detectors.any(tape => tape.is_busy(moment)) { return true }
   }
 
+  shields = @tapes.filter(tape => tape.is_shield)
+  if shields.is_empty() { return false }
   for moment in time - @lead - @after..time + @window + @tail + @before {
-    if @tapes.any(tape => tape.is_shield and (tape.is_busy(moment) or not 0 <= moment < tape.end)) {
-      return true
-    }
+    if shields.any(tape => tape.is_busy(moment) or not 0 <= moment < tape.end) { return true }
+    if shields.all(tape => tape.unmasked_channels(moment) == 0) { return true }
   }
 
   false
@@ -138,6 +139,10 @@ pub fn Tape.counts(self, hit: Hit) -> Bool { not @is_masked(hit.channel, hit.tim
 
 fn Tape.is_masked(self, channel: Int, moment: Int) -> Bool {
   @masks.get(channel) is some(from) and moment >= from
+}
+
+fn Tape.unmasked_channels(self, moment: Int) -> Int {
+  @channels - @masks.count((_, from) => moment >= from)
 }
 
 fn Tape.is_busy(self, moment: Int) -> Bool { @busy.any(((from, to)) => from <= moment < to) }

@@ -3,8 +3,8 @@ part accounting, proofs/runs
 
 import server/store
 import ./boards {
-  Board, channels_at, detector_channels, has_cleared, has_left, horizon, is_unwatched, max_boards,
-  start_of_shortage, unmasked_channels_at,
+  Board, channels_at, detector_channels, has_cleared, has_left, horizon, is_shield_masked,
+  is_unwatched, max_boards, start_of_shortage, unmasked_channels_at,
 }
 import ./coincidence {
   are_apart, begins_at, Event, fires_at, holdoff_end, in_span, in_window, is_candidate,
