@@ -7,7 +7,7 @@
   so even if the channel happened to be quiet, since settled pulses aren't kept.
 - **Is time live when masks leave fewer than `threshold` detector channels?** The ticket doesn't
   say. SPEC.md's live time is when an event could have been accepted, so it's counted as blind. That
-  costs no event. Masks on a shield make nothing blind, even if they cover all of its channels.
+  costs no event.
 
 ## Rules that must always hold
 An event's *span* runs from `lead` before its window to `tail` past it. In rules 4 and 8, a masked
@@ -38,6 +38,8 @@ pulse doesn't count as a pulse.
     vetoed one. The channel's earlier pulses, and those of every other channel, count as before.
 14. A mask is never moved or lifted, and lasts just as long as its run. A refused MASK changes
     nothing.
+15. No nanosecond is live, and no event is accepted, if its span comes within the margins of a time
+    when the whole shield was masked.
 
 ## Other rules
 - A board stops being active only by LEAVE, DROP or STOP, and never by a timeout or a lost

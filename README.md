@@ -47,7 +47,7 @@ counts under the first that applies:
 | Cause | The span |
 |-|-|
 | `veto` | overlaps the time from `before` ahead of a shield pulse through `after` past it |
-| `blind` | begins before the run, or overlaps a detector board's busy period, or a time when too few detector channels remain. Or it comes within those margins of a time when a shield board was busy, had left or hadn't started |
+| `blind` | begins before the run, or overlaps a detector board's busy period, or a time when too few detector channels remain. Or it comes within those margins of a time when a shield board was busy, had left or hadn't started, or when the whole shield was masked |
 | `holdoff` | overlaps an earlier candidate's span |
 
 A nanosecond is also `blind` if masks leave too few detector channels for a candidate to begin then.
@@ -113,6 +113,9 @@ The board needn't know. Its reports are checked, held to the limits and confirme
 pulses included, and its busy periods still count. A mask can't be moved or lifted. It lasts to the
 end of its run, through crashes, and the next run starts with none. Once fewer than `threshold`
 detector channels are present and unmasked, no event can begin, so the rest of the run is blind.
+
+Once every channel of every shield board is masked, the shield counts as having left at the latest
+of those masks' times. While any shield channel is unmasked, masks on the shield make nothing blind.
 
 **A mask can't reach into settled time,** which is final. It does cover pulses that are still
 waiting for a slower board. Once anything is settled, `time` has to be at least

@@ -34,6 +34,28 @@ pub spec fn Board.has_masked(self, channel: Int, time: Int) -> Bool {
   0 <= channel < @masks.size and @masks[channel] is some(from) and from <= time
 }
 
+pub spec fn Board.is_wholly_masked(self, time: Int) -> Bool {
+  every channel in 0..@channels { @has_masked(channel, time) }
+}
+
+// Returns the time of the board's latest mask, if all of its channels have one.
+fn Board.wholly_masked_from(self) -> Time? {
+  claim every time: Int {
+    @is_wholly_masked(time) == (result is some(from) and time >= from)
+  }
+
+  var latest = try @mask_of(0)
+  for channel in 1..@channels {
+    invariant every time: Int {
+      (time >= latest) == every done in 0..channel { @has_masked(done, time) }
+    }
+
+    latest = max(latest, try @mask_of(channel))
+  }
+
+  latest
+}
+
 // Counts the board's channels that are masked at a time.
 pub spec fn Board.masked_at(self, time: Int) -> Int {
   claim 0 <= result <= @channels
@@ -83,23 +105,24 @@ pub spec fn unmasked_channels_at(boards: [Board], time: Int) -> Int {
 
 // The run has a shield, and every channel of it is masked at this time.
 pub spec fn is_shield_masked(boards: [Board], time: Int) -> Bool {
-  (any board in boards { board.role is :shield }) and every board in boards {
-    board.role is :detector
-      or every channel in 0..board.channels { board.has_masked(channel, time) }
-  }
+  (any board in boards { board.role is :shield })
+    and every board in boards { board.role is :detector or board.is_wholly_masked(time) }
 }
 
 // An event that began at `time` couldn't be trusted, because a board was missing. Its span began
 // before the run, a shield hadn't started or had left within its margins, STOP cut a board off
 // before the span's end, or departures left too few detector channels. Or none could begin then,
-// because too few of them were unmasked.
+// because too few of them were unmasked. A shield that's wholly masked counts as having left.
 pub spec fn is_unwatched(boards: [Board], trigger: Trigger, time: Int) -> Bool {
   (first, last) = (time - trigger.lead, time + trigger.window + trigger.tail - 1)
-  first < 0 or unmasked_channels_at(boards, time) < trigger.threshold or any board in boards {
-    (board.role is :shield and (first < trigger.after or has_left(board, last + trigger.before)))
-      or (has_left(board, last)
-        and (board.is_cut_off or channels_at(boards, last) < trigger.threshold))
-  }
+  first < 0
+    or unmasked_channels_at(boards, time) < trigger.threshold
+    or is_shield_masked(boards, last + trigger.before)
+    or any board in boards {
+      (board.role is :shield and (first < trigger.after or has_left(board, last + trigger.before)))
+        or (has_left(board, last)
+          and (board.is_cut_off or channels_at(boards, last) < trigger.threshold))
+    }
 }
 
 // Counts the detector channels at a time, without the boards that had left by then.
@@ -154,6 +177,25 @@ proof fn channels_never_return(boards: [Board], now: Int) {
     (then, current) = (unmasked_channels_at(boards, time), unmasked_channels_at(boards, now))
     if time <= now { then >= current } else { then <= current }
   }
+}
+
+// Returns the time from which the whole shield is masked, if the run has one and that ever happens.
+pub fn end_of_shield(boards: [Board]) -> Time? {
+  claim every time: Int {
+    is_shield_masked(boards, time) == (result is some(end) and time >= end)
+  }
+
+  var latest: Time? = none
+  for at, board in boards {
+    invariant (latest is none) == every done in boards[..at] { done.role is :detector }
+    invariant every time: Int {
+      is_shield_masked(boards[..at], time) == (latest is some(end) and time >= end)
+    }
+
+    if board.role is :shield { latest = max(latest else 0, try board.wholly_masked_from()) }
+  }
+
+  latest
 }
 
 // The board has reported everything that could change an event that begins at `time`.

@@ -3,8 +3,8 @@ part accounting, proofs/runs
 
 import server/store
 import ./boards {
-  Board, channels_at, detector_channels, has_cleared, has_left, horizon, is_shield_masked,
-  is_unwatched, max_boards, start_of_shortage, unmasked_channels_at,
+  Board, channels_at, detector_channels, end_of_shield, has_cleared, has_left, horizon,
+  is_shield_masked, is_unwatched, max_boards, start_of_shortage, unmasked_channels_at,
 }
 import ./coincidence {
   are_apart, begins_at, Event, fires_at, holdoff_end, in_span, in_window, is_candidate,
@@ -478,11 +478,16 @@ fn Run.gaps(self) -> List<Span> {
     }
   }
 
+  if end_of_shield(@boards) is some(end) {
+    gaps.push(blinded_by(@trigger, :shield, end, end_of_time))
+  }
+
   gaps.push(Span { from: start_of_shortage(@boards, @trigger.threshold), to: end_of_time })
   prove every time in 0..end_of_time {
     is_unwatched(@boards, @trigger, time)
       == (time < @trigger.lead
         or unmasked_channels_at(@boards, time) < @trigger.threshold
+        or is_shield_masked(@boards, time + @trigger.window + @trigger.tail - 1 + @trigger.before)
         or any board in @boards { @leaves_gap(board, time) })
   } by {
     gaps_are_unwatched(self, time)

@@ -15,6 +15,7 @@ proof fn gaps_are_unwatched(run: Run, time: Int) {
   claim is_unwatched(run.boards, run.trigger, time)
     == (time < run.trigger.lead
       or unmasked_channels_at(run.boards, time) < run.trigger.threshold
+      or is_shield_masked(run.boards, time + run.trigger.reach() - 1 + run.trigger.before)
       or any board in run.boards { run.leaves_gap(board, time) })
 
   last = time + run.trigger.window + run.trigger.tail - 1
@@ -169,7 +170,10 @@ pub proof fn events_still_stand(was: Run, now: Run) {
     every channel in 0..256 {
       every time in 0..min(
         board.reported,
-        was.ledger.length - 1 + was.trigger.window + was.trigger.tail,
+        was.ledger.length
+          - 1
+          + was.trigger.reach()
+          + if board.role is :shield { was.trigger.before } else { 0 },
       ) {
         was.ledger.length == 0
           or now.boards[at].has_masked(channel, time) == board.has_masked(channel, time)
