@@ -1172,6 +1172,32 @@ test "masks on the shield make nothing blind while any of its boards has an unma
   })
 }
 
+const blind_from_891 = "length=2000 live=891 dead=1109 veto=0 blind=1109 holdoff=0"
+
+test "a candidate is rejected if too few unmasked channels watched its tail" {
+  with_started("tail=100 a:detector:2", () => {
+    expect mask("a 1 1000") == "OK"
+    first_report("a", "PULSE 990 0 3\nPULSE 992 1 4\nPULSE 1050 1 600", 2_000)
+    leave(["a"])
+    expect_outcome(blind_from_891, [], rejected: 1)
+  })
+}
+
+test "a mask that leaves too few channels spares just the spans that end by its time" {
+  with_started("tail=100 a:detector:2", () => {
+    time = each(890, 891)
+    first_report("a", "PULSE {time} 0 3\nPULSE 892 1 4", 1_000)
+    expect mask("a 1 1000") == "OK"
+    report("a", "", 2_000)
+    leave(["a"])
+    if time == 890 {
+      expect_outcome(blind_from_891, ["EVENT 1 890 a:0:890:3 a:1:892:4"])
+    } else {
+      expect_outcome(blind_from_891, [], rejected: 1)
+    }
+  })
+}
+
 // ## Connections
 
 test "whichever write goes unconfirmed, what STATUS then tells its sender turns out to be true" {
