@@ -18,12 +18,14 @@ pub spec fn Run.is_live(self, entries: [Entry], time: Int) -> Bool {
     and not @ledger.is_held_off(@trigger, pulses_in(entries), time)
 }
 
-// Masks left something to veto with, all through the span at `time` and its margins.
+// Enough detector channels were present and unmasked all through the span at `time`. Masks left
+// something to veto with in its margins too.
 pub spec fn Run.has_channels_for(self, time: Int) -> Bool {
   (opens, closes) = (time - @trigger.lead, time + @trigger.window + @trigger.tail)
-  every moment in opens - @trigger.after..closes + @trigger.before {
-    not is_shield_masked(@boards, moment)
-  }
+  (every moment in opens..closes { unmasked_channels_at(@boards, moment) >= @trigger.threshold })
+    and every moment in opens - @trigger.after..closes + @trigger.before {
+      not is_shield_masked(@boards, moment)
+    }
 }
 
 pub proof fn live_time_has_channels(run: Run, entries: [Entry], time: Int) {

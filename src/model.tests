@@ -114,14 +114,10 @@ fn World.is_vetoed(self, time: Int) -> Bool {
 
 fn World.is_blind(self, time: Int) -> Bool {
   detectors = @tapes.filter(tape => not tape.is_shield)
-  unmasked = detectors.sum(tape => {
-    List.filled_by(tape.channels, at => Int(time < tape.end and not tape.is_masked(at, time))).sum()
-  })
-
-  if unmasked < @threshold { return true }
   for moment in time - @lead..time + @window + @tail {
     if moment < 0 { return true }
-    channels = detectors.sum(tape => if moment < tape.end { tape.channels } else { 0 })
+    channels =
+      detectors.sum(tape => if moment < tape.end { tape.unmasked_channels(moment) } else { 0 })
     if channels < @threshold or detectors.any(tape => tape.is_busy(moment)) { return true }
   }
 
