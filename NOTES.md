@@ -1,13 +1,7 @@
 # Notes
 
 ## Open questions about the spec
-- **What should a MASK that comes too late do?** Its ticket has MASK answer `OK` for any time. But
-  settled time can't be redone (rules 6 and 9), and a mask that only began later would break rule
-  13. So it gets `ERR late` and changes nothing, as does a new mask in a run that has ended. That's
-  so even if the channel happened to be quiet, since settled pulses aren't kept.
-- **Is time live when masks leave fewer than `threshold` detector channels?** The ticket doesn't
-  say. SPEC.md's live time is when an event could have been accepted, so it's counted as blind. That
-  costs no event.
+None.
 
 ## Rules that must always hold
 An event's *span* runs from `lead` before its window to `tail` past it. In rules 4 and 8, a masked
@@ -35,11 +29,13 @@ pulse doesn't count as a pulse.
     every board that it cut off. It changes nothing that was already settled.
 12. No report moves a board on by more than an hour, and a refused report changes nothing.
 13. Once a MASK is confirmed, no pulse that it masks is in any event of its run, or has made or
-    vetoed one. The channel's earlier pulses, and those of every other channel, count as before.
+    vetoed one. The channel's earlier pulses, and those of every other channel, still make
+    candidates and vetoes.
 14. A mask is never moved or lifted, and lasts just as long as its run. A refused MASK changes
     nothing.
-15. No nanosecond is live, and no event is accepted, if its span comes within the margins of a time
-    when the whole shield was masked.
+15. No nanosecond is live, and no event is accepted, if its span overlaps a time with too few
+    unmasked detector channels, or comes within the margins of a time when the whole shield was
+    masked. Time that an earlier release settled keeps its totals and events, though.
 
 ## Other rules
 - A board stops being active only by LEAVE, DROP or STOP, and never by a timeout or a lost
@@ -64,6 +60,7 @@ pulse doesn't count as a pulse.
 - A board that has left can still be masked, and so can one in a run that's `ending`.
 - MASK is refused for the first of these that applies: `bad`, `denied`, `missing`, `channel`,
   `masked`, `late`. Repeating a mask answers `OK` however late it is, even after the run has ended.
+- A mask that reaches settled time gets `ERR late` even if its channel was quiet then.
 - A shield's mask gets `ERR late` in two more cases, even with nothing settled. One is a `time` at
   or before any shield pulse that was counted in the run's first `window + tail + before - 1` ns,
   since such a veto goes straight to the ledger. The other is a `time` within the reports that a

@@ -47,10 +47,8 @@ counts under the first that applies:
 | Cause | The span |
 |-|-|
 | `veto` | overlaps the time from `before` ahead of a shield pulse through `after` past it |
-| `blind` | begins before the run, or overlaps a detector board's busy period, or a time when too few detector channels remain. Or it comes within those margins of a time when a shield board was busy, had left or hadn't started, or when the whole shield was masked |
+| `blind` | begins before the run, or overlaps a detector board's busy period, or a time when fewer than `threshold` detector channels are both present and unmasked. Or it comes within those margins of a time when a shield board was busy, had left or hadn't started, or when the whole shield was masked |
 | `holdoff` | overlaps an earlier candidate's span |
-
-A nanosecond is also `blind` if masks leave too few detector channels for a candidate to begin then.
 
 A time is *settled*, and final, once every active detector board has reported `window + tail` past
 it, and every active shield board `window + tail + before`. The lead adds no wait. A run's `length`
@@ -111,11 +109,13 @@ The pulse at 500 is masked, so that ends with:
 
 The board needn't know. Its reports are checked, held to the limits and confirmed as before, masked
 pulses included, and its busy periods still count. A mask can't be moved or lifted. It lasts to the
-end of its run, through crashes, and the next run starts with none. Once fewer than `threshold`
-detector channels are present and unmasked, no event can begin, so the rest of the run is blind.
+end of its run, through crashes, and the next run starts with none.
 
-Once every channel of every shield board is masked, the shield counts as having left at the latest
-of those masks' times. While any shield channel is unmasked, masks on the shield make nothing blind.
+**A masked channel isn't watching.** Once fewer than `threshold` detector channels are present and
+unmasked, every span that reaches that time is blind. Once every channel of every shield board is
+masked, the shield counts as having left at the latest of those masks' times. While any shield
+channel is unmasked, masks on the shield make nothing blind. Unmasked pulses still make candidates,
+which are rejected if they begin in blind time.
 
 **A mask can't reach into settled time,** which is final. It does cover pulses that are still
 waiting for a slower board. Once anything is settled, `time` has to be at least

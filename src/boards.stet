@@ -109,20 +109,24 @@ pub spec fn is_shield_masked(boards: [Board], time: Int) -> Bool {
     and every board in boards { board.role is :detector or board.is_wholly_masked(time) }
 }
 
-// An event that began at `time` couldn't be trusted, because a board was missing. Its span began
-// before the run, a shield hadn't started or had left within its margins, STOP cut a board off
-// before the span's end, or departures left too few detector channels. Or none could begin then,
-// because too few of them were unmasked. A shield that's wholly masked counts as having left.
+// An event that began at `time` couldn't be trusted, because too little was watching. Its span
+// began before the run, too few detector channels were present and unmasked by its end, or STOP cut
+// a board off before then. Or within its margins, the whole shield was masked, or a shield board
+// hadn't started or had left.
 pub spec fn is_unwatched(boards: [Board], trigger: Trigger, time: Int) -> Bool {
   (first, last) = (time - trigger.lead, time + trigger.window + trigger.tail - 1)
   first < 0
-    or unmasked_channels_at(boards, time) < trigger.threshold
+    or unmasked_channels_at(boards, last) < trigger.threshold
     or is_shield_masked(boards, last + trigger.before)
-    or any board in boards {
-      (board.role is :shield and (first < trigger.after or has_left(board, last + trigger.before)))
-        or (has_left(board, last)
-          and (board.is_cut_off or channels_at(boards, last) < trigger.threshold))
-    }
+    or any board in boards { is_missing(board, trigger, time) }
+}
+
+pub spec fn is_missing(board: Board, trigger: Trigger, time: Int) -> Bool {
+  (first, last) = (time - trigger.lead, time + trigger.window + trigger.tail - 1)
+  match board.role {
+    :shield => first < trigger.after or has_left(board, last + trigger.before)
+    :detector => board.is_cut_off and has_left(board, last)
+  }
 }
 
 // Counts the detector channels at a time, without the boards that had left by then.
@@ -148,20 +152,28 @@ fn unmasked_channels(boards: [Board], time: Time) -> Int {
   })
 }
 
-// Returns the time from which too few detector channels are present and unmasked, or else the end
-// of time. They never come back, so it can bisect.
-pub fn start_of_shortage(boards: [Board], threshold: Int) -> Time {
-  claim every time in 0..end_of_time {
-    (time >= result) == (unmasked_channels_at(boards, time) < threshold)
+// Returns the time from which too few detector channels are present and unmasked, if that ever
+// happens. They never come back, so it can bisect.
+pub fn start_of_shortage(boards: [Board], threshold: Int) -> Time? {
+  claim every time: Int {
+    if time >= 0 {
+      (unmasked_channels_at(boards, time) < threshold) == (result is some(start) and time >= start)
+    }
   }
 
   proof channels_never_return(boards, end_of_time)
-  if unmasked_channels(boards, end_of_time) >= threshold { return end_of_time }
+  prove every time: Int {
+    if time >= end_of_time {
+      unmasked_channels_at(boards, time) == unmasked_channels_at(boards, end_of_time)
+    }
+  }
+
+  if unmasked_channels(boards, end_of_time) >= threshold { return none }
   var low: Time = 0, high: Time = end_of_time
   while low < high {
-    invariant low <= high and every time in 0..end_of_time {
+    invariant low <= high and every time: Int {
       is_short = unmasked_channels_at(boards, time) < threshold
-      (if time < low { not is_short }) and (if time >= high { is_short })
+      (if 0 <= time < low { not is_short }) and (if time >= high { is_short })
     }
 
     middle = (low + high) / 2

@@ -1067,16 +1067,14 @@ test "a mask that races with a report is either confirmed and obeyed, or refused
   })
 }
 
-test "time is blind once too few detector channels are unmasked, which costs no event" {
+test "time is blind once a window would end with too few detector channels unmasked" {
   with_server(() => {
     expect send("operator", "START {short_trigger} a:detector:2 b:detector:1") == "OK 1"
     for arguments in ["a 0 100", "a 1 500"] { expect mask(arguments) == "OK" }
     first_report("a", "PULSE 499 1 5", 1_000)
     first_report("b", "PULSE 505 0 6", 1_000)
     leave(["a", "b"])
-    expect_outcome("length=1000 live=500 dead=500 veto=0 blind=500 holdoff=0", [
-      "EVENT 1 499 a:1:499:5 b:0:505:6",
-    ])
+    expect_outcome("length=1000 live=491 dead=509 veto=0 blind=509 holdoff=0", [], rejected: 1)
   })
 }
 

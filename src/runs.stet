@@ -3,7 +3,7 @@ part accounting, proofs/runs
 
 import server/store
 import ./boards {
-  Board, channels_at, detector_channels, end_of_shield, has_cleared, has_left, horizon,
+  Board, channels_at, detector_channels, end_of_shield, has_cleared, has_left, horizon, is_missing,
   is_shield_masked, is_unwatched, max_boards, start_of_shortage, unmasked_channels_at,
 }
 import ./coincidence {
@@ -256,6 +256,11 @@ pub fn Run.mask(edit self, name: Str, channel: Int, from: Time) {
     if @boards[at].masks != board.masks { from >= board.reported or @is_past_settled(board, from) }
   }
 
+  // Nor would any settled time have been blind, if the mask had come sooner.
+  claim every time in 0..@ledger.length {
+    is_unwatched(@boards, @trigger, time) == is_unwatched(old @boards, @trigger, time)
+  }
+
   // A repeat is accepted. So is a new mask that's in time, unless a shield's vetoes can no longer
   // be told apart.
   claim if (old @boards).find_where(board => board.name == name) is some(at) {
@@ -462,7 +467,7 @@ fn Run.gaps(self) -> List<Span> {
   for at, board in @boards {
     invariant every time in 0..end_of_time {
       covers(gaps, time)
-        == (time < @trigger.lead or any done in @boards[..at] { @leaves_gap(done, time) })
+        == (time < @trigger.lead or any done in @boards[..at] { is_missing(done, @trigger, time) })
     }
 
     // A shield pulse from before the run would have gone unseen.
@@ -471,9 +476,7 @@ fn Run.gaps(self) -> List<Span> {
     }
 
     if board.is_active { continue }
-    if board.role is :shield
-        or board.is_cut_off
-        or detector_channels(@boards, board.reported) < @trigger.threshold {
+    if board.role is :shield or board.is_cut_off {
       gaps.push(blinded_by(@trigger, board.role, board.reported, end_of_time))
     }
   }
@@ -482,15 +485,8 @@ fn Run.gaps(self) -> List<Span> {
     gaps.push(blinded_by(@trigger, :shield, end, end_of_time))
   }
 
-  gaps.push(Span { from: start_of_shortage(@boards, @trigger.threshold), to: end_of_time })
-  prove every time in 0..end_of_time {
-    is_unwatched(@boards, @trigger, time)
-      == (time < @trigger.lead
-        or unmasked_channels_at(@boards, time) < @trigger.threshold
-        or is_shield_masked(@boards, time + @trigger.window + @trigger.tail - 1 + @trigger.before)
-        or any board in @boards { @leaves_gap(board, time) })
-  } by {
-    gaps_are_unwatched(self, time)
+  if start_of_shortage(@boards, @trigger.threshold) is some(start) {
+    gaps.push(blinded_by(@trigger, :detector, start, end_of_time))
   }
 
   gaps

@@ -168,7 +168,7 @@ fn try_most_masks() {
 
   _ = tasks.map_index(max_boards - 1, board => report(4, board + 1, "", 10 * max_records))
   with_client("operator", client => {
-    times = "TIME length=1000000 live=6 dead=999994 veto=0 blind=999990 holdoff=4"
+    times = "TIME length=1000000 live=2 dead=999998 veto=0 blind=999994 holdoff=4"
     check(final_times(edit client, 4), times)
     masks = List.filled_by(256, channel => "{channel}@10").join(",")
     boards = List.filled_by(max_boards, board => {

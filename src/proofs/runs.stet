@@ -1,36 +1,6 @@
 // Lemmas about a run's dead time.
 part of runs
 
-spec fn Run.leaves_gap(self, board: Board, time: Int) -> Bool {
-  last = time + @trigger.window + @trigger.tail - 1
-  match board.role {
-    :shield => time < @trigger.lead + @trigger.after or has_left(board, last + @trigger.before)
-    :detector => has_left(board, last)
-      and (board.is_cut_off or channels_at(@boards, board.reported) < @trigger.threshold)
-  }
-}
-
-// Channels only go away, so there are too few from the moment that some board leaves.
-proof fn gaps_are_unwatched(run: Run, time: Int) {
-  claim is_unwatched(run.boards, run.trigger, time)
-    == (time < run.trigger.lead
-      or unmasked_channels_at(run.boards, time) < run.trigger.threshold
-      or is_shield_masked(run.boards, time + run.trigger.reach() - 1 + run.trigger.before)
-      or any board in run.boards { run.leaves_gap(board, time) })
-
-  last = time + run.trigger.window + run.trigger.tail - 1
-  prove every board in run.boards {
-    if has_left(board, last) {
-      channels_at(run.boards, last) <= channels_at(run.boards, board.reported)
-    }
-  }
-
-  if run.boards.filter(board => has_left(board, last)).max_by(board => board.reported)
-      is some(latest) {
-    prove channels_at(run.boards, last) == channels_at(run.boards, latest.reported)
-  }
-}
-
 proof fn counts_agree(run: Run, entries: [Entry], readout: Readout, to: Time) {
   require readout.pulses == pulses_in(entries) and readout.vetoes == vetoes_in(entries)
   require every time in 0..end_of_time {
@@ -184,17 +154,11 @@ pub proof fn events_still_stand(was: Run, now: Run) {
   claim every event: Event {
     if was.stands_by(event) { now.stands_by(event) }
   } by {
-    // The same boards had left by the end of its span.
+    // The same channels were present and unmasked at the end of its span.
+    last = event.time + was.trigger.window + was.trigger.tail - 1
     prove every at, board in was.boards {
-      has_left(now.boards[at], event.time + was.trigger.window + was.trigger.tail - 1)
-        == has_left(board, event.time + was.trigger.window + was.trigger.tail - 1)
-    }
-
-    // The same channels were present and unmasked at its start.
-    prove every at, board in was.boards {
-      has_left(now.boards[at], event.time) == has_left(board, event.time)
-        and (has_left(board, event.time)
-          or now.boards[at].masked_at(event.time) == board.masked_at(event.time))
+      has_left(now.boards[at], last) == has_left(board, last)
+        and (has_left(board, last) or now.boards[at].masked_at(last) == board.masked_at(last))
     }
   }
 }
