@@ -1042,16 +1042,6 @@ test "a mask is too late just if it reaches a settled time's span, or a shield's
   })
 }
 
-test "a mask can't take back a veto that began before the run" {
-  with_two_detectors("s:shield:2", () => {
-    first_report("s", "PULSE 28 0 9\nPULSE 29 0 9", 1_029)
-    expect mask("s 0 28") == "ERR late"
-    expect mask("s 0 29") == "OK"
-    for board in ["a", "b"] { first_report(board, "", 1_009) }
-    expect status("TIME") == "TIME length=1000 live=921 dead=79 veto=79 blind=0 holdoff=0"
-  })
-}
-
 test "a mask that races with a report is either confirmed and obeyed, or refused" {
   with_two_detectors("", () => {
     first_report("a", "PULSE 500 1 5", 1_000)
@@ -1193,6 +1183,49 @@ test "a mask that leaves too few channels spares just the spans that end by its 
     } else {
       expect_outcome(blind_from_891, [], rejected: 1)
     }
+  })
+}
+
+// ## Masks while nothing is settled
+
+test "a shield's mask isn't late because of another channel's early pulse, even through a crash" {
+  with_started("a:detector:4 s:shield:2", () => {
+    first_report("s", "PULSE 5 1 9\nPULSE 490 0 9", 1_000)
+    expect mask("s 0 0") == "OK"
+    kill_and_restart()
+    first_report("a", two_pairs, 1_000)
+    expect reconnect_board("s") == "OK 1000"
+    leave(["a", "s"])
+    totals = "length=1000 live=897 dead=103 veto=56 blind=29 holdoff=18"
+    expect_outcome(totals, [event_at_200, event_at_500])
+  })
+}
+
+test "a mask takes back its own channel's early veto, until some time is settled" {
+  with_started("a:detector:4 s:shield:2", () => {
+    first_report("s", "PULSE 2 1 9\nPULSE 5 0 9\nPULSE 490 0 9", 1_000)
+    expect mask("s 0 0") == "OK"
+    first_report("a", two_pairs, 1_000)
+    expect status("TIME").starts_with("TIME length=971 ")
+    expect mask("s 1 0") == "ERR late"
+    leave(["a", "s"])
+    totals = "length=1000 live=900 dead=100 veto=53 blind=29 holdoff=18"
+    expect_outcome(totals, [event_at_200, event_at_500])
+  })
+}
+
+test "a mask takes back a veto that began before the run just if it covers the pulse" {
+  with_two_detectors("s:shield:2", () => {
+    (from, totals) = each(
+      (3, "live=950 dead=50 veto=0 blind=50"),
+      (28, "live=946 dead=54 veto=54 blind=0"),
+      (29, "live=921 dead=79 veto=79 blind=0"),
+    )
+
+    first_report("s", "PULSE 3 0 9\nPULSE 28 0 9\nPULSE 29 0 9", 1_029)
+    expect mask("s 0 {from}") == "OK"
+    for board in ["a", "b"] { first_report(board, "", 1_009) }
+    expect status("TIME") == "TIME length=1000 {totals} holdoff=0"
   })
 }
 
