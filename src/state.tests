@@ -77,21 +77,14 @@ fn interrupt(edit state: State, edit world: World, edit rng: random.Rng) {
 
 // The operator tries to mask a random channel, often from about the earliest time that could work.
 // Returns true if that masks a pulse which was already reported.
-fn mask_one(edit state: State, edit world: World, edit rng: random.Rng) -> Bool {
+fn mask_one(edit state: State, edit world: World, edit rng: random.Rng, until: Int = 200) -> Bool {
   (at, was) = (rng.below(world.tapes.size), state.run(1))
   (tape, reported, length) = (world.tapes[at], was.boards[at].reported, was.ledger.length)
   margin = if tape.is_shield { world.before } else { 0 }
   free_from = length + world.window + world.tail + margin - 1
   channel = rng.below(tape.channels)
-  from = if rng.below(2) == 0 { max(free_from - 2 + rng.below(5), 0) } else { rng.below(200) }
-
-  // With nothing settled, only a shield pulse whose veto begins before the run is past recall.
-  is_late = was.phase() is :ended
-    or (from < min(reported, free_from)
-      and (length > 0
-        or (tape.is_shield and tape.hits.any(hit => {
-          from <= hit.time < min(reported, free_from) and tape.counts(hit)
-        }))))
+  from = if rng.below(2) == 0 { max(free_from - 2 + rng.below(5), 0) } else { rng.below(until) }
+  is_late = was.phase() is :ended or (length > 0 and from < min(reported, free_from))
 
   if tape.masks.get(channel) is some(earlier) and earlier != from {
     expect state.mask(1, "{at}", channel, from) fails :masked
@@ -194,6 +187,39 @@ test "a run agrees with the model, whenever the operator masks its channels" (
 test "a run with masks that fills many chunks agrees with the model" (seed: u64) {
   set_time_limit(120s)
   _ = play(seed, :crowded, has_operator: seed % 2 == 0, is_widened: seed % 4 < 2, has_masks: true)
+}
+
+// The last board stays silent while the others report and are masked, so nothing can be settled.
+test "masks that come while nothing is settled count as if they had come straight after START" (
+  seed: u64,
+  is_widened: Bool,
+) {
+  var rng = random.new(seed)
+  var world = random_world(edit rng, :small)
+  if is_widened { widen(edit world, edit rng) }
+  hits = List.filled_by(rng.below(if rng.below(4) == 0 { 2_000 } else { 12 }), _ => {
+    Hit { time: rng.below(40), channel: rng.below(3), charge: 1 }
+  })
+
+  world.tapes.push(Tape { is_shield: true, channels: 3, hits, busy: [], end: 200 })
+  world.tapes.push(Tape { is_shield: false, channels: 3, hits: [], busy: [], end: 200 })
+  var state = state_for(world)
+  for _ in 0..30 {
+    at = rng.below(world.tapes.size - 1)
+    from = state.run(1).boards[at].reported
+    to = min(from + rng.below(30), world.tapes[at].end)
+    state.report(1, "{at}", report_of(world.tapes[at], from, to))
+    state.settle_batch()
+    if rng.below(3) == 0 { _ = mask_one(edit state, edit world, edit rng, until: 20) }
+  }
+
+  expect state.run(1).ledger.length == 0
+  while state.run(1).phase() is not :ended {
+    step(edit state, world, :small, edit rng)
+    state.settle_batch(batch_size: 1 + rng.below(40))
+  }
+
+  expect state.outcome() == world.outcome(world.length())
 }
 
 test "the runs with masks have events, and masks that reach into the backlog" {
