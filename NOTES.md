@@ -36,6 +36,8 @@ pulse doesn't count as a pulse.
 15. No nanosecond is live, and no event is accepted, if its span overlaps a time with too few
     unmasked detector channels, or comes within the margins of a time when the whole shield was
     masked. Time that an earlier release settled keeps its totals and events, though.
+16. A confirmed MASK gives the same events and totals whenever it was sent, and changes nothing that
+    was settled.
 
 ## Other rules
 - A board stops being active only by LEAVE, DROP or STOP, and never by a timeout or a lost
@@ -48,7 +50,8 @@ pulse doesn't count as a pulse.
 - An event's pulses are listed by time, and then by the board's place in START, channel and charge.
 - A page of events ends with the event that brings it to 10,000 pulses.
 - Rejected candidates are only counted. Pulses that aren't in an accepted event are only kept while
-  a later event's lead could reach them, and never past the end of their run.
+  a later event's lead could reach them, and never past the end of their run. The rows of vetoes that
+  began before their run are removed in the background, soon after they're settled.
 - `ERR dense` gives the same reason, "within one window", when the quota's slots are a span long.
 - A busy period has to lie within its report, so a board splits a long one at each UPTO.
 - A report's time is usually settled by its reply. A long backlog, or a span with more than about
@@ -61,10 +64,11 @@ pulse doesn't count as a pulse.
 - MASK is refused for the first of these that applies: `bad`, `denied`, `missing`, `channel`,
   `masked`, `late`. Repeating a mask answers `OK` however late it is, even after the run has ended.
 - A mask that reaches settled time gets `ERR late` even if its channel was quiet then.
-- A shield's mask gets `ERR late` in two more cases, even with nothing settled. One is a `time` at
-  or before any shield pulse that was counted in the run's first `window + tail + before - 1` ns,
-  since such a veto goes straight to the ledger. The other is a `time` within the reports that a
-  release without MASK took, since their vetoes were saved with no channel.
+- A shield's mask can get `ERR late` in two more cases, even with nothing settled. One is a `time`
+  within the reports that a release without MASK took, since their vetoes were saved with no
+  channel. The other is a `time` within the reports that any earlier release took, and at or before
+  a shield pulse that it counted in the run's first `window + tail + before - 1` ns, since it put
+  such a veto straight in the ledger.
 - Connections that don't begin with AUTH get at most half of the server's places, and after that
   `ERR full`, so that readers can't shut out the boards or the operator.
 - DROP and STOP may be repeated. A line that isn't a command, or a wrong token, ends the connection.

@@ -121,8 +121,9 @@ which are rejected if they begin in blind time.
 waiting for a slower board. Once anything is settled, `time` has to be at least
 `length + window + tail - 1`, and for a shield `before` more, or else no earlier than the board's
 `reported`. Otherwise MASK gets `ERR late` and changes nothing, as it does in a run that has ended.
-So while the boards are streaming, choose a time a little ahead of what STATUS shows. NOTES.md has
-two rarer cases in which a shield's mask is late.
+So while the boards are streaming, choose a time a little ahead of what STATUS shows. While an open
+run's length is 0, no mask is late, except for some reports that an earlier release took (NOTES.md).
+A confirmed mask gives the same results as if it had come straight after START.
 
 ## The protocol
 A request is a line of words. The reply is `OK …`, or `ERR name reason` (src/rejection.stet lists
@@ -201,8 +202,9 @@ refused.
 - It's only confirmed after the store has taken it. That moves its own board on to the report's
   end, and neither moves nor drops any other.
 - Each record, unless it's a masked pulse, is saved once in the *backlog*, where it waits until its
-  time is settled. A detector pulse stays for another `lead`, unless the run ends first. Dead time
-  that reaches back before the run is saved with the run's totals instead.
+  time is settled. A detector pulse stays for another `lead`, unless the run ends first. A veto that
+  begins before the run waits among the *early vetoes* instead, and blind time that does is saved
+  with the run's totals.
 
 **Of masking a channel:**
 - It sets that one mask, and one that's refused changes nothing.
@@ -215,8 +217,8 @@ refused.
 one of them hadn't reported all of its span, or a shield board its margin too. Nothing that's
 settled changes.
 
-**Of each step that settles time,** given the backlog without its masked pulses, and the dead time
-that has begun:
+**Of each step that settles time,** given the backlog and the early vetoes without their masked
+pulses, and the dead time that has begun:
 - `live`, `veto`, `blind` and `holdoff` each grow by exactly the nanoseconds that the table gives
   them, so overlapping vetoes count once.
 - The new events are exactly the coincidences that begin in live time, each with every pulse that
@@ -253,6 +255,7 @@ earlier release began. These are only tested:
 - **main**, **talk**, **protocol**, **replies** and **access** serve connections.
 - **reports** turns a board's records into pulses and dead time, within the quota in **density**.
   They wait in the **backlog** on disk, which also keeps the settled pulses that a lead could reach.
+  Vetoes that begin before the run wait in **early_vetoes**.
 - **runs** and **boards** decide how far time can be settled. **ledger** settles it, with
   **coincidence** and **spans**. None of those waits or touches the disk.
 - **state** has the stored tables, and **settling** works through a long or crowded backlog in the

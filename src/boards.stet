@@ -25,6 +25,10 @@ pub data Board {
 
   // Where its first report to a release with MASK began. Earlier vetoes were saved with no channel.
   named_from: Time? = none,
+
+  // Where its first report to a release that keeps early vetoes began (early_vetoes.stet). Before
+  // that, they went straight to the ledger.
+  kept_from: Time? = none,
 }
 
 // Returns the time from which a channel's pulses are masked.

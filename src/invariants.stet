@@ -18,11 +18,22 @@ pub spec fn State.is_valid(self) -> Bool {
         @runs.row(latest) is some(run) and run.has_heard(entry) and run.needs(entry)
       }
     })
+    and (every entry: Entry {
+      if @early_vetoes.has(entry) {
+        entry.is_early_veto()
+          and @runs.row(latest) is some(run)
+          and run.ledger.length == 0
+          and run.has_heard(entry)
+      }
+    })
     and @keeps_events_apart()
     and every key: (Int, Int) {
       if @events.row(key) is some(event) { @runs.row(key.0) is some(run) and run.stands_by(event) }
     }
 }
+
+// All that's stored of the latest run's reports.
+spec fn State.waiting(self) -> [Entry] { @backlog.entries() + @early_vetoes.entries() }
 
 // Of any two events of a run, one begins at least a span after the other.
 spec fn State.keeps_events_apart(self) -> Bool {
@@ -57,13 +68,15 @@ spec fn State.backlog_start(self) -> Int {
 pub proof fn new_state_is_valid() { claim State {}.is_valid() }
 
 // No event of the run begins at `time`, and none ever will, unless `cause` is masked. Either the
-// time was settled without one, or it's dead in the ledger, or the cause is in the backlog.
+// time was settled without one, or it's dead in the ledger, or the cause is still waiting.
 pub spec fn State.is_barred(self, number: Int, cause: Entry, time: Time) -> Bool {
   if @runs.row(number) is some(run) and run.masks(cause) { return true }
   ledger = @ledger_of(number)
   if time < ledger.length { return not @has_event_at(number, time) }
   time < max(ledger.veto_until, ledger.blind_until)
-    or (number == @latest_run() and @backlog.count_of(cause) > 0 and cause.rules_out(time))
+    or (number == @latest_run()
+      and (@backlog.count_of(cause) > 0 or @early_vetoes.has(cause))
+      and cause.rules_out(time))
 }
 
 spec fn State.has_event_at(self, number: Int, time: Int) -> Bool {

@@ -54,22 +54,18 @@ pub spec fn Ledger.is_live(self, trigger: Trigger, readout: Readout, time: Int) 
     and not @is_held_off(trigger, readout.pulses, time)
 }
 
-// Records spans that begin before `length`, as those from the run's first moments may.
-pub fn Ledger.add_begun(edit self, readout: Readout) {
-  claim every span in readout.vetoes { span.from >= @length or span.to <= @veto_until }
-  claim every span in readout.blinds { span.from >= @length or span.to <= @blind_until }
+// Records blind spans that begin before `length`, as those from the run's first moments may.
+pub fn Ledger.add_begun(edit self, blinds: [Span]) {
+  claim every span in blinds { span.from >= @length or span.to <= @blind_until }
 
   // Those are the only times that become dead.
-  claim every time: Int {
+  claim @veto_until == old @veto_until and every time: Int {
     if time >= @length {
-      (time < @veto_until) == (time < old @veto_until or reaches(readout.vetoes, @length, time))
-        and (time < @blind_until)
-          == (time < old @blind_until or reaches(readout.blinds, @length, time))
+      (time < @blind_until) == (time < old @blind_until or reaches(blinds, @length, time))
     }
   }
 
-  @veto_until = max(@veto_until, last_end(readout.vetoes, @length))
-  @blind_until = max(@blind_until, last_end(readout.blinds, @length))
+  @blind_until = max(@blind_until, last_end(blinds, @length))
 }
 
 // Settles the time from `length` up to `to`, and returns the events that were accepted in it. The

@@ -1229,6 +1229,20 @@ test "a mask takes back a veto that began before the run just if it covers the p
   })
 }
 
+test "a run's early vetoes don't reach the next run, and removing them spares that run's own" {
+  with_started("a:detector:4 s:shield:2", () => {
+    first_report("s", "PULSE 28 0 9", 1_000)
+    stop_run()
+    expect send("operator", "START {short_trigger} a:detector:4 t:shield:2") == "OK 2"
+    sign_in("t", "t")
+    expect send("t", "STREAM 2\nPULSE 5 0 9\nUPTO 1000") == "OK 0\nOK 1000"
+    wait(1s)
+
+    expect send("operator", "STOP 2") == "OK"
+    expect status("TIME") == "TIME length=1000 live=0 dead=1000 veto=56 blind=944 holdoff=0"
+  })
+}
+
 // ## Connections
 
 test "whichever write goes unconfirmed, what STATUS then tells its sender turns out to be true" {

@@ -27,6 +27,14 @@ pub fn Entry.time(self) -> Int {
   }
 }
 
+// Returns the time just after the last one that the entry covers.
+pub fn Entry.end(self) -> Int {
+  match self {
+    :pulse(pulse) => pulse.time + 1
+    :veto(span) | :shield(span, _) | :blind(span) => span.to
+  }
+}
+
 // The entry stands for a pulse that one of these boards has masked.
 pub fn Entry.is_masked(self, boards: [Board], trigger: Trigger) -> Bool {
   claim result == @is_masked_by(boards, trigger)
@@ -79,6 +87,8 @@ pub spec fn blinds_in(entries: [Entry]) -> [Span] {
 
   entries.filter_map(entry => if entry is :blind(span) { some(span) } else { none })
 }
+
+pub spec fn Entry.is_early_veto(self) -> Bool { self is :shield(span, _) and span.from < 0 }
 
 pub spec fn Entry.rules_out(self, time: Int) -> Bool {
   self is :veto(span) | :shield(span, _) | :blind(span) and span.from <= time < span.to

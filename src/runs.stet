@@ -71,9 +71,10 @@ pub fn Run.resume_time(self, name: Str) -> Time {
   board.reported
 }
 
-// Some board has reported past the entry. For a detector pulse, its own board has.
+// Some board has reported past the entry, and past the run's start. For a detector pulse, its own
+// board has.
 pub spec fn Run.has_heard(self, entry: Entry) -> Bool {
-  (any board in @boards { entry.time() < board.reported })
+  (any board in @boards { max(entry.time(), 0) < board.reported })
     and if entry is :pulse(pulse) { @has_reported(pulse) }
 }
 
@@ -111,27 +112,31 @@ pub fn Run.accept(edit self, name: Str, report: Report) -> List<Entry> {
   claim @ledger.length == old @ledger.length
     and @ledger.rejected == old @ledger.rejected
     and @ledger.holdoff_until == old @ledger.holdoff_until
+    and @ledger.veto_until == old @ledger.veto_until
 
-  // Each record that isn't masked becomes an entry. It's returned, unless it's a span that has
-  // begun, which the ledger remembers instead.
+  // Each record that isn't masked becomes an entry. It's returned, unless it's a blind span that
+  // has begun, which the ledger remembers instead.
   spec all = (old self).unmasked((old self).entries_for(name, report))
   claim if succeeds {
-    result == all.filter(entry => entry.time() >= @ledger.length)
+    result == all.filter(entry => entry.time() >= @ledger.length or entry is :shield(_, _))
   }
 
   claim if succeeds {
     every entry in all {
-      if entry is :pulse(_) { result.has(entry) }
+      if entry is not :blind(_) { result.has(entry) }
     }
+  }
+
+  // A veto can only have begun if nothing is settled yet.
+  claim if succeeds and @ledger.length > 0 {
+    every entry in result { entry.time() >= @ledger.length }
   }
 
   claim if succeeds {
     every time: Time {
       if time >= @ledger.length {
-        (time < @ledger.veto_until)
-            == (time < old @ledger.veto_until or reaches(vetoes_in(all), @ledger.length, time))
-          and (time < @ledger.blind_until)
-            == (time < old @ledger.blind_until or reaches(blinds_in(all), @ledger.length, time))
+        (time < @ledger.blind_until)
+          == (time < old @ledger.blind_until or reaches(blinds_in(all), @ledger.length, time))
       }
     }
   }
@@ -210,18 +215,17 @@ pub fn Run.accept(edit self, name: Str, report: Report) -> List<Entry> {
 
   board.reported = report.to
   board.named_from = board.named_from else report.from
+  board.kept_from = board.kept_from else report.from
   @boards[position] = board
 
   begun = entries.filter(entry => entry.time() < @ledger.length)
   prove every time: Int {
-    reaches(vetoes_in(begun), @ledger.length, time)
-        == reaches(vetoes_in(entries), @ledger.length, time)
-      and reaches(blinds_in(begun), @ledger.length, time)
-        == reaches(blinds_in(entries), @ledger.length, time)
+    reaches(blinds_in(begun), @ledger.length, time)
+      == reaches(blinds_in(entries), @ledger.length, time)
   }
 
-  @ledger.add_begun(readout_of(begun))
-  entries.retain(entry => entry.time() >= @ledger.length)
+  @ledger.add_begun(readout_of(begun).blinds)
+  entries.retain(entry => entry.time() >= @ledger.length or entry is :shield(_, _))
   entries
 }
 
@@ -261,13 +265,14 @@ pub fn Run.mask(edit self, name: Str, channel: Int, from: Time) {
     is_unwatched(@boards, @trigger, time) == is_unwatched(old @boards, @trigger, time)
   }
 
-  // A repeat is accepted. So is a new mask that's in time, unless a shield's vetoes can no longer
-  // be told apart.
+  // A repeat is accepted. So is a new mask that's in time, unless an earlier release saved a
+  // shield's vetoes in a way that can't be undone.
   claim if (old @boards).find_where(board => board.name == name) is some(at) {
     board = (old @boards)[at]
-    knows_channels = board.role is :detector or (board.named_from == some(0) and @ledger.length > 0)
+    can_undo = board.role is :detector
+      or (board.named_from == some(0) and (@ledger.length > 0 or board.kept_from == some(0)))
     is_in_time = not progress.has_ended(old self)
-      and (from >= board.reported or (knows_channels and @is_past_settled(board, from)))
+      and (from >= board.reported or (can_undo and @is_past_settled(board, from)))
     if 0 <= channel < board.channels
         and (board.mask_of(channel) == some(from)
           or (board.mask_of(channel) is none and is_in_time)) {
@@ -298,9 +303,10 @@ fn Run.is_too_late(self, board: Board, from: Time) -> Bool {
 
   if from < (board.named_from else board.reported) { return true }
   veto = vetoed_by(@trigger, from)
+  if @ledger.length > 0 { return veto.from < @ledger.length }
 
-  // A veto that begins before the run goes to the ledger at once, with nothing settled.
-  veto.from < @ledger.length and (@ledger.length > 0 or veto.to <= @ledger.veto_until)
+  // An earlier release may have put a veto that began before the run in the ledger.
+  from < (board.kept_from else board.reported) and veto.from < 0 and veto.to <= @ledger.veto_until
 }
 
 pub fn Run.drop_masked(self, edit entries: List<Entry>) {

@@ -4,7 +4,7 @@ import server/rules
 import ./state { database }
 
 // Each report or departure settles one batch itself, if that's cheap. This does the rest, and
-// carries on after a restart.
+// carries on after a restart. It also removes the early vetoes once they're settled.
 pub fn catch_up() {
   while tasks.sleep(100ms) is :woke {
     while database.state().can_settle() {
@@ -14,6 +14,14 @@ pub fn catch_up() {
       database.change(rules.no_caller(), (state, _) => state.settle_batch()) catch e {
         if tasks.is_canceled() { return }
         Log.line("can't settle the backlog yet: {e}")
+        if tasks.sleep(5s) is not :woke { return }
+      }
+    }
+
+    if database.state().needs_sweep() {
+      database.change(rules.no_caller(), (state, _) => state.sweep()) catch e {
+        if tasks.is_canceled() { return }
+        Log.line("can't remove the settled early vetoes yet: {e}")
         if tasks.sleep(5s) is not :woke { return }
       }
     }

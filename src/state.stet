@@ -6,6 +6,7 @@ import server/store
 import ./backlog { Backlog }
 import ./boards { Board }
 import ./coincidence { Event, holdoff_end }
+import ./early_vetoes { EarlyVetoes }
 import ./ledger { Ledger }
 import ./progress
 import ./rejection { Rejection }
@@ -27,6 +28,7 @@ pub type State {
   // Runs are numbered from 1. All but the latest have ended.
   runs: store.Table<Int, Run> = store.Table(),
   backlog: Backlog = Backlog(),  // the latest run's
+  early_vetoes: EarlyVetoes = EarlyVetoes(),
 
   // The accepted events, by run and then by their number in it, which starts at 1.
   events: store.Table<(Int, Int), Event, store.OnDisk> = store.Table(),
@@ -141,7 +143,9 @@ pub fn State.start(edit self, take run: Run) -> Int {
 
   // A run begins with nothing from the last one.
   claim if (old self).is_valid() and succeeds {
-    every entry: Entry { @backlog.count_of(entry) == 0 }
+    every entry: Entry {
+      @backlog.count_of(entry) == 0 and not @early_vetoes.has(entry)
+    }
   }
 
   proof if @is_valid() { backlog.nothing_is_earlier(@backlog, @backlog_start()) }
@@ -227,11 +231,74 @@ pub fn State.report(edit self, number: Int, board: Str, report: Report) {
     }
   }
 
+  // The early vetoes gain the report's unmasked vetoes that begin before the run.
+  claim if succeeds and (old @runs).row(number) is some(run) {
+    every entry: Entry {
+      is_early = entry.is_early_veto() and not run.masks(entry)
+      @early_vetoes.has(entry)
+        == ((old @early_vetoes).has(entry)
+          or (is_early and run.entries_for(board, report).has(entry)))
+    }
+  }
+
   var run = @run(number)
   spec was = run
-  @backlog.add(run.accept(board, report))
+  entries = run.accept(board, report)
+  prove every entry in entries { (entry.time() < 0) == entry.is_early_veto() }
+  prove every entry: Entry {
+    if entry.is_early_veto() {
+      entries.has(entry) == (was.entries_for(board, report).has(entry) and not was.masks(entry))
+    }
+  }
+
+  spec kept = entries
+  @keep(entries)
+  prove every entry in kept { @backlog.count_of(entry) > 0 or @early_vetoes.has(entry) }
+  prove every entry: Entry {
+    (if was.has_heard(entry) { run.has_heard(entry) }) and run.masks(entry) == was.masks(entry)
+  }
+
+  prove not progress.has_ended(was) and not progress.has_ended(run)
+  proof if (old self).is_valid() {
+    prove number == @latest_run()
+    prove @backlog.starts_at(run.ledger.length - run.trigger.lead)
+    prove every entry: Entry {
+      if @backlog.count_of(entry) > 0 { run.has_heard(entry) and run.needs(entry) }
+    }
+
+    prove every entry: Entry {
+      if @early_vetoes.has(entry) {
+        entry.is_early_veto() and run.ledger.length == 0 and run.has_heard(entry)
+      }
+    }
+  }
+
   proof runs.events_still_stand(was, run)
   @runs.put(number, run)
+}
+
+fn State.keep(edit self, take entries: List<Entry>) {
+  claim identical(self, State { ..old self, backlog: @backlog, early_vetoes: @early_vetoes })
+  claim every entry: Entry {
+    added = if entry.time() < 0 { 0 } else { (old entries).count_of(entry) }
+    @backlog.count_of(entry) == (old @backlog).count_of(entry) + added
+  }
+
+  claim every entry: Entry {
+    is_added = entry.time() < 0 and (old entries).has(entry)
+    @early_vetoes.has(entry) == ((old @early_vetoes).has(entry) or is_added)
+  }
+
+  claim every time: Int {
+    if (old @backlog).starts_at(time)
+        and (every entry in old entries { not 0 <= entry.time() < time }) {
+      @backlog.starts_at(time)
+    }
+  }
+
+  @early_vetoes.add(entries.filter(entry => entry.time() < 0))
+  entries.retain(entry => entry.time() >= 0)
+  @backlog.add(entries)
 }
 
 pub fn State.mask(edit self, number: Int, board: Str, channel: Int, from: Time) {
@@ -286,13 +353,13 @@ pub fn State.settle_batch(edit self, batch_size: Int = usual_batch_size) {
   claim if (old self).is_valid() { @is_valid() }
   claim if (old self).is_valid() { @keeps_barred(old self) }
 
-  // It settles some time if it can, and exactly as the backlog's unmasked entries say.
+  // It settles some time if it can, and exactly as the unmasked entries that were waiting say.
   claim if (old self).is_valid()
       and (old @runs).row(@latest_run()) is some(was)
       and was.can_settle() {
     now = @ledger_of(@latest_run())
     now.length > was.ledger.length and any events: List<Event> {
-      was.settles_to(was.unmasked((old @backlog).entries()), now, events)
+      was.settles_to(was.unmasked((old self).waiting()), now, events)
         and @adds_events(old self, @latest_run(), was.ledger.accepted + 1, events)
     }
   }
@@ -320,6 +387,8 @@ pub fn State.settle_batch(edit self, batch_size: Int = usual_batch_size) {
   var entries = @backlog.take_entries(from, to + reach)
   proof if (old self).is_valid() { backlog.nothing_is_earlier(@backlog, to + reach) }
   run.drop_masked(edit entries)  // They may have been reported before their MASK.
+  if @early_vetoes.longest(run) is some(veto) { entries.push(veto) }
+  @early_vetoes.clear()
   proof if (old self).is_valid() {
     prove every entry in entries { run.has_heard(entry) and not run.masks(entry) }
   }
@@ -329,11 +398,13 @@ pub fn State.settle_batch(edit self, batch_size: Int = usual_batch_size) {
   events = run.settle(entries, to)
   spec accepted = events
   proof runs.events_still_stand(was, run)
-  spec all = was.unmasked((old @backlog).entries())
+  spec all = was.unmasked((old self).waiting())
   proof if (old self).is_valid() {
     prove every event in events { run.stands_by(event) }
     prove every entry: Entry {
-      if entry.time() < to + reach { entries.count_of(entry) == all.count_of(entry) }
+      if entry.time() < to + reach and not entry.is_early_veto() {
+        entries.count_of(entry) == all.count_of(entry)
+      }
     }
 
     runs.later_entries_are_ignored(was, entries, all, run.ledger, events)
@@ -351,6 +422,15 @@ pub fn State.settle_batch(edit self, batch_size: Int = usual_batch_size) {
     settling_keeps_barred(old self, self, was, accepted)
     settling_keeps_events_apart(old self, self, was, accepted)
   }
+}
+
+pub fn State.needs_sweep(self) -> Bool { @early_vetoes.needs_sweep() }
+
+// Frees some of the disk that settled early vetoes take up.
+pub fn State.sweep(edit self) {
+  claim if (old self).is_valid() { @is_valid() and @keeps_barred(old self) }
+
+  @early_vetoes.sweep()
 }
 
 fn State.save_events(edit self, number: Int, first_id: Int, take events: List<Event>) {

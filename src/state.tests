@@ -210,6 +210,7 @@ test "masks that come while nothing is settled count as if they had come straigh
     to = min(from + rng.below(30), world.tapes[at].end)
     state.report(1, "{at}", report_of(world.tapes[at], from, to))
     state.settle_batch()
+    state.sweep()
     if rng.below(3) == 0 { _ = mask_one(edit state, edit world, edit rng, until: 20) }
   }
 

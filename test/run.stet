@@ -181,10 +181,38 @@ fn try_most_masks() {
   })
 }
 
-fn try_too_many_records() {
-  start_run(5, window: 5, board_count: 1)
-  with_client(name_of(0), client => {
+// With the longest margin, all of a shield's first second vetoes the start of the run, and the
+// quota doesn't bound that. It fires every nanosecond for 3 ms, and is then masked from 2 ms.
+fn try_many_early_vetoes() {
+  (second, shield) = (1_000_000_000, name_of(1))
+  with_client("operator", client => {
+    trigger = "window=1 threshold=2 before={second} after=0"
+    ask(edit client, "START {trigger} {name_of(0)}:detector:2 {shield}:shield:2", "OK 5")
+  })
+
+  with_client(shield, client => {
     ask(edit client, "STREAM 5", "OK 0")
+    for from in 0..3_000_000 by max_records {
+      pulses = List.filled_by(max_records, i => "PULSE {from + i} 0 1\n").join("")
+      ask(edit client, "{pulses}UPTO {from + max_records}", "OK {from + max_records}")
+    }
+
+    ask(edit client, "UPTO {2 * second}", "OK {2 * second}")
+    ask(edit client, "LEAVE", "OK")
+  })
+
+  with_client("operator", client => ask(edit client, "MASK 5 {shield} 0 2000000", "OK"))
+  report(5, 0, "", 2 * second)
+  with_client("operator", client => {
+    times = "live=998000000 dead=1002000000 veto=2000000 blind=1000000000 holdoff=0"
+    check(final_times(edit client, 5), "TIME length=2000000000 {times}")
+  })
+}
+
+fn try_too_many_records() {
+  start_run(6, window: 5, board_count: 1)
+  with_client(name_of(0), client => {
+    ask(edit client, "STREAM 6", "OK 0")
     pulses = List.filled_by(max_records + 1, i => "PULSE {i} 0 1").join("\n")
     ask(edit client, pulses, "ERR large a report has too many records")
   })
@@ -234,6 +262,7 @@ fn main() {
   try_largest_event()
   try_largest_span()
   try_most_masks()
+  try_many_early_vetoes()
   try_too_many_records()
 
   // On Windows, :term is a kill.

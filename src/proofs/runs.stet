@@ -46,6 +46,7 @@ proof fn live_time_ends_at_cut_off(run: Run, entries: [Entry], to: Int) {
 }
 
 // Entries that are a window and a tail or more past the end of a step make no difference to it.
+// Nor do the early vetoes, apart from the longest.
 pub proof fn later_entries_are_ignored(
   run: Run,
   taken: [Entry],
@@ -54,11 +55,12 @@ pub proof fn later_entries_are_ignored(
   events: [Event],
 ) {
   require every entry: Entry {
-    if entry.time() < now.length + run.trigger.window + run.trigger.tail {
+    if entry.time() < now.length + run.trigger.reach() and not entry.is_early_veto() {
       taken.count_of(entry) == all.count_of(entry)
     }
   }
 
+  require has_longest_early_veto(taken, all)
   require run.settles_to(taken, now, events)
   claim run.settles_to(all, now, events)
 
@@ -86,11 +88,6 @@ pub proof fn later_entries_are_ignored(
     time => is_candidate(some_pulses, trigger, start, time),
     time => is_candidate(pulses, trigger, start, time),
   )
-
-  prove every time: Int {
-    reaches(vetoes_in(taken), to, time) == reaches(vetoes_in(all), to, time)
-      and reaches(blinds_in(taken), to, time) == reaches(blinds_in(all), to, time)
-  }
 }
 
 proof fn count_unmasked(run: Run, entries: [Entry], entry: Entry) {
@@ -106,18 +103,54 @@ proof fn count_pulses(entries: [Entry], pulse: Pulse) {
   if entries.size > 0 { count_pulses(entries[..entries.size - 1], pulse) }
 }
 
-proof fn same_spans(a: [Entry], b: [Entry], to: Int) {
+// `taken` has only early vetoes from `all`, and one that ends as late as any of them.
+pub spec fn has_longest_early_veto(taken: [Entry], all: [Entry]) -> Bool {
+  (every entry in taken {
+    if entry.is_early_veto() { all.has(entry) }
+  })
+    and every entry in all {
+      if entry.is_early_veto() {
+        any last in taken { last.is_early_veto() and entry.end() <= last.end() }
+      }
+    }
+}
+
+proof fn same_spans(a: [Entry], b: [Entry], to: Time) {
+  require has_longest_early_veto(a, b)
   require every entry: Entry {
-    if entry.time() < to { a.count_of(entry) == b.count_of(entry) }
+    if entry.time() < to and not entry.is_early_veto() { a.count_of(entry) == b.count_of(entry) }
   }
 
-  claim every span: Span {
-    if span.from < to {
-      vetoes_in(a).has(span) == vetoes_in(b).has(span)
-        and blinds_in(a).has(span) == blinds_in(b).has(span)
+  claim every time in 0..to {
+    covers(vetoes_in(a), time) == covers(vetoes_in(b), time)
+      and covers(blinds_in(a), time) == covers(blinds_in(b), time)
+  }
+
+  claim every time: Int {
+    reaches(vetoes_in(a), to, time) == reaches(vetoes_in(b), to, time)
+      and reaches(blinds_in(a), to, time) == reaches(blinds_in(b), to, time)
+  }
+
+  prove every entry: Entry {
+    if entry.time() < to and not entry.is_early_veto() { a.has(entry) == b.has(entry) }
+  }
+
+  prove every span in vetoes_in(a) {
+    if span.from < to { vetoes_in(b).has(span) }
+  }
+
+  prove every span in vetoes_in(b) {
+    if 0 <= span.from < to { vetoes_in(a).has(span) }
+  }
+
+  prove every entry in a {
+    if entry is :shield(span, _) { vetoes_in(a).has(span) }
+  }
+
+  prove every span in vetoes_in(b) {
+    if span.from < 0 {
+      any last in vetoes_in(a) { last.from < 0 and span.to <= last.to }
     }
-  } by {
-    prove a.count_of(:veto(span)) == b.count_of(:veto(span))
   }
 }
 

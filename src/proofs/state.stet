@@ -3,7 +3,7 @@ part of state
 
 proof fn settling_keeps_barred(before: State, after: State, run: Run, events: [Event]) {
   spec latest = before.latest_run()
-  spec (all, now) = (run.unmasked(before.backlog.entries()), after.ledger_of(latest))
+  spec (all, now) = (run.unmasked(before.waiting()), after.ledger_of(latest))
 
   require before.is_valid() and before.runs.row(latest) == some(run)
   require after.latest_run() == latest and after.runs.differs_only_at(before.runs, latest)
@@ -25,7 +25,9 @@ proof fn settling_keeps_barred(before: State, after: State, run: Run, events: [E
       if before.is_barred(latest, cause, time) { after.is_barred(latest, cause, time) }
     }
   } by {
-    if before.backlog.count_of(cause) > 0 and cause.rules_out(time) and not run.masks(cause) {
+    if (before.backlog.count_of(cause) > 0 or before.early_vetoes.has(cause))
+        and cause.rules_out(time)
+        and not run.masks(cause) {
       prove all.has(cause)
       prove match cause {
         :pulse(_) => false
@@ -33,6 +35,8 @@ proof fn settling_keeps_barred(before: State, after: State, run: Run, events: [E
         :blind(span) => reports.blinds_in(all).has(span)
       }
 
+      prove run.carries_over(all, now)
+      prove if cause.time() >= now.length { before.backlog.count_of(cause) > 0 }
       prove if time < now.length {
         not run.is_live(all, time)
       } else {
