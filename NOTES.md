@@ -38,6 +38,7 @@ pulse doesn't count as a pulse.
     masked. Time that an earlier release settled keeps its totals and events, though.
 16. A confirmed MASK gives the same events and totals whenever it was sent, and changes nothing that
     was settled.
+17. Every token that the server starts with can sign in.
 
 ## Other rules
 - A board stops being active only by LEAVE, DROP or STOP, and never by a timeout or a lost

@@ -7,8 +7,14 @@ pulse in the shield, and accounts for every nanosecond of a run as live or dead.
     TOKENS=operator:change-me-operator,tpc:change-me-board-tpc,muon:change-me-board-muon \
       tmp/main --listen 127.0.0.1:9000 --data data
 
-`TOKENS` names the operator and each board. Anyone who can connect can read, and nothing is
-encrypted, so keep it on the experiment's own network. Try it from another terminal, in bash:
+`TOKENS` names the operator and each board. A token is 1 to 8,187 bytes of UTF-8, with no space or
+ASCII control character, and no two are the same. Use at least 16 random bytes. For a token with `,`
+or `"` in it, write `TOKENS` as JSON, as in `{"a,token":"tpc"}`. Given any other token, the server
+exits with 2, before it listens or touches its data. If AUTH couldn't carry the token, it says whose
+it is and what's wrong.
+
+Anyone who can connect can read, and nothing is encrypted, so keep it on the experiment's own
+network. Try it from another terminal, in bash:
 
     say() { exec 3<>/dev/tcp/127.0.0.1/9000; printf '%s\n' "$@" >&3; timeout 1 cat <&3; }
 

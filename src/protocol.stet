@@ -4,6 +4,11 @@ import ./rejection { Rejection }
 import ./reports { Record }
 import ./trigger { Margin, Threshold, Time, Trigger, Window }
 
+// There's room for a START with the most boards and the longest names.
+pub const max_line_size = 8_192
+
+const max_token_size = max_line_size - "AUTH ".size
+
 pub type Request =
   | auth(token: Text)
   | start(Trigger, List<Board>)
@@ -67,6 +72,15 @@ fn words_of(line: [u8]) -> List<Str> {
 fn parse_auth(arguments: [Str]) -> Request? {
   [token] = arguments else return none
   :auth(token)
+}
+
+// Says why AUTH couldn't carry a token, without showing it.
+pub fn fault_in_token(token: [u8]) -> LogLine? {
+  if token.is_empty() { return "is empty" }
+  if token.size > max_token_size { return "is longer than {max_token_size} bytes" }
+  text = token.utf8() else return "isn't UTF-8"
+  if text.words().list() != [text] { return "has whitespace in it" }
+  none
 }
 
 fn parse_start(arguments: [Str]) -> Request? {

@@ -18,8 +18,6 @@ import ./runs { Run }
 import ./state { database, State }
 import ./trigger { Time }
 
-const max_line_size = 8_192  // There's room for a START with the most boards and the longest names.
-
 const memory_per_listed_pulse = 200  // for the pulse, and the copies of its text
 
 pub const options: listener.Options = listener.Options {
@@ -49,7 +47,7 @@ pub fn handle_connection(edit connection: listener.Connection, tokens: config.To
 
 fn next_line(edit connection: listener.Connection) -> List<u8> {
   connection.mark_idle()  // A shutdown doesn't wait for a connection that is between requests.
-  connection.read_line(max_line_size)
+  connection.read_line(protocol.max_line_size)
 }
 
 fn converse(edit connection: listener.Connection, take line: List<u8>, tokens: config.Tokens) {
