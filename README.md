@@ -163,8 +163,17 @@ minute is closed, and events wait for the slowest board, so a quiet one should k
 margin, a lead or a tail is at most a second, and a report has at most 100,000 records. In each
 span-long slot of time, the boards have equal shares of 250,000 pulses, and of as many busy periods.
 A report that's just one busy period, at least a span long, doesn't count, so a board that's over
-its share can always go on with that. With every share full, settling a span takes about 250 MB, and
-holds up other writes for a second or two.
+its share can always go on with that.
+
+With every share full, what settling a span costs depends on how the boards split their reports.
+slow/full_quotas.sh measures it. The times vary, so each range is of those that were measured.
+
+| Boards | Records a report | Memory | Other writes are held up for |
+|-|-|-|-|
+| 32, an hour into the run | 1,000 | 258 MB | 0.6 to 1.8 seconds |
+| 32, an hour into the run | 1 | 490 MB | 4.5 to 10.7 seconds |
+| 128, 21,000 hours into the run | 1,000 | 280 MB | 0.7 seconds, measured once |
+| 128, 21,000 hours into the run | 1 | 544 MB | 5.0 to 9.4 seconds |
 
 A report covers at most an hour, 3,600,000,000,000 ns, even if it's a board's first or is only a
 busy period. A longer one gets `ERR far`, so a board that was away for longer catches up by several
