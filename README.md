@@ -8,10 +8,10 @@ pulse in the shield, and accounts for every nanosecond of a run as live or dead.
       tmp/main --listen 127.0.0.1:9000 --data data
 
 `TOKENS` names the operator and each board. A token is 1 to 8,187 bytes of UTF-8, with no space or
-ASCII control character, and no two are the same. Use at least 16 random bytes. For a token with `,`
-or `"` in it, write `TOKENS` as JSON, as in `{"a,token":"tpc"}`. Given any other token, the server
-exits with 2, before it listens or touches its data. If AUTH couldn't carry the token, it says whose
-it is and what's wrong.
+ASCII control character, and no two are the same. Given any other, the server exits with 2, before
+it listens or touches its data. If AUTH couldn't carry the token, it says whose it is and what's
+wrong. Make each from at least 16 random bytes. For one with `,` or `"` in it, write `TOKENS` as
+JSON, as in `{"a,token":"tpc"}`.
 
 Anyone who can connect can read, and nothing is encrypted, so keep it on the experiment's own
 network. Try it from another terminal, in bash:
@@ -191,9 +191,11 @@ own clock plays no part, so a recorded run can be replayed at full speed.
 - No event has a masked pulse, whenever its mask was confirmed.
 - No event begins in time that the table above calls `veto` or `blind`, whatever is reported later
   and whichever board leaves. A masked shield pulse doesn't count.
+- All through each event's span, at least `threshold` detector channels were present and unmasked.
+  No event comes within the margins of a time when the whole shield was masked.
 - Every board that STOP cut off had reported all of each event's span. The run's live time is no
   more than the time whose spans that board had reported.
-- Only the latest run can be open, and a run begins with nothing left over from the last.
+- Only the latest run can be open, and a run begins with nothing of the last still waiting.
 
 **Of each write.** These are also checked as the server runs, and a write that broke one would be
 refused.
@@ -225,6 +227,7 @@ refused.
 - It sets that one mask, and one that's refused changes nothing.
 - A record is masked exactly if it's a pulse on that channel at or after the mask's time.
 - A new mask never covers a reported pulse that's in a settled time's span, or a shield's margin.
+  Nor would it have made any settled time blind.
 - A run accepts a repeat. Until it ends, it also accepts a new mask from the board's reported time
   or later. For a detector board, any time past every settled span will do.
 
@@ -235,7 +238,8 @@ settled changes.
 **Of each step that settles time,** given the backlog and the early vetoes without their masked
 pulses, and the dead time that has begun:
 - `live`, `veto`, `blind` and `holdoff` each grow by exactly the nanoseconds that the table gives
-  them, so overlapping vetoes count once.
+  them, so overlapping vetoes count once. None is live if its span had too few unmasked detector
+  channels, or came within the margins of a time when the whole shield was masked.
 - The new events are exactly the coincidences that begin in live time, each with every pulse that
   the backlog has in its span, once. Every other candidate is counted as rejected.
 - It settles some time whenever the boards allow, and never drops a board or moves one on.
@@ -255,12 +259,13 @@ earlier release began. These are only tested:
   reports or are dropped. So it's only tested that a whole run's live time is exact, that it misses
   no event, and that an event has every unmasked pulse in its span. Random runs are compared with a
   plain model, with leads and tails, DROP and STOP, masks, long backlogs, and crashes.
-- That a masked shield pulse leaves no dead time behind, and just when a shield's mask can reach
-  back into what it has reported.
+- That a mask gives the same results whenever it was sent, so a masked shield pulse leaves no dead
+  time behind. Also just when a shield's mask can reach back into what it has reported, as it always
+  can while nothing is settled.
 - That the commands STOP, DROP, LEAVE and MASK each set off the right change, in the run that's
   meant.
-- Parsing lines, checking tokens, writing STATUS and EVENTS, paging, and the order of an event's
-  pulses.
+- Parsing lines, checking tokens at startup and in AUTH, writing STATUS and EVENTS, paging, and the
+  order of an event's pulses.
 - That a report over the quota is refused, and that a long or crowded backlog gets settled in the
   background, without being rewritten for every report.
 - Crashes, disk faults and races, in simulations, and the largest sizes and a crowd of readers, in

@@ -1,4 +1,6 @@
 # Reviews
+Since these reviews, gaps 1, 3, 8 and 11 have been fixed, and README.md gives the cost in gap 10.
+The owner has decided that the others stay as they are.
 
 ## 2027-01-08, at e79ea98
 **I found no bug.** All of this was tried on the built server, over sockets:

@@ -125,6 +125,7 @@ pub spec fn is_unwatched(boards: [Board], trigger: Trigger, time: Int) -> Bool {
     or any board in boards { is_missing(board, trigger, time) }
 }
 
+// The board is one that the span at `time` can't do without, and it wasn't there for all of it.
 pub spec fn is_missing(board: Board, trigger: Trigger, time: Int) -> Bool {
   (first, last) = (time - trigger.lead, time + trigger.window + trigger.tail - 1)
   match board.role {

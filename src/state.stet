@@ -27,8 +27,8 @@ const pulses_per_page = 10_000
 pub type State {
   // Runs are numbered from 1. All but the latest have ended.
   runs: store.Table<Int, Run> = store.Table(),
-  backlog: Backlog = Backlog(),  // the latest run's
-  early_vetoes: EarlyVetoes = EarlyVetoes(),
+  backlog: Backlog = Backlog(),               // the latest run's
+  early_vetoes: EarlyVetoes = EarlyVetoes(),  // the latest run's too
 
   // The accepted events, by run and then by their number in it, which starts at 1.
   events: store.Table<(Int, Int), Event, store.OnDisk> = store.Table(),
@@ -277,6 +277,7 @@ pub fn State.report(edit self, number: Int, board: Str, report: Report) {
   @runs.put(number, run)
 }
 
+// Stores a report's entries until they're settled.
 fn State.keep(edit self, take entries: List<Entry>) {
   claim identical(self, State { ..old self, backlog: @backlog, early_vetoes: @early_vetoes })
   claim every entry: Entry {
