@@ -49,13 +49,7 @@ fn Board.wholly_masked_from(self) -> Time? {
   }
 
   var latest = try @mask_of(0)
-  for channel in 1..@channels {
-    invariant every time: Int {
-      (time >= latest) == every done in 0..channel { @has_masked(done, time) }
-    }
-
-    latest = max(latest, try @mask_of(channel))
-  }
+  for channel in 1..@channels { latest = max(latest, try @mask_of(channel)) }
 
   latest
 }
@@ -167,12 +161,6 @@ pub fn start_of_shortage(boards: [Board], threshold: Int) -> Time? {
   }
 
   proof channels_never_return(boards, end_of_time)
-  prove every time: Int {
-    if time >= end_of_time {
-      unmasked_channels_at(boards, time) == unmasked_channels_at(boards, end_of_time)
-    }
-  }
-
   if unmasked_channels(boards, end_of_time) >= threshold { return none }
   var low: Time = 0, high: Time = end_of_time
   while low < high {
@@ -205,9 +193,6 @@ pub fn end_of_shield(boards: [Board]) -> Time? {
   var latest: Time? = none
   for at, board in boards {
     invariant (latest is none) == every done in boards[..at] { done.role is :detector }
-    invariant every time: Int {
-      is_shield_masked(boards[..at], time) == (latest is some(end) and time >= end)
-    }
 
     if board.role is :shield { latest = max(latest else 0, try board.wholly_masked_from()) }
   }

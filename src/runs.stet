@@ -204,6 +204,9 @@ pub fn Run.accept(edit self, name: Str, report: Report) -> List<Entry> {
     }
   }
 
+  // The board had cleared all settled time, so nothing in its next report reaches back into that.
+  prove @ledger.length == 0 or every entry in entries { entry.time() >= @ledger.length }
+
   @drop_masked(edit entries)
 
   var board = copy @boards[position]  // A refused report leaves the quota as it was.
