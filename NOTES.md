@@ -51,8 +51,8 @@ pulse doesn't count as a pulse.
 - An event's pulses are listed by time, and then by the board's place in START, channel and charge.
 - A page of events ends with the event that brings it to 10,000 pulses.
 - Rejected candidates are only counted. Pulses that aren't in an accepted event are only kept while
-  a later event's lead could reach them, and never past the end of their run. The rows of vetoes that
-  began before their run are removed in the background, soon after they're settled.
+  a later event's lead could reach them, and never past the end of their run. The rows of vetoes
+  that began before their run are removed in the background, soon after they're settled.
 - `ERR dense` gives the same reason, "within one window", when the quota's slots are a span long.
 - A busy period has to lie within its report, so a board splits a long one at each UPTO.
 - A report's time is usually settled by its reply. A long backlog, or a span with more than about
