@@ -5,6 +5,10 @@ import server/scenarios {
   write_bytes,
 }
 import ./density
+import ./scenes/steps {
+  connect_board, expect_outcome, first_report, kill_and_restart, leave, mask, reconnect_board,
+  report, send, sign_in, status, stop_run, token_of, with_server,
+}
 
 with scenarios
 
@@ -12,43 +16,6 @@ const short_trigger = "window=10 threshold=2 before=20 after=50"
 
 const start_run =
   "START window=10 threshold=2 before=20 after=50 top:detector:4 bottom:detector:4 muon:shield:2"
-
-fn token_of(name: Str) -> Text { "the-secret-token-of-{name}" }
-
-fn with_server(scenario: fn()) {
-  owners = ["operator", "top", "bottom", "muon", "spare", "a", "b", "c", "s", "t"]
-  tokens = owners.map(name => "{name}:{token_of(name)}").join(",")
-  scenarios.run(main, settings: ["--listen", "127.0.0.1:8090", "TOKENS={tokens}"], () => {
-    sign_in("operator", "operator")
-    scenario()
-  })
-}
-
-fn sign_in(connection: Str, name: Str) {
-  expect send(connection, "AUTH {token_of(name)}") == "OK {name}"
-}
-
-// Sends lines on the named connection, which stays open. Returns the replies, with just the name of
-// each error.
-fn send(connection: Str, lines: Str) -> Text {
-  replies = write_bytes(connection, "{lines}\n", 10s).bytes().utf8_lossy()
-  replies.lines().map(line => without_reason(line)).join("\n")
-}
-
-fn without_reason(line: Str) -> Text {
-  if line.words().list() is ["ERR", name, ..] { "ERR {name}" } else { line }
-}
-
-// Connects a board to the first run, on a new connection. Returns the reply to its STREAM.
-fn connect_board(name: Str) -> Text {
-  sign_in(name, name)
-  send(name, "STREAM 1")
-}
-
-fn reconnect_board(name: Str) -> Text {
-  close(name)
-  connect_board(name)
-}
 
 fn with_run(scenario: fn()) {
   with_server(() => {
@@ -65,26 +32,6 @@ fn with_two_detectors(others: Str, scenario: fn(), settings: Str = "") {
     expect send("operator", "START {trigger} a:detector:4 b:detector:4 {others}") == "OK 1"
     scenario()
   })
-}
-
-// Returns the lines of the latest run's STATUS that begin with a word.
-fn status(word: Str) -> Text {
-  send("physicist", "STATUS").lines().filter(line => line.starts_with(word)).join("\n")
-}
-
-fn report(board: Str, records: Str, to: Int) {
-  lines = if records.is_empty() { "UPTO {to}" } else { "{records}\nUPTO {to}" }
-  expect send(board, lines) == "OK {to}"
-}
-
-fn first_report(board: Str, records: Str, to: Int) {
-  expect connect_board(board) == "OK 0"
-  report(board, records, to)
-}
-
-fn stop_run() {
-  expect send("operator", "STOP 1") == "OK"
-  expect status("RUN").starts_with("RUN 1 ended ")
 }
 
 // ## Starting
@@ -649,11 +596,6 @@ fn with_spans(others: Str, scenario: fn()) {
   with_two_detectors(others, scenario, "lead=30 tail=100")
 }
 
-fn leave(boards: [Str]) {
-  for board in boards { expect send(board, "LEAVE") == "OK" }
-  expect status("RUN").contains(" ended ")
-}
-
 test "a time waits for its tail and the shield's margin, and not for its lead" {
   with_spans("s:shield:1", () => {
     for board in ["a", "b"] { first_report(board, "", 500) }
@@ -687,12 +629,6 @@ const pulses_of_b = "PULSE 205 0 4\nPULSE 281 1 6"
 fn report_scatter(b_also_sends: Str = "", b_ends_at: Int = 1_000) {
   first_report("a", "{first_pulses_of_a}\nPULSE 309 3 7\nPULSE 310 3 8", 1_000)
   first_report("b", "{b_also_sends}{pulses_of_b}", b_ends_at)
-}
-
-fn expect_outcome(time: Str, events: [Str], rejected: Int = 0) {
-  expect status("TIME") == "TIME {time}"
-  expect status("CANDIDATES") == "CANDIDATES accepted={events.size} rejected={rejected}"
-  expect send("physicist", "EVENTS 1").lines()[1..] == events
 }
 
 // The scatter is the run's only candidate.
@@ -873,17 +809,6 @@ test "the lone busy period that the quota leaves out is at least a span long" {
 }
 
 // ## Masks
-
-fn mask(arguments: Str) -> Text { send("operator", "MASK 1 {arguments}") }
-
-fn kill_and_restart() {
-  boards = status("BOARD")
-  kill()
-  for connection in ["physicist", "operator"] { close(connection) }
-  start([])
-  sign_in("operator", "operator")
-  expect status("BOARD") == boards
-}
 
 const early_pulses_of_a = "PULSE 200 1 3"
 const early_pulses_of_b = "PULSE 205 0 4"

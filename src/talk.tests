@@ -2,13 +2,11 @@
 // model.
 import random
 import server/scenarios { close, kill, power_loss, start, wait, write_bytes }
-import ./main
 import ./model { Tape, World }
+import ./scenes/steps { token_of, with_server }
 import ./worlds { random_world, report_of, widen }
 
 with scenarios
-
-fn token_of(name: Str) -> Text { "the-secret-token-of-{name}" }
 
 // Sends lines on a new connection, and returns the replies to them. A board's name is its position.
 fn ask(caller: Str, lines: Str) -> List<Text> {
@@ -107,9 +105,7 @@ fn compare(run: Int, world: World) {
 }
 
 fn play_two_runs(seed: u64, is_widened: Bool, has_masks: Bool = false) {
-  owners = ["operator", "0", "1", "2", "3", "4"]
-  tokens = owners.map(name => "{name}:{token_of(name)}").join(",")
-  scenarios.run(main.main, settings: ["--listen", "127.0.0.1:8090", "TOKENS={tokens}"], () => {
+  with_server(() => {
     var rng = random.new(seed)
     var worlds = List.filled_by(2, _ => random_world(edit rng, :small))
     for at, edit world in worlds {
