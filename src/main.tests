@@ -6,45 +6,21 @@ import server/scenarios {
 }
 import ./density
 import ./scenes/steps {
-  connect_board, expect_outcome, first_report, kill_and_restart, leave, mask, reconnect_board,
-  report, send, sign_in, status, stop_run, token_of, with_server,
+  a_and_b, connect_board, Crash, expect_events, expect_outcome, first_report, leave, mask,
+  reconnect_board, report, restart_after, send, short_trigger, sign_in, start_run, status, stop_run,
+  three_boards, token_of, wide_a_and_b, with_run, with_server, with_three_streams,
 }
 
 with scenarios
 
-const short_trigger = "window=10 threshold=2 before=20 after=50"
-
-const start_run =
-  "START window=10 threshold=2 before=20 after=50 top:detector:4 bottom:detector:4 muon:shield:2"
-
-fn with_run(scenario: fn()) {
-  with_server(() => {
-    expect send("operator", start_run) == "OK 1"
-    for name in ["top", "bottom", "muon"] { expect connect_board(name) == "OK 0" }
-    scenario()
-  })
-}
-
-// The run has the detector boards a and b, and any others that are given. None has connected.
-fn with_two_detectors(others: Str, scenario: fn(), settings: Str = "") {
-  with_server(() => {
-    trigger = "{short_trigger} {settings}"
-    expect send("operator", "START {trigger} a:detector:4 b:detector:4 {others}") == "OK 1"
-    scenario()
-  })
-}
-
 // ## Starting
 
 test "one run is open at a time, even after a power failure" {
-  with_server(() => {
-    expect send("operator", start_run) == "OK 1"
+  with_run(three_boards, () => {
     expect send("operator", start_run) == "ERR running"
 
-    power_loss()
-    start([])
-    sign_in("later", "operator")
-    expect send("later", start_run) == "ERR running"
+    restart_after(:power_loss)
+    expect send("operator", start_run) == "ERR running"
   })
 }
 
@@ -98,20 +74,19 @@ test "only the operator can start a run" {
 // ## Reporting
 
 test "a board resumes from its last confirmed report, even after a power failure" {
-  with_run(() => {
+  with_three_streams(() => {
     expect send("top", "PULSE 70 1 5\nBUSY 10 20\nUPTO 100\nUPTO 100\nPULSE 100 0 5")
       == "OK 100\nOK 100"
     expect reconnect_board("top") == "OK 100"
 
-    power_loss()
-    start([])
+    restart_after(:power_loss)
     expect reconnect_board("top") == "OK 100"
     expect reconnect_board("bottom") == "OK 0"
   })
 }
 
 test "a board that reconnects while its last report is being saved resumes after that report" {
-  with_run(() => {
+  with_three_streams(() => {
     set_disk_fault(:slow(2s))
     expect write_bytes("top", "PULSE 70 1 5\nUPTO 100\n", 500ms).bytes() == ""
     expect reconnect_board("top") == "OK 100"
@@ -120,8 +95,8 @@ test "a board that reconnects while its last report is being saved resumes after
 }
 
 test "a bad line discards its whole report, and closes the connection" {
-  with_run(() => {
-    expect send("top", "UPTO 100") == "OK 100"
+  with_three_streams(() => {
+    report("top", "", 100)
     for (lines, rejection) in [
       ("PULSE 99 0 1", "outside"),
       ("PULSE 200 0 1", "outside"),
@@ -142,7 +117,7 @@ test "a bad line discards its whole report, and closes the connection" {
 }
 
 test "a report of over an hour is refused whole, and closes the connection" {
-  with_two_detectors("", () => {
+  with_run(a_and_b, () => {
     for board in ["a", "b"] { first_report(board, "", 1_000) }
     wild = each(3_600_000_001_001, 1_000_000_000_000_000_000)
     reply = write_bytes("a", "PULSE 1500 0 5\nPULSE 1501 1 5\nUPTO {wild}\n", 10s)
@@ -152,14 +127,12 @@ test "a report of over an hour is refused whole, and closes the connection" {
 
     for board in ["a", "b"] { report(board, "", 3_600_000_001_000) }
     stop_run()
-    expect status("TIME")
-      == "TIME length=3600000001000 live=3600000000991 dead=9 veto=0 blind=9 holdoff=0"
-    expect status("CANDIDATES") == "CANDIDATES accepted=0 rejected=0"
+    expect_outcome("length=3600000001000 live=3600000000991 dead=9 veto=0 blind=9 holdoff=0", [])
   })
 }
 
 test "a board that was busy for its first two hours catches up by several reports" {
-  with_two_detectors("", () => {
+  with_run(a_and_b, () => {
     expect connect_board("a") == "OK 0"
     expect send("a", "BUSY 0 7200000000000\nUPTO 7200000000000") == "ERR far"
     expect reconnect_board("a") == "OK 0"
@@ -176,7 +149,7 @@ test "a board that was busy for its first two hours catches up by several report
 }
 
 test "a board that's over its share of a window can report that it was busy instead" {
-  with_run(() => {
+  with_three_streams(() => {
     share = density.max_per_slot / 3
     report("top", List.filled_by(share, _ => "PULSE 100 0 5").join("\n"), 101)
     expect send("top", "PULSE 109 0 5\nUPTO 110") == "ERR dense"
@@ -186,7 +159,7 @@ test "a board that's over its share of a window can report that it was busy inst
 }
 
 test "a board that's over its share of busy periods can still report that it was busy" {
-  with_run(() => {
+  with_three_streams(() => {
     share = density.max_per_slot / 3
     report("top", List.filled_by(share, _ => "BUSY 100 101").join("\n"), 101)
     expect send("top", "BUSY 101 110\nUPTO 110") == "ERR dense"
@@ -203,7 +176,7 @@ test "a board that's over its share of busy periods can still report that it was
 }
 
 test "when two connections report the same time for a board, only one counts" {
-  with_run(() => {
+  with_three_streams(() => {
     sign_in("twin", "top")
     expect send("twin", "STREAM 1") == "OK 0"
     replies = simulate(only: [], () => tasks.map(["top", "twin"], name => send(name, "UPTO 50")))
@@ -212,7 +185,7 @@ test "when two connections report the same time for a board, only one counts" {
 }
 
 test "only a run's own boards can report to it" {
-  with_run(() => {
+  with_three_streams(() => {
     expect send("stranger", "STREAM 1") == "ERR denied"
     expect send("stranger", "UPTO 5") == "ERR unknown"
     expect send("operator", "STREAM 1") == "ERR denied"
@@ -225,7 +198,7 @@ test "only a run's own boards can report to it" {
 // ## Settling
 
 test "an event waits for every board to pass its window, and for the shield to pass its margin" {
-  with_run(() => {
+  with_three_streams(() => {
     report("top", "PULSE 100 0 5\nPULSE 101 1 5", 1_000)
     report("bottom", "", 109)
     report("muon", "", 130)
@@ -242,7 +215,7 @@ test "an event waits for every board to pass its window, and for the shield to p
 }
 
 test "STATUS accounts for every nanosecond" {
-  with_run(() => {
+  with_three_streams(() => {
     report("top", "PULSE 100 0 5\nPULSE 101 1 5\nBUSY 700 720", 1_100)
     report("bottom", "", 1_200)
     report("muon", "PULSE 300 0 5\nPULSE 310 1 5\nBUSY 900 910", 1_029)
@@ -262,7 +235,7 @@ test "STATUS accounts for every nanosecond" {
 }
 
 test "a veto that reaches back before the run still counts" {
-  with_run(() => {
+  with_three_streams(() => {
     report("muon", "PULSE 5 0 5", 129)
     for board in ["top", "bottom"] { report(board, "", 200) }
     expect status("TIME") == "TIME length=100 live=44 dead=56 veto=56 blind=0 holdoff=0"
@@ -270,7 +243,7 @@ test "a veto that reaches back before the run still counts" {
 }
 
 test "a backlog of more than one batch is settled in the background, even after a power failure" {
-  with_run(() => {
+  with_three_streams(() => {
     size = state.usual_batch_size + 1_000
     report("top", List.filled_by(size, i => "PULSE {100 + 10 * i} 0 5").join("\n"), 1_000_009)
     report("bottom", "PULSE {95 + 10 * size} 0 5", 1_000_009)
@@ -278,10 +251,7 @@ test "a backlog of more than one batch is settled in the background, even after 
     report("muon", "", 1_000_029)
     expect status("CANDIDATES") == "CANDIDATES accepted=0 rejected=0"
 
-    power_loss()
-    close("physicist")
-    set_disk_fault(:ok)
-    start([])
+    restart_after(:power_loss)
     wait(1s)
     expect status("CANDIDATES") == "CANDIDATES accepted=1 rejected=0"
     expect status("TIME") == "TIME length=1000000 live=999941 dead=59 veto=0 blind=50 holdoff=9"
@@ -291,7 +261,7 @@ test "a backlog of more than one batch is settled in the background, even after 
 // ## Events
 
 test "an event merges the boards' pulses, and those near a veto or a busy period are left out" {
-  with_run(() => {
+  with_three_streams(() => {
     report(
       "bottom",
       "PULSE 104 3 9\nPULSE 100 2 8\nPULSE 300 0 1\nPULSE 500 0 1\nPULSE 600 0 2",
@@ -312,7 +282,7 @@ test "an event merges the boards' pulses, and those near a veto or a busy period
 }
 
 test "whatever fails, a report that's sent again if it wasn't saved counts exactly once" {
-  with_run(() => {
+  with_three_streams(() => {
     report("top", "PULSE 100 0 7", 200)
     report("muon", "", 200)
     reply = simulate(() => send("bottom", "PULSE 101 0 8\nUPTO 200"))
@@ -320,84 +290,82 @@ test "whatever fails, a report that's sent again if it wasn't saved counts exact
     resumes_at = reconnect_board("bottom")
     expect resumes_at == "OK 200" or (resumes_at == "OK 0" and reply != "OK 200")
     if resumes_at == "OK 0" { report("bottom", "PULSE 101 0 8", 200) }
-    expect send("physicist", "EVENTS 1") == "OK 1\nEVENT 1 100 top:0:100:7 bottom:0:101:8"
-    expect status("TIME") == "TIME length=171 live=112 dead=59 veto=0 blind=50 holdoff=9"
+    totals = "length=171 live=112 dead=59 veto=0 blind=50 holdoff=9"
+    expect_outcome(totals, ["EVENT 1 100 top:0:100:7 bottom:0:101:8"])
   })
 }
 
 test "boards that report at once all get into the event" {
-  with_run(() => {
+  with_three_streams(() => {
     simulate(only: [], () => {
       _ = tasks.map(["top", "bottom", "muon"], board => {
         report(board, if board == "muon" { "" } else { "PULSE 100 0 7" }, 200)
       })
     })
 
-    expect send("physicist", "EVENTS 1") == "OK 1\nEVENT 1 100 top:0:100:7 bottom:0:100:7"
+    expect_events(["EVENT 1 100 top:0:100:7 bottom:0:100:7"])
   })
 }
 
 // ## Ending
 
 test "a lost connection holds events back until the operator drops its board" {
-  with_run(() => {
+  with_three_streams(() => {
     report("top", "PULSE 100 0 5\nPULSE 101 1 5", 1_009)
     report("muon", "", 1_029)
     close("bottom")
     wait(10s)
-    expect send("physicist", "EVENTS 1") == "OK 0"
+    expect_events([])
 
     expect send("operator", "DROP 1 bottom") == "OK"
-    expect send("physicist", "EVENTS 1") == "OK 1\nEVENT 1 100 top:0:100:5 top:1:101:5"
-    expect status("TIME") == "TIME length=1000 live=941 dead=59 veto=0 blind=50 holdoff=9"
+    totals = "length=1000 live=941 dead=59 veto=0 blind=50 holdoff=9"
+    expect_outcome(totals, ["EVENT 1 100 top:0:100:5 top:1:101:5"])
     expect status("BOARD bottom") == "BOARD bottom:detector:4 left reported=0"
     expect connect_board("bottom") == "ERR left"
   })
 }
 
 test "nothing is accepted, and no time is live, once the shield is gone" {
-  with_run(() => {
+  with_three_streams(() => {
     report("muon", "", 500)
     expect send("muon", "LEAVE") == "OK"
     report("top", "PULSE 471 0 5\nPULSE 471 1 5", 1_009)
     report("bottom", "", 1_009)
-    expect status("CANDIDATES") == "CANDIDATES accepted=0 rejected=1"
-    expect status("TIME") == "TIME length=1000 live=421 dead=579 veto=0 blind=579 holdoff=0"
+    expect_outcome("length=1000 live=421 dead=579 veto=0 blind=579 holdoff=0", [], rejected: 1)
   })
 }
 
 test "a run ends at the furthest report once every board has left, and the next one starts afresh" {
-  with_run(() => {
+  with_three_streams(() => {
     report("top", "PULSE 100 0 5\nPULSE 101 1 5\nPULSE 599 0 5", 600)
     report("bottom", "", 400)
     report("muon", "", 1_000)
-    for board in ["top", "bottom", "muon"] { expect send(board, "LEAVE") == "OK" }
+    leave(["top", "bottom", "muon"])
 
     // With no detector board after 600, it's blind from 591.
-    expect status("RUN").starts_with("RUN 1 ended")
     expect status("TIME") == "TIME length=1000 live=532 dead=468 veto=0 blind=459 holdoff=9"
 
     expect send("operator", start_run) == "OK 2"
-    expect send("physicist", "EVENTS 2") == "OK 0"
-    expect send("physicist", "EVENTS 1") == "OK 1\nEVENT 1 100 top:0:100:5 top:1:101:5"
+    expect_events([], run: 2)
+    expect_events(["EVENT 1 100 top:0:100:5 top:1:101:5"])
     expect send("operator", "STOP 1") == "OK"
     expect status("RUN").starts_with("RUN 2 running")
   })
 }
 
 test "STOP keeps every confirmed report, and refuses later ones" {
-  with_run(() => {
+  with_three_streams(() => {
     report("top", "PULSE 100 0 5\nPULSE 101 1 5", 200)
     report("bottom", "", 110)
     report("muon", "", 200)
     expect send("operator", "STOP 1") == "OK"
     expect send("bottom", "PULSE 112 0 5\nUPTO 200") == "ERR left"
-    expect send("physicist", "EVENTS 1") == "OK 1\nEVENT 1 100 top:0:100:5 top:1:101:5"
+    expect_events(["EVENT 1 100 top:0:100:5 top:1:101:5"])
   })
 }
 
 test "a report that races with STOP is either confirmed and counted, or refused" {
-  with_run(() => {
+  with_three_streams(() => {
     report("top", "PULSE 100 0 5", 200)
     report("muon", "", 200)
     (reply, _) = simulate(
@@ -415,7 +383,7 @@ test "a report that races with STOP is either confirmed and counted, or refused"
 }
 
 test "a board can't leave with unconfirmed records, or from a stale connection" {
-  with_run(() => {
+  with_three_streams(() => {
     expect send("top", "PULSE 1 0 5\nLEAVE") == "ERR unfinished"
     sign_in("twin", "bottom")
     expect send("twin", "STREAM 1\nUPTO 9") == "OK 0\nOK 9"
@@ -425,7 +393,7 @@ test "a board can't leave with unconfirmed records, or from a stale connection" 
 }
 
 test "only the operator can drop a board or stop a run" {
-  with_run(() => {
+  with_three_streams(() => {
     sign_in("board", "top")
     for client in ["board", "stranger"] {
       expect send(client, "DROP 1 muon\nSTOP 1") == "ERR denied\nERR denied"
@@ -442,62 +410,61 @@ fn report_fast_board() {
   first_report("a", "PULSE 100 0 5\nPULSE 800 0 5\nPULSE 801 1 5", 1_000)
 }
 
+const event_at_100 = "EVENT 1 100 a:0:100:5 b:0:103:5"
+
 fn report_both_boards() {
   report_fast_board()
   first_report("b", "PULSE 103 0 5", 400)
 }
 
 fn expect_slow_board_cut_off() {
-  expect status("TIME") == "TIME length=1000 live=382 dead=618 veto=0 blind=609 holdoff=9"
-  expect status("CANDIDATES") == "CANDIDATES accepted=1 rejected=1"
+  totals = "length=1000 live=382 dead=618 veto=0 blind=609 holdoff=9"
+  expect_outcome(totals, [event_at_100], rejected: 1)
   expect status("BOARD b") == "BOARD b:detector:4 left reported=400"
-  expect send("physicist", "EVENTS 1") == "OK 1\nEVENT 1 100 a:0:100:5 b:0:103:5"
 }
 
 test "after STOP, the time that a slower detector board never reported is blind" {
-  with_two_detectors("", () => {
+  with_run(a_and_b, () => {
     report_both_boards()
     for _ in 0..2 {
       stop_run()
       expect_slow_board_cut_off()
     }
 
-    power_loss()
-    close("physicist")
-    start([])
+    restart_after(:power_loss)
     expect_slow_board_cut_off()
   })
 }
 
 test "STOP doesn't make the absence of a board that had left blind" {
-  with_two_detectors("", () => {
+  with_run(a_and_b, () => {
     report_both_boards()
     (sender, line) = each(("operator", "DROP 1 b"), ("b", "LEAVE"))
     expect send(sender, line) == "OK"
     stop_run()
-    expect status("TIME") == "TIME length=1000 live=973 dead=27 veto=0 blind=9 holdoff=18"
-    expect status("CANDIDATES") == "CANDIDATES accepted=2 rejected=0"
+    totals = "length=1000 live=973 dead=27 veto=0 blind=9 holdoff=18"
+    expect_outcome(totals, [event_at_100, "EVENT 2 800 a:0:800:5 a:1:801:5"])
   })
 }
 
 test "STOP keeps a candidate only if the slower board had reported all of its window" {
-  with_two_detectors("", () => {
-    (time, counts, events) = each(
-      (390, "accepted=1 rejected=0", "OK 1\nEVENT 1 390 a:0:390:5 a:1:399:5"),
-      (391, "accepted=0 rejected=1", "OK 0"),
-    )
-
+  with_run(a_and_b, () => {
+    time = each(390, 391)
     first_report("a", "PULSE {time} 0 5\nPULSE 399 1 5", 1_000)
     first_report("b", "", 400)
     stop_run()
-    expect status("TIME") == "TIME length=1000 live=391 dead=609 veto=0 blind=609 holdoff=0"
-    expect status("CANDIDATES") == "CANDIDATES {counts}"
-    expect send("physicist", "EVENTS 1") == events
+
+    totals = "length=1000 live=391 dead=609 veto=0 blind=609 holdoff=0"
+    if time == 390 {
+      expect_outcome(totals, ["EVENT 1 390 a:0:390:5 a:1:399:5"])
+    } else {
+      expect_outcome(totals, [], rejected: 1)
+    }
   })
 }
 
 test "STOP tells a board that it cuts off from one that left earlier" {
-  with_two_detectors("c:detector:4", () => {
+  with_run("{a_and_b} c:detector:4", () => {
     first_report("c", "", 200)
     expect send("c", "LEAVE") == "OK"
     report_both_boards()
@@ -507,26 +474,25 @@ test "STOP tells a board that it cuts off from one that left earlier" {
 }
 
 test "a veto still comes first in the time that STOP makes blind" {
-  with_two_detectors("s:shield:1", () => {
+  with_run("{a_and_b} s:shield:1", () => {
     first_report("s", "PULSE 500 0 9", 1_029)
     report_both_boards()
     stop_run()
-    expect status("TIME") == "TIME length=1029 live=332 dead=697 veto=80 blind=608 holdoff=9"
-    expect status("CANDIDATES") == "CANDIDATES accepted=1 rejected=1"
+    totals = "length=1029 live=332 dead=697 veto=80 blind=608 holdoff=9"
+    expect_outcome(totals, [event_at_100], rejected: 1)
   })
 }
 
 test "a run that's stopped before a detector board connects has no live time" {
-  with_two_detectors("", () => {
+  with_run(a_and_b, () => {
     report_fast_board()
     stop_run()
-    expect status("TIME") == "TIME length=1000 live=0 dead=1000 veto=0 blind=1000 holdoff=0"
-    expect status("CANDIDATES") == "CANDIDATES accepted=0 rejected=1"
+    expect_outcome("length=1000 live=0 dead=1000 veto=0 blind=1000 holdoff=0", [], rejected: 1)
   })
 }
 
 test "a crash, a DROP or another STOP while the run is ending doesn't change what STOP comes to" {
-  with_two_detectors("", () => {
+  with_run(a_and_b, () => {
     // These pairs take ten batches to settle, and b's report ends in the last.
     pairs = List.filled_by(50_000, i => "PULSE {20 * i} 0 5\nPULSE {20 * i} 1 5")
     first_report("a", pairs.join("\n"), 1_000_000)
@@ -538,10 +504,7 @@ test "a crash, a DROP or another STOP while the run is ending doesn't change wha
     }
 
     expect status("RUN").starts_with("RUN 1 ending ") and status("TIME").contains(" blind=0 ")
-    power_loss()
-    close("physicist")
-    set_disk_fault(:ok)
-    start([])
+    restart_after(:power_loss)
     wait(1s)
     expect status("RUN").starts_with("RUN 1 ended ")
     expect status("TIME")
@@ -564,8 +527,7 @@ test "STATUS shows both the lead and the tail, if a run has either" {
     )
 
     expect send("operator", "START {short_trigger} {settings} a:detector:4") == "OK 1"
-    power_loss()
-    start([])
+    restart_after(:power_loss)
     expect status("RUN") == "RUN 1 running {short_trigger}{shown}"
   })
 }
@@ -591,13 +553,8 @@ test "a lead or a tail that's out of range, repeated or out of place starts no r
   })
 }
 
-// The run has a span of 140 ns, the detector boards a and b, and any others that are given.
-fn with_spans(others: Str, scenario: fn()) {
-  with_two_detectors(others, scenario, "lead=30 tail=100")
-}
-
 test "a time waits for its tail and the shield's margin, and not for its lead" {
-  with_spans("s:shield:1", () => {
+  with_run("{wide_a_and_b} s:shield:1", () => {
     for board in ["a", "b"] { first_report(board, "", 500) }
     first_report("s", "", 400)
     expect status("TIME") == "TIME length=271 live=191 dead=80 veto=0 blind=80 holdoff=0"
@@ -607,7 +564,7 @@ test "a time waits for its tail and the shield's margin, and not for its lead" {
 }
 
 test "a time is dead if any of its span is near a shield pulse, or in a busy period" {
-  with_spans("s:shield:1", () => {
+  with_run("{wide_a_and_b} s:shield:1", () => {
     (a_sends, s_sends, totals) = each(
       ("", "PULSE 500 0 9", "live=581 dead=419 veto=210 blind=209"),
       ("", "BUSY 500 510", "live=572 dead=428 veto=0 blind=428"),
@@ -638,7 +595,7 @@ fn expect_scatter(time: Str, is_accepted: Bool = true) {
 }
 
 test "an event has every pulse from its lead to its tail" {
-  with_spans("", () => {
+  with_run(wide_a_and_b, () => {
     report_scatter()
     leave(["a", "b"])
     expect_scatter("length=1000 live=722 dead=278 veto=0 blind=139 holdoff=139")
@@ -646,7 +603,7 @@ test "an event has every pulse from its lead to its tail" {
 }
 
 test "with no lead and no tail, a scatter is two events" {
-  with_two_detectors("", settings: each("lead=0 tail=0", ""), scenario: () => {
+  with_run("{each("lead=0 tail=0", "")} {a_and_b}", () => {
     report_scatter()
     leave(["a", "b"])
     expect_outcome("length=1000 live=973 dead=27 veto=0 blind=9 holdoff=18", [
@@ -657,7 +614,7 @@ test "with no lead and no tail, a scatter is two events" {
 }
 
 test "a coincidence less than a span after a candidate is neither an event nor rejected" {
-  with_spans("", () => {
+  with_run(wide_a_and_b, () => {
     time = each(339, 340)
     early = "PULSE 200 0 1\nPULSE 201 1 1\nPULSE 309 0 2\nPULSE 320 0 3"
     first_report("a", "{early}\nPULSE {time} 2 4\nPULSE {time} 3 4", 1_000)
@@ -675,7 +632,7 @@ test "a coincidence less than a span after a candidate is neither an event nor r
 }
 
 test "a shield pulse vetoes an event just if it's near its span" {
-  with_spans("s:shield:1", () => {
+  with_run("{wide_a_and_b} s:shield:1", () => {
     (time, is_accepted, totals) = each(
       (119, true, "live=532 dead=468 veto=200 blind=129 holdoff=139"),
       (120, false, "live=531 dead=469 veto=201 blind=129 holdoff=139"),
@@ -692,7 +649,7 @@ test "a shield pulse vetoes an event just if it's near its span" {
 }
 
 test "a busy period rejects an event just if it overlaps its span" {
-  with_spans("", () => {
+  with_run(wide_a_and_b, () => {
     (period, is_accepted, totals) = each(
       ("160 170", true, "live=573 dead=427 veto=0 blind=288 holdoff=139"),
       ("160 171", false, "live=572 dead=428 veto=0 blind=289 holdoff=139"),
@@ -707,7 +664,7 @@ test "a busy period rejects an event just if it overlaps its span" {
 }
 
 test "STOP keeps a candidate only if the slower board had reported all of its span" {
-  with_spans("", () => {
+  with_run(wide_a_and_b, () => {
     (reported, is_accepted, totals) = each(
       (310, true, "live=171 dead=829 veto=0 blind=829"),
       (309, false, "live=170 dead=830 veto=0 blind=830"),
@@ -720,14 +677,12 @@ test "STOP keeps a candidate only if the slower board had reported all of its sp
 }
 
 test "an event has the lead pulses whose time was settled before it, even through a crash" {
-  with_spans("", () => {
+  with_run(wide_a_and_b, () => {
     first_report("b", pulses_of_b, 1_000)
     first_report("a", first_pulses_of_a, 309)
     expect_outcome("length=200 live=170 dead=30 veto=0 blind=30 holdoff=0", [])
 
-    if each(true, false) { kill() } else { power_loss() }
-    close("physicist")
-    start([])
+    restart_after(each(Crash.all))
     expect reconnect_board("a") == "OK 309"
     report("a", "PULSE 309 3 7", 310)
     expect_scatter("length=201 live=171 dead=30 veto=0 blind=30 holdoff=0")
@@ -736,17 +691,17 @@ test "an event has the lead pulses whose time was settled before it, even throug
 
 // Starts the second run, in which a sends two pulses at once. They have to be all of its event.
 fn expect_second_run_to_start_afresh(trigger: Str) {
-  expect send("operator", "START {trigger} a:detector:4 b:detector:4") == "OK 2"
+  expect send("operator", "START {trigger} {a_and_b}") == "OK 2"
   for (board, records) in [("a", "PULSE 1010 0 1\nPULSE 1010 1 1\n"), ("b", "")] {
     sign_in("{board}-again", board)
     expect send("{board}-again", "STREAM 2\n{records}UPTO 2000\nLEAVE") == "OK 0\nOK 2000\nOK"
   }
 
-  expect send("physicist", "EVENTS 2") == "OK 1\nEVENT 1 1010 a:0:1010:1 a:1:1010:1"
+  expect_events(["EVENT 1 1010 a:0:1010:1 a:1:1010:1"], run: 2)
 }
 
 test "a lead reaches neither before its run, nor into the last one" {
-  with_spans("", () => {
+  with_run(wide_a_and_b, () => {
     time = each(29, 30)
     strays = "PULSE 500 0 1\nPULSE 505 0 1\nPULSE 515 1 1\nPULSE 990 2 1"
     first_report("a", "PULSE 0 3 9\nPULSE {time} 0 1\nPULSE {time} 1 1\n{strays}", 1_000)
@@ -778,19 +733,19 @@ test "a run that ends with nothing left to settle leaves no lead pulse to the ne
 }
 
 test "a late STOP of an earlier run doesn't cost the open one its lead" {
-  with_spans("", () => {
+  with_run(wide_a_and_b, () => {
     stop_run()
     expect send("operator", "START {short_trigger} lead=30 a:detector:4") == "OK 2"
     sign_in("a", "a")
     expect send("a", "STREAM 2\nPULSE 75 0 1\nUPTO 100") == "OK 0\nOK 100"
     expect send("operator", "STOP 1") == "OK"
     report("a", "PULSE 100 0 1\nPULSE 100 1 1", 200)
-    expect send("physicist", "EVENTS 2") == "OK 1\nEVENT 1 100 a:0:75:1 a:0:100:1 a:1:100:1"
+    expect_events(["EVENT 1 100 a:0:75:1 a:0:100:1 a:1:100:1"], run: 2)
   })
 }
 
 test "the quota's slots are a span long" {
-  with_spans("", () => {
+  with_run(wide_a_and_b, () => {
     first_report("a", List.filled_by(100_000, _ => "PULSE 0 0 1").join("\n"), 100)
     expect send("a", "{"PULSE 139 0 1\n".repeat(25_001)}UPTO 141") == "ERR dense"
     expect reconnect_board("a") == "OK 100"
@@ -799,7 +754,7 @@ test "the quota's slots are a span long" {
 }
 
 test "the lone busy period that the quota leaves out is at least a span long" {
-  with_spans("s:shield:1", () => {
+  with_run("{wide_a_and_b} s:shield:1", () => {
     share = density.max_per_slot / 3
     first_report("a", List.filled_by(share, _ => "BUSY 0 1").join("\n"), 100)
     expect send("a", "BUSY 100 239\nUPTO 239") == "ERR dense"
@@ -833,7 +788,7 @@ fn expect_masked_from_500() {
 }
 
 test "a masked pulse opens no window, and doesn't count towards the threshold" {
-  with_two_detectors("", () => {
+  with_run(a_and_b, () => {
     expect mask("a 1 500") == "OK"
     send_usual_reports()
     leave(["a", "b"])
@@ -842,7 +797,7 @@ test "a masked pulse opens no window, and doesn't count towards the threshold" {
 }
 
 test "a mask spares its channel's earlier pulses, and the next run's" {
-  with_two_detectors("", () => {
+  with_run(a_and_b, () => {
     expect mask("a 1 501") == "OK"
     send_usual_reports()
     leave(["a", "b"])
@@ -850,24 +805,23 @@ test "a mask spares its channel's earlier pulses, and the next run's" {
     (first, second) = ("EVENT 1 200 a:1:200:3 b:0:205:4", "EVENT 2 500 a:1:500:5 b:0:505:6")
     expect_outcome(totals, [first, second, "EVENT 3 702 a:2:702:8 b:1:705:9"])
 
-    expect send("operator", "START {short_trigger} a:detector:4 b:detector:4") == "OK 2"
+    expect send("operator", "START {short_trigger} {a_and_b}") == "OK 2"
     for (board, pulses) in [("a", usual_pulses_of_a), ("b", usual_pulses_of_b)] {
       sign_in("{board}-again", board)
       expect send("{board}-again", "STREAM 2\n{pulses}\nUPTO 1000\nLEAVE") == "OK 0\nOK 1000\nOK"
     }
 
     expect status("TIME") == "TIME {totals}"
-    expect send("physicist", "EVENTS 2")
-      == "OK 3\n{first}\n{second}\nEVENT 3 700 a:1:700:7 a:2:702:8 b:1:705:9"
+    expect_events([first, second, "EVENT 3 700 a:1:700:7 a:2:702:8 b:1:705:9"], run: 2)
   })
 }
 
 test "a mask that's given in the middle of a run lasts through a crash" {
-  with_two_detectors("", () => {
+  with_run(a_and_b, () => {
     first_report("a", early_pulses_of_a, 500)
     first_report("b", early_pulses_of_b, 500)
     expect mask("a 1 500") == "OK"
-    kill_and_restart()
+    restart_after(:kill)
     expect status("BOARD a") == "BOARD a:detector:4 active reported=500 masked=1@500"
 
     for (board, pulses) in [("a", late_pulses_of_a), ("b", late_pulses_of_b)] {
@@ -881,7 +835,7 @@ test "a mask that's given in the middle of a run lasts through a crash" {
 }
 
 test "a masked shield pulse vetoes nothing" {
-  with_two_detectors("s:shield:2", () => {
+  with_run("{a_and_b} s:shield:2", () => {
     expect mask("s 0 300") == "OK"
     send_usual_reports()
     first_report("s", "PULSE 190 0 9\nPULSE 490 0 9\nPULSE 690 1 9", 1_000)
@@ -892,7 +846,7 @@ test "a masked shield pulse vetoes nothing" {
 }
 
 test "a masked pulse isn't listed in an event's tail" {
-  with_spans("", () => {
+  with_run(wide_a_and_b, () => {
     expect mask("a 1 250") == "OK"
     pulses = "PULSE 180 1 1\nPULSE 200 0 2\nPULSE 249 1 3\nPULSE 250 1 4\nPULSE 260 2 5"
     first_report("a", pulses, 1_000)
@@ -905,7 +859,7 @@ test "a masked pulse isn't listed in an event's tail" {
 }
 
 test "a masked pulse is still checked and held to the quota, and its board can still be busy" {
-  with_two_detectors("", () => {
+  with_run(a_and_b, () => {
     expect mask("a 0 0") == "OK"
     first_report("a", "{"PULSE 100 0 1\n".repeat(99_999)}BUSY 50 60", 101)
     for (lines, rejection) in [
@@ -922,12 +876,12 @@ test "a masked pulse is still checked and held to the quota, and its board can s
 }
 
 test "a mask covers the pulses that were waiting for a slower board, even through a crash" {
-  with_two_detectors("", () => {
+  with_run(a_and_b, () => {
     first_report("a", usual_pulses_of_a, 1_000)
     first_report("b", early_pulses_of_b, 500)
     if each(true, false) { expect send("a", "LEAVE") == "OK" }
     expect mask("a 1 500") == "OK"
-    kill_and_restart()
+    restart_after(:kill)
 
     expect reconnect_board("b") == "OK 500"
     report("b", late_pulses_of_b, 1_000)
@@ -938,7 +892,7 @@ test "a mask covers the pulses that were waiting for a slower board, even throug
 }
 
 test "a mask takes back its own channel's waiting vetoes, and no others" {
-  with_two_detectors("s:shield:2", () => {
+  with_run("{a_and_b} s:shield:2", () => {
     first_report("s", "PULSE 190 0 9\nPULSE 490 0 9\nPULSE 690 1 9", 1_000)
     expect mask("s 0 {each(191, 300, 490)}") == "OK"
     send_usual_reports()
@@ -949,7 +903,7 @@ test "a mask takes back its own channel's waiting vetoes, and no others" {
 }
 
 test "a mask is too late just if it reaches a settled time's span, or a shield's margin" {
-  with_spans("s:shield:2", () => {
+  with_run("{wide_a_and_b} s:shield:2", () => {
     report_scatter()
     first_report("s", "", 330)
     expect_scatter("length=201 live=121 dead=80 veto=0 blind=80 holdoff=0")
@@ -968,7 +922,7 @@ test "a mask is too late just if it reaches a settled time's span, or a shield's
 }
 
 test "a mask that races with a report is either confirmed and obeyed, or refused" {
-  with_two_detectors("", () => {
+  with_run(a_and_b, () => {
     first_report("a", "PULSE 500 1 5", 1_000)
     first_report("b", "", 500)
     (reply, _) = simulate(
@@ -983,8 +937,7 @@ test "a mask that races with a report is either confirmed and obeyed, or refused
 }
 
 test "time is blind once a window would end with too few detector channels unmasked" {
-  with_server(() => {
-    expect send("operator", "START {short_trigger} a:detector:2 b:detector:1") == "OK 1"
+  with_run("a:detector:2 b:detector:1", () => {
     for arguments in ["a 0 100", "a 1 500"] { expect mask(arguments) == "OK" }
     first_report("a", "PULSE 499 1 5", 1_000)
     first_report("b", "PULSE 505 0 6", 1_000)
@@ -994,7 +947,7 @@ test "time is blind once a window would end with too few detector channels unmas
 }
 
 test "a mask can be repeated but not moved, and a refused one changes nothing" {
-  with_two_detectors("", () => {
+  with_run(a_and_b, () => {
     for arguments in ["a 3 900", "a 1 500", "a 1 500"] { expect mask(arguments) == "OK" }
     for (arguments, rejection) in [
       ("a 1 600", "masked"),
@@ -1020,7 +973,7 @@ test "a mask can be repeated but not moved, and a refused one changes nothing" {
 }
 
 test "when two clients mask a channel from different times at once, only one succeeds" {
-  with_two_detectors("", () => {
+  with_run(a_and_b, () => {
     for i in 0..2 { sign_in("operator-{i}", "operator") }
     replies =
       simulate(only: [], () => tasks.map_index(2, i => send("operator-{i}", "MASK 1 a 0 {i}")))
@@ -1030,10 +983,10 @@ test "when two clients mask a channel from different times at once, only one suc
 }
 
 test "a run that has ended keeps its masks and takes no more, and the next starts with none" {
-  with_two_detectors("", () => {
+  with_run(a_and_b, () => {
     expect mask("a 0 1000000000000000000") == "OK"
     stop_run()
-    kill_and_restart()
+    restart_after(:kill)
     expect mask("a 0 1000000000000000000") == "OK"
     expect mask("a 0 5") == "ERR masked"
     expect mask("a 1 5") == "ERR late"
@@ -1047,14 +1000,6 @@ test "a run that has ended keeps its masks and takes no more, and the next start
 
 // ## Masks that leave too little watching
 
-// `rest` is the end of the run's START. No board has connected.
-fn with_started(rest: Str, scenario: fn()) {
-  with_server(() => {
-    expect send("operator", "START {short_trigger} {rest}") == "OK 1"
-    scenario()
-  })
-}
-
 const two_pairs = "PULSE 200 0 3\nPULSE 205 1 4\nPULSE 500 0 5\nPULSE 505 1 6"
 const event_at_200 = "EVENT 1 200 a:0:200:3 a:1:205:4"
 const event_at_500 = "EVENT 2 500 a:0:500:5 a:1:505:6"
@@ -1067,7 +1012,7 @@ fn report_masked_muon() {
 }
 
 test "a shield that's wholly masked counts as having left at its latest mask" {
-  with_started("a:detector:4 s:shield:2", () => {
+  with_run("a:detector:4 s:shield:2", () => {
     report_masked_muon()
     leave(["a", "s"])
     totals = "length=1000 live=392 dead=608 veto=0 blind=599 holdoff=9"
@@ -1076,7 +1021,7 @@ test "a shield that's wholly masked counts as having left at its latest mask" {
 }
 
 test "masks on the shield make nothing blind while any of its boards has an unmasked channel" {
-  with_started("a:detector:4 s:shield:2 t:shield:1", () => {
+  with_run("a:detector:4 s:shield:2 t:shield:1", () => {
     report_masked_muon()
     first_report("t", "", 1_000)
     leave(["a", "s", "t"])
@@ -1088,7 +1033,7 @@ test "masks on the shield make nothing blind while any of its boards has an unma
 const blind_from_891 = "length=2000 live=891 dead=1109 veto=0 blind=1109 holdoff=0"
 
 test "a candidate is rejected if too few unmasked channels watched its tail" {
-  with_started("tail=100 a:detector:2", () => {
+  with_run("tail=100 a:detector:2", () => {
     expect mask("a 1 1000") == "OK"
     first_report("a", "PULSE 990 0 3\nPULSE 992 1 4\nPULSE 1050 1 600", 2_000)
     leave(["a"])
@@ -1097,7 +1042,7 @@ test "a candidate is rejected if too few unmasked channels watched its tail" {
 }
 
 test "a mask that leaves too few channels spares just the spans that end by its time" {
-  with_started("tail=100 a:detector:2", () => {
+  with_run("tail=100 a:detector:2", () => {
     time = each(890, 891)
     first_report("a", "PULSE {time} 0 3\nPULSE 892 1 4", 1_000)
     expect mask("a 1 1000") == "OK"
@@ -1114,10 +1059,10 @@ test "a mask that leaves too few channels spares just the spans that end by its 
 // ## Masks while nothing is settled
 
 test "a shield's mask isn't late because of another channel's early pulse, even through a crash" {
-  with_started("a:detector:4 s:shield:2", () => {
+  with_run("a:detector:4 s:shield:2", () => {
     first_report("s", "PULSE 5 1 9\nPULSE 490 0 9", 1_000)
     expect mask("s 0 0") == "OK"
-    kill_and_restart()
+    restart_after(:kill)
     first_report("a", two_pairs, 1_000)
     expect reconnect_board("s") == "OK 1000"
     leave(["a", "s"])
@@ -1127,7 +1072,7 @@ test "a shield's mask isn't late because of another channel's early pulse, even 
 }
 
 test "a mask takes back its own channel's early veto, until some time is settled" {
-  with_started("a:detector:4 s:shield:2", () => {
+  with_run("a:detector:4 s:shield:2", () => {
     first_report("s", "PULSE 2 1 9\nPULSE 5 0 9\nPULSE 490 0 9", 1_000)
     expect mask("s 0 0") == "OK"
     first_report("a", two_pairs, 1_000)
@@ -1140,7 +1085,7 @@ test "a mask takes back its own channel's early veto, until some time is settled
 }
 
 test "a mask takes back a veto that began before the run just if it covers the pulse" {
-  with_two_detectors("s:shield:2", () => {
+  with_run("{a_and_b} s:shield:2", () => {
     (from, totals) = each(
       (3, "live=950 dead=50 veto=0 blind=50"),
       (28, "live=946 dead=54 veto=54 blind=0"),
@@ -1155,7 +1100,7 @@ test "a mask takes back a veto that began before the run just if it covers the p
 }
 
 test "a run's early vetoes don't reach the next run, and removing them spares that run's own" {
-  with_started("a:detector:4 s:shield:2", () => {
+  with_run("a:detector:4 s:shield:2", () => {
     first_report("s", "PULSE 28 0 9", 1_000)
     stop_run()
     expect send("operator", "START {short_trigger} a:detector:4 t:shield:2") == "OK 2"
@@ -1171,7 +1116,7 @@ test "a run's early vetoes don't reach the next run, and removing them spares th
 // ## Connections
 
 test "whichever write goes unconfirmed, what STATUS then tells its sender turns out to be true" {
-  with_run(() => {
+  with_three_streams(() => {
     (sender, line) = each(
       ("operator", start_run),
       ("operator", "DROP 1 top"),
@@ -1217,8 +1162,7 @@ test "a line that isn't a command closes the connection, and the lines after it 
 }
 
 test "a shutdown doesn't wait for an idle client" {
-  with_server(() => {
-    expect send("operator", start_run) == "OK 1"
+  with_run(three_boards, () => {
     since = checkpoint()
     send_sigterm()
     expect since.exit_codes() == [0]

@@ -1,5 +1,5 @@
 // The steps that scenes share. A scene runs the real main on a simulated network, disk and clock.
-import server/scenarios { close, kill, start, write_bytes }
+import server/scenarios { close, kill, power_loss, set_disk_fault, start, write_bytes }
 import ../main
 
 // ## The server
@@ -21,13 +21,48 @@ pub fn with_server(scenario: fn()) {
   })
 }
 
-pub fn kill_and_restart() {
+pub type Crash = kill | power_loss
+
+// The server starts again on a healthy disk, and the operator signs in. It's up to each board to
+// reconnect.
+pub fn restart_after(crash: Crash) {
   boards = status("BOARD")
-  kill()
+  match crash {
+    :kill => kill()
+    :power_loss => power_loss()
+  }
+
   for connection in ["physicist", "operator"] { close(connection) }
+  set_disk_fault(:ok)
   start([])
   sign_in("operator", "operator")
   expect status("BOARD") == boards
+}
+
+// ## Runs
+
+pub const short_trigger = "window=10 threshold=2 before=20 after=50"
+
+// Each of these can follow it in START.
+pub const three_boards = "top:detector:4 bottom:detector:4 muon:shield:2"
+pub const a_and_b = "a:detector:4 b:detector:4"
+pub const wide_a_and_b = "lead=30 tail=100 {a_and_b}"  // The span is 140 ns.
+
+pub const start_run = "START {short_trigger} {three_boards}"
+
+// The first run has begun, and `rest` is the end of its START. No board has connected.
+pub fn with_run(rest: Str, scenario: fn()) {
+  with_server(() => {
+    expect send("operator", "START {short_trigger} {rest}") == "OK 1"
+    scenario()
+  })
+}
+
+pub fn with_three_streams(scenario: fn()) {
+  with_run(three_boards, () => {
+    for name in ["top", "bottom", "muon"] { expect connect_board(name) == "OK 0" }
+    scenario()
+  })
 }
 
 // ## Any client
@@ -70,10 +105,10 @@ pub fn first_report(board: Str, records: Str, to: Int) {
   report(board, records, to)
 }
 
-// These are the last boards that are active, so the run ends.
+// These are the last boards that are active, so the first run ends.
 pub fn leave(boards: [Str]) {
   for board in boards { expect send(board, "LEAVE") == "OK" }
-  expect status("RUN").contains(" ended ")
+  expect status("RUN").starts_with("RUN 1 ended ")
 }
 
 // ## The operator
@@ -92,9 +127,15 @@ pub fn status(word: Str) -> Text {
   send("physicist", "STATUS").lines().filter(line => line.starts_with(word)).join("\n")
 }
 
+pub fn expect_events(events: [Str], run: Int = 1) {
+  lines = send("physicist", "EVENTS {run}").lines()
+  expect lines[0] == "OK {events.size}"
+  expect lines[1..] == events
+}
+
 // The first run has come to these totals and events so far.
 pub fn expect_outcome(time: Str, events: [Str], rejected: Int = 0) {
   expect status("TIME") == "TIME {time}"
   expect status("CANDIDATES") == "CANDIDATES accepted={events.size} rejected={rejected}"
-  expect send("physicist", "EVENTS 1").lines()[1..] == events
+  expect_events(events)
 }
