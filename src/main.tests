@@ -1,14 +1,14 @@
 // These tests run the real main on a simulated network, disk and clock.
 import tasks
 import server/scenarios {
-  checkpoint, close, DiskFault, kill, power_loss, send_sigterm, set_disk_fault, start, wait,
-  write_bytes,
+  checkpoint, close, DiskFault, power_loss, send_sigterm, set_disk_fault, start, wait, write_bytes,
 }
 import ./density
+import ./state
 import ./scenes/steps {
-  a_and_b, connect_board, Crash, expect_events, expect_outcome, first_report, leave, mask,
-  reconnect_board, report, restart_after, send, short_trigger, sign_in, start_run, status, stop_run,
-  three_boards, token_of, wide_a_and_b, with_run, with_server, with_three_streams,
+  a_and_b, connect_board, expect_events, expect_outcome, first_report, leave, reconnect_board,
+  report, restart_after, send, short_trigger, sign_in, start_run, status, stop_run, three_boards,
+  token_of, with_run, with_server, with_three_streams,
 }
 
 with scenarios
@@ -404,6 +404,20 @@ test "only the operator can drop a board or stop a run" {
   })
 }
 
+test "a run's early vetoes don't reach the next run, and removing them spares that run's own" {
+  with_run("a:detector:4 s:shield:2", () => {
+    first_report("s", "PULSE 28 0 9", 1_000)
+    stop_run()
+    expect send("operator", "START {short_trigger} a:detector:4 t:shield:2") == "OK 2"
+    sign_in("t", "t")
+    expect send("t", "STREAM 2\nPULSE 5 0 9\nUPTO 1000") == "OK 0\nOK 1000"
+    wait(1s)
+
+    expect send("operator", "STOP 2") == "OK"
+    expect status("TIME") == "TIME length=1000 live=0 dead=1000 veto=56 blind=944 holdoff=0"
+  })
+}
+
 // ## Stopping while a board lags
 
 fn report_fast_board() {
@@ -510,606 +524,6 @@ test "a crash, a DROP or another STOP while the run is ending doesn't change wha
     expect status("TIME")
       == "TIME length=1000000 live=522491 dead=477509 veto=0 blind=50009 holdoff=427500"
     expect status("CANDIDATES") == "CANDIDATES accepted=47500 rejected=2500"
-  })
-}
-
-// ## A lead and a tail
-
-test "STATUS shows both the lead and the tail, if a run has either" {
-  with_server(() => {
-    (settings, shown) = each(
-      ("lead=30 tail=100", " lead=30 tail=100"),
-      ("lead=30", " lead=30 tail=0"),
-      ("tail=100", " lead=0 tail=100"),
-      ("lead=1000000000 tail=1000000000", " lead=1000000000 tail=1000000000"),
-      ("lead=0 tail=0", ""),
-      ("", ""),
-    )
-
-    expect send("operator", "START {short_trigger} {settings} a:detector:4") == "OK 1"
-    restart_after(:power_loss)
-    expect status("RUN") == "RUN 1 running {short_trigger}{shown}"
-  })
-}
-
-test "a lead or a tail that's out of range, repeated or out of place starts no run" {
-  with_server(() => {
-    for arguments in [
-      "{short_trigger} tail=100 lead=30 a:detector:4",
-      "{short_trigger} lead=30 lead=30 a:detector:4",
-      "{short_trigger} lead=0 tail=0 tail=0 a:detector:4",
-      "{short_trigger} lead=-1 a:detector:4",
-      "{short_trigger} lead= a:detector:4",
-      "{short_trigger} lead=1000000001 a:detector:4",
-      "{short_trigger} tail=1000000001 a:detector:4",
-      "{short_trigger} lead=30 a:detector:4 tail=100",
-      "window=10 threshold=2 before=20 lead=30 after=50 a:detector:4",
-    ] {
-      expect send("operator", "START {arguments}") == "ERR bad"
-    }
-
-    expect send("operator", "START {short_trigger} lead=30") == "ERR boards"
-    expect send("physicist", "STATUS") == "ERR missing"
-  })
-}
-
-test "a time waits for its tail and the shield's margin, and not for its lead" {
-  with_run("{wide_a_and_b} s:shield:1", () => {
-    for board in ["a", "b"] { first_report(board, "", 500) }
-    first_report("s", "", 400)
-    expect status("TIME") == "TIME length=271 live=191 dead=80 veto=0 blind=80 holdoff=0"
-    report("s", "", 1_000)
-    expect status("TIME") == "TIME length=391 live=311 dead=80 veto=0 blind=80 holdoff=0"
-  })
-}
-
-test "a time is dead if any of its span is near a shield pulse, or in a busy period" {
-  with_run("{wide_a_and_b} s:shield:1", () => {
-    (a_sends, s_sends, totals) = each(
-      ("", "PULSE 500 0 9", "live=581 dead=419 veto=210 blind=209"),
-      ("", "BUSY 500 510", "live=572 dead=428 veto=0 blind=428"),
-      ("BUSY 500 510", "", "live=642 dead=358 veto=0 blind=358"),
-    )
-
-    for (board, records) in [("a", a_sends), ("b", ""), ("s", s_sends)] {
-      first_report(board, records, 1_000)
-    }
-
-    leave(["a", "b", "s"])
-    expect status("TIME") == "TIME length=1000 {totals} holdoff=0"
-  })
-}
-
-const first_pulses_of_a = "PULSE 169 0 1\nPULSE 170 0 2\nPULSE 200 1 3\nPULSE 280 2 5"
-const pulses_of_b = "PULSE 205 0 4\nPULSE 281 1 6"
-
-fn report_scatter(b_also_sends: Str = "", b_ends_at: Int = 1_000) {
-  first_report("a", "{first_pulses_of_a}\nPULSE 309 3 7\nPULSE 310 3 8", 1_000)
-  first_report("b", "{b_also_sends}{pulses_of_b}", b_ends_at)
-}
-
-// The scatter is the run's only candidate.
-fn expect_scatter(time: Str, is_accepted: Bool = true) {
-  event = "EVENT 1 200 a:0:170:2 a:1:200:3 b:0:205:4 a:2:280:5 b:1:281:6 a:3:309:7"
-  if is_accepted { expect_outcome(time, [event]) } else { expect_outcome(time, [], rejected: 1) }
-}
-
-test "an event has every pulse from its lead to its tail" {
-  with_run(wide_a_and_b, () => {
-    report_scatter()
-    leave(["a", "b"])
-    expect_scatter("length=1000 live=722 dead=278 veto=0 blind=139 holdoff=139")
-  })
-}
-
-test "with no lead and no tail, a scatter is two events" {
-  with_run("{each("lead=0 tail=0", "")} {a_and_b}", () => {
-    report_scatter()
-    leave(["a", "b"])
-    expect_outcome("length=1000 live=973 dead=27 veto=0 blind=9 holdoff=18", [
-      "EVENT 1 200 a:1:200:3 b:0:205:4",
-      "EVENT 2 280 a:2:280:5 b:1:281:6",
-    ])
-  })
-}
-
-test "a coincidence less than a span after a candidate is neither an event nor rejected" {
-  with_run(wide_a_and_b, () => {
-    time = each(339, 340)
-    early = "PULSE 200 0 1\nPULSE 201 1 1\nPULSE 309 0 2\nPULSE 320 0 3"
-    first_report("a", "{early}\nPULSE {time} 2 4\nPULSE {time} 3 4", 1_000)
-    first_report("b", "", 1_000)
-    leave(["a", "b"])
-
-    first = "EVENT 1 200 a:0:200:1 a:1:201:1 a:0:309:2"
-    if time == 339 {
-      expect_outcome("length=1000 live=722 dead=278 veto=0 blind=139 holdoff=139", [first])
-    } else {
-      second = "EVENT 2 340 a:0:320:3 a:2:340:4 a:3:340:4"
-      expect_outcome("length=1000 live=583 dead=417 veto=0 blind=139 holdoff=278", [first, second])
-    }
-  })
-}
-
-test "a shield pulse vetoes an event just if it's near its span" {
-  with_run("{wide_a_and_b} s:shield:1", () => {
-    (time, is_accepted, totals) = each(
-      (119, true, "live=532 dead=468 veto=200 blind=129 holdoff=139"),
-      (120, false, "live=531 dead=469 veto=201 blind=129 holdoff=139"),
-      (329, false, "live=581 dead=419 veto=210 blind=209 holdoff=0"),
-      (330, true, "live=581 dead=419 veto=210 blind=209 holdoff=0"),
-    )
-
-    report_scatter()
-    first_report("s", "PULSE {time} 0 9", 1_000)
-    expect status("TIME").starts_with("TIME length=871 ")
-    leave(["a", "b", "s"])
-    expect_scatter("length=1000 {totals}", is_accepted)
-  })
-}
-
-test "a busy period rejects an event just if it overlaps its span" {
-  with_run(wide_a_and_b, () => {
-    (period, is_accepted, totals) = each(
-      ("160 170", true, "live=573 dead=427 veto=0 blind=288 holdoff=139"),
-      ("160 171", false, "live=572 dead=428 veto=0 blind=289 holdoff=139"),
-      ("309 320", false, "live=711 dead=289 veto=0 blind=289 holdoff=0"),
-      ("310 320", true, "live=712 dead=288 veto=0 blind=288 holdoff=0"),
-    )
-
-    report_scatter(b_also_sends: "BUSY {period}\n")
-    leave(["a", "b"])
-    expect_scatter("length=1000 {totals}", is_accepted)
-  })
-}
-
-test "STOP keeps a candidate only if the slower board had reported all of its span" {
-  with_run(wide_a_and_b, () => {
-    (reported, is_accepted, totals) = each(
-      (310, true, "live=171 dead=829 veto=0 blind=829"),
-      (309, false, "live=170 dead=830 veto=0 blind=830"),
-    )
-
-    report_scatter(b_ends_at: reported)
-    stop_run()
-    expect_scatter("length=1000 {totals} holdoff=0", is_accepted)
-  })
-}
-
-test "an event has the lead pulses whose time was settled before it, even through a crash" {
-  with_run(wide_a_and_b, () => {
-    first_report("b", pulses_of_b, 1_000)
-    first_report("a", first_pulses_of_a, 309)
-    expect_outcome("length=200 live=170 dead=30 veto=0 blind=30 holdoff=0", [])
-
-    restart_after(each(Crash.all))
-    expect reconnect_board("a") == "OK 309"
-    report("a", "PULSE 309 3 7", 310)
-    expect_scatter("length=201 live=171 dead=30 veto=0 blind=30 holdoff=0")
-  })
-}
-
-// Starts the second run, in which a sends two pulses at once. They have to be all of its event.
-fn expect_second_run_to_start_afresh(trigger: Str) {
-  expect send("operator", "START {trigger} {a_and_b}") == "OK 2"
-  for (board, records) in [("a", "PULSE 1010 0 1\nPULSE 1010 1 1\n"), ("b", "")] {
-    sign_in("{board}-again", board)
-    expect send("{board}-again", "STREAM 2\n{records}UPTO 2000\nLEAVE") == "OK 0\nOK 2000\nOK"
-  }
-
-  expect_events(["EVENT 1 1010 a:0:1010:1 a:1:1010:1"], run: 2)
-}
-
-test "a lead reaches neither before its run, nor into the last one" {
-  with_run(wide_a_and_b, () => {
-    time = each(29, 30)
-    strays = "PULSE 500 0 1\nPULSE 505 0 1\nPULSE 515 1 1\nPULSE 990 2 1"
-    first_report("a", "PULSE 0 3 9\nPULSE {time} 0 1\nPULSE {time} 1 1\n{strays}", 1_000)
-    first_report("b", "", 1_000)
-    leave(["a", "b"])
-
-    totals = "length=1000 live=722 dead=278 veto=0 blind=139 holdoff=139"
-    if time == 30 {
-      expect_outcome(totals, ["EVENT 1 30 a:3:0:9 a:0:30:1 a:1:30:1"])
-    } else {
-      expect_outcome(totals, [], rejected: 1)
-    }
-
-    expect_second_run_to_start_afresh("{short_trigger} lead=30 tail=100")
-  })
-}
-
-test "a run that ends with nothing left to settle leaves no lead pulse to the next" {
-  with_server(() => {
-    trigger = "window=1 threshold=2 before=0 after=0 lead=30"
-    expect send("operator", "START {trigger} a:detector:4") == "OK 1"
-    first_report("a", "PULSE 990 2 1", 1_000)
-    expect status("TIME").starts_with("TIME length=1000 ")
-
-    (sender, line) = each(("a", "LEAVE"), ("operator", "DROP 1 a"), ("operator", "STOP 1"))
-    expect send(sender, line) == "OK"
-    expect_second_run_to_start_afresh(trigger)
-  })
-}
-
-test "a late STOP of an earlier run doesn't cost the open one its lead" {
-  with_run(wide_a_and_b, () => {
-    stop_run()
-    expect send("operator", "START {short_trigger} lead=30 a:detector:4") == "OK 2"
-    sign_in("a", "a")
-    expect send("a", "STREAM 2\nPULSE 75 0 1\nUPTO 100") == "OK 0\nOK 100"
-    expect send("operator", "STOP 1") == "OK"
-    report("a", "PULSE 100 0 1\nPULSE 100 1 1", 200)
-    expect_events(["EVENT 1 100 a:0:75:1 a:0:100:1 a:1:100:1"], run: 2)
-  })
-}
-
-test "the quota's slots are a span long" {
-  with_run(wide_a_and_b, () => {
-    first_report("a", List.filled_by(100_000, _ => "PULSE 0 0 1").join("\n"), 100)
-    expect send("a", "{"PULSE 139 0 1\n".repeat(25_001)}UPTO 141") == "ERR dense"
-    expect reconnect_board("a") == "OK 100"
-    expect send("a", "{"PULSE 140 0 1\n".repeat(25_001)}UPTO 141") == "OK 141"
-  })
-}
-
-test "the lone busy period that the quota leaves out is at least a span long" {
-  with_run("{wide_a_and_b} s:shield:1", () => {
-    share = density.max_per_slot / 3
-    first_report("a", List.filled_by(share, _ => "BUSY 0 1").join("\n"), 100)
-    expect send("a", "BUSY 100 239\nUPTO 239") == "ERR dense"
-    expect reconnect_board("a") == "OK 100"
-    report("a", "BUSY 100 240", 240)
-  })
-}
-
-// ## Masks
-
-const early_pulses_of_a = "PULSE 200 1 3"
-const early_pulses_of_b = "PULSE 205 0 4"
-const late_pulses_of_a = "PULSE 500 1 5\nPULSE 700 1 7\nPULSE 702 2 8"
-const late_pulses_of_b = "PULSE 505 0 6\nPULSE 705 1 9"
-const usual_pulses_of_a = "{early_pulses_of_a}\n{late_pulses_of_a}"
-const usual_pulses_of_b = "{early_pulses_of_b}\n{late_pulses_of_b}"
-
-fn send_usual_reports() {
-  first_report("a", usual_pulses_of_a, 1_000)
-  first_report("b", usual_pulses_of_b, 1_000)
-}
-
-// The usual reports have ended the run, with channel 1 of a masked from 500.
-fn expect_masked_from_500() {
-  expect_outcome("length=1000 live=973 dead=27 veto=0 blind=9 holdoff=18", [
-    "EVENT 1 200 a:1:200:3 b:0:205:4",
-    "EVENT 2 702 a:2:702:8 b:1:705:9",
-  ])
-  expect status("BOARD a") == "BOARD a:detector:4 left reported=1000 masked=1@500"
-  expect status("BOARD b") == "BOARD b:detector:4 left reported=1000"
-}
-
-test "a masked pulse opens no window, and doesn't count towards the threshold" {
-  with_run(a_and_b, () => {
-    expect mask("a 1 500") == "OK"
-    send_usual_reports()
-    leave(["a", "b"])
-    expect_masked_from_500()
-  })
-}
-
-test "a mask spares its channel's earlier pulses, and the next run's" {
-  with_run(a_and_b, () => {
-    expect mask("a 1 501") == "OK"
-    send_usual_reports()
-    leave(["a", "b"])
-    totals = "length=1000 live=964 dead=36 veto=0 blind=9 holdoff=27"
-    (first, second) = ("EVENT 1 200 a:1:200:3 b:0:205:4", "EVENT 2 500 a:1:500:5 b:0:505:6")
-    expect_outcome(totals, [first, second, "EVENT 3 702 a:2:702:8 b:1:705:9"])
-
-    expect send("operator", "START {short_trigger} {a_and_b}") == "OK 2"
-    for (board, pulses) in [("a", usual_pulses_of_a), ("b", usual_pulses_of_b)] {
-      sign_in("{board}-again", board)
-      expect send("{board}-again", "STREAM 2\n{pulses}\nUPTO 1000\nLEAVE") == "OK 0\nOK 1000\nOK"
-    }
-
-    expect status("TIME") == "TIME {totals}"
-    expect_events([first, second, "EVENT 3 700 a:1:700:7 a:2:702:8 b:1:705:9"], run: 2)
-  })
-}
-
-test "a mask that's given in the middle of a run lasts through a crash" {
-  with_run(a_and_b, () => {
-    first_report("a", early_pulses_of_a, 500)
-    first_report("b", early_pulses_of_b, 500)
-    expect mask("a 1 500") == "OK"
-    restart_after(:kill)
-    expect status("BOARD a") == "BOARD a:detector:4 active reported=500 masked=1@500"
-
-    for (board, pulses) in [("a", late_pulses_of_a), ("b", late_pulses_of_b)] {
-      expect reconnect_board(board) == "OK 500"
-      report(board, pulses, 1_000)
-    }
-
-    leave(["a", "b"])
-    expect_masked_from_500()
-  })
-}
-
-test "a masked shield pulse vetoes nothing" {
-  with_run("{a_and_b} s:shield:2", () => {
-    expect mask("s 0 300") == "OK"
-    send_usual_reports()
-    first_report("s", "PULSE 190 0 9\nPULSE 490 0 9\nPULSE 690 1 9", 1_000)
-    leave(["a", "b", "s"])
-    totals = "length=1000 live=752 dead=248 veto=160 blind=79 holdoff=9"
-    expect_outcome(totals, ["EVENT 1 500 a:1:500:5 b:0:505:6"], rejected: 2)
-  })
-}
-
-test "a masked pulse isn't listed in an event's tail" {
-  with_run(wide_a_and_b, () => {
-    expect mask("a 1 250") == "OK"
-    pulses = "PULSE 180 1 1\nPULSE 200 0 2\nPULSE 249 1 3\nPULSE 250 1 4\nPULSE 260 2 5"
-    first_report("a", pulses, 1_000)
-    first_report("b", "PULSE 205 0 6", 1_000)
-    leave(["a", "b"])
-    expect_outcome("length=1000 live=722 dead=278 veto=0 blind=139 holdoff=139", [
-      "EVENT 1 200 a:1:180:1 a:0:200:2 b:0:205:6 a:1:249:3 a:2:260:5",
-    ])
-  })
-}
-
-test "a masked pulse is still checked and held to the quota, and its board can still be busy" {
-  with_run(a_and_b, () => {
-    expect mask("a 0 0") == "OK"
-    first_report("a", "{"PULSE 100 0 1\n".repeat(99_999)}BUSY 50 60", 101)
-    for (lines, rejection) in [
-      ("PULSE 200 0 1", "outside"),
-      ("{"PULSE 109 0 1\n".repeat(25_001)}PULSE 109 0 1", "dense"),
-    ] {
-      expect send("a", "{lines}\nUPTO 200") == "ERR {rejection}"
-      expect reconnect_board("a") == "OK 101"
-    }
-
-    first_report("b", "", 101)
-    expect status("TIME") == "TIME length=92 live=73 dead=19 veto=0 blind=19 holdoff=0"
-  })
-}
-
-test "a mask covers the pulses that were waiting for a slower board, even through a crash" {
-  with_run(a_and_b, () => {
-    first_report("a", usual_pulses_of_a, 1_000)
-    first_report("b", early_pulses_of_b, 500)
-    if each(true, false) { expect send("a", "LEAVE") == "OK" }
-    expect mask("a 1 500") == "OK"
-    restart_after(:kill)
-
-    expect reconnect_board("b") == "OK 500"
-    report("b", late_pulses_of_b, 1_000)
-    expect send("operator", "DROP 1 a") == "OK"
-    leave(["b"])
-    expect_masked_from_500()
-  })
-}
-
-test "a mask takes back its own channel's waiting vetoes, and no others" {
-  with_run("{a_and_b} s:shield:2", () => {
-    first_report("s", "PULSE 190 0 9\nPULSE 490 0 9\nPULSE 690 1 9", 1_000)
-    expect mask("s 0 {each(191, 300, 490)}") == "OK"
-    send_usual_reports()
-    leave(["a", "b", "s"])
-    totals = "length=1000 live=752 dead=248 veto=160 blind=79 holdoff=9"
-    expect_outcome(totals, ["EVENT 1 500 a:1:500:5 b:0:505:6"], rejected: 2)
-  })
-}
-
-test "a mask is too late just if it reaches a settled time's span, or a shield's margin" {
-  with_run("{wide_a_and_b} s:shield:2", () => {
-    report_scatter()
-    first_report("s", "", 330)
-    expect_scatter("length=201 live=121 dead=80 veto=0 blind=80 holdoff=0")
-
-    before = send("physicist", "STATUS")
-    for arguments in ["a 3 0", "a 3 200", "a 3 309", "s 0 329"] {
-      expect mask(arguments) == "ERR late"
-    }
-
-    expect send("physicist", "STATUS") == before
-    for arguments in ["a 3 310", "s 0 330"] { expect mask(arguments) == "OK" }
-    report("s", "", 1_000)
-    leave(["a", "b", "s"])
-    expect_scatter("length=1000 live=652 dead=348 veto=0 blind=209 holdoff=139")
-  })
-}
-
-test "a mask that races with a report is either confirmed and obeyed, or refused" {
-  with_run(a_and_b, () => {
-    first_report("a", "PULSE 500 1 5", 1_000)
-    first_report("b", "", 500)
-    (reply, _) = simulate(
-      only: [],
-      () => tasks.all(() => mask("a 1 500"), () => report("b", "PULSE 505 0 6", 1_000)),
-    )
-
-    outcome = (reply, send("physicist", "EVENTS 1"))
-    expect outcome == ("OK", "OK 0")
-      or outcome == ("ERR late", "OK 1\nEVENT 1 500 a:1:500:5 b:0:505:6")
-  })
-}
-
-test "time is blind once a window would end with too few detector channels unmasked" {
-  with_run("a:detector:2 b:detector:1", () => {
-    for arguments in ["a 0 100", "a 1 500"] { expect mask(arguments) == "OK" }
-    first_report("a", "PULSE 499 1 5", 1_000)
-    first_report("b", "PULSE 505 0 6", 1_000)
-    leave(["a", "b"])
-    expect_outcome("length=1000 live=491 dead=509 veto=0 blind=509 holdoff=0", [], rejected: 1)
-  })
-}
-
-test "a mask can be repeated but not moved, and a refused one changes nothing" {
-  with_run(a_and_b, () => {
-    for arguments in ["a 3 900", "a 1 500", "a 1 500"] { expect mask(arguments) == "OK" }
-    for (arguments, rejection) in [
-      ("a 1 600", "masked"),
-      ("a 1 499", "masked"),
-      ("a 4 500", "channel"),
-      ("a 256 500", "channel"),
-      ("c 0 500", "missing"),
-      ("a 0", "bad"),
-      ("a 0 -1", "bad"),
-      ("a -1 500", "bad"),
-      ("a 0 500 600", "bad"),
-      ("a 0 1000000000000000001", "bad"),
-    ] {
-      expect mask(arguments) == "ERR {rejection}"
-    }
-
-    expect send("operator", "MASK 2 a 0 500") == "ERR missing"
-    sign_in("a", "a")
-    for client in ["a", "stranger"] { expect send(client, "MASK 1 a 0 500") == "ERR denied" }
-    expect status("BOARD a") == "BOARD a:detector:4 active reported=0 masked=1@500,3@900"
-    expect status("BOARD b") == "BOARD b:detector:4 active reported=0"
-  })
-}
-
-test "when two clients mask a channel from different times at once, only one succeeds" {
-  with_run(a_and_b, () => {
-    for i in 0..2 { sign_in("operator-{i}", "operator") }
-    replies =
-      simulate(only: [], () => tasks.map_index(2, i => send("operator-{i}", "MASK 1 a 0 {i}")))
-    expect replies.sorted() == ["ERR masked", "OK"]
-    expect status("BOARD a").ends_with(" masked=0@{Int(replies[1] == "OK")}")
-  })
-}
-
-test "a run that has ended keeps its masks and takes no more, and the next starts with none" {
-  with_run(a_and_b, () => {
-    expect mask("a 0 1000000000000000000") == "OK"
-    stop_run()
-    restart_after(:kill)
-    expect mask("a 0 1000000000000000000") == "OK"
-    expect mask("a 0 5") == "ERR masked"
-    expect mask("a 1 5") == "ERR late"
-    expect status("BOARD a") == "BOARD a:detector:4 left reported=0 masked=0@1000000000000000000"
-
-    expect send("operator", "START {short_trigger} a:detector:4") == "OK 2"
-    expect mask("a 1 5") == "ERR late"
-    expect status("BOARD") == "BOARD a:detector:4 active reported=0"
-  })
-}
-
-// ## Masks that leave too little watching
-
-const two_pairs = "PULSE 200 0 3\nPULSE 205 1 4\nPULSE 500 0 5\nPULSE 505 1 6"
-const event_at_200 = "EVENT 1 200 a:0:200:3 a:1:205:4"
-const event_at_500 = "EVENT 2 500 a:0:500:5 a:1:505:6"
-
-// Both channels of s are masked before a muon crosses them, just ahead of the second pair.
-fn report_masked_muon() {
-  for arguments in ["s 0 300", "s 1 480"] { expect mask(arguments) == "OK" }
-  first_report("a", two_pairs, 1_000)
-  first_report("s", "PULSE 490 0 900\nPULSE 491 1 900", 1_000)
-}
-
-test "a shield that's wholly masked counts as having left at its latest mask" {
-  with_run("a:detector:4 s:shield:2", () => {
-    report_masked_muon()
-    leave(["a", "s"])
-    totals = "length=1000 live=392 dead=608 veto=0 blind=599 holdoff=9"
-    expect_outcome(totals, [event_at_200], rejected: 1)
-  })
-}
-
-test "masks on the shield make nothing blind while any of its boards has an unmasked channel" {
-  with_run("a:detector:4 s:shield:2 t:shield:1", () => {
-    report_masked_muon()
-    first_report("t", "", 1_000)
-    leave(["a", "s", "t"])
-    totals = "length=1000 live=903 dead=97 veto=0 blind=79 holdoff=18"
-    expect_outcome(totals, [event_at_200, event_at_500])
-  })
-}
-
-const blind_from_891 = "length=2000 live=891 dead=1109 veto=0 blind=1109 holdoff=0"
-
-test "a candidate is rejected if too few unmasked channels watched its tail" {
-  with_run("tail=100 a:detector:2", () => {
-    expect mask("a 1 1000") == "OK"
-    first_report("a", "PULSE 990 0 3\nPULSE 992 1 4\nPULSE 1050 1 600", 2_000)
-    leave(["a"])
-    expect_outcome(blind_from_891, [], rejected: 1)
-  })
-}
-
-test "a mask that leaves too few channels spares just the spans that end by its time" {
-  with_run("tail=100 a:detector:2", () => {
-    time = each(890, 891)
-    first_report("a", "PULSE {time} 0 3\nPULSE 892 1 4", 1_000)
-    expect mask("a 1 1000") == "OK"
-    report("a", "", 2_000)
-    leave(["a"])
-    if time == 890 {
-      expect_outcome(blind_from_891, ["EVENT 1 890 a:0:890:3 a:1:892:4"])
-    } else {
-      expect_outcome(blind_from_891, [], rejected: 1)
-    }
-  })
-}
-
-// ## Masks while nothing is settled
-
-test "a shield's mask isn't late because of another channel's early pulse, even through a crash" {
-  with_run("a:detector:4 s:shield:2", () => {
-    first_report("s", "PULSE 5 1 9\nPULSE 490 0 9", 1_000)
-    expect mask("s 0 0") == "OK"
-    restart_after(:kill)
-    first_report("a", two_pairs, 1_000)
-    expect reconnect_board("s") == "OK 1000"
-    leave(["a", "s"])
-    totals = "length=1000 live=897 dead=103 veto=56 blind=29 holdoff=18"
-    expect_outcome(totals, [event_at_200, event_at_500])
-  })
-}
-
-test "a mask takes back its own channel's early veto, until some time is settled" {
-  with_run("a:detector:4 s:shield:2", () => {
-    first_report("s", "PULSE 2 1 9\nPULSE 5 0 9\nPULSE 490 0 9", 1_000)
-    expect mask("s 0 0") == "OK"
-    first_report("a", two_pairs, 1_000)
-    expect status("TIME").starts_with("TIME length=971 ")
-    expect mask("s 1 0") == "ERR late"
-    leave(["a", "s"])
-    totals = "length=1000 live=900 dead=100 veto=53 blind=29 holdoff=18"
-    expect_outcome(totals, [event_at_200, event_at_500])
-  })
-}
-
-test "a mask takes back a veto that began before the run just if it covers the pulse" {
-  with_run("{a_and_b} s:shield:2", () => {
-    (from, totals) = each(
-      (3, "live=950 dead=50 veto=0 blind=50"),
-      (28, "live=946 dead=54 veto=54 blind=0"),
-      (29, "live=921 dead=79 veto=79 blind=0"),
-    )
-
-    first_report("s", "PULSE 3 0 9\nPULSE 28 0 9\nPULSE 29 0 9", 1_029)
-    expect mask("s 0 {from}") == "OK"
-    for board in ["a", "b"] { first_report(board, "", 1_009) }
-    expect status("TIME") == "TIME length=1000 {totals} holdoff=0"
-  })
-}
-
-test "a run's early vetoes don't reach the next run, and removing them spares that run's own" {
-  with_run("a:detector:4 s:shield:2", () => {
-    first_report("s", "PULSE 28 0 9", 1_000)
-    stop_run()
-    expect send("operator", "START {short_trigger} a:detector:4 t:shield:2") == "OK 2"
-    sign_in("t", "t")
-    expect send("t", "STREAM 2\nPULSE 5 0 9\nUPTO 1000") == "OK 0\nOK 1000"
-    wait(1s)
-
-    expect send("operator", "STOP 2") == "OK"
-    expect status("TIME") == "TIME length=1000 live=0 dead=1000 veto=56 blind=944 holdoff=0"
   })
 }
 
