@@ -1,5 +1,5 @@
 // Runs the built server on real sockets, at the largest sizes that it allows. Tests of behavior,
-// races and failures go in src/main.tests.
+// races and failures go in src/scenes/.
 //
 // This runs in an empty folder, with the program's path in PROGRAM and a free port in PORT.
 import exec
