@@ -3,7 +3,8 @@ import server/scenarios {
   checkpoint, close, DiskFault, power_loss, send_sigterm, set_disk_fault, start, wait, write_bytes,
 }
 import ./scenes/steps {
-  send, sign_in, start_run, three_boards, token_of, with_run, with_server, with_three_streams,
+  expect_outcome, first_report, leave, reconnect_board, report, send, sign_in, start_run, status,
+  three_boards, token_of, with_run, with_server, with_three_streams,
 }
 
 with scenarios
@@ -34,6 +35,40 @@ test "whichever write goes unconfirmed, what STATUS then tells its sender turns 
 
     // Nobody can tell what a failing disk has kept.
     expect told == send("physicist", "STATUS") or (fault is :error and told == "ERR down")
+  })
+}
+
+test "a second AUTH replaces the first" {
+  with_run("a:detector:4", () => {
+    sign_in("operator", "a")
+    expect send("operator", "STOP 1") == "ERR denied"
+    expect send("operator", "STREAM 1") == "OK 0"
+  })
+}
+
+test "a line that's too long closes the connection, and its report is discarded" {
+  with_run("a:detector:4", () => {
+    first_report("a", "", 100)
+    reply = write_bytes("a", "PULSE 150 0 1\n{"x".repeat(8_193)}\n", 10s)
+    expect reply.bytes() == "ERR long that line is too long\n"
+    expect reply.is_closed()
+
+    expect reconnect_board("a") == "OK 100"
+    report("a", "PULSE 151 1 1", 1_000)
+    leave(["a"])
+    expect_outcome("length=1000 live=991 dead=9 veto=0 blind=9 holdoff=0", [])
+  })
+}
+
+test "a connection that's silent for a minute is closed, and its board stays active" {
+  with_run("a:detector:4", () => {
+    first_report("a", "", 100)
+    expect not write_bytes("a", "", 59s).is_closed()
+    reply = write_bytes("a", "", 2s)
+    expect reply.bytes() == "" and reply.is_closed()
+
+    expect status("BOARD") == "BOARD a:detector:4 active reported=100"
+    expect reconnect_board("a") == "OK 100"
   })
 }
 

@@ -3,8 +3,8 @@ import tasks
 import server/scenarios { set_disk_fault, wait }
 import ../state
 import ./steps {
-  expect_events, expect_outcome, reconnect_board, report, restart_after, send, status,
-  with_three_streams,
+  expect_events, expect_outcome, first_report, leave, reconnect_board, report, restart_after, send,
+  status, with_run, with_three_streams,
 }
 
 with scenarios
@@ -92,6 +92,20 @@ test "an event merges the boards' pulses, and those near a veto or a busy period
     expect send("physicist", "EVENTS 1 9223372036854775807") == "OK 0"
     expect send("physicist", "EVENTS 2") == "ERR missing"
     expect status("CANDIDATES") == "CANDIDATES accepted=2 rejected=2"
+  })
+}
+
+test "a page of events ends with the one that brings it to 10,000 pulses" {
+  with_run("a:detector:4", () => {
+    pairs = List.filled_by(5_001, i => "PULSE {20 * i} 0 1\nPULSE {20 * i} 1 1")
+    first_report("a", pairs.join("\n"), 101_000)
+    leave(["a"])
+
+    for request in ["EVENTS 1", "EVENTS 1 1"] {
+      expect send("physicist", request).starts_with("OK 5000\n")
+    }
+
+    expect send("physicist", "EVENTS 1 5000") == "OK 1\nEVENT 5001 100000 a:0:100000:1 a:1:100000:1"
   })
 }
 

@@ -278,6 +278,19 @@ test "a mask takes back its own channel's early veto, until some time is settled
   })
 }
 
+test "a shield that has left keeps its early veto and its early busy period through a crash" {
+  with_run("a:detector:4 s:shield:2", () => {
+    first_report("s", "PULSE 2 1 9\nBUSY 3 20\nPULSE 25 0 9", 1_000)
+    expect send("s", "LEAVE") == "OK"
+    expect mask("s 0 0") == "OK"
+    restart_after(:kill)
+    first_report("a", "PULSE 60 0 1\nPULSE 61 1 2\nPULSE 70 2 3\nPULSE 71 3 4", 1_000)
+    leave(["a"])
+    totals = "length=1000 live=892 dead=108 veto=53 blind=46 holdoff=9"
+    expect_outcome(totals, ["EVENT 1 70 a:2:70:3 a:3:71:4"], rejected: 1)
+  })
+}
+
 test "a mask takes back a veto that began before the run just if it covers the pulse" {
   with_run("{a_and_b} s:shield:2", () => {
     (from, totals) = each(
@@ -318,6 +331,17 @@ test "a mask can be repeated but not moved, and a refused one changes nothing" {
     for client in ["a", "stranger"] { expect send(client, "MASK 1 a 0 500") == "ERR denied" }
     expect status("BOARD a") == "BOARD a:detector:4 active reported=0 masked=1@500,3@900"
     expect status("BOARD b") == "BOARD b:detector:4 active reported=0"
+  })
+}
+
+test "a mask is refused for the first reason that applies" {
+  with_run("a:detector:4", () => {
+    stop_run()
+    expect send("stranger", "MASK 9 z 4") == "ERR bad"
+    expect send("stranger", "MASK 9 z 4 5") == "ERR denied"
+    expect mask("z 4 5") == "ERR missing"
+    expect mask("a 4 5") == "ERR channel"
+    expect mask("a 3 5") == "ERR late"
   })
 }
 

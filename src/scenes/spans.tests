@@ -1,7 +1,7 @@
 // A lead and a tail, which widen the span around each event.
 import server/scenarios
 import ../density
-import ./scatter { expect_scatter, report_scatter, first_pulses_of_a, pulses_of_b }
+import ./scatter { expect_scatter, first_pulses_of_a, pulses_of_b, report_scatter }
 import ./steps {
   a_and_b, Crash, expect_events, expect_outcome, first_report, leave, reconnect_board, report,
   restart_after, send, short_trigger, sign_in, status, stop_run, wide_a_and_b, with_run,
