@@ -277,7 +277,7 @@ earlier release began. These are only tested:
   They wait in the **backlog** on disk, which also keeps the settled pulses that a lead could reach.
   Vetoes that begin before the run wait in **early_vetoes**.
 - **runs** and **boards** decide how far time can be settled. **ledger** settles it, with
-  **coincidence** and **spans**. None of those waits or touches the disk.
+  **coincidence** and **stretches**. None of those waits or touches the disk.
 - **state** has the stored tables, and **settling** works through a long or crowded backlog in the
   background.
 - **progress** has the tests behind the store's rules. **accounting** and **invariants** define what

@@ -53,7 +53,7 @@ pub spec fn Run.stands_by(self, event: Event) -> Bool {
     and holdoff_end(@trigger, event.time) <= @searches_from()
     and is_coincidence(event, @trigger)
     and not is_unwatched(@boards, @trigger, event.time)
-    and every pulse in event.pulses { @has_reported(pulse) and not @masks(:pulse(pulse)) }
+    and every pulse in event.pulses { @has_reported(pulse) and not @has_masked(:pulse(pulse)) }
 }
 
 // `now` and `events` are what this run and its backlog come to, up to `now.length`.

@@ -167,9 +167,9 @@ fn find_candidates(pulses: [Pulse], trigger: Trigger, from: Int, to: Int) -> Lis
     if fires_at(pulses, trigger, time) { is_taken(result, trigger, time) }
   }
 
-  var candidates = List<Event>(), window = Window {}, free_from = from
+  var candidates = List<Event>(), range = PulseRange {}, free_from = from
   for first, pulse in pulses {
-    invariant window.first == first and window.slides_over(pulses)
+    invariant range.first == first and range.slides_over(pulses)
 
     invariant every event in candidates {
       is_coincidence(event, trigger)
@@ -185,7 +185,7 @@ fn find_candidates(pulses: [Pulse], trigger: Trigger, from: Int, to: Int) -> Lis
         and free_from == holdoff_end(trigger, event.time)
     }
 
-    invariant every i in first..window.end {
+    invariant every i in first..range.end {
       first > 0 and pulses[i].time < pulses[first - 1].time + trigger.window
     }
 
@@ -197,16 +197,16 @@ fn find_candidates(pulses: [Pulse], trigger: Trigger, from: Int, to: Int) -> Lis
 
     if pulse.time >= to { break }
     closes = pulse.time + trigger.window
-    while window.end < pulses.size and pulses[window.end].time < closes { window.take_next(pulses) }
+    while range.end < pulses.size and pulses[range.end].time < closes { range.take_next(pulses) }
 
-    proof window_opened_by(pulses, trigger, first, window.end)
-    if pulse.time >= free_from and window.latest.size >= trigger.threshold {
+    proof window_opened_by(pulses, trigger, first, range.end)
+    if pulse.time >= free_from and range.latest.size >= trigger.threshold {
       proof span_has_its_window(pulses, trigger, pulse.time)
       candidates.push(Event { time: pulse.time, pulses: copy span_around(pulses, trigger, first) })
       free_from = pulse.time + trigger.span_length()
     }
 
-    window.drop_first(pulses)
+    range.drop_first(pulses)
   }
 
   candidates
@@ -225,22 +225,22 @@ fn span_around(pulses: [Pulse], trigger: Trigger, opener: Size) -> [Pulse] {
   pulses[first..end]
 }
 
-// The pulses at the positions `first..end`. Sliding it takes constant time for each pulse, however
-// noisy one channel is.
-type Window {
+// The pulses at the positions `first..end`, which are those of one window. Sliding it takes
+// constant time for each pulse, however noisy one channel is.
+type PulseRange {
   first: Size = 0,
   end: Size = 0,
-  latest: Map<Channel, Size> = Map(),  // the position of each channel's last pulse in the window
+  latest: Map<Channel, Size> = Map(),  // the position of each channel's last pulse in the range
 }
 
-spec fn Window.slides_over(self, pulses: [Pulse]) -> Bool {
+spec fn PulseRange.slides_over(self, pulses: [Pulse]) -> Bool {
   @first <= @end <= pulses.size
     and @latest.size == channel_count(pulses[@first..@end])
     and (every channel, at in @latest { @first <= at < @end and pulses[at].channel == channel })
     and every i in @first..@end { @latest.get(pulses[i].channel) is some(at) and i <= at }
 }
 
-fn Window.take_next(edit self, pulses: [Pulse]) {
+fn PulseRange.take_next(edit self, pulses: [Pulse]) {
   proved require @slides_over(pulses) and @end < pulses.size
   claim @slides_over(pulses) and @first == old @first and @end == old @end + 1
 
@@ -248,7 +248,7 @@ fn Window.take_next(edit self, pulses: [Pulse]) {
   @end += 1
 }
 
-fn Window.drop_first(edit self, pulses: [Pulse]) {
+fn PulseRange.drop_first(edit self, pulses: [Pulse]) {
   proved require @slides_over(pulses) and @first < @end
   claim @slides_over(pulses) and @first == old @first + 1 and @end == old @end
 

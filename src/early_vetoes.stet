@@ -63,16 +63,18 @@ pub fn EarlyVetoes.add(edit self, entries: [Entry]) {
 
 // Returns the unmasked veto that ends last. Within the run, it covers all of the others.
 pub fn EarlyVetoes.longest(self, run: Run) -> Entry? {
-  claim if result is some(entry) { @has(entry) and not run.masks(entry) }
+  claim if result is some(entry) { @has(entry) and not run.has_masked(entry) }
   claim every entry: Entry {
-    if @has(entry) and not run.masks(entry) { result is some(last) and entry.end() <= last.end() }
+    if @has(entry) and not run.has_masked(entry) {
+      result is some(last) and entry.end() <= last.end()
+    }
   }
 
   var longest: Entry? = none
   for key in @first..@first + @count {
-    invariant if longest is some(entry) { @has(entry) and not run.masks(entry) }
+    invariant if longest is some(entry) { @has(entry) and not run.has_masked(entry) }
     invariant every entry: Entry {
-      if @has_before(key, entry) and not run.masks(entry) {
+      if @has_before(key, entry) and not run.has_masked(entry) {
         longest is some(last) and entry.end() <= last.end()
       }
     }

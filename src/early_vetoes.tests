@@ -1,8 +1,8 @@
 import ./coincidence { Channel }
-import ./spans { Span }
+import ./stretches { Stretch }
 
 fn veto_until(to: Int) -> Entry {
-  :shield(Span { from: -1, to }, Channel { board: 0, number: 0 })
+  :shield(Stretch { from: -1, to }, Channel { board: 0, number: 0 })
 }
 
 test "sweeps remove the spent rows, a limited number at a time, and no others" {

@@ -70,7 +70,7 @@ pub proof fn new_state_is_valid() { claim State {}.is_valid() }
 // No event of the run begins at `time`, and none ever will, unless `cause` is masked. Either the
 // time was settled without one, or it's dead in the ledger, or the cause is still waiting.
 pub spec fn State.is_barred(self, number: Int, cause: Entry, time: Time) -> Bool {
-  if @runs.row(number) is some(run) and run.masks(cause) { return true }
+  if @runs.row(number) is some(run) and run.has_masked(cause) { return true }
   ledger = @ledger_of(number)
   if time < ledger.length { return not @has_event_at(number, time) }
   time < max(ledger.veto_until, ledger.blind_until)
@@ -103,7 +103,7 @@ pub proof fn no_event_is_barred(state: State, number: Int, id: Int, cause: Entry
   require state.is_valid()
   claim if state.events.row((number, id)) is some(event)
       and state.is_barred(number, cause, event.time) {
-    state.runs.row(number) is some(run) and run.masks(cause)
+    state.runs.row(number) is some(run) and run.has_masked(cause)
   }
 }
 

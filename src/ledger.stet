@@ -6,7 +6,7 @@ import ./coincidence {
   are_apart, begins_at, candidates_in, Event, fires_at, holdoff_end, in_span, is_candidate,
   is_coincidence, Pulse, search_resumes,
 }
-import ./spans { count_covered, covered_length, covers, reaches, Span, which_covered }
+import ./stretches { count_covered, covered_length, covers, reaches, Stretch, which_covered }
 import ./trigger { Time, Trigger }
 
 // A nanosecond is live if an event that began then would be accepted. A dead one counts under the
@@ -38,7 +38,7 @@ pub fn Ledger.dead(self) -> Int {
 }
 
 // What the boards saw, in any order.
-pub data Readout { pulses: List<Pulse>, vetoes: List<Span>, blinds: List<Span> }
+pub data Readout { pulses: List<Pulse>, vetoes: List<Stretch>, blinds: List<Stretch> }
 
 // A candidate began less than a span before `time`.
 pub spec fn Ledger.is_held_off(self, trigger: Trigger, pulses: [Pulse], time: Int) -> Bool {
@@ -54,9 +54,9 @@ pub spec fn Ledger.is_live(self, trigger: Trigger, readout: Readout, time: Int) 
     and not @is_held_off(trigger, readout.pulses, time)
 }
 
-// Records blind spans that begin before `length`, as those from the run's first moments may.
-pub fn Ledger.add_begun(edit self, blinds: [Span]) {
-  claim every span in blinds { span.from >= @length or span.to <= @blind_until }
+// Records blind stretches that begin before `length`, as those from the run's first moments may.
+pub fn Ledger.add_begun(edit self, blinds: [Stretch]) {
+  claim every stretch in blinds { stretch.from >= @length or stretch.to <= @blind_until }
 
   // Those are the only times that become dead.
   claim @veto_until == old @veto_until and every time: Int {
@@ -69,8 +69,8 @@ pub fn Ledger.add_begun(edit self, blinds: [Span]) {
 }
 
 // Settles the time from `length` up to `to`, and returns the events that were accepted in it. The
-// readout has to have every span that begins in that time, and every pulse from a lead before it to
-// a window and a tail after it.
+// readout has to have every dead stretch that begins in that time, and every pulse from a lead
+// before it to a window and a tail after it.
 pub fn Ledger.settle(edit self, trigger: Trigger, readout: Readout, to: Time) -> List<Event> {
   require @length < to
   claim @length == to and @accepted == old @accepted + result.size
@@ -79,8 +79,8 @@ pub fn Ledger.settle(edit self, trigger: Trigger, readout: Readout, to: Time) ->
   }
 
   spec start = max(old @length, old @holdoff_until)
-  spec all_vetoes = readout.vetoes + [Span { from: old @length, to: old @veto_until }]
-  spec all_blinds = readout.blinds + [Span { from: old @length, to: old @blind_until }]
+  spec all_vetoes = readout.vetoes + [Stretch { from: old @length, to: old @veto_until }]
+  spec all_blinds = readout.blinds + [Stretch { from: old @length, to: old @blind_until }]
 
   // No event is accepted in dead time.
   claim every event in result {
@@ -89,7 +89,7 @@ pub fn Ledger.settle(edit self, trigger: Trigger, readout: Readout, to: Time) ->
       and event.time >= old @holdoff_until
   }
 
-  // A nanosecond counts once, however many vetoes and blind spans cover it.
+  // A nanosecond counts once, however many vetoes and blind stretches cover it.
   claim @veto == old @veto + count_covered(all_vetoes, old @length, to)
   claim @veto + @blind
     == old @veto + old @blind + count_covered(all_vetoes + all_blinds, old @length, to)
@@ -124,9 +124,9 @@ pub fn Ledger.settle(edit self, trigger: Trigger, readout: Readout, to: Time) ->
   // The next call goes on with the search where this one would have.
   claim max(to, @holdoff_until) == max(to, search_resumes(readout.pulses, trigger, start, to))
 
-  // A span that has begun is remembered, so the next call doesn't need it.
-  claim every span in all_vetoes { span.from >= to or span.to <= @veto_until }
-  claim every span in all_blinds { span.from >= to or span.to <= @blind_until }
+  // A dead stretch that has begun is remembered, so the next call doesn't need it.
+  claim every stretch in all_vetoes { stretch.from >= to or stretch.to <= @veto_until }
+  claim every stretch in all_blinds { stretch.from >= to or stretch.to <= @blind_until }
 
   // Nothing else is.
   claim every time: Int {
@@ -139,12 +139,12 @@ pub fn Ledger.settle(edit self, trigger: Trigger, readout: Readout, to: Time) ->
   from = @length
   candidates = candidates_in(readout.pulses, trigger, max(from, @holdoff_until), to)
 
-  vetoes = readout.vetoes + [Span { from, to: @veto_until }]
-  blinds = readout.blinds + [Span { from, to: @blind_until }]
-  holdoffs = candidates.map(event => Span {
+  vetoes = readout.vetoes + [Stretch { from, to: @veto_until }]
+  blinds = readout.blinds + [Stretch { from, to: @blind_until }]
+  holdoffs = candidates.map(event => Stretch {
     from: event.time + 1,
     to: event.time + trigger.span_length(),
-  }) + [Span { from, to: @holdoff_until }]
+  }) + [Stretch { from, to: @holdoff_until }]
 
   blocks = vetoes + blinds
   events = outside(blocks, candidates)
@@ -172,8 +172,8 @@ pub fn Ledger.settle(edit self, trigger: Trigger, readout: Readout, to: Time) ->
   events
 }
 
-// Returns the events that begin outside all of the spans.
-fn outside(blocks: [Span], events: [Event]) -> List<Event> {
+// Returns the events that begin outside all of the stretches.
+fn outside(blocks: [Stretch], events: [Event]) -> List<Event> {
   require every i in 1..events.size { events[i - 1].time < events[i].time }
   claim every i in 1..result.size { result[i - 1].time < result[i].time }
   claim result.size <= events.size
@@ -189,10 +189,10 @@ fn outside(blocks: [Span], events: [Event]) -> List<Event> {
   kept
 }
 
-// Returns the latest end of a span that begins before `time`, or 0.
-fn last_end(all: [Span], time: Int) -> Int {
-  claim every span in all { span.from >= time or span.to <= result }
-  claim result == 0 or any span in all { span.from < time and span.to == result }
+// Returns the latest end of a stretch that begins before `time`, or 0.
+fn last_end(all: [Stretch], time: Int) -> Int {
+  claim every stretch in all { stretch.from >= time or stretch.to <= result }
+  claim result == 0 or any stretch in all { stretch.from < time and stretch.to == result }
 
-  all.filter(span => span.from < time).map(span => span.to).max() else 0
+  all.filter(stretch => stretch.from < time).map(stretch => stretch.to).max() else 0
 }

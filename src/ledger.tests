@@ -6,8 +6,8 @@ const twofold = Trigger { window: 10, threshold: 2, before: 0, after: 0 }
 fn readout(times: [Time], vetoes: [(Int, Int)] = [], blinds: [(Int, Int)] = []) -> Readout {
   Readout {
     pulses: times.flat_map(time => [pulse(time, 0), pulse(time, 1)]),
-    vetoes: vetoes.map(((from, to)) => Span { from, to }),
-    blinds: blinds.map(((from, to)) => Span { from, to }),
+    vetoes: vetoes.map(((from, to)) => Stretch { from, to }),
+    blinds: blinds.map(((from, to)) => Stretch { from, to }),
   }
 }
 
@@ -25,14 +25,14 @@ test "each dead nanosecond counts under one cause" {
   expect (ledger.accepted, ledger.rejected, ledger.dead()) == (1, 1, 54)
 }
 
-test "a veto or a blind span goes on into the next stretch" {
+test "a veto or a blind stretch goes on into the next batch" {
   var ledger = Ledger()
   expect ledger.settle(twofold, readout([], vetoes: [(90, 120)], blinds: [(99, 150)]), 100) == []
   expect ledger.settle(twofold, readout([110, 140, 150]), 200).map(event => event.time) == [150]
   expect ledger.times() == (131, 30, 30, 9)
 }
 
-test "a candidate at the end of a stretch keeps its whole window" {
+test "a candidate at the end of a batch keeps its whole window" {
   var ledger = Ledger()
   expect ledger.settle(twofold, readout([99, 105]), 100).map(event => event.pulses.size) == [4]
   expect ledger.settle(twofold, readout([105]), 200) == []

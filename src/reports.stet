@@ -2,7 +2,7 @@
 import ./boards { Board, Role }
 import ./coincidence { Channel, Pulse }
 import ./rejection { Rejection }
-import ./spans { Span }
+import ./stretches { Stretch }
 import ./trigger { SpanLength, Time, Trigger }
 
 pub const max_records = 100_000  // in one report. It's this server's choice.
@@ -15,15 +15,15 @@ pub type Record = pulse(time: Time, channel: u8, charge: u32) | busy(from: Time,
 // Everything that a board saw in `from..to`, in any order.
 pub data Report { from: Time, to: Time, records: List<Record> }
 
-// A record, as the event builder needs it. A span holds the times at which an event can't begin,
-// because of a pulse on a shield's channel (`shield`) or because a board wasn't listening
+// A record, as the event builder needs it. A stretch holds the times at which an event can't
+// begin, because of a pulse on a shield's channel (`shield`) or because a board wasn't listening
 // (`blind`). Releases without MASK saved a shield pulse as a `veto`, which has no channel.
-pub type Entry = pulse(Pulse) | veto(Span) | blind(Span) | shield(Span, Channel)
+pub type Entry = pulse(Pulse) | veto(Stretch) | blind(Stretch) | shield(Stretch, Channel)
 
 pub fn Entry.time(self) -> Int {
   match self {
     :pulse(pulse) => pulse.time
-    :veto(span) | :shield(span, _) | :blind(span) => span.from
+    :veto(stretch) | :shield(stretch, _) | :blind(stretch) => stretch.from
   }
 }
 
@@ -31,7 +31,7 @@ pub fn Entry.time(self) -> Int {
 pub fn Entry.end(self) -> Int {
   match self {
     :pulse(pulse) => pulse.time + 1
-    :veto(span) | :shield(span, _) | :blind(span) => span.to
+    :veto(stretch) | :shield(stretch, _) | :blind(stretch) => stretch.to
   }
 }
 
@@ -41,8 +41,8 @@ pub fn Entry.is_masked(self, boards: [Board], trigger: Trigger) -> Bool {
 
   match self {
     :pulse(pulse) => mask_of(boards, pulse.channel) is some(from) and pulse.time >= from
-    :shield(span, channel) =>
-      mask_of(boards, channel) is some(from) and span.to >= vetoed_by(trigger, from).to
+    :shield(stretch, channel) =>
+      mask_of(boards, channel) is some(from) and stretch.to >= vetoed_by(trigger, from).to
     :veto(_) | :blind(_) => false
   }
 }
@@ -54,8 +54,8 @@ fn mask_of(boards: [Board], channel: Channel) -> Time? {
 pub spec fn Entry.is_masked_by(self, boards: [Board], trigger: Trigger) -> Bool {
   match self {
     :pulse(pulse) => is_masked_at(boards, pulse.channel, pulse.time)
-    :shield(span, channel) =>
-      is_masked_at(boards, channel, span.to - trigger.after - trigger.lead - 1)
+    :shield(stretch, channel) =>
+      is_masked_at(boards, channel, stretch.to - trigger.after - trigger.lead - 1)
     :veto(_) | :blind(_) => false
   }
 }
@@ -70,28 +70,29 @@ pub spec fn pulses_in(entries: [Entry]) -> [Pulse] {
   entries.filter_map(entry => if entry is :pulse(pulse) { some(pulse) } else { none })
 }
 
-pub spec fn vetoes_in(entries: [Entry]) -> [Span] {
-  claim every span: Span {
-    result.has(span) == any entry in entries { entry.veto_span() == some(span) }
+pub spec fn vetoes_in(entries: [Entry]) -> [Stretch] {
+  claim every stretch: Stretch {
+    result.has(stretch) == any entry in entries { entry.veto_span() == some(stretch) }
   }
 
   entries.filter_map(entry => entry.veto_span())
 }
 
-pub spec fn Entry.veto_span(self) -> Span? {
-  if self is :veto(span) | :shield(span, _) { some(span) } else { none }
+pub spec fn Entry.veto_span(self) -> Stretch? {
+  if self is :veto(stretch) | :shield(stretch, _) { some(stretch) } else { none }
 }
 
-pub spec fn blinds_in(entries: [Entry]) -> [Span] {
-  claim every span: Span { result.has(span) == entries.has(:blind(span)) }
+pub spec fn blinds_in(entries: [Entry]) -> [Stretch] {
+  claim every stretch: Stretch { result.has(stretch) == entries.has(:blind(stretch)) }
 
-  entries.filter_map(entry => if entry is :blind(span) { some(span) } else { none })
+  entries.filter_map(entry => if entry is :blind(stretch) { some(stretch) } else { none })
 }
 
-pub spec fn Entry.is_early_veto(self) -> Bool { self is :shield(span, _) and span.from < 0 }
+pub spec fn Entry.is_early_veto(self) -> Bool { self is :shield(stretch, _) and stretch.from < 0 }
 
 pub spec fn Entry.rules_out(self, time: Int) -> Bool {
-  self is :veto(span) | :shield(span, _) | :blind(span) and span.from <= time < span.to
+  self is :veto(stretch) | :shield(stretch, _) | :blind(stretch)
+    and stretch.from <= time < stretch.to
 }
 
 // No event may begin at `time`, because a board with this role reported the record.
@@ -136,7 +137,7 @@ pub spec fn Report.is_valid_for(self, board: Board) -> Bool {
 }
 
 // Returns the times at which an event can't begin, if a board was busy in `from..to`.
-pub fn blinded_by(trigger: Trigger, role: Role, from: Time, to: Time) -> Span {
+pub fn blinded_by(trigger: Trigger, role: Role, from: Time, to: Time) -> Stretch {
   // An event is lost just when the busy period overlaps its span, or for a shield, its margins.
   claim every time: Int {
     (opens, closes) = (time - trigger.lead, time + trigger.window + trigger.tail)
@@ -148,20 +149,20 @@ pub fn blinded_by(trigger: Trigger, role: Role, from: Time, to: Time) -> Span {
 
   (first, end) = (from - trigger.reach() + 1, to + trigger.lead)
   match role {
-    :detector => Span { from: first, to: end }
-    :shield => Span { from: first - trigger.before, to: end + trigger.after }
+    :detector => Stretch { from: first, to: end }
+    :shield => Stretch { from: first - trigger.before, to: end + trigger.after }
   }
 }
 
 // Returns the times at which an event can't begin, because of a shield pulse.
-pub fn vetoed_by(trigger: Trigger, pulse: Time) -> Span {
+pub fn vetoed_by(trigger: Trigger, pulse: Time) -> Stretch {
   // An event is lost just when the pulse is in its span, or within the margins on either side.
   claim every time: Int {
     (opens, closes) = (time - trigger.lead, time + trigger.window + trigger.tail)
     (result.from <= time < result.to) == (opens - trigger.after <= pulse < closes + trigger.before)
   }
 
-  Span {
+  Stretch {
     from: pulse - trigger.before - trigger.reach() + 1,
     to: pulse + trigger.after + trigger.lead + 1,
   }

@@ -15,7 +15,7 @@ import ./ledger { Ledger, Readout }
 import ./progress
 import ./rejection { Rejection }
 import ./reports { blinded_by, blinds_in, Entry, pulses_in, Record, Report, vetoed_by, vetoes_in }
-import ./spans { count_covered, covers, reaches, Span }
+import ./stretches { count_covered, covers, reaches, Stretch }
 import ./trigger { end_of_time, Time, Trigger }
 
 pub type Run {
@@ -114,8 +114,8 @@ pub fn Run.accept(edit self, name: Str, report: Report) -> List<Entry> {
     and @ledger.holdoff_until == old @ledger.holdoff_until
     and @ledger.veto_until == old @ledger.veto_until
 
-  // Each record that isn't masked becomes an entry. It's returned, unless it's a blind span that
-  // has begun, which the ledger remembers instead.
+  // Each record that isn't masked becomes an entry. It's returned, unless it's a blind stretch
+  // that has begun, which the ledger remembers instead.
   spec all = (old self).unmasked((old self).entries_for(name, report))
   claim if succeeds {
     result == all.filter(entry => entry.time() >= @ledger.length or entry is :shield(_, _))
@@ -150,7 +150,8 @@ pub fn Run.accept(edit self, name: Str, report: Report) -> List<Entry> {
   claim if succeeds {
     every cause: Entry {
       every time: Time {
-        if (old self).is_ruled_out_by(name, report, cause, time) and not (old self).masks(cause) {
+        if (old self).is_ruled_out_by(name, report, cause, time)
+            and not (old self).has_masked(cause) {
           time >= @ledger.length
             and (time < max(@ledger.veto_until, @ledger.blind_until)
               or (result.has(cause) and cause.rules_out(time)))
@@ -234,16 +235,16 @@ pub fn Run.accept(edit self, name: Str, report: Report) -> List<Entry> {
 
 // ## Masks
 
-pub spec fn Run.masks(self, entry: Entry) -> Bool { entry.is_masked_by(@boards, @trigger) }
+pub spec fn Run.has_masked(self, entry: Entry) -> Bool { entry.is_masked_by(@boards, @trigger) }
 
 pub spec fn Run.unmasked(self, entries: [Entry]) -> [Entry] {
   claim every entry: Entry {
-    result.count_of(entry) == if @masks(entry) { 0 } else { entries.count_of(entry) }
+    result.count_of(entry) == if @has_masked(entry) { 0 } else { entries.count_of(entry) }
   } by {
     count_unmasked(self, entries, entry)
   }
 
-  entries.filter(entry => not @masks(entry))
+  entries.filter(entry => not @has_masked(entry))
 }
 
 // Nothing that a board saw at or after `from` has any bearing on settled time.
@@ -426,11 +427,11 @@ pub fn Run.settle(edit self, entries: [Entry], to: Time) -> List<Event> {
     any pulse in window { pulse.channel != window[0].channel }
   }
 
-  // No event begins in a span that's vetoed or blind.
+  // No event begins in a stretch that's vetoed or blind.
   claim every event in result {
     every entry in entries {
-      if entry is :veto(span) | :shield(span, _) | :blind(span) {
-        not span.from <= event.time < span.to
+      if entry is :veto(stretch) | :shield(stretch, _) | :blind(stretch) {
+        not stretch.from <= event.time < stretch.to
       }
     }
   }
@@ -466,13 +467,15 @@ pub fn Run.settle(edit self, entries: [Entry], to: Time) -> List<Event> {
   @ledger.settle(@trigger, readout, to)
 }
 
-// Returns the spans that are blind because no board was there to report, or too few channels were.
-fn Run.gaps(self) -> List<Span> {
+// Returns the time that's blind with no busy period to say so. That's the run's start, and the time
+// after a shield board has left, STOP has cut a board off, the whole shield is masked, or too few
+// detector channels are present and unmasked.
+fn Run.gaps(self) -> List<Stretch> {
   claim every time in 0..end_of_time {
     covers(result, time) == is_unwatched(@boards, @trigger, time)
   }
 
-  var gaps: List<Span> = [Span { from: 0, to: @trigger.lead }]
+  var gaps: List<Stretch> = [Stretch { from: 0, to: @trigger.lead }]
   for at, board in @boards {
     invariant every time in 0..end_of_time {
       covers(gaps, time)
@@ -481,7 +484,7 @@ fn Run.gaps(self) -> List<Span> {
 
     // A shield pulse from before the run would have gone unseen.
     if board.role is :shield {
-      gaps.push(Span { from: 0, to: @trigger.lead + @trigger.after })
+      gaps.push(Stretch { from: 0, to: @trigger.lead + @trigger.after })
     }
 
     if board.is_active { continue }
@@ -505,8 +508,8 @@ fn readout_of(entries: [Entry]) -> Readout {
   claim every entry in entries {
     match entry {
       :pulse(pulse) => result.pulses.has(pulse)
-      :veto(span) | :shield(span, _) => result.vetoes.has(span)
-      :blind(span) => result.blinds.has(span)
+      :veto(stretch) | :shield(stretch, _) => result.vetoes.has(stretch)
+      :blind(stretch) => result.blinds.has(stretch)
     }
   }
 
@@ -517,8 +520,8 @@ fn readout_of(entries: [Entry]) -> Readout {
   for entry in entries {
     match entry {
       :pulse(pulse) => readout.pulses.push(pulse)
-      :veto(span) | :shield(span, _) => readout.vetoes.push(span)
-      :blind(span) => readout.blinds.push(span)
+      :veto(stretch) | :shield(stretch, _) => readout.vetoes.push(stretch)
+      :blind(stretch) => readout.blinds.push(stretch)
     }
   }
 

@@ -217,11 +217,11 @@ pub fn State.report(edit self, number: Int, board: Str, report: Report) {
     }
   }
 
-  // The backlog gains the report's entries, each once, apart from masked ones and spans that have
-  // already begun.
+  // The backlog gains the report's entries, each once, apart from masked ones and stretches that
+  // have already begun.
   claim if (old self).is_valid() and succeeds {
     number == @latest_run() and (old @runs).row(number) is some(run) and every entry: Entry {
-      added = if entry.time() < run.ledger.length or run.masks(entry) {
+      added = if entry.time() < run.ledger.length or run.has_masked(entry) {
         0
       } else {
         run.entries_for(board, report).count_of(entry)
@@ -234,7 +234,7 @@ pub fn State.report(edit self, number: Int, board: Str, report: Report) {
   // The early vetoes gain the report's unmasked vetoes that begin before the run.
   claim if succeeds and (old @runs).row(number) is some(run) {
     every entry: Entry {
-      is_early = entry.is_early_veto() and not run.masks(entry)
+      is_early = entry.is_early_veto() and not run.has_masked(entry)
       @early_vetoes.has(entry)
         == ((old @early_vetoes).has(entry)
           or (is_early and run.entries_for(board, report).has(entry)))
@@ -247,7 +247,8 @@ pub fn State.report(edit self, number: Int, board: Str, report: Report) {
   prove every entry in entries { (entry.time() < 0) == entry.is_early_veto() }
   prove every entry: Entry {
     if entry.is_early_veto() {
-      entries.has(entry) == (was.entries_for(board, report).has(entry) and not was.masks(entry))
+      entries.has(entry)
+        == (was.entries_for(board, report).has(entry) and not was.has_masked(entry))
     }
   }
 
@@ -255,7 +256,8 @@ pub fn State.report(edit self, number: Int, board: Str, report: Report) {
   @keep(entries)
   prove every entry in kept { @backlog.count_of(entry) > 0 or @early_vetoes.has(entry) }
   prove every entry: Entry {
-    (if was.has_heard(entry) { run.has_heard(entry) }) and run.masks(entry) == was.masks(entry)
+    (if was.has_heard(entry) { run.has_heard(entry) })
+      and run.has_masked(entry) == was.has_masked(entry)
   }
 
   prove not progress.has_ended(was) and not progress.has_ended(run)
@@ -374,7 +376,7 @@ pub fn State.settle_batch(edit self, batch_size: Int = usual_batch_size) {
     every entry: Entry {
       is_needed = @runs.row(@latest_run()) is some(now) and now.needs(entry)
       kept = if is_needed { (old @backlog).count_of(entry) } else { 0 }
-      is_masked = @runs.row(@latest_run()) is some(now) and now.masks(entry)
+      is_masked = @runs.row(@latest_run()) is some(now) and now.has_masked(entry)
       @backlog.count_of(entry) == kept or (is_masked and @backlog.count_of(entry) < kept)
     }
   }
@@ -391,7 +393,7 @@ pub fn State.settle_batch(edit self, batch_size: Int = usual_batch_size) {
   if @early_vetoes.longest(run) is some(veto) { entries.push(veto) }
   @early_vetoes.clear()
   proof if (old self).is_valid() {
-    prove every entry in entries { run.has_heard(entry) and not run.masks(entry) }
+    prove every entry in entries { run.has_heard(entry) and not run.has_masked(entry) }
   }
 
   first_id = run.ledger.accepted + 1

@@ -2,7 +2,7 @@
 import random
 import ./coincidence { Channel, Pulse }
 import ./model { Hit, Outcome, Tape, World }
-import ./spans { Span }
+import ./stretches { Stretch }
 import ./trigger { Trigger, Window }
 import ./worlds { random_world, report_of, Scale, widen }
 
@@ -421,7 +421,7 @@ test "the store refuses to move a board on by more than an hour" {
 }
 
 test "the store refuses to count settled time again under another cause" {
-  for entry in [Entry.veto(Span { from: 0, to: 5 }), :blind(Span { from: 0, to: 5 })] {
+  for entry in [Entry.veto(Stretch { from: 0, to: 5 }), :blind(Stretch { from: 0, to: 5 })] {
     var dead = run_at(100, 100)
     _ = dead.settle([entry], 50)
     live = run_at(100, 100).settled(50)
@@ -455,9 +455,9 @@ test "the store refuses to move or lift a mask, whether or not its board has lef
 test "the store refuses to change a run that has ended" {
   ending = run_at(100, 100).stopped()
   var vetoed = copy ending
-  _ = vetoed.settle([:veto(Span { from: 99, to: 200 })], 100)
+  _ = vetoed.settle([:veto(Stretch { from: 99, to: 200 })], 100)
   var longer_veto = copy ending
-  _ = longer_veto.settle([:veto(Span { from: 99, to: 201 })], 100)
+  _ = longer_veto.settle([:veto(Stretch { from: 99, to: 201 })], 100)
   expect broken_by_replacing(vetoed, longer_veto) == "an ended run never changes"
   expect broken_by_replacing(ending.settled(99), ending.settled(100)) == ""
 }

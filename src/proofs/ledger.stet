@@ -1,7 +1,7 @@
 // Lemmas about the ledger's totals.
 part of ledger
 
-proof fn count_live(ledger: Ledger, trigger: Trigger, readout: Readout, dead: [Span], to: Int) {
+proof fn count_live(ledger: Ledger, trigger: Trigger, readout: Readout, dead: [Stretch], to: Int) {
   require ledger.length <= to
   require every time in ledger.length..to {
     covers(dead, time) != ledger.is_live(trigger, readout, time)

@@ -10,8 +10,8 @@ proof fn counts_agree(run: Run, entries: [Entry], readout: Readout, to: Time) {
 
   spec from = run.ledger.length
   spec times = range_list(from, to)
-  spec vetoes = readout.vetoes + [Span { from, to: run.ledger.veto_until }]
-  spec blinds = readout.blinds + [Span { from, to: run.ledger.blind_until }]
+  spec vetoes = readout.vetoes + [Stretch { from, to: run.ledger.veto_until }]
+  spec blinds = readout.blinds + [Stretch { from, to: run.ledger.blind_until }]
   claim times.count(time => run.is_vetoed(entries, time)) == count_covered(vetoes, from, to)
   claim times.count(time => run.is_vetoed(entries, time) or run.is_blind(entries, time))
     == count_covered(vetoes + blinds, from, to)
@@ -75,7 +75,7 @@ pub proof fn later_entries_are_ignored(
   }
 
   coincidence.later_pulses_are_ignored(some_pulses, pulses, trigger, start, to)
-  same_spans(taken, all, to)
+  same_dead_time(taken, all, to)
   times = range_list(run.ledger.length, to)
   prove every time in run.ledger.length..to {
     run.is_vetoed(taken, time) == run.is_vetoed(all, time)
@@ -91,8 +91,8 @@ pub proof fn later_entries_are_ignored(
 }
 
 proof fn count_unmasked(run: Run, entries: [Entry], entry: Entry) {
-  claim entries.filter(other => not run.masks(other)).count_of(entry)
-    == if run.masks(entry) { 0 } else { entries.count_of(entry) }
+  claim entries.filter(other => not run.has_masked(other)).count_of(entry)
+    == if run.has_masked(entry) { 0 } else { entries.count_of(entry) }
 
   if entries.size > 0 { count_unmasked(run, entries[..entries.size - 1], entry) }
 }
@@ -115,7 +115,7 @@ pub spec fn has_longest_early_veto(taken: [Entry], all: [Entry]) -> Bool {
     }
 }
 
-proof fn same_spans(a: [Entry], b: [Entry], to: Time) {
+proof fn same_dead_time(a: [Entry], b: [Entry], to: Time) {
   require has_longest_early_veto(a, b)
   require every entry: Entry {
     if entry.time() < to and not entry.is_early_veto() { a.count_of(entry) == b.count_of(entry) }
@@ -135,21 +135,21 @@ proof fn same_spans(a: [Entry], b: [Entry], to: Time) {
     if entry.time() < to and not entry.is_early_veto() { a.has(entry) == b.has(entry) }
   }
 
-  prove every span in vetoes_in(a) {
-    if span.from < to { vetoes_in(b).has(span) }
+  prove every stretch in vetoes_in(a) {
+    if stretch.from < to { vetoes_in(b).has(stretch) }
   }
 
-  prove every span in vetoes_in(b) {
-    if 0 <= span.from < to { vetoes_in(a).has(span) }
+  prove every stretch in vetoes_in(b) {
+    if 0 <= stretch.from < to { vetoes_in(a).has(stretch) }
   }
 
   prove every entry in a {
-    if entry is :shield(span, _) { vetoes_in(a).has(span) }
+    if entry is :shield(stretch, _) { vetoes_in(a).has(stretch) }
   }
 
-  prove every span in vetoes_in(b) {
-    if span.from < 0 {
-      any last in vetoes_in(a) { last.from < 0 and span.to <= last.to }
+  prove every stretch in vetoes_in(b) {
+    if stretch.from < 0 {
+      any last in vetoes_in(a) { last.from < 0 and stretch.to <= last.to }
     }
   }
 }

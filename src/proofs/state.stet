@@ -13,7 +13,7 @@ proof fn settling_keeps_barred(before: State, after: State, run: Run, events: [E
   require run.ledger.length < now.length and run.settles_to(all, now, events)
   require after.adds_events(before, latest, run.ledger.accepted + 1, events)
   require every entry: Entry {
-    if entry.time() >= now.length and not run.masks(entry) {
+    if entry.time() >= now.length and not run.has_masked(entry) {
       after.backlog.count_of(entry) == before.backlog.count_of(entry)
     }
   }
@@ -27,12 +27,12 @@ proof fn settling_keeps_barred(before: State, after: State, run: Run, events: [E
   } by {
     if (before.backlog.count_of(cause) > 0 or before.early_vetoes.has(cause))
         and cause.rules_out(time)
-        and not run.masks(cause) {
+        and not run.has_masked(cause) {
       prove all.has(cause)
       prove match cause {
         :pulse(_) => false
-        :veto(span) | :shield(span, _) => reports.vetoes_in(all).has(span)
-        :blind(span) => reports.blinds_in(all).has(span)
+        :veto(stretch) | :shield(stretch, _) => reports.vetoes_in(all).has(stretch)
+        :blind(stretch) => reports.blinds_in(all).has(stretch)
       }
 
       prove run.carries_over(all, now)
