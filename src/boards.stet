@@ -85,14 +85,6 @@ pub spec fn has_left(board: Board, time: Int) -> Bool {
   not board.is_active and board.reported <= time
 }
 
-pub spec fn channels_at(boards: [Board], time: Int) -> Int {
-  boards.sum(board => if board.role is :shield or has_left(board, time) {
-    0
-  } else {
-    board.channels
-  })
-}
-
 pub spec fn unmasked_channels_at(boards: [Board], time: Int) -> Int {
   boards.sum(board => if board.role is :shield or has_left(board, time) {
     0
@@ -128,17 +120,8 @@ pub spec fn is_missing(board: Board, trigger: Trigger, time: Int) -> Bool {
   }
 }
 
-// Counts the detector channels at a time, without the boards that had left by then.
-pub fn detector_channels(boards: [Board], time: Time) -> Int {
-  claim result == channels_at(boards, time)
-
-  boards.sum(board => {
-    is_present = board.is_active or time < board.reported
-    if board.role is :detector and is_present { board.channels } else { 0 }
-  })
-}
-
-fn unmasked_channels(boards: [Board], time: Time) -> Int {
+// Counts the detector channels that are present and unmasked at a time.
+pub fn unmasked_channels(boards: [Board], time: Time) -> Int {
   claim result == unmasked_channels_at(boards, time)
 
   boards.sum(board => {

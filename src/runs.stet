@@ -3,8 +3,8 @@ part accounting, proofs/runs
 
 import server/store
 import ./boards {
-  Board, channels_at, detector_channels, end_of_shield, has_cleared, has_left, horizon, is_missing,
-  is_shield_masked, is_unwatched, max_boards, start_of_shortage, unmasked_channels_at,
+  Board, end_of_shield, has_cleared, has_left, horizon, is_missing, is_shield_masked, is_unwatched,
+  max_boards, start_of_shortage, unmasked_channels, unmasked_channels_at,
 }
 import ./coincidence {
   are_apart, begins_at, Event, fires_at, holdoff_end, in_span, in_window, is_candidate,
@@ -36,11 +36,11 @@ pub type Run {
 pub Run is store.Row
 
 pub fn Run.new(trigger: Trigger, take boards: List<Board>) -> Run {
-  claim if succeeds { channels_at(result.boards, 0) >= trigger.threshold }
+  claim if succeeds { unmasked_channels_at(result.boards, 0) >= trigger.threshold }
 
   if boards.size > max_boards
       or Set.of(boards.map(board => board.name)).size < boards.size
-      or detector_channels(boards, 0) < trigger.threshold {
+      or unmasked_channels(boards, 0) < trigger.threshold {
     fail Rejection.boards
   }
 
