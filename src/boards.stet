@@ -1,4 +1,5 @@
 // The readout boards of a run.
+import server/store
 import ./density { Tally }
 import ./trigger { end_of_time, Time, Trigger }
 
@@ -23,12 +24,19 @@ pub data Board {
   is_cut_off: Bool = false,  // It was still active when the run was stopped.
   masks: List<Time?> = [],   // by channel, up to the last one that's masked
 
-  // Where its first report to a release with MASK began. Earlier vetoes were saved with no channel.
-  named_from: Time? = none,
+  // These tell its reports from those that an earlier release took (upgrades.stet).
+  vetoes_have_channels_from: Time? = none,
+  early_vetoes_wait_from: Time? = none,
+}
 
-  // Where its first report to a release that keeps early vetoes began (early_vetoes.stet). Before
-  // that, they went straight to the ledger.
-  kept_from: Time? = none,
+pub Board is store.Row {
+  vetoes_have_channels_from as "named_from"
+  early_vetoes_wait_from as "kept_from"
+}
+
+// How far past a time the board has to report, before that time can be settled.
+pub fn Board.clearance(self, trigger: Trigger) -> Int {
+  if @role is :shield { trigger.reach() + trigger.before } else { trigger.reach() }
 }
 
 // Returns the time from which a channel's pulses are masked.
@@ -207,8 +215,8 @@ pub fn horizon(boards: [Board], trigger: Trigger) -> Time {
 
   var earliest = boards.map(board => board.reported).max() else 0
   for board in boards {
-    reach = if board.role is :shield { trigger.reach() + trigger.before } else { trigger.reach() }
-    if board.is_active { earliest = min(earliest, max(board.reported - reach + 1, 0)) }
+    cleared = max(board.reported - board.clearance(trigger) + 1, 0)
+    if board.is_active { earliest = min(earliest, cleared) }
   }
 
   earliest

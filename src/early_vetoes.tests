@@ -2,7 +2,7 @@ import ./coincidence { Channel }
 import ./stretches { Stretch }
 
 fn veto_until(to: Int) -> Entry {
-  :shield(Stretch { from: -1, to }, Channel { board: 0, number: 0 })
+  :shield_veto(Stretch { from: -1, to }, Channel { board: 0, number: 0 })
 }
 
 test "sweeps remove the spent rows, a limited number at a time, and no others" {

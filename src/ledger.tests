@@ -38,6 +38,3 @@ test "a candidate at the end of a batch keeps its whole window" {
   expect ledger.settle(twofold, readout([105]), 200) == []
   expect ledger.times() == (191, 0, 0, 9)
 }
-
-// What an earlier release saved, once it had taken a veto that began before the run.
-pub fn with_early_veto(until: Int) -> Ledger { Ledger { veto_until: until } }

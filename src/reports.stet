@@ -1,4 +1,5 @@
 // What a board reports, and what each of its records means for the run.
+import server/store
 import ./boards { Board, Role }
 import ./coincidence { Channel, Pulse }
 import ./rejection { Rejection }
@@ -15,25 +16,30 @@ pub type Record = pulse(time: Time, channel: u8, charge: u32) | busy(from: Time,
 // Everything that a board saw in `from..to`, in any order.
 pub data Report { from: Time, to: Time, records: List<Record> }
 
-// A record, as the event builder needs it. A stretch holds the times at which an event can't
-// begin, because of a pulse on a shield's channel (`shield`) or because a board wasn't listening
-// (`blind`). Releases without MASK saved a shield pulse as a `veto`, which has no channel.
-pub type Entry = pulse(Pulse) | veto(Stretch) | blind(Stretch) | shield(Stretch, Channel)
+// A record, as the event builder needs it. A stretch holds the times at which an event can't begin,
+// because of a pulse on a shield's channel, or because a board wasn't listening.
+pub type Entry =
+  | pulse(Pulse)
+  | shield_veto(Stretch, Channel)
+  | blind(Stretch)
+  | legacy_veto(Stretch)  // Only earlier releases wrote this (upgrades.stet).
 
-pub fn Entry.time(self) -> Int {
+pub Entry is store.Row {
+  shield_veto as "shield"
+  legacy_veto as "veto"
+}
+
+// The nanoseconds that the entry covers.
+fn Entry.stretch(self) -> Stretch {
   match self {
-    :pulse(pulse) => pulse.time
-    :veto(stretch) | :shield(stretch, _) | :blind(stretch) => stretch.from
+    :pulse(pulse) => Stretch { from: pulse.time, to: pulse.time + 1 }
+    :shield_veto(stretch, _) | :blind(stretch) | :legacy_veto(stretch) => stretch
   }
 }
 
-// Returns the time just after the last one that the entry covers.
-pub fn Entry.end(self) -> Int {
-  match self {
-    :pulse(pulse) => pulse.time + 1
-    :veto(stretch) | :shield(stretch, _) | :blind(stretch) => stretch.to
-  }
-}
+pub fn Entry.time(self) -> Int { @stretch().from }
+
+pub fn Entry.end(self) -> Int { @stretch().to }
 
 // The entry stands for a pulse that one of these boards has masked.
 pub fn Entry.is_masked(self, boards: [Board], trigger: Trigger) -> Bool {
@@ -41,9 +47,9 @@ pub fn Entry.is_masked(self, boards: [Board], trigger: Trigger) -> Bool {
 
   match self {
     :pulse(pulse) => mask_of(boards, pulse.channel) is some(from) and pulse.time >= from
-    :shield(stretch, channel) =>
+    :shield_veto(stretch, channel) =>
       mask_of(boards, channel) is some(from) and stretch.to >= vetoed_by(trigger, from).to
-    :veto(_) | :blind(_) => false
+    :blind(_) | :legacy_veto(_) => false
   }
 }
 
@@ -54,9 +60,9 @@ fn mask_of(boards: [Board], channel: Channel) -> Time? {
 pub spec fn Entry.is_masked_by(self, boards: [Board], trigger: Trigger) -> Bool {
   match self {
     :pulse(pulse) => is_masked_at(boards, pulse.channel, pulse.time)
-    :shield(stretch, channel) =>
+    :shield_veto(stretch, channel) =>
       is_masked_at(boards, channel, stretch.to - trigger.after - trigger.lead - 1)
-    :veto(_) | :blind(_) => false
+    :blind(_) | :legacy_veto(_) => false
   }
 }
 
@@ -72,14 +78,14 @@ pub spec fn pulses_in(entries: [Entry]) -> [Pulse] {
 
 pub spec fn vetoes_in(entries: [Entry]) -> [Stretch] {
   claim every stretch: Stretch {
-    result.has(stretch) == any entry in entries { entry.veto_span() == some(stretch) }
+    result.has(stretch) == any entry in entries { entry.veto_stretch() == some(stretch) }
   }
 
-  entries.filter_map(entry => entry.veto_span())
+  entries.filter_map(entry => entry.veto_stretch())
 }
 
-pub spec fn Entry.veto_span(self) -> Stretch? {
-  if self is :veto(stretch) | :shield(stretch, _) { some(stretch) } else { none }
+pub spec fn Entry.veto_stretch(self) -> Stretch? {
+  if self is :shield_veto(stretch, _) | :legacy_veto(stretch) { some(stretch) } else { none }
 }
 
 pub spec fn blinds_in(entries: [Entry]) -> [Stretch] {
@@ -88,11 +94,13 @@ pub spec fn blinds_in(entries: [Entry]) -> [Stretch] {
   entries.filter_map(entry => if entry is :blind(stretch) { some(stretch) } else { none })
 }
 
-pub spec fn Entry.is_early_veto(self) -> Bool { self is :shield(stretch, _) and stretch.from < 0 }
+pub spec fn Entry.is_early_veto(self) -> Bool {
+  self is :shield_veto(stretch, _) and stretch.from < 0
+}
 
 pub spec fn Entry.rules_out(self, time: Int) -> Bool {
-  self is :veto(stretch) | :shield(stretch, _) | :blind(stretch)
-    and stretch.from <= time < stretch.to
+  dead = if self is :blind(stretch) { some(stretch) } else { @veto_stretch() }
+  dead is some(stretch) and stretch.from <= time < stretch.to
 }
 
 // No event may begin at `time`, because a board with this role reported the record.
@@ -112,7 +120,7 @@ pub spec fn Record.entry(self, trigger: Trigger, role: Role, position: u8) -> En
     (:pulse(time, number, charge), :detector) =>
       :pulse(Pulse { time, channel: Channel { board: position, number }, charge })
     (:pulse(time, number, _), :shield) =>
-      :shield(vetoed_by(trigger, time), Channel { board: position, number })
+      :shield_veto(vetoed_by(trigger, time), Channel { board: position, number })
     (:busy(from, to), _) => :blind(blinded_by(trigger, role, from, to))
   }
 }
@@ -198,7 +206,7 @@ pub fn Report.entries(self, trigger: Trigger, board: Board, position: u8) -> Lis
       channel = Channel { board: position, number }
       match board.role {
         :detector => Entry.pulse(Pulse { time, channel, charge })
-        :shield => Entry.shield(vetoed_by(trigger, time), channel)
+        :shield => Entry.shield_veto(vetoed_by(trigger, time), channel)
       }
     }
     :busy(from, to) => {

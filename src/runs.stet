@@ -14,9 +14,10 @@ import ./density
 import ./ledger { Ledger, Readout }
 import ./progress
 import ./rejection { Rejection }
-import ./reports { blinded_by, blinds_in, Entry, pulses_in, Record, Report, vetoed_by, vetoes_in }
+import ./reports { blinded_by, blinds_in, Entry, pulses_in, Record, Report, vetoes_in }
 import ./stretches { count_covered, covers, reaches, Stretch }
 import ./trigger { end_of_time, Time, Trigger }
+import ./upgrades
 
 pub type Run {
   pub readonly trigger: Trigger,
@@ -118,7 +119,7 @@ pub fn Run.accept(edit self, name: Str, report: Report) -> List<Entry> {
   // that has begun, which the ledger remembers instead.
   spec all = (old self).unmasked((old self).entries_for(name, report))
   claim if succeeds {
-    result == all.filter(entry => entry.time() >= @ledger.length or entry is :shield(_, _))
+    result == all.filter(entry => entry.time() >= @ledger.length or entry is :shield_veto(_, _))
   }
 
   claim if succeeds {
@@ -218,8 +219,7 @@ pub fn Run.accept(edit self, name: Str, report: Report) -> List<Entry> {
   }
 
   board.reported = report.to
-  board.named_from = board.named_from else report.from
-  board.kept_from = board.kept_from else report.from
+  upgrades.note_report(edit board, report.from)
   @boards[position] = board
 
   begun = entries.filter(entry => entry.time() < @ledger.length)
@@ -229,7 +229,7 @@ pub fn Run.accept(edit self, name: Str, report: Report) -> List<Entry> {
   }
 
   @ledger.add_begun(readout_of(begun).blinds)
-  entries.retain(entry => entry.time() >= @ledger.length or entry is :shield(_, _))
+  entries.retain(entry => entry.time() >= @ledger.length or entry is :shield_veto(_, _))
   entries
 }
 
@@ -273,8 +273,7 @@ pub fn Run.mask(edit self, name: Str, channel: Int, from: Time) {
   // shield's vetoes in a way that can't be undone.
   claim if (old @boards).find_where(board => board.name == name) is some(at) {
     board = (old @boards)[at]
-    can_undo = board.role is :detector
-      or (board.named_from == some(0) and (@ledger.length > 0 or board.kept_from == some(0)))
+    can_undo = upgrades.can_take_back_vetoes(old self, board)
     is_in_time = not progress.has_ended(old self)
       and (from >= board.reported or (can_undo and @is_past_settled(board, from)))
     if 0 <= channel < board.channels
@@ -297,20 +296,12 @@ pub fn Run.mask(edit self, name: Str, channel: Int, from: Time) {
   @boards[position].masks[channel] = from
 }
 
-// A mask from this time could cover a pulse that can't be taken back.
+// The run has ended, or a mask from this time could cover a pulse that can't be taken back.
 fn Run.is_too_late(self, board: Board, from: Time) -> Bool {
   if @phase() is :ended { return true }
   if from >= board.reported { return false }
-  if board.role is :detector {
-    return @ledger.length > 0 and from - @trigger.reach() + 1 < @ledger.length
-  }
-
-  if from < (board.named_from else board.reported) { return true }
-  veto = vetoed_by(@trigger, from)
-  if @ledger.length > 0 { return veto.from < @ledger.length }
-
-  // An earlier release may have put a veto that began before the run in the ledger.
-  from < (board.kept_from else board.reported) and veto.from < 0 and veto.to <= @ledger.veto_until
+  reaches_settled = @ledger.length > 0 and from < @ledger.length - 1 + board.clearance(@trigger)
+  reaches_settled or upgrades.blocks_mask(self, board, from)
 }
 
 pub fn Run.drop_masked(self, edit entries: List<Entry>) {
@@ -429,11 +420,7 @@ pub fn Run.settle(edit self, entries: [Entry], to: Time) -> List<Event> {
 
   // No event begins in a stretch that's vetoed or blind.
   claim every event in result {
-    every entry in entries {
-      if entry is :veto(stretch) | :shield(stretch, _) | :blind(stretch) {
-        not stretch.from <= event.time < stretch.to
-      }
-    }
+    every entry in entries { not entry.rules_out(event.time) }
   }
 
   // No board that's still active can send a pulse that belongs in a final event.
@@ -505,14 +492,6 @@ fn Run.gaps(self) -> List<Stretch> {
 }
 
 fn readout_of(entries: [Entry]) -> Readout {
-  claim every entry in entries {
-    match entry {
-      :pulse(pulse) => result.pulses.has(pulse)
-      :veto(stretch) | :shield(stretch, _) => result.vetoes.has(stretch)
-      :blind(stretch) => result.blinds.has(stretch)
-    }
-  }
-
   claim result.pulses == pulses_in(entries)
   claim result.vetoes == vetoes_in(entries) and result.blinds == blinds_in(entries)
 
@@ -520,7 +499,7 @@ fn readout_of(entries: [Entry]) -> Readout {
   for entry in entries {
     match entry {
       :pulse(pulse) => readout.pulses.push(pulse)
-      :veto(stretch) | :shield(stretch, _) => readout.vetoes.push(stretch)
+      :shield_veto(stretch, _) | :legacy_veto(stretch) => readout.vetoes.push(stretch)
       :blind(stretch) => readout.blinds.push(stretch)
     }
   }

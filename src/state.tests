@@ -278,21 +278,6 @@ test "a run can last until the end of time, an hour at a time" {
   }
 }
 
-test "a shield's mask can't reach the vetoes that an earlier release saved with no channel" {
-  var run = Run(Trigger { window: 10, threshold: 2, before: 0, after: 0 }, [
-    Board { name: "0", role: :detector, channels: 2, reported: 100 },
-    Board { name: "1", role: :shield, channels: 2, reported: 100 },
-  ])
-
-  if each(true, false) {
-    _ = run.accept("1", Report { from: 100, to: 200, records: [] })
-  }
-
-  expect run.mask("1", 0, 99) fails :late
-  run.mask("1", 0, 100)
-  run.mask("0", 0, 0)
-}
-
 // ## The store's rules
 
 // Two boards have reported up to these times, and the second may have left.
@@ -314,6 +299,10 @@ fn Run.settled(take self, to: Time) -> Run {
 fn Run.stopped(take self) -> Run {
   @stop()
   self
+}
+
+fn veto(from: Int, to: Int) -> Entry {
+  :shield_veto(Stretch { from, to }, Channel { board: 0, number: 0 })
 }
 
 fn state_of(run: Run) -> State {
@@ -421,7 +410,7 @@ test "the store refuses to move a board on by more than an hour" {
 }
 
 test "the store refuses to count settled time again under another cause" {
-  for entry in [Entry.veto(Stretch { from: 0, to: 5 }), :blind(Stretch { from: 0, to: 5 })] {
+  for entry in [veto(0, 5), :blind(Stretch { from: 0, to: 5 })] {
     var dead = run_at(100, 100)
     _ = dead.settle([entry], 50)
     live = run_at(100, 100).settled(50)
@@ -455,9 +444,9 @@ test "the store refuses to move or lift a mask, whether or not its board has lef
 test "the store refuses to change a run that has ended" {
   ending = run_at(100, 100).stopped()
   var vetoed = copy ending
-  _ = vetoed.settle([:veto(Stretch { from: 99, to: 200 })], 100)
+  _ = vetoed.settle([veto(99, 200)], 100)
   var longer_veto = copy ending
-  _ = longer_veto.settle([:veto(Stretch { from: 99, to: 201 })], 100)
+  _ = longer_veto.settle([veto(99, 201)], 100)
   expect broken_by_replacing(vetoed, longer_veto) == "an ended run never changes"
   expect broken_by_replacing(ending.settled(99), ending.settled(100)) == ""
 }

@@ -144,7 +144,7 @@ proof fn same_dead_time(a: [Entry], b: [Entry], to: Time) {
   }
 
   prove every entry in a {
-    if entry is :shield(stretch, _) { vetoes_in(a).has(stretch) }
+    if entry is :shield_veto(stretch, _) { vetoes_in(a).has(stretch) }
   }
 
   prove every stretch in vetoes_in(b) {

@@ -29,12 +29,8 @@ proof fn settling_keeps_barred(before: State, after: State, run: Run, events: [E
         and cause.rules_out(time)
         and not run.has_masked(cause) {
       prove all.has(cause)
-      prove match cause {
-        :pulse(_) => false
-        :veto(stretch) | :shield(stretch, _) => reports.vetoes_in(all).has(stretch)
-        :blind(stretch) => reports.blinds_in(all).has(stretch)
-      }
-
+      prove if cause.veto_stretch() is some(stretch) { reports.vetoes_in(all).has(stretch) }
+      prove if cause is :blind(stretch) { reports.blinds_in(all).has(stretch) }
       prove run.carries_over(all, now)
       prove if cause.time() >= now.length { before.backlog.count_of(cause) > 0 }
       prove if time < now.length {
