@@ -1,8 +1,5 @@
-// The vetoes that begin before the latest run does. They're kept until its first batch is settled,
-// since a mask can still take any of them back.
-//
-// They can't wait in the backlog. A margin can be many spans long, so the quota doesn't bound them,
-// and a first batch that had to hold them all could be too large to save.
+// The vetoes that begin before the latest run does, which wait here until its first batch is
+// settled (placing.stet). A margin can be many spans long, so they may not all fit in memory.
 import server/store
 import ./reports { Entry }
 import ./runs { Run }

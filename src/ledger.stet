@@ -54,8 +54,12 @@ pub spec fn Ledger.is_live(self, trigger: Trigger, readout: Readout, time: Int) 
     and not @is_held_off(trigger, readout.pulses, time)
 }
 
-// Records blind stretches that begin before `length`, as those from the run's first moments may.
-pub fn Ledger.add_begun(edit self, blinds: [Stretch]) {
+pub spec fn Ledger.differs_only_in_blind_until(self, other: Ledger) -> Bool {
+  self == Ledger { ..other, blind_until: @blind_until }
+}
+
+// Records blind stretches that begin before the run.
+pub fn Ledger.add_early_blinds(edit self, blinds: [Stretch]) {
   claim every stretch in blinds { stretch.from >= @length or stretch.to <= @blind_until }
 
   // Those are the only times that become dead.

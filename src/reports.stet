@@ -94,6 +94,10 @@ pub spec fn blinds_in(entries: [Entry]) -> [Stretch] {
   entries.filter_map(entry => if entry is :blind(stretch) { some(stretch) } else { none })
 }
 
+pub spec fn Entry.is_early(self) -> Bool {
+  self is :shield_veto(stretch, _) | :blind(stretch) and stretch.from < 0
+}
+
 pub spec fn Entry.is_early_veto(self) -> Bool {
   self is :shield_veto(stretch, _) and stretch.from < 0
 }

@@ -83,6 +83,13 @@ pub spec fn Run.has_reported(self, pulse: Pulse) -> Bool {
   pulse.channel.board < @boards.size and pulse.time < @boards[pulse.channel.board].reported
 }
 
+// None of the entries begins before the unsettled time, unless it's early and nothing is settled.
+pub spec fn Run.can_take(self, entries: [Entry]) -> Bool {
+  every entry in entries {
+    entry.time() >= @ledger.length or (entry.is_early() and @ledger.length == 0)
+  }
+}
+
 // The entries that a board's report stands for.
 pub spec fn Run.entries_for(self, name: Str, report: Report) -> [Entry] {
   position = @boards.find_where(board => board.name == name) else return []
@@ -110,37 +117,15 @@ pub fn Run.accept(edit self, name: Str, report: Report) -> List<Entry> {
 
   // It doesn't move another board on, or settle anything.
   claim every at, board in old @boards { board.name == name or @boards[at] == board }
-  claim @ledger.length == old @ledger.length
-    and @ledger.rejected == old @ledger.rejected
-    and @ledger.holdoff_until == old @ledger.holdoff_until
-    and @ledger.veto_until == old @ledger.veto_until
+  claim @ledger == old @ledger
 
-  // Each record that isn't masked becomes an entry. It's returned, unless it's a blind stretch
-  // that has begun, which the ledger remembers instead.
-  spec all = (old self).unmasked((old self).entries_for(name, report))
+  // Each record that isn't masked becomes an entry.
   claim if succeeds {
-    result == all.filter(entry => entry.time() >= @ledger.length or entry is :shield_veto(_, _))
+    result == (old self).unmasked((old self).entries_for(name, report))
   }
 
-  claim if succeeds {
-    every entry in all {
-      if entry is not :blind(_) { result.has(entry) }
-    }
-  }
-
-  // A veto can only have begun if nothing is settled yet.
-  claim if succeeds and @ledger.length > 0 {
-    every entry in result { entry.time() >= @ledger.length }
-  }
-
-  claim if succeeds {
-    every time: Time {
-      if time >= @ledger.length {
-        (time < @ledger.blind_until)
-          == (time < old @ledger.blind_until or reaches(blinds_in(all), @ledger.length, time))
-      }
-    }
-  }
+  // None reaches back into settled time.
+  claim if succeeds { @can_take(result) }
 
   claim if succeeds {
     every entry in result { @has_heard(entry) }
@@ -153,9 +138,7 @@ pub fn Run.accept(edit self, name: Str, report: Report) -> List<Entry> {
       every time: Time {
         if (old self).is_ruled_out_by(name, report, cause, time)
             and not (old self).has_masked(cause) {
-          time >= @ledger.length
-            and (time < max(@ledger.veto_until, @ledger.blind_until)
-              or (result.has(cause) and cause.rules_out(time)))
+          time >= @ledger.length and result.has(cause) and cause.rules_out(time)
         }
       }
     }
@@ -221,16 +204,15 @@ pub fn Run.accept(edit self, name: Str, report: Report) -> List<Entry> {
   board.reported = report.to
   upgrades.note_report(edit board, report.from)
   @boards[position] = board
-
-  begun = entries.filter(entry => entry.time() < @ledger.length)
-  prove every time: Int {
-    reaches(blinds_in(begun), @ledger.length, time)
-      == reaches(blinds_in(entries), @ledger.length, time)
-  }
-
-  @ledger.add_begun(readout_of(begun).blinds)
-  entries.retain(entry => entry.time() >= @ledger.length or entry is :shield_veto(_, _))
   entries
+}
+
+// The entries are blind stretches that begin before the run (placing.stet).
+pub fn Run.add_early_blinds(edit self, entries: [Entry]) {
+  claim @trigger == old @trigger and @boards == old @boards
+  claim (old self).only_gains_blinds(entries, @ledger)
+
+  @ledger.add_early_blinds(readout_of(entries).blinds)
 }
 
 // ## Masks

@@ -1,5 +1,5 @@
 // The stored data. A change edits a draft of it, which is discarded if the change fails.
-part invariants, proofs/state
+part invariants, placing, proofs/state
 
 import server/saved_state
 import server/store
@@ -241,10 +241,15 @@ pub fn State.report(edit self, number: Int, board: Str, report: Report) {
     }
   }
 
+  // The ledger gains just the blind time that begins before the run.
+  claim if succeeds and (old @runs).row(number) is some(run) {
+    run.only_gains_blinds(run.entries_for(board, report), @ledger_of(number))
+  }
+
   var run = @run(number)
   spec was = run
   entries = run.accept(board, report)
-  prove every entry in entries { (entry.time() < 0) == entry.is_early_veto() }
+  prove every entry in entries { (entry.time() < 0) == (place_of(entry) is not :backlog) }
   prove every entry: Entry {
     if entry.is_early_veto() {
       entries.has(entry)
@@ -253,8 +258,7 @@ pub fn State.report(edit self, number: Int, board: Str, report: Report) {
   }
 
   spec kept = entries
-  @keep(entries)
-  prove every entry in kept { @backlog.count_of(entry) > 0 or @early_vetoes.has(entry) }
+  @keep(entries, edit run)
   prove every entry: Entry {
     (if was.has_heard(entry) { run.has_heard(entry) })
       and run.has_masked(entry) == was.has_masked(entry)
@@ -277,31 +281,6 @@ pub fn State.report(edit self, number: Int, board: Str, report: Report) {
 
   proof runs.events_still_stand(was, run)
   @runs.put(number, run)
-}
-
-// Stores a report's entries until they're settled.
-fn State.keep(edit self, take entries: List<Entry>) {
-  claim identical(self, State { ..old self, backlog: @backlog, early_vetoes: @early_vetoes })
-  claim every entry: Entry {
-    added = if entry.time() < 0 { 0 } else { (old entries).count_of(entry) }
-    @backlog.count_of(entry) == (old @backlog).count_of(entry) + added
-  }
-
-  claim every entry: Entry {
-    is_added = entry.time() < 0 and (old entries).has(entry)
-    @early_vetoes.has(entry) == ((old @early_vetoes).has(entry) or is_added)
-  }
-
-  claim every time: Int {
-    if (old @backlog).starts_at(time)
-        and (every entry in old entries { not 0 <= entry.time() < time }) {
-      @backlog.starts_at(time)
-    }
-  }
-
-  @early_vetoes.add(entries.filter(entry => entry.time() < 0))
-  entries.retain(entry => entry.time() >= 0)
-  @backlog.add(entries)
 }
 
 pub fn State.mask(edit self, number: Int, board: Str, channel: Int, from: Time) {

@@ -3,6 +3,9 @@
 // The nanoseconds from `from` up to, but not including, `to`.
 pub data Stretch { from: Int, to: Int }
 
+// It begins before the run does, as the dead time around a record from the run's first moments may.
+pub fn Stretch.is_early(self) -> Bool { @from < 0 }
+
 pub spec fn covers(stretches: [Stretch], time: Int) -> Bool {
   any stretch in stretches { stretch.from <= time < stretch.to }
 }

@@ -25,7 +25,7 @@ pub fn blocks_mask(run: Run, board: Board, from: Time) -> Bool {
   veto = vetoed_by(run.trigger, from)
   run.ledger.length == 0
     and from < (board.early_vetoes_wait_from else board.reported)
-    and veto.from < 0
+    and veto.is_early()
     and veto.to <= run.ledger.veto_until
 }
 

@@ -1,6 +1,24 @@
 // Lemmas about the stored data.
 part of state
 
+import ../stretches
+
+// A write is often an edit and then a batch, and each of those keeps what's barred.
+proof fn barred_stays_barred(first: State, second: State, third: State) {
+  about second.keeps_barred(first), third.keeps_barred(second)
+  claim if second.keeps_barred(first) and third.keeps_barred(second) { third.keeps_barred(first) }
+}
+
+proof fn begun_blinds_are_early(run: Run, entries: [Entry]) {
+  require run.can_take(entries)
+
+  spec early = entries.filter(entry => place_of(entry) is :ledger)
+  claim every time: Int {
+    stretches.reaches(reports.blinds_in(early), run.ledger.length, time)
+      == stretches.reaches(reports.blinds_in(entries), run.ledger.length, time)
+  }
+}
+
 proof fn settling_keeps_barred(before: State, after: State, run: Run, events: [Event]) {
   spec latest = before.latest_run()
   spec (all, now) = (run.unmasked(before.waiting()), after.ledger_of(latest))

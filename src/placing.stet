@@ -1,0 +1,48 @@
+// Where each entry of a report waits until its time is settled, and why.
+part of state
+
+type Place = backlog | early_vetoes | ledger
+
+// Dead time reaches back from the record that causes it. It never reaches settled time, since the
+// board had cleared that, but it can begin before the run. Such a stretch is *early*. The quota
+// doesn't bound how many are, so they can't wait in the backlog, whose first batch would have to
+// hold them all.
+fn place_of(entry: Entry) -> Place {
+  match entry {
+    // A mask can still take this back, so each one is kept.
+    :shield_veto(stretch, _) if stretch.is_early() => :early_vetoes
+
+    // Nothing can take this back, so the ledger only has to remember the latest end.
+    :blind(stretch) if stretch.is_early() => :ledger
+    else => :backlog
+  }
+}
+
+// `run` is the caller's copy of the latest run, which it then has to store.
+fn State.keep(edit self, take entries: List<Entry>, edit run: Run) {
+  claim identical(self, State { ..old self, backlog: @backlog, early_vetoes: @early_vetoes })
+  claim run.trigger == old run.trigger and run.boards == old run.boards
+  claim every entry: Entry {
+    added = if entry.is_early() { 0 } else { (old entries).count_of(entry) }
+    @backlog.count_of(entry) == (old @backlog).count_of(entry) + added
+  }
+
+  claim every entry: Entry {
+    is_added = entry.is_early_veto() and (old entries).has(entry)
+    @early_vetoes.has(entry) == ((old @early_vetoes).has(entry) or is_added)
+  }
+
+  claim if (old run).can_take(old entries) { (old run).only_gains_blinds(old entries, run.ledger) }
+  claim every time: Int {
+    if (old @backlog).starts_at(time)
+        and (every entry in old entries { entry.is_early() or time <= entry.time() }) {
+      @backlog.starts_at(time)
+    }
+  }
+
+  proof if run.can_take(entries) { begun_blinds_are_early(run, entries) }
+  run.add_early_blinds(entries.filter(entry => place_of(entry) is :ledger))
+  @early_vetoes.add(entries.filter(entry => place_of(entry) is :early_vetoes))
+  entries.retain(entry => place_of(entry) is :backlog)
+  @backlog.add(entries)
+}
