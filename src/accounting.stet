@@ -43,16 +43,6 @@ pub spec fn Run.needs(self, entry: Entry) -> Bool {
   entry.time() >= @ledger.length - lead
 }
 
-// `now` is this run's ledger, with those of the entries' blind stretches that have begun.
-pub spec fn Run.only_gains_blinds(self, entries: [Entry], now: Ledger) -> Bool {
-  now.differs_only_in_blind_until(@ledger) and every time: Time {
-    if time >= @ledger.length {
-      (time < now.blind_until)
-        == (time < @ledger.blind_until or reaches(blinds_in(entries), @ledger.length, time))
-    }
-  }
-}
-
 // No later candidate begins before this time.
 pub spec fn Run.searches_from(self) -> Int { max(@ledger.length, @ledger.holdoff_until) }
 

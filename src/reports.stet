@@ -180,17 +180,25 @@ pub fn vetoed_by(trigger: Trigger, pulse: Time) -> Stretch {
   }
 }
 
-pub fn Report.pulse_times(self) -> List<Time> {
+// Counts the report's records against its board's share of each slot (density.stet).
+pub fn Report.charge_quota(self, edit board: Board, slot_length: SpanLength, share: Int) {
+  board.recent_pulses.add(@pulse_times(), slot_length, share)
+  if not @is_one_long_busy_period(slot_length) {
+    board.recent_busy.add(@busy_times(), slot_length, share)
+  }
+}
+
+fn Report.pulse_times(self) -> List<Time> {
   @records.filter_map(record => if record is :pulse(time, _, _) { some(time) } else { none })
 }
 
-pub fn Report.busy_times(self) -> List<Time> {
+fn Report.busy_times(self) -> List<Time> {
   @records.filter_map(record => if record is :busy(from, _) { some(from) } else { none })
 }
 
 // Such a report is a board's way past a slot whose quota it has used up, so it isn't counted. It
 // takes the board out of that slot, which can therefore have only one.
-pub fn Report.is_one_long_busy_period(self, slot_length: SpanLength) -> Bool {
+fn Report.is_one_long_busy_period(self, slot_length: SpanLength) -> Bool {
   @records is [:busy(from, to)] and to - from >= slot_length
 }
 

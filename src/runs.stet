@@ -1,5 +1,5 @@
 // One run of the experiment. Other modules can't write its fields.
-part accounting, proofs/runs
+part accounting, admission, proofs/runs
 
 import server/store
 import ./boards {
@@ -72,139 +72,51 @@ pub fn Run.resume_time(self, name: Str) -> Time {
   board.reported
 }
 
-// Some board has reported past the entry, and past the run's start. For a detector pulse, its own
-// board has.
-pub spec fn Run.has_heard(self, entry: Entry) -> Bool {
-  (any board in @boards { max(entry.time(), 0) < board.reported })
-    and if entry is :pulse(pulse) { @has_reported(pulse) }
-}
-
-pub spec fn Run.has_reported(self, pulse: Pulse) -> Bool {
-  pulse.channel.board < @boards.size and pulse.time < @boards[pulse.channel.board].reported
-}
-
-// None of the entries begins before the unsettled time, unless it's early and nothing is settled.
-pub spec fn Run.can_take(self, entries: [Entry]) -> Bool {
-  every entry in entries {
-    entry.time() >= @ledger.length or (entry.is_early() and @ledger.length == 0)
-  }
-}
-
-// The entries that a board's report stands for.
-pub spec fn Run.entries_for(self, name: Str, report: Report) -> [Entry] {
-  position = @boards.find_where(board => board.name == name) else return []
-  number = u8.of(position) else return []
-  report.records.map(record => record.entry(@trigger, @boards[position].role, number))
-}
-
-// `cause` is the entry for one of a report's shield pulses or busy periods, which means that no
-// event may begin at `time` unless it's masked.
-pub spec fn Run.is_ruled_out_by(self, name: Str, report: Report, cause: Entry, time: Int) -> Bool {
-  position = @boards.find_where(board => board.name == name) else return false
-  number = u8.of(position) else return false
-  role = @boards[position].role
-  any record in report.records {
-    record.rules_out(@trigger, role, time) and cause == record.entry(@trigger, role, number)
-  }
-}
-
 // Moves a board on to the end of its report, and returns the entries to keep until they're settled.
+// admission.stet defines the claims' terms.
 pub fn Run.accept(edit self, name: Str, report: Report) -> List<Entry> {
   // No time is reported twice or skipped.
   claim if succeeds {
     progress.only_moves_on(old self, self, name, report.from, report.to)
   }
 
-  // It doesn't move another board on, or settle anything.
-  claim every at, board in old @boards { board.name == name or @boards[at] == board }
-  claim @ledger == old @ledger
+  // It doesn't move another board on, or change a mask or the ledger.
+  claim @ledger == old @ledger and every at, board in old @boards {
+    @boards[at].masks == board.masks and (board.name == name or @boards[at] == board)
+  }
 
-  // Each record that isn't masked becomes an entry.
+  // Each record that isn't masked becomes an entry, and none reaches back into settled time.
   claim if succeeds {
     result == (old self).unmasked((old self).entries_for(name, report))
   }
 
-  // None reaches back into settled time.
-  claim if succeeds { @can_take(result) }
-
   claim if succeeds {
-    every entry in result { @has_heard(entry) }
+    @can_take(result) and every entry in result { @has_heard(entry) }
   }
 
-  // A shield pulse or a busy period never comes too late for a time that it rules out, and is
-  // never lost.
-  claim if succeeds {
-    every cause: Entry {
-      every time: Time {
-        if (old self).is_ruled_out_by(name, report, cause, time)
-            and not (old self).has_masked(cause) {
-          time >= @ledger.length and result.has(cause) and cause.rules_out(time)
-        }
-      }
-    }
-  }
+  // A shield pulse or a busy period is never lost, or too late for a time that it rules out.
+  claim if succeeds { (old self).keeps_causes(name, report, result) }
 
-  claim every at, board in old @boards { @boards[at].masks == board.masks }
-
-  // An active board's next report is accepted, if it's valid and within the quota.
-  claim if (old @boards).find_where(board => board.name == name) is some(at) {
-    board = (old @boards)[at]
-    if board.is_active
-        and report.from == board.reported
-        and report.is_valid_for(board)
-        and 0 <= board.recent_pulses.count
-        and 0 <= board.recent_busy.count
-        and max(board.recent_pulses.count, board.recent_busy.count) + report.records.size
-          <= 250_000 / @boards.size {
-      succeeds
-    }
-  }
-
-  // Whatever it has sent before, an active board can go on by saying that it was busy.
-  claim if (old @boards).find_where(board => board.name == name) is some(at) {
-    board = (old @boards)[at]
-    if board.is_active
-        and report.from == board.reported
-        and @trigger.lead + @trigger.window + @trigger.tail
-          <= report.to - report.from
-          <= 3_600_000_000_000
-        and report.records == [Record.busy(report.from, report.to)] {
-      succeeds
-    }
-  }
+  // A report within the quota is accepted. So is a long busy period, whatever came before it.
+  claim if (old self).fits_quota(name, report) { succeeds }
+  claim if (old self).is_busy_throughout(name, report) { succeeds }
 
   if report.from != @resume_time(name) { fail Rejection.stale }
   position = @find_board(name)
   var entries = report.entries(@trigger, @boards[position], u8(position))
-  prove entries == @entries_for(name, report)
-  prove every entry in entries {
-    entry.time() < report.to and if entry is :pulse(pulse) { pulse.channel.board == position }
-  }
-
-  prove every cause: Entry {
-    every time: Time {
-      if @is_ruled_out_by(name, report, cause, time) {
-        entries.has(cause) and cause.rules_out(time) and time >= @ledger.length
-      }
-    }
-  }
-
-  // The board had cleared all settled time, so nothing in its next report reaches back into that.
-  prove @ledger.length == 0 or every entry in entries { entry.time() >= @ledger.length }
-
+  proof entries_are_in_time(self, name, report, position, entries)
   @drop_masked(edit entries)
-
-  var board = copy @boards[position]  // A refused report leaves the quota as it was.
-  (slot_length, share) = (@trigger.span_length(), density.max_per_slot / @boards.size)
-  board.recent_pulses.add(report.pulse_times(), slot_length, share)
-  if not report.is_one_long_busy_period(slot_length) {
-    board.recent_busy.add(report.busy_times(), slot_length, share)
-  }
-
-  board.reported = report.to
-  upgrades.note_report(edit board, report.from)
-  @boards[position] = board
+  @boards[position] = @board_after(report, position)
   entries
+}
+
+// Returns the board as a report leaves it. It's a copy, so a refused report uses up no quota.
+fn Run.board_after(self, report: Report, position: Size) -> Board {
+  var board = copy @boards[position]
+  report.charge_quota(edit board, @trigger.span_length(), density.max_per_slot / @boards.size)
+  upgrades.note_report(edit board, report.from)
+  board.reported = report.to
+  board
 }
 
 // The entries are blind stretches that begin before the run (placing.stet).

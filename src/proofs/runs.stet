@@ -1,5 +1,31 @@
-// Lemmas about a run's dead time.
+// Lemmas about a run's reports and its dead time.
 part of runs
+
+// An active board has cleared all settled time, so nothing in its next report reaches back into it.
+proof fn entries_are_in_time(run: Run, name: Str, report: Report, position: Int, entries: [Entry]) {
+  require run.boards.find_where(board => board.name == name) == some(position) and position < 256
+
+  spec board = run.boards[position]
+
+  require board.is_active and report.from == board.reported and report.is_valid_for(board)
+  require entries
+    == report.records.map(record => record.entry(run.trigger, board.role, u8(position)))
+
+  claim entries == run.entries_for(name, report)
+  claim run.can_take(entries)
+  claim every entry in entries {
+    max(entry.time(), 0) < report.to
+      and if entry is :pulse(pulse) { pulse.channel.board == position }
+  }
+
+  claim every cause: Entry {
+    every time: Time {
+      if run.is_ruled_out_by(name, report, cause, time) {
+        entries.has(cause) and cause.rules_out(time) and time >= run.ledger.length
+      }
+    }
+  }
+}
 
 proof fn counts_agree(run: Run, entries: [Entry], readout: Readout, to: Time) {
   require readout.pulses == pulses_in(entries) and readout.vetoes == vetoes_in(entries)
