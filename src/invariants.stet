@@ -122,6 +122,53 @@ spec fn State.only_drops_boards(self, before: State, number: Int) -> Bool {
     }
 }
 
+// The backlog has gained the entries that aren't early, and the early vetoes have gained theirs.
+spec fn State.gains(self, was: State, entries: [Entry]) -> Bool {
+  (every entry: Entry {
+    added = if entry.is_early() { 0 } else { entries.count_of(entry) }
+    @backlog.count_of(entry) == was.backlog.count_of(entry) + added
+  })
+    and (every entry: Entry {
+      is_added = entry.is_early_veto() and entries.has(entry)
+      @early_vetoes.has(entry) == (was.early_vetoes.has(entry) or is_added)
+    })
+    and every time: Int {
+      if was.backlog.starts_at(time)
+          and (every entry in entries { entry.is_early() or time <= entry.time() }) {
+        @backlog.starts_at(time)
+      }
+    }
+}
+
+// `batch` has left the waiting entries, and has all of them that bear on settling up to `to`.
+// That's the unmasked ones up to a window and a tail past it, with only the longest of the early
+// vetoes.
+spec fn State.gives_up(self, was: State, run: Run, batch: [Entry], to: Int) -> Bool {
+  @backlog.starts_at(to + run.trigger.reach())
+    and (every entry: Entry { not @early_vetoes.has(entry) })
+    and (every entry in batch { run.has_heard(entry) and not run.has_masked(entry) })
+    and runs.has_longest_early_veto(batch, run.unmasked(was.waiting()))
+    and every entry: Entry {
+      (left, had) = (@backlog.count_of(entry), was.backlog.count_of(entry))
+      left <= had
+        and (entry.is_early_veto() or run.has_masked(entry) or left + batch.count_of(entry) == had)
+    }
+}
+
+// The backlog has gained just those of the entries that the run still needs.
+spec fn State.gets_back(self, was: State, run: Run, entries: [Entry]) -> Bool {
+  start = run.earliest_needed()
+  (if was.backlog.starts_at(start) { @backlog.starts_at(start) }) and every entry: Entry {
+    added = if run.needs(entry) { entries.count_of(entry) } else { 0 }
+    @backlog.count_of(entry) == was.backlog.count_of(entry) + added
+  }
+}
+
+// Only the run of this number differs from how it was, among the runs.
+spec fn State.edits_only(self, was: State, number: Int) -> Bool {
+  @latest_run() == was.latest_run() and @runs.differs_only_at(was.runs, number)
+}
+
 // The stored events are those in `was`, and these new ones of a run.
 spec fn State.adds_events(self, was: State, number: Int, first_id: Int, added: [Event]) -> Bool {
   @events.has_same_origin(was.events)

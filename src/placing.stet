@@ -21,24 +21,9 @@ fn place_of(entry: Entry) -> Place {
 // `run` is the caller's copy of the latest run, which it then has to store.
 fn State.keep(edit self, take entries: List<Entry>, edit run: Run) {
   claim identical(self, State { ..old self, backlog: @backlog, early_vetoes: @early_vetoes })
+  claim @gains(old self, old entries)
   claim run.trigger == old run.trigger and run.boards == old run.boards
-  claim every entry: Entry {
-    added = if entry.is_early() { 0 } else { (old entries).count_of(entry) }
-    @backlog.count_of(entry) == (old @backlog).count_of(entry) + added
-  }
-
-  claim every entry: Entry {
-    is_added = entry.is_early_veto() and (old entries).has(entry)
-    @early_vetoes.has(entry) == ((old @early_vetoes).has(entry) or is_added)
-  }
-
   claim if (old run).can_take(old entries) { (old run).only_gains_blinds(old entries, run.ledger) }
-  claim every time: Int {
-    if (old @backlog).starts_at(time)
-        and (every entry in old entries { entry.is_early() or time <= entry.time() }) {
-      @backlog.starts_at(time)
-    }
-  }
 
   proof if run.can_take(entries) { begun_blinds_are_early(run, entries) }
   run.add_early_blinds(entries.filter(entry => place_of(entry) is :ledger))

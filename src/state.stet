@@ -247,40 +247,11 @@ pub fn State.report(edit self, number: Int, board: Str, report: Report) {
   }
 
   var run = @run(number)
-  spec was = run
   entries = run.accept(board, report)
-  prove every entry in entries { (entry.time() < 0) == (place_of(entry) is not :backlog) }
-  prove every entry: Entry {
-    if entry.is_early_veto() {
-      entries.has(entry)
-        == (was.entries_for(board, report).has(entry) and not was.has_masked(entry))
-    }
-  }
-
   spec kept = entries
   @keep(entries, edit run)
-  prove every entry: Entry {
-    (if was.has_heard(entry) { run.has_heard(entry) })
-      and run.has_masked(entry) == was.has_masked(entry)
-  }
-
-  prove not progress.has_ended(was) and not progress.has_ended(run)
-  proof if (old self).is_valid() {
-    prove number == @latest_run()
-    prove @backlog.starts_at(run.ledger.length - run.trigger.lead)
-    prove every entry: Entry {
-      if @backlog.count_of(entry) > 0 { run.has_heard(entry) and run.needs(entry) }
-    }
-
-    prove every entry: Entry {
-      if @early_vetoes.has(entry) {
-        entry.is_early_veto() and run.ledger.length == 0 and run.has_heard(entry)
-      }
-    }
-  }
-
-  proof runs.events_still_stand(was, run)
   @runs.put(number, run)
+  proof report_keeps_valid(old self, self, number, kept)
 }
 
 pub fn State.mask(edit self, number: Int, board: Str, channel: Int, from: Time) {
@@ -365,45 +336,40 @@ pub fn State.settle_batch(edit self, batch_size: Int = usual_batch_size) {
   if not @can_settle() { return }
   number = @latest_run()
   var run = @runs.get(number) else panic("only a run can be settled")
-  (from, to, reach) = (run.earliest_needed(), @batch_end(run, batch_size), run.trigger.reach())
-  var entries = @backlog.take_entries(from, to + reach)
-  proof if (old self).is_valid() { backlog.nothing_is_earlier(@backlog, to + reach) }
-  run.drop_masked(edit entries)  // They may have been reported before their MASK.
-  if @early_vetoes.longest(run) is some(veto) { entries.push(veto) }
-  @early_vetoes.clear()
-  proof if (old self).is_valid() {
-    prove every entry in entries { run.has_heard(entry) and not run.has_masked(entry) }
-  }
-
-  first_id = run.ledger.accepted + 1
-  spec was = run
-  events = run.settle(entries, to)
-  spec accepted = events
-  proof runs.events_still_stand(was, run)
-  spec all = was.unmasked((old self).waiting())
-  proof if (old self).is_valid() {
-    prove every event in events { run.stands_by(event) }
-    prove every entry: Entry {
-      if entry.time() < to + reach and not entry.is_early_veto() {
-        entries.count_of(entry) == all.count_of(entry)
-      }
-    }
-
-    runs.later_entries_are_ignored(was, entries, all, run.ledger, events)
-  }
-
+  (to, first_id) = (@batch_end(run, batch_size), run.ledger.accepted + 1)
+  batch = @take_batch(run, to)
+  events = run.settle(batch, to)
+  spec (emptied, taken, accepted) = (self, batch, events)
   @save_events(number, first_id, events)
-
-  earliest = run.earliest_needed()
-  entries.retain(entry => entry.time() >= if entry is :pulse(_) { earliest } else { to })
-  @backlog.add(entries)
+  @put_back(batch, run)
   @runs.put(number, run)
-  prove @adds_events(old self, number, first_id, accepted)
-  proof if (old self).is_valid() {
-    prove was.settles_to(all, @ledger_of(number), accepted)
-    settling_keeps_barred(old self, self, was, accepted)
-    settling_keeps_events_apart(old self, self, was, accepted)
+  proof if (old self).is_valid() { batch_keeps_valid(old self, emptied, self, taken, accepted) }
+}
+
+// Removes and returns what the latest run needs to settle the time up to `to`.
+fn State.take_batch(edit self, run: Run, to: Time) -> List<Entry> {
+  claim identical(self, State { ..old self, backlog: @backlog, early_vetoes: @early_vetoes })
+  claim if (old self).is_valid() and @runs.row(@latest_run()) == some(run) {
+    @gives_up(old self, run, result, to)
   }
+
+  proof if @is_valid() { early_vetoes_wait_apart(self, run) }
+
+  var batch = @backlog.take_entries(run.earliest_needed(), to + run.trigger.reach())
+  run.drop_masked(edit batch)  // They may have been reported before their MASK.
+  if @early_vetoes.longest(run) is some(veto) { batch.push(veto) }
+  @early_vetoes.clear()
+  batch
+}
+
+// The run has settled this batch. What it still needs of it goes back in the backlog.
+fn State.put_back(edit self, take batch: List<Entry>, run: Run) {
+  claim identical(self, State { ..old self, backlog: @backlog })
+  claim @gets_back(old self, run, old batch)
+
+  (earliest, length) = (run.earliest_needed(), run.ledger.length)
+  batch.retain(entry => entry.time() >= if entry is :pulse(_) { earliest } else { length })
+  @backlog.add(batch)
 }
 
 pub fn State.needs_sweep(self) -> Bool { @early_vetoes.needs_sweep() }

@@ -19,6 +19,106 @@ proof fn begun_blinds_are_early(run: Run, entries: [Entry]) {
   }
 }
 
+proof fn report_keeps_valid(before: State, after: State, number: Int, entries: [Entry]) {
+  require after.edits_only(before, number) and identical(after.events, before.events)
+  require after.gains(before, entries)
+  require before.runs.row(number) is some(was)
+    and after.runs.row(number) is some(now)
+    and progress.is_fair(was, now)
+    and not progress.has_ended(now)
+    and was.only_gains_blinds(entries, now.ledger)
+    and was.can_take(entries)
+    and (every entry in entries { now.has_heard(entry) })
+    and every at, board in was.boards { now.boards[at].masks == board.masks }
+  claim if before.is_valid() { after.is_valid() and after.keeps_barred(before) }
+
+  if before.is_valid()
+      and before.runs.row(number) is some(was)
+      and after.runs.row(number) is some(run) {
+    prove every entry: Entry {
+      (if was.has_heard(entry) { run.has_heard(entry) })
+        and run.has_masked(entry) == was.has_masked(entry)
+    }
+
+    prove number == after.latest_run()
+    prove after.backlog.starts_at(run.ledger.length - run.trigger.lead)
+    prove every entry: Entry {
+      if after.backlog.count_of(entry) > 0 { run.has_heard(entry) and run.needs(entry) }
+    }
+
+    prove every entry: Entry {
+      if after.early_vetoes.has(entry) {
+        entry.is_early_veto() and run.ledger.length == 0 and run.has_heard(entry)
+      }
+    }
+
+    runs.events_still_stand(was, run)
+  }
+}
+
+proof fn early_vetoes_wait_apart(state: State, run: Run) {
+  require state.is_valid()
+  claim every entry: Entry {
+    if entry.is_early_veto() {
+      state.backlog.count_of(entry) == 0
+        and run.unmasked(state.waiting()).has(entry)
+          == (state.early_vetoes.has(entry) and not run.has_masked(entry))
+    }
+  }
+}
+
+// `emptied` is the state once the batch has been taken out of it.
+proof fn batch_keeps_valid(
+  before: State,
+  emptied: State,
+  after: State,
+  batch: [Entry],
+  events: [Event],
+) {
+  spec latest = before.latest_run()
+
+  require before.is_valid() and after.edits_only(before, latest)
+  require identical(after.early_vetoes, emptied.early_vetoes)
+  require before.runs.row(latest) is some(was)
+    and after.runs.row(latest) is some(now)
+    and now.boards == was.boards
+    and now.trigger == was.trigger
+    and was.ledger.length < now.ledger.length
+    and was.searches_from() <= now.searches_from()
+    and not progress.has_ended(was)
+    and emptied.gives_up(before, was, batch, now.ledger.length)
+    and after.gets_back(emptied, now, batch)
+    and was.settles_to(batch, now.ledger, events)
+    and after.adds_events(before, latest, was.ledger.accepted + 1, events)
+    and coincidence.are_apart(events, was.trigger)
+    and every event in events { was.searches_from() <= event.time and now.stands_by(event) }
+
+  claim after.is_valid() and after.keeps_barred(before)
+  claim before.runs.row(latest) is some(was)
+    and was.settles_to(was.unmasked(before.waiting()), after.ledger_of(latest), events)
+  claim after.runs.row(latest) is some(now) and every entry: Entry {
+    kept = if now.needs(entry) { before.backlog.count_of(entry) } else { 0 }
+    after.backlog.count_of(entry) == kept
+      or (now.has_masked(entry) and after.backlog.count_of(entry) < kept)
+  }
+
+  if before.runs.row(latest) is some(was) and after.runs.row(latest) is some(now) {
+    (all, end) = (was.unmasked(before.waiting()), now.ledger.length + was.trigger.reach())
+    backlog.nothing_is_earlier(before.backlog, before.backlog_start())
+    backlog.nothing_is_earlier(emptied.backlog, end)
+    prove every entry: Entry {
+      if entry.time() < end and not entry.is_early_veto() {
+        batch.count_of(entry) == all.count_of(entry)
+      }
+    }
+
+    runs.events_still_stand(was, now)
+    runs.later_entries_are_ignored(was, batch, all, now.ledger, events)
+    settling_keeps_barred(before, after, was, events)
+    settling_keeps_events_apart(before, after, was, events)
+  }
+}
+
 proof fn settling_keeps_barred(before: State, after: State, run: Run, events: [Event]) {
   spec latest = before.latest_run()
   spec (all, now) = (run.unmasked(before.waiting()), after.ledger_of(latest))
