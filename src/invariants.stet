@@ -122,6 +122,17 @@ spec fn State.only_drops_boards(self, before: State, number: Int) -> Bool {
     }
 }
 
+// If the latest run has ended, the backlog has lost the lead before its end. Else it's as it was.
+spec fn State.has_dropped_lead(self, was: State) -> Bool {
+  if @runs.row(@latest_run()) is some(run) and progress.has_ended(run) {
+    end = run.ledger.length
+    (if was.backlog.starts_at(end - run.trigger.lead) { @backlog.starts_at(end) })
+      and every entry: Entry { @backlog.count_of(entry) <= was.backlog.count_of(entry) }
+  } else {
+    identical(@backlog, was.backlog)
+  }
+}
+
 // The backlog has gained the entries that aren't early, and the early vetoes have gained theirs.
 spec fn State.gains(self, was: State, entries: [Entry]) -> Bool {
   (every entry: Entry {

@@ -159,38 +159,33 @@ pub fn State.start(edit self, take run: Run) -> Int {
   number
 }
 
-pub fn State.edit_run(edit self, number: Int, make_edit: fn(edit Run) fails Rejection) {
+// Carries out a LEAVE, a DROP or a STOP.
+pub fn State.retire_boards(edit self, number: Int, retire: fn(edit Run) fails Rejection) {
   claim if (old self).is_valid() and @only_drops_boards(old self, number) {
     @is_valid() and @keeps_barred(old self)
   }
 
-  // A run that hasn't ended keeps all of its backlog.
-  claim if @runs.row(@latest_run()) is some(run) and not progress.has_ended(run) {
+  // The latest run keeps all of its backlog, unless this is what ends it.
+  claim if number != @latest_run()
+      or (@runs.row(number) is some(run) and not progress.has_ended(run)) {
     identical(@backlog, old @backlog)
   }
 
-  if not @runs.update(number, run => make_edit(edit run)) { fail Rejection.missing }
-  proof if @only_drops_boards(old self, number)
-      and (old @runs).row(number) is some(was)
-      and @runs.row(number) is some(now) {
-    runs.events_still_stand(was, now)
+  if not @runs.update(number, run => retire(edit run)) { fail Rejection.missing }
+  if number == @latest_run() { @drop_lead_if_ended() }
+  proof if (old self).is_valid() and @only_drops_boards(old self, number) {
+    retiring_keeps_valid(old self, self, number)
   }
+}
 
-  // With a window of 1 ns and no tail, a run can end with no last batch to drop its lead.
+// A run's last batch usually drops the pulses that were kept for a later event's lead. But with a
+// window of 1 ns and no tail, all of its time may be settled before its last board goes.
+fn State.drop_lead_if_ended(edit self) {
+  claim identical(self, State { ..old self, backlog: @backlog })
+  claim @has_dropped_lead(old self)
+
   if @runs.get(@latest_run()) is some(run) and run.phase() is :ended {
-    spec kept = @backlog
     _ = @backlog.take_entries(run.ledger.length - run.trigger.lead, run.ledger.length)
-    proof if (old self).is_valid() and @only_drops_boards(old self, number) {
-      prove kept.starts_at(run.ledger.length - run.trigger.lead)
-      backlog.nothing_is_earlier(@backlog, run.ledger.length)
-
-      // The backlog had only that lead, and now it's empty.
-      prove every entry: Entry {
-        if kept.count_of(entry) > 0 { entry is :pulse(_) and entry.time() < run.ledger.length }
-      }
-
-      prove every entry: Entry { @backlog.count_of(entry) == 0 }
-    }
   }
 }
 

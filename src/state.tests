@@ -46,7 +46,7 @@ fn step(edit state: State, world: World, scale: Scale, edit rng: random.Rng) {
   (tape, board) = (world.tapes[at], state.run(1).boards[at])
   if not board.is_active { return }
   if board.reported == tape.end {
-    return state.edit_run(1, run => run.leave(board.name, tape.end))
+    return state.retire_boards(1, run => run.leave(board.name, tape.end))
   }
 
   length = rng.below(if rng.below(5) == 0 { scale.report_length } else { 15 })
@@ -62,7 +62,7 @@ fn interrupt(edit state: State, edit world: World, edit rng: random.Rng) {
     if board.is_active { active.push((at, board.reported)) }
   }
 
-  state.edit_run(1, run => if is_stop { run.stop() } else { run.drop_board("{chosen}") })
+  state.retire_boards(1, run => if is_stop { run.stop() } else { run.drop_board("{chosen}") })
   for at, board in state.run(1).boards {
     if not is_stop and at != chosen { continue }
     late = report_of(world.tapes[at], board.reported, world.tapes[at].end)
@@ -269,7 +269,7 @@ test "a run can last until the end of time, an hour at a time" {
     state.report(1, "0", report_of(tape, from, min(from + hour, end)))
   }
 
-  state.edit_run(1, run => run.stop())
+  state.retire_boards(1, run => run.stop())
   while state.can_settle() { state.settle_batch() }
   expect state.outcome() == Outcome {
     events: [(end - window, [(end - window, 0, 0, 1), (end - 1, 0, 1, 2)])],

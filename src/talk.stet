@@ -120,7 +120,7 @@ fn Session.respond(
     }
     :drop(number, board) => {
       access.check_operator(@caller)
-      change_and_settle(state => state.edit_run(number, run => run.drop_board(board)))
+      change_and_settle(state => state.retire_boards(number, run => run.drop_board(board)))
       "OK\n"
     }
     :mask(number, board, channel, from) => {
@@ -130,7 +130,7 @@ fn Session.respond(
     }
     :stop(number) => {
       access.check_operator(@caller)
-      change_and_settle(state => state.edit_run(number, run => run.stop()))
+      change_and_settle(state => state.retire_boards(number, run => run.stop()))
       "OK\n"
     }
     :stream(number) => {
@@ -220,7 +220,7 @@ fn Stream.respond(edit self, line: protocol.StreamLine) -> Text {
     }
     :leave => {
       if not @records.is_empty() { fail Rejection.unfinished }
-      change_and_settle(state => state.edit_run(@run, run => run.leave(@board, @reported)))
+      change_and_settle(state => state.retire_boards(@run, run => run.leave(@board, @reported)))
       "OK\n"
     }
   }

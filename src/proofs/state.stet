@@ -19,6 +19,36 @@ proof fn begun_blinds_are_early(run: Run, entries: [Entry]) {
   }
 }
 
+proof fn retiring_keeps_valid(before: State, after: State, number: Int) {
+  require before.is_valid() and after.only_drops_boards(before, number)
+  require after.edits_only(before, number) and identical(after.events, before.events)
+  require identical(after.early_vetoes, before.early_vetoes)
+  require if number == after.latest_run() {
+    after.has_dropped_lead(before)
+  } else {
+    identical(after.backlog, before.backlog)
+  }
+
+  claim after.is_valid() and after.keeps_barred(before)
+
+  if before.runs.row(number) is some(was) and after.runs.row(number) is some(now) {
+    runs.events_still_stand(was, now)
+    if number == after.latest_run() and progress.has_ended(now) {
+      prove before.backlog.starts_at(now.ledger.length - now.trigger.lead)
+      backlog.nothing_is_earlier(after.backlog, now.ledger.length)
+
+      // The backlog had only that lead, and now it's empty.
+      prove every entry: Entry {
+        if before.backlog.count_of(entry) > 0 {
+          entry is :pulse(_) and entry.time() < now.ledger.length
+        }
+      }
+
+      prove every entry: Entry { after.backlog.count_of(entry) == 0 }
+    }
+  }
+}
+
 proof fn report_keeps_valid(before: State, after: State, number: Int, entries: [Entry]) {
   require after.edits_only(before, number) and identical(after.events, before.events)
   require after.gains(before, entries)
