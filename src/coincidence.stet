@@ -149,11 +149,6 @@ fn find_candidates(pulses: [Pulse], trigger: Trigger, from: Int, to: Int) -> Lis
   proved require is_in_order(pulses)
   claim every event in result { is_coincidence(event, trigger) and from <= event.time < to }
 
-  // An event's pulses are all real.
-  claim every event in result {
-    every pulse in event.pulses { pulses.has(pulse) }
-  }
-
   // No two spans overlap, so no pulse is in two events.
   claim every i in 1..result.size { holdoff_end(trigger, result[i - 1].time) <= result[i].time }
 

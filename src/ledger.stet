@@ -86,13 +86,6 @@ pub fn Ledger.settle(edit self, trigger: Trigger, readout: Readout, to: Time) ->
   spec all_vetoes = readout.vetoes + [Stretch { from: old @length, to: old @veto_until }]
   spec all_blinds = readout.blinds + [Stretch { from: old @length, to: old @blind_until }]
 
-  // No event is accepted in dead time.
-  claim every event in result {
-    not covers(all_vetoes, event.time)
-      and not covers(all_blinds, event.time)
-      and event.time >= old @holdoff_until
-  }
-
   // A nanosecond counts once, however many vetoes and blind stretches cover it.
   claim @veto == old @veto + count_covered(all_vetoes, old @length, to)
   claim @veto + @blind

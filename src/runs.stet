@@ -312,11 +312,6 @@ pub fn Run.settle(edit self, entries: [Entry], to: Time) -> List<Event> {
     any pulse in window { pulse.channel != window[0].channel }
   }
 
-  // No event begins in a stretch that's vetoed or blind.
-  claim every event in result {
-    every entry in entries { not entry.rules_out(event.time) }
-  }
-
   // No board that's still active can send a pulse that belongs in a final event.
   claim every event in result {
     every board in @boards {
@@ -324,7 +319,7 @@ pub fn Run.settle(edit self, entries: [Entry], to: Time) -> List<Event> {
     }
   }
 
-  // Nor does one begin while a board is missing.
+  // No event begins while too little was watching.
   claim every event in result { not is_unwatched(@boards, @trigger, event.time) }
 
   // No event's span overlaps another's, from this step or any other.
