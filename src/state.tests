@@ -55,7 +55,7 @@ fn step(edit state: State, world: World, scale: Scale, edit rng: random.Rng) {
 }
 
 // The operator drops a random board, which may have left already, or else stops the run.
-fn interrupt(edit state: State, edit world: World, edit rng: random.Rng) {
+fn drop_or_stop(edit state: State, edit world: World, edit rng: random.Rng) {
   (is_stop, chosen) = (rng.below(4) == 0, rng.below(world.tapes.size))
   var active = List<(Int, Int)>()
   for at, board in state.run(1).boards {
@@ -104,11 +104,11 @@ fn mask_one(edit state: State, edit world: World, edit rng: random.Rng, until: I
 // What a run came to, and which of the rarer things happened in it.
 data Played { outcome: Outcome, cut_tapes: Int, split_reports: Int, masks_of_backlog: Int }
 
-// Plays a whole run.
+// Plays a whole run. The operator may interrupt it by DROP and STOP, and may mask its channels.
 fn play(
   seed: u64,
   scale: Scale = :small,
-  has_operator: Bool = false,
+  has_drops_and_stops: Bool = false,
   is_widened: Bool = false,
   has_masks: Bool = false,
 ) -> Played {
@@ -121,7 +121,7 @@ fn play(
     chunks = state.backlog.chunk_count()
     step(edit state, world, scale, edit rng)
     if state.backlog.chunk_count() > chunks + 1 { split_reports += 1 }
-    if has_operator and rng.below(25) == 0 { interrupt(edit state, edit world, edit rng) }
+    if has_drops_and_stops and rng.below(25) == 0 { drop_or_stop(edit state, edit world, edit rng) }
     if has_masks and rng.below(15) == 0 and mask_one(edit state, edit world, edit rng) {
       masks_of_backlog += 1
     }
@@ -138,7 +138,7 @@ fn play(
   }
 
   // It was final, whichever boards were dropped or channels masked later.
-  if has_operator or has_masks {
+  if has_drops_and_stops or has_masks {
     for (settled, outcome) in seen { expect outcome == world.outcome(settled) }
   }
 
@@ -159,34 +159,40 @@ fn play(
 test "a run agrees with the model, whichever boards lag" (seed: u64) { _ = play(seed) }
 
 test "a run agrees with the model, whenever the operator drops a board or stops it" (seed: u64) {
-  _ = play(seed, has_operator: true)
+  _ = play(seed, has_drops_and_stops: true)
 }
 
 test "a run that fills many chunks of the backlog agrees with the model" (seed: u64) {
   set_time_limit(120s)
-  _ = play(seed, :crowded, has_operator: seed % 2 == 0)
+  _ = play(seed, :crowded, has_drops_and_stops: seed % 2 == 0)
 }
 
-test "a run with a lead or a tail agrees with the model" (seed: u64, has_operator: Bool) {
-  _ = play(seed, :small, has_operator, is_widened: true)
+test "a run with a lead or a tail agrees with the model" (seed: u64, has_drops_and_stops: Bool) {
+  _ = play(seed, :small, has_drops_and_stops, is_widened: true)
 }
 
 test "a run whose leads and tails fill many chunks agrees with the model" (seed: u64) {
   set_time_limit(120s)
-  _ = play(seed, :crowded, has_operator: seed % 2 == 0, is_widened: true)
+  _ = play(seed, :crowded, has_drops_and_stops: seed % 2 == 0, is_widened: true)
 }
 
 test "a run agrees with the model, whenever the operator masks its channels" (
   seed: u64,
-  has_operator: Bool,
+  has_drops_and_stops: Bool,
   is_widened: Bool,
 ) {
-  _ = play(seed, :small, has_operator, is_widened, has_masks: true)
+  _ = play(seed, :small, has_drops_and_stops, is_widened, has_masks: true)
 }
 
 test "a run with masks that fills many chunks agrees with the model" (seed: u64) {
   set_time_limit(120s)
-  _ = play(seed, :crowded, has_operator: seed % 2 == 0, is_widened: seed % 4 < 2, has_masks: true)
+  _ = play(
+    seed,
+    :crowded,
+    has_drops_and_stops: seed % 2 == 0,
+    is_widened: seed % 4 < 2,
+    has_masks: true,
+  )
 }
 
 // The last board stays silent while the others report and are masked, so nothing can be settled.
@@ -250,7 +256,7 @@ test "the random runs have every kind of outcome" {
 
 test "the operator cuts boards short in runs that have events" {
   runs = List
-    .filled_by(300, seed => play(u64(seed), has_operator: true))
+    .filled_by(300, seed => play(u64(seed), has_drops_and_stops: true))
     .filter(run => run.outcome.events.size > 0)
   expect runs.count(run => run.cut_tapes == 1) > 30
   expect runs.count(run => run.cut_tapes > 1) > 30
