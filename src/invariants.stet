@@ -107,6 +107,8 @@ pub proof fn no_event_is_barred(state: State, number: Int, id: Int, cause: Entry
   }
 }
 
+// ## What the parts of a change do
+
 // The run differs from how it was only in that some of its boards have left or been cut off.
 spec fn State.only_drops_boards(self, before: State, number: Int) -> Bool {
   before.runs.row(number) is some(was)
@@ -151,9 +153,8 @@ spec fn State.gains(self, was: State, entries: [Entry]) -> Bool {
     }
 }
 
-// `batch` has left the waiting entries, and has all of them that bear on settling up to `to`.
-// That's the unmasked ones up to a window and a tail past it, with only the longest of the early
-// vetoes.
+// `batch` has been taken from the waiting entries, and has all that bear on the time up to `to`.
+// Those are the unmasked ones up to a window and a tail past it, and the longest early veto.
 spec fn State.gives_up(self, was: State, run: Run, batch: [Entry], to: Int) -> Bool {
   @backlog.starts_at(to + run.trigger.reach())
     and (every entry: Entry { not @early_vetoes.has(entry) })
@@ -175,7 +176,7 @@ spec fn State.gets_back(self, was: State, run: Run, entries: [Entry]) -> Bool {
   }
 }
 
-// Only the run of this number differs from how it was, among the runs.
+// No run has been added or removed, and only the one with this number may have changed.
 spec fn State.edits_only(self, was: State, number: Int) -> Bool {
   @latest_run() == was.latest_run() and @runs.differs_only_at(was.runs, number)
 }

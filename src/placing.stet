@@ -5,7 +5,7 @@ type Place = backlog | early_vetoes | ledger
 
 // Dead time reaches back from the record that causes it. It never reaches settled time, since the
 // board had cleared that, but it can begin before the run. Such a stretch is *early*. The quota
-// doesn't bound how many are, so they can't wait in the backlog, whose first batch would have to
+// doesn't bound their number, so they can't wait in the backlog, whose first batch would have to
 // hold them all.
 fn place_of(entry: Entry) -> Place {
   match entry {

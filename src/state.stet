@@ -165,7 +165,7 @@ pub fn State.retire_boards(edit self, number: Int, retire: fn(edit Run) fails Re
     @is_valid() and @keeps_barred(old self)
   }
 
-  // The latest run keeps all of its backlog, unless this is what ends it.
+  // The latest run keeps all of its backlog, unless it's the one that's named and has now ended.
   claim if number != @latest_run()
       or (@runs.row(number) is some(run) and not progress.has_ended(run)) {
     identical(@backlog, old @backlog)
@@ -212,8 +212,7 @@ pub fn State.report(edit self, number: Int, board: Str, report: Report) {
     }
   }
 
-  // The backlog gains the report's entries, each once, apart from masked ones and stretches that
-  // have already begun.
+  // The backlog gains the report's entries, each once, apart from masked ones and early ones.
   claim if (old self).is_valid() and succeeds {
     number == @latest_run() and (old @runs).row(number) is some(run) and every entry: Entry {
       added = if entry.time() < run.ledger.length or run.has_masked(entry) {

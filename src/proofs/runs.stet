@@ -1,7 +1,7 @@
 // Lemmas about a run's reports and its dead time.
 part of runs
 
-// An active board has cleared all settled time, so nothing in its next report reaches back into it.
+// An active board has cleared all settled time, so its next report can't reach back into that.
 proof fn entries_are_in_time(run: Run, name: Str, report: Report, position: Int, entries: [Entry]) {
   require run.boards.find_where(board => board.name == name) == some(position) and position < 256
 
