@@ -37,10 +37,6 @@ pulse doesn't count as a pulse.
 13. Every token that the server starts with can sign in.
 
 ## Other rules
-- A board stops being active only by LEAVE, DROP or STOP, and never by a timeout or a lost
-  connection.
-- The first `lead` nanoseconds of a run are dead. A shield board hadn't started before the run, so
-  with one, that's the first `lead + after`.
 - A board's name is 1 to 32 lower-case letters, digits, `-` or `_`. It has to have a token when the
   run starts, and can't be `operator`.
 - `threshold` is at least 2, and no more than the run's detector channels.

@@ -1,20 +1,20 @@
 # Detector Coincidence Builder
 
-A TCP server that merges pulses from a detector's readout boards into events, rejects those near a
-pulse in the shield, and accounts for every nanosecond of a run as live or dead.
+This server builds the events of a dark matter detector, which records far more stray pulses than
+interesting ones. Readout boards stream their pulses and busy periods to it over TCP, each with its
+own delay. It finds the moments when enough channels fired together, and rejects any that are close
+to a pulse in the surrounding shield. Physicists read the surviving events and the *live time*,
+which is how long an event could have been accepted. An operator starts and stops the runs.
+
+## A first run
+Build the server, and start it with a token for the operator and one for each board:
 
     stet build
     TOKENS=operator:change-me-operator,tpc:change-me-board-tpc,muon:change-me-board-muon \
       tmp/main --listen 127.0.0.1:9000 --data data
 
-`TOKENS` names the operator and each board. A token is 1 to 8,187 bytes of UTF-8, with no space or
-ASCII control character, and no two are the same. Given any other, the server exits with 2, before
-it listens or touches its data. If AUTH couldn't carry the token, it says whose it is and what's
-wrong. Make each from at least 16 random bytes. For one with `,` or `"` in it, write `TOKENS` as
-JSON, as in `{"a,token":"tpc"}`.
-
-Anyone who can connect can read, and nothing is encrypted, so keep it on the experiment's own
-network. Try it from another terminal, in bash:
+From another terminal, in bash, start a run, report for a detector board and a shield board, and
+read the result:
 
     say() { exec 3<>/dev/tcp/127.0.0.1/9000; printf '%s\n' "$@" >&3; timeout 1 cat <&3; }
 
@@ -37,6 +37,9 @@ The pulses at 200 are all on one channel, and those at 320 are vetoed, so that e
     OK 1
     EVENT 1 100 tpc:0:100:35 tpc:3:104:12
 
+So 822 of the first 1,000 ns were live, and there was one event, at 100 ns. Each of its pulses is
+listed as `board:channel:time:charge`.
+
 ## Events and live time
 Times are whole nanoseconds since the run began, on a clock that the boards share. A stretch of time
 includes its start and not its end.
@@ -56,14 +59,29 @@ counts under the first that applies:
 | `blind` | begins before the run, or overlaps a detector board's busy period, or a time when fewer than `threshold` detector channels are both present and unmasked. Or it comes within those margins of a time when a shield board was busy, had left or hadn't started, or when the whole shield was masked |
 | `holdoff` | overlaps an earlier candidate's span |
 
+The shield starts with the run, so the first `lead` nanoseconds of a run are dead, or with a shield,
+the first `lead + after`.
+
+**Time is fully live while `threshold` channels remain,** however much of the detector has left or
+been masked. If a board of 256 channels leaves and one of 2 stays, a run with `threshold=2` goes on
+counting live time. Only the BOARD lines of STATUS show that, so read them before you use a live
+time.
+
 A time is *settled*, and final, once every active detector board has reported `window + tail` past
 it, and every active shield board `window + tail + before`. The lead adds no wait. A run's `length`
 is what's settled so far. It ends when no board is active, at the furthest time that any reported.
 One run is open at a time.
 
-`STOP` cuts off the boards that are still active. A detector board among them counts as busy from
-its reported time to the end of the run, and shows as `left`. After `DROP` or `LEAVE`, the run goes
-on without that board instead, and a later `STOP` doesn't make its absence blind.
+## Ending a run
+A board stays active until it sends `LEAVE`, or the operator sends `DROP` or `STOP`. A timeout or a
+lost connection never ends that, so a dead board holds every later event back.
+
+After `DROP` or `LEAVE`, the run goes on without that board, and a later `STOP` doesn't make its
+absence blind. `STOP` cuts off the boards that are still active. A detector board among them counts
+as busy from its reported time to the end of the run, and shows as `left`.
+
+**Drop a dead detector board before STOP,** or all the time since its last report is blind, and the
+other boards' candidates in that time are rejected. If it never connected, that's the whole run.
 
 ## Recording a whole scatter
 A scatter makes a faint flash, and a bright one much later. A short window keeps dark counts from
@@ -159,9 +177,10 @@ A report is saved whole or not at all. Any error ends a board's connection. Afte
 it connects again and resends from the time that `STREAM` gives. A connection that's silent for a
 minute is closed, and events wait for the slowest board, so a quiet one should keep sending `UPTO`.
 
-**Limits.** A run has up to 128 boards of up to 256 channels, and lasts up to 10^18 ns. A window, a
-margin, a lead or a tail is at most a second, and a report has at most 100,000 records. In each
-span-long slot of time, the boards have equal shares of 250,000 pulses, and of as many busy periods.
+## Limits
+A run has up to 128 boards of up to 256 channels, and lasts up to 10^18 ns. A window, a margin, a
+lead or a tail is at most a second, and a report has at most 100,000 records. In each span-long slot
+of time, the boards have equal shares of 250,000 pulses, and of as many busy periods.
 A report that's just one busy period, at least a span long, doesn't count, so a board that's over
 its share can always go on with that.
 
@@ -180,105 +199,97 @@ busy period. A longer one gets `ERR far`, so a board that was away for longer ca
 reports. A smaller jump in a board's clock is still believed, and can't be taken back. The server's
 own clock plays no part, so a recorded run can be replayed at full speed.
 
-## What's proved
-**Of the stored data, after any series of writes:**
-- No time is settled, and no event is final, until every active board has reported past its span,
-  and a shield board past its margin too.
-- Live time plus dead time equals the length.
-- Every event has pulses from at least `threshold` different channels within its window, so one
-  channel never makes an event alone, whatever is in its lead or its tail.
-- No event has a pulse from outside its span, and no pulse is in two events.
-- No event has a masked pulse, whenever its mask was confirmed.
-- No event begins in time that the table above calls `veto` or `blind`, whatever is reported later
-  and whichever board leaves. A masked shield pulse doesn't count.
-- All through each event's span, at least `threshold` detector channels were present and unmasked.
-  No event comes within the margins of a time when the whole shield was masked.
-- Every board that STOP cut off had reported all of each event's span. The run's live time is no
-  more than the time whose spans that board had reported.
-- Only the latest run can be open, and a run begins with nothing of the last still waiting.
+## Running it for an experiment
+`TOKENS` names the operator and each board. A token is 1 to 8,187 bytes of UTF-8, with no space or
+ASCII control character, and no two are the same. Given any other, the server exits with 2, before
+it listens or touches its data. If AUTH couldn't carry the token, it says whose it is and what's
+wrong. Make each from at least 16 random bytes. For one with `,` or `"` in it, write `TOKENS` as
+JSON, as in `{"a,token":"tpc"}`.
 
-**Of each write.** These are also checked as the server runs, and a write that broke one would be
-refused.
-- An event is never changed or removed. A run stores as many events as it says that it accepted,
-  numbered from 1, and each is saved by the write that settles its time.
-- A run is never removed, and keeps its trigger and its boards. Its length, its totals and each
-  board's reported time never go back.
-- No board moves on by more than an hour.
-- A mask is never moved or lifted.
-- A board that has left stays out, and a run that has ended never changes.
+Anyone who can connect can read, and nothing is encrypted, so keep the server on the experiment's
+own network.
 
-**Of each report:**
-- It's only accepted if it begins where the board's last one ended.
-- A run accepts an active board's next report if it's valid, covers at most an hour, and would fit
-  in what's left of the board's share of its latest slot.
-- Whatever an active board has sent before, the run accepts a report that it was busy throughout,
-  for any time from a span to an hour.
-- One that's refused changes nothing in the store.
-- It has every record that was read since the last `UPTO`. After a refused line or a failed write,
-  that connection takes no more reports.
-- It's only confirmed after the store has taken it. That moves its own board on to the report's
-  end, and neither moves nor drops any other.
-- Each record, unless it's a masked pulse, is saved once in the *backlog*, where it waits until its
-  time is settled. A detector pulse stays for another `lead`, unless the run ends first. A veto that
-  begins before the run waits among the *early vetoes* instead, and blind time that does is saved
-  with the run's totals.
+**Stalled readers can take much memory.** A thousand of them, each waiting on an event of 240,000
+pulses, took the server to 1.4 GB. `STET_MEMORY` bounds that, as in `STET_MEMORY=512M`, and the
+server then resets some connections when it's short. Leave room for the cost of settling, above.
 
-**Of masking a channel:**
-- It sets that one mask, and one that's refused changes nothing.
-- A record is masked exactly if it's a pulse on that channel at or after the mask's time.
-- A new mask never covers a reported pulse that's in a settled time's span, or a shield's margin.
-  Nor would it have made any settled time blind.
-- A run accepts a repeat. Until it ends, it also accepts a new mask from the board's reported time
-  or later. For a detector board, any time past every settled span will do.
+## What's proved, and what's only tested
+### What a physicist can rely on
+These are proved of the saved results, whatever the boards and the operator send, in any order:
+- **The time adds up.** Live time plus dead time is exactly the run's length.
+- **Nothing is decided early.** No time is settled, and no event is final, until every active board
+  has reported past its span, and a shield board past its margin too.
+- **Every event is a coincidence.** At least `threshold` different channels fired within its window,
+  so one channel never makes an event alone. It has no masked pulse and none from outside its span,
+  and no pulse is in two events.
+- **No event is vetoed or blind.** None begins in time that the table of causes calls `veto` or
+  `blind`, whatever is reported later, though a masked shield pulse doesn't count. So enough
+  unmasked channels watched all of its span, and the shield wasn't wholly masked within its margins.
+- **STOP doesn't vouch for what it cut off.** Every board that it cut off had reported all of each
+  event's span, and the live time is no more than the time whose spans that board had reported.
+- **What you've read stays true.** An event is never changed or removed, a run's length and totals
+  never go back, and a run that has ended never changes. A run has as many events as it says that it
+  accepted, numbered from 1.
 
-**Of stopping a run:** it cuts off just the boards that are active. A time becomes blind exactly if
-one of them hadn't reported all of its span, or a shield board its margin too. Nothing that's
-settled changes.
+The server settles a run a piece at a time, from the unmasked records that it holds. For each piece,
+it's proved that every nanosecond counts just as the table of causes says, so overlapping vetoes
+count once. It's also proved that the piece's events are exactly the coincidences that begin in live
+time, each with every pulse that's held for its span, and that every other candidate is counted as
+rejected.
 
-**Of each step that settles time,** given the backlog and the early vetoes without their masked
-pulses, and the dead time that has begun:
-- `live`, `veto`, `blind` and `holdoff` each grow by exactly the nanoseconds that the table gives
-  them, so overlapping vetoes count once. None is live if its span had too few unmasked detector
-  channels, or came within the margins of a time when the whole shield was masked.
-- The new events are exactly the coincidences that begin in live time, each with every pulse that
-  the backlog has in its span, once. Every other candidate is counted as rejected.
-- It settles some time whenever the boards allow, and never drops a board or moves one on.
-- Dead time that runs past the step's end is carried into the next step, and no other is.
+**That the pieces add up to the right result for a whole run is only tested.** So it's tested, and
+not proved, that a run's live time is exact, that it misses no event or pulse, and that neither
+depends on which board lagged or when a mask was sent. The tests compare random runs with a plain
+model, through leads and tails, DROP and STOP, masks and crashes.
 
-**Of a connection:** it only reports or leaves for the board that it signed in as, and can only make
-any other write if it signed in as the operator.
+### What a board and the operator can rely on
+These are proved too:
+- A connection only reports or leaves for the board that it signed in as, and only the operator's
+  can make any other change. Only one run is open, and it begins with nothing left of the last.
+- A report is only confirmed once the store has taken it, with every record since the last `UPTO`.
+  It has to begin where the board's last one ended, and moves only that board on, by at most an
+  hour. A refused report changes nothing, and its connection takes no more.
+- A run takes an active board's next report if it's valid and fits in what's left of the board's
+  share. Whatever came before, it takes one that's busy throughout, for a span up to an hour.
+- A board's reported time never goes back, and a board that has left stays out. A run is never
+  removed, and keeps its settings and its boards.
+- A mask covers just its own channel's pulses from its time on, and is never moved or lifted. It
+  can't change settled time, and a refused one changes nothing.
+- A run takes a repeated mask. Until it ends, it also takes a new one from the board's reported time
+  or later, and for a detector board, from any time that's past every settled span.
+- Stopping a run cuts off just the active boards, and makes blind just the time that they hadn't
+  fully reported. Nothing that's settled changes.
 
-**Where the proofs stop.** They begin at a parsed line and end at the store. They take the store's
-word that a write is all or nothing and that rows read back unchanged, and they don't rule out a
-panic. Apart from the rules for each write, they assume data that began as an empty store and that
-only this release wrote, which nothing checks as it runs. So they don't cover a store that an
-earlier release began. These are only tested:
-- That a board or the operator gets `OK` for a report or a mask that the run accepts. A report of
-  over 100,000 records is refused before the run sees it, and any write can get `ERR down`.
-- That the steps add up to the same result for a whole run, however the boards lag, split their
-  reports or are dropped. So it's only tested that a whole run's live time is exact, that it misses
-  no event, and that an event has every unmasked pulse in its span. Random runs are compared with a
-  plain model, with leads and tails, DROP and STOP, masks, long backlogs, and crashes.
-- That a mask gives the same results whenever it was sent, so a masked shield pulse leaves no dead
-  time behind. Also just when a shield's mask can reach back into what it has reported, as it always
-  can while nothing is settled.
-- That the commands STOP, DROP, LEAVE and MASK each set off the right change, in the run that's
-  meant.
-- Parsing lines, checking tokens at startup and in AUTH, writing STATUS and EVENTS, paging, and the
-  order of an event's pulses.
-- That a report over the quota is refused, and that a long or crowded backlog gets settled in the
-  background, without being rewritten for every report.
+### Where the proofs stop
+They begin at a parsed line and end at the store. They take the store's word that a write is all or
+nothing and that rows read back unchanged, and they don't rule out a panic. They assume data that
+began empty and that only this release wrote. On any data, though, the server checks each write
+against "What you've read stays true" and the rules on reported times, departures, settings and
+moving a mask, and refuses one that breaks them.
+
+Besides the result of a whole run, these are only tested:
+- That each command sets off the right change in the run that's meant, and that a report or a mask
+  which the run takes gets `OK`. Any write can still get `ERR down`.
+- That a report over the limits is refused, and just when a shield's mask is late.
+- Reading requests, checking tokens, writing STATUS and EVENTS, paging, and the order of an event's
+  pulses.
+- That a long wait for a slow board is caught up in the background.
+- That data which an earlier release saved keeps its meaning.
 - Crashes, disk faults and races, in simulations, and the largest sizes and a crowd of readers, in
   test/run.stet. slow/longest_run.sh, which is run by hand, takes a run to 10^18 ns.
 
 ## How it's built
+The modules are in src/. `stet prove` checks the proofs, and `stet test --scripts` runs the tests.
 - **main**, **talk**, **protocol**, **replies** and **access** serve connections.
-- **reports** turns a board's records into pulses and dead time, within the quota in **density**.
-  They wait in the **backlog** on disk, which also keeps the settled pulses that a lead could reach.
-  Vetoes that begin before the run wait in **early_vetoes**.
-- **runs** and **boards** decide how far time can be settled. **ledger** settles it, with
-  **coincidence** and **stretches**. None of those waits or touches the disk.
+- **reports** turns a board's records into *entries*, which are pulses and **stretches** of dead
+  time, within the quota in **density**.
+- **placing** says where each entry waits until it's settled. Most wait on disk in the **backlog**,
+  which also keeps the settled pulses that a lead could reach. Vetoes that begin before the run wait
+  in **early_vetoes**.
+- **runs** and **boards** decide how far time can be settled. **ledger** settles it, a *batch* at a
+  time, with **coincidence**. None of those waits or touches the disk.
 - **state** has the stored tables, and **settling** works through a long or crowded backlog in the
-  background.
-- **progress** has the tests behind the store's rules. **accounting** and **invariants** define what
-  the claims say about a step and about the stored data, and src/proofs/ has the lemmas.
+  background. **progress** has the rules that the store checks on each write.
+- **upgrades** has what's needed only for an earlier release's data.
+- **admission**, **accounting** and **invariants** define what the claims say about a report, a
+  batch and the stored data, and src/proofs/ has the lemmas.
