@@ -91,7 +91,7 @@ pub spec fn Run.finds_events(self, entries: [Entry], now: Ledger, events: [Event
     and now.rejected == @ledger.rejected + candidates - events.size
 }
 
-// `now` remembers just the dead time that has begun, so the next step needs no earlier entry.
+// `now` remembers just the dead time that has begun, so the next batch needs no earlier entry.
 pub spec fn Run.carries_over(self, entries: [Entry], now: Ledger) -> Bool {
   (start, to) = (max(@ledger.length, @ledger.holdoff_until), now.length)
   max(to, now.holdoff_until) == max(to, search_resumes(pulses_in(entries), @trigger, start, to))

@@ -322,7 +322,7 @@ pub fn Run.settle(edit self, entries: [Entry], to: Time) -> List<Event> {
   // No event begins while too little was watching.
   claim every event in result { not is_unwatched(@boards, @trigger, event.time) }
 
-  // No event's span overlaps another's, from this step or any other.
+  // No event's span overlaps another's, from this batch or any other.
   claim are_apart(result, @trigger) and @searches_from() >= (old self).searches_from()
   claim every event in result {
     (old self).searches_from() <= event.time

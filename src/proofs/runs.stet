@@ -71,7 +71,7 @@ proof fn live_time_ends_at_cut_off(run: Run, entries: [Entry], to: Int) {
   if run.ledger.length < to { live_time_ends_at_cut_off(run, entries, to - 1) }
 }
 
-// Entries that are a window and a tail or more past the end of a step make no difference to it.
+// Entries that are a window and a tail or more past the end of a batch make no difference to it.
 // Nor do the early vetoes, apart from the longest.
 pub proof fn later_entries_are_ignored(
   run: Run,

@@ -192,7 +192,7 @@ proof fn settling_keeps_barred(before: State, after: State, run: Run, events: [E
   }
 }
 
-// A step's events come after the holdoff of each one that's stored.
+// A batch's events come after the holdoff of each one that's stored.
 proof fn settling_keeps_events_apart(before: State, after: State, was: Run, events: [Event]) {
   spec latest = before.latest_run()
 
