@@ -166,14 +166,6 @@ proof fn same_dead_time(a: [Entry], b: [Entry], to: Time) {
   }
 
   prove every stretch in vetoes_in(b) {
-    if 0 <= stretch.from < to { vetoes_in(a).has(stretch) }
-  }
-
-  prove every entry in a {
-    if entry is :shield_veto(stretch, _) { vetoes_in(a).has(stretch) }
-  }
-
-  prove every stretch in vetoes_in(b) {
     if stretch.from < 0 {
       any last in vetoes_in(a) { last.from < 0 and stretch.to <= last.to }
     }

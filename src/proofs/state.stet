@@ -34,7 +34,6 @@ proof fn retiring_keeps_valid(before: State, after: State, number: Int) {
   if before.runs.row(number) is some(was) and after.runs.row(number) is some(now) {
     runs.events_still_stand(was, now)
     if number == after.latest_run() and progress.has_ended(now) {
-      prove before.backlog.starts_at(now.ledger.length - now.trigger.lead)
       backlog.nothing_is_earlier(after.backlog, now.ledger.length)
 
       // The backlog had only that lead, and now it's empty.
@@ -136,11 +135,6 @@ proof fn batch_keeps_valid(
     (all, end) = (was.unmasked(before.waiting()), now.ledger.length + was.trigger.reach())
     backlog.nothing_is_earlier(before.backlog, before.backlog_start())
     backlog.nothing_is_earlier(emptied.backlog, end)
-    prove every entry: Entry {
-      if entry.time() < end and not entry.is_early_veto() {
-        batch.count_of(entry) == all.count_of(entry)
-      }
-    }
 
     runs.events_still_stand(was, now)
     runs.later_entries_are_ignored(was, batch, all, now.ledger, events)
@@ -188,7 +182,12 @@ proof fn settling_keeps_barred(before: State, after: State, run: Run, events: [E
       }
     }
 
-    if time < now.length { prove run.finds_events(all, now, events) }
+    if time < now.length {
+      prove run.finds_events(all, now, events)
+
+      // Every older event is in time that was already settled, so only a new one could begin here.
+      prove if after.has_event_at(latest, time) { coincidence.begins_at(events, time) }
+    }
   }
 }
 
